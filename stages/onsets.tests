@@ -1,0 +1,84 @@
+import random
+
+// Returns 300 hops at a steady power, which is `factor` times higher in one band from hop 100 on.
+fn step_up(band: Int, factor: F32) -> List<Bands> {
+  var rows = List.filled(300, [F32(0.001); band_count])
+  for edit row in rows[100..] { row[band] *= factor }
+  rows
+}
+
+// Returns silence, but for 5 hops at each of the given powers.
+fn bursts(hops_and_powers: [(Int, F32)]) -> List<Bands> {
+  var rows = List.filled(300, [F32(0); band_count])
+  for (hop, power) in hops_and_powers { rows[hop..hop + 5].fill([power; band_count]) }
+  rows
+}
+
+fn hops_in(rows: List<Bands>) -> List<Size> { find(rows, 0.001).map(onset => onset.hop) }
+
+test "a jump in any one band is an onset, and so is the start of the sound" {
+  expect hops_in(step_up(each(0..band_count), 100.0)) == [0, 100]
+}
+
+test "a small step or a drop isn't an onset" {
+  expect hops_in(step_up(each(0..band_count), each(F32(1.5), F32(0.01)))) == [0]
+}
+
+test "a slow swell isn't an onset" {
+  swell = List.filled_by(600, hop => [F32(1.0e-5) * F32(1.02).powi(hop); band_count])
+  expect hops_in(swell) == [0]
+}
+
+test "the threshold moves: a tick is found in quiet, but not over a roar in other bands" {
+  var rows = List.filled(300, [F32(0); band_count])
+  for edit row in rows[200..205] { row[7] = 1.0e-5 }
+  expect hops_in(rows) == [200]
+
+  for edit row in rows { row[..7].fill(1.0) }
+  expect hops_in(rows) == [0]
+}
+
+test "two rises in one attack are one onset, which a faint tick doesn't bring forward" {
+  expect hops_in(bursts([(100, 0.01), (120, 1.0)])) == [100]
+  expect hops_in(bursts([(100, 0.0001), (120, 1.0)])) == [120]
+  expect hops_in(bursts([(100, 0.01), (130, 1.0)])) == [100, 130]
+}
+
+test "a rise that stays below silence isn't an onset" {
+  expect hops_in(bursts([(100, 1.0e-7), (200, 1.0e-5)])) == [200]
+}
+
+// Works out one band's rise at one hop, straight from the powers.
+fn plain_rise(powers: [Bands], hop: Int, band: Int, silent_level: F32) -> F32 {
+  var loudest: F32 = 0.0
+  for age in lag + 1..=lag + memory { loudest = max(loudest, plain_level(powers, hop - age, band)) }
+
+  level = plain_level(powers, hop, band)
+  if level > silent_level { max(level - margins[band] * loudest, 0.0) } else { 0.0 }
+}
+
+fn plain_level(powers: [Bands], hop: Int, band: Int) -> F32 {
+  if hop < 0 { return 0.0 }
+  (powers[..hop + 1].last_items(smoothing).sum(row => row[band]) / F32(smoothing)).pow(0.25)
+}
+
+test "the vector windows agree with plain ones" (seed: u32, hops: u8) {
+  var rng = random.new(seed), powers = List.filled(hops % 80, [F32(0); band_count])
+  for edit row in powers {
+    for edit power in row { power = F32(rng.float().powi(40)) }
+  }
+
+  var levels = copy powers
+  to_levels(edit levels)
+  curves = measure(levels, 0.1)
+  for hop in 0..powers.size {
+    var rise: F32 = 0.0, loudness: F32 = 0.0
+    for band in 0..band_count {
+      rise += plain_rise(powers, hop, band, 0.1)
+      loudness += plain_level(powers, hop, band)
+    }
+
+    expect curves.rises[hop].is_near(rise, 1.0e-5)
+    expect curves.weights[hop].is_near(rise + loudness_share * loudness, 1.0e-5)
+  }
+}
