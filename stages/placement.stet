@@ -1,0 +1,87 @@
+// Looks at the samples around an onset, to confirm that it's a hit and to find where to cut.
+
+import ./bands
+import ./onsets { Onset, attack_length }
+import ./ranking { Hit }
+import ./recording { Recording }
+
+// How many hops a cut may back up. A 50 Hz tone crosses zero once in this time.
+const max_backup = 10
+
+// A point this many hops before the attack has to be twice as quiet to get the cut. Backing up has
+// a cost, since a slice that's moved to a beat then sounds late.
+const backup_halving = 4
+
+// Returns none if the onset is in silence, or is only the click of a sound that stops.
+pub fn place(recording: Recording, onset: Onset, silence: F32) -> Hit? {
+  hop = bands.hop_size(recording.sample_rate)
+  attack = onset.hop * hop
+  loudest = peak(recording, attack, attack + attack_length * hop)
+  if not (loudest > silence) { return none }
+
+  was_as_loud = peak(recording, attack - attack_length * hop, attack) > loudest / 2.0
+  falls_silent = peak(recording, attack + 10 * hop, attack + attack_length * hop) <= silence
+  if was_as_loud and falls_silent { return none }
+
+  Hit { frame: quiet_point(recording, attack, hop), attack, rise: onset.rise }
+}
+
+// Finds a quiet half millisecond first, and then its quietest frame. A search of single frames
+// would stop at any zero crossing, even one that's inside an attack that began softly.
+fn quiet_point(recording: Recording, attack: Size, hop: Size) -> Size {
+  block = hop.ceil_div(2)
+  earliest = max(attack - max_backup * hop, 0)
+
+  var best_end = attack, best_cost = F32.infinity(), end = attack
+  while end > earliest {
+    decreases end
+
+    distance = F32(attack - end) / F32(backup_halving * hop)
+    cost = peak(recording, end - block, end) * (1.0 + distance)
+    if cost < best_cost { (best_end, best_cost) = (end, cost) }
+    end = max(end - block, earliest)
+  }
+
+  quietest_join(recording, max(best_end - block, earliest), best_end)
+}
+
+// Returns the last frame from `first` to `last` where the samples on both sides are nearest to 0.
+fn quietest_join(recording: Recording, first: Size, last: Size) -> Size {
+  var best = first, best_cost = F32.infinity()
+  for frame in first..=last {
+    cost = peak(recording, frame - 1, frame + 1)
+    if cost <= best_cost { (best, best_cost) = (frame, cost) }
+  }
+
+  best
+}
+
+// Returns the largest magnitude in any channel. What's outside the recording counts as silence.
+fn peak(recording: Recording, start: Int, end: Int) -> F32 {
+  require start <= end
+
+  largest(recording.between(start.clamp(0, recording.frames), end.clamp(0, recording.frames)))
+}
+
+simd fn largest(samples: [F32]) -> F32 {
+  var lanes = [F32(0); 8], at = 0
+  while at + 8 <= samples.size {
+    for k in 0..8 {
+      size = samples[at + k].abs()
+      lanes[k] = if size > lanes[k] { size } else { lanes[k] }
+    }
+
+    at += 8
+  }
+
+  var most: F32 = 0.0
+  for size in lanes {
+    most = if size > most { size } else { most }
+  }
+
+  for sample in samples[at..] {
+    most = if sample.abs() > most { sample.abs() } else { most }
+  }
+
+  most
+}
