@@ -1,12 +1,60 @@
 // Finds the hits in a drum recording, cuts just before their attacks, and suggests a beat grid.
+//
+// Call `analyze` once for a recording. Its `cuts` and `slices` are then cheap enough to call
+// whenever the sensitivity slider moves.
 
 pub module
 
-import ./stages/recording
+import ./stages/bands
+import ./stages/onsets
+import ./stages/placement
+import ./stages/ranking
+import ./stages/recording as sound
 
-pub type SampleRate = recording.SampleRate
+pub type Recording = sound.Recording
+pub type SampleRate = sound.SampleRate
+pub type ChannelCount = sound.ChannelCount
+pub type Problem = sound.Problem
+pub type Cut = ranking.Cut
+pub type Sensitivity = ranking.Sensitivity
 
-pub type ChannelCount = recording.ChannelCount
+pub type Gap = Duration where it > 0s
+pub type Amplitude = F32 where it > 0.0
 
-pub type Recording = recording.Recording
-pub type Problem = recording.Problem
+pub data Options {
+  // No two cuts are closer than this.
+  min_gap: Gap = 30ms,
+  // Sound that never goes above this is silence. The default is -60 dBFS.
+  silence: Amplitude = 0.001,
+}
+
+// Every cut that a recording can have. It doesn't borrow the samples.
+pub type Analysis { frames: Size, all_cuts: List<Cut> }
+
+// The frames from `start` up to `end`. Only a lead-in, before the first cut, has no `cut`.
+pub data Segment { start: Size, end: Size, cut: Cut? }
+
+pub fn analyze(recording: Recording, options: Options = Options {}) -> Analysis {
+  found = onsets.find(bands.powers(recording), options.silence)
+  hits = found.filter_map(onset => placement.place(recording, onset, options.silence))
+  all_cuts = ranking.rank(hits, recording.frames_in(options.min_gap))
+  Analysis { frames: recording.frames, all_cuts }
+}
+
+// Returns the cuts at a position of the slider, in order.
+pub fn Analysis.cuts(self, sensitivity: Sensitivity) -> List<Cut> {
+  @all_cuts.filter(cut => cut.min_sensitivity <= sensitivity)
+}
+
+// Returns the slices at a position of the slider, in order. They cover the whole recording, and
+// none is empty. `Recording.between` gives a slice's samples.
+pub fn Analysis.slices(self, sensitivity: Sensitivity) -> List<Segment> {
+  var slices = List<Segment>(), start: Size = 0, opening: Cut? = none
+  for cut in @cuts(sensitivity) {
+    if cut.frame > 0 { slices.push(Segment { start, end: cut.frame, cut: opening }) }
+    (start, opening) = (cut.frame, cut)
+  }
+
+  if @frames > 0 { slices.push(Segment { start, end: @frames, cut: opening }) }
+  slices
+}

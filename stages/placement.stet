@@ -26,35 +26,45 @@ pub fn place(recording: Recording, onset: Onset, silence: F32) -> Hit? {
   Hit { frame: quiet_point(recording, attack, hop), attack, rise: onset.rise }
 }
 
-// Finds a quiet half millisecond first, and then its quietest frame. A search of single frames
-// would stop at any zero crossing, even one that's inside an attack that began softly.
+// Goes back half a millisecond at a time, and weighs both how quiet each block is and how near it
+// comes to 0. A search of single frames would stop at any zero crossing, even one that's inside an
+// attack that began softly.
 fn quiet_point(recording: Recording, attack: Size, hop: Size) -> Size {
   block = hop.ceil_div(2)
   earliest = max(attack - max_backup * hop, 0)
 
-  var best_end = attack, best_cost = F32.infinity(), end = attack
+  var best = attack, best_cost = F32.infinity(), end = attack
   while end > earliest {
     decreases end
 
-    distance = F32(attack - end) / F32(backup_halving * hop)
-    cost = peak(recording, end - block, end) * (1.0 + distance)
-    if cost < best_cost { (best_end, best_cost) = (end, cost) }
-    end = max(end - block, earliest)
-  }
+    start = max(end - block, earliest)
+    penalty = 1.0 + F32(attack - end) / F32(backup_halving * hop)
+    level = peak(recording, end - block, end)
+    if level * penalty < best_cost {
+      frame = quietest_join(recording, start, end)
+      cost = (level + 2.0 * join_level(recording, frame)) * penalty
+      if cost < best_cost { (best, best_cost) = (frame, cost) }
+    }
 
-  quietest_join(recording, max(best_end - block, earliest), best_end)
-}
-
-// Returns the last frame from `first` to `last` where the samples on both sides are nearest to 0.
-fn quietest_join(recording: Recording, first: Size, last: Size) -> Size {
-  var best = first, best_cost = F32.infinity()
-  for frame in first..=last {
-    cost = peak(recording, frame - 1, frame + 1)
-    if cost <= best_cost { (best, best_cost) = (frame, cost) }
+    end = start
   }
 
   best
 }
+
+// Of equally quiet joins, this returns the latest.
+fn quietest_join(recording: Recording, first: Size, last: Size) -> Size {
+  var best = first, best_level = F32.infinity()
+  for frame in first..=last {
+    level = join_level(recording, frame)
+    if level <= best_level { (best, best_level) = (frame, level) }
+  }
+
+  best
+}
+
+// Returns how far from 0 a cut at `frame` leaves the end of one slice or the start of the next.
+fn join_level(recording: Recording, frame: Size) -> F32 { peak(recording, frame - 1, frame + 1) }
 
 // Returns the largest magnitude in any channel. What's outside the recording counts as silence.
 fn peak(recording: Recording, start: Int, end: Int) -> F32 {

@@ -12,7 +12,7 @@ pub data Hit { frame: Size, attack: Size, rise: F32 }
 pub data Cut {
   // The first frame of the slice that starts here.
   frame: Size,
-  // Where the hit begins, to about a millisecond. This is the frame to line up with a beat.
+  // Where the hit begins, usually to a millisecond. This is the frame to line up with a beat.
   attack: Size,
   // This is 1 for the recording's strongest hit, and nears 0 for the faintest.
   strength: F32,

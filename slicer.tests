@@ -1,0 +1,140 @@
+import math { tau }
+import random
+import ./demo/kit { Drum, Note }
+
+const rate = 44_100
+
+fn analyze_mono(samples: [F32], sample_rate: Int = rate) -> Analysis {
+  analyze(Recording.new(samples, 1, sample_rate))
+}
+
+// Expects one cut for each of the frames, from 0 to `max_early` before it.
+fn expect_cuts_before(cuts: [Cut], frames: [Size], max_early: Int) {
+  expect cuts.size == frames.size
+  for index, cut in cuts { expect 0 <= frames[index] - cut.frame <= max_early }
+}
+
+test "each drum by itself gets one cut, within 2 ms before its attack" {
+  sample_rate = each(22_050, 44_100, 96_000)
+  start = each(0, 1234)
+  note = Note { drum: each(Drum.all), frame: start, gain: 0.5 }
+  analysis = analyze_mono(kit.render([note], sample_rate / 2, sample_rate), sample_rate)
+  expect_cuts_before(analysis.cuts(100), [start], sample_rate / 500)
+}
+
+test "each hit of a beat gets one cut, at a quiet point before its attack" {
+  pattern = kit.rock(each(85.0, 120.0, 174.0))
+  samples = pattern.play(rate)
+  var frames = pattern.notes(rate).map(note => note.frame)
+  frames.dedup()
+
+  cuts = analyze_mono(samples).cuts(100)
+  expect_cuts_before(cuts, frames, 11 * rate / 1000)
+  for cut in cuts[1..] { expect samples[cut.frame].abs() < 0.005 }
+  for index, cut in cuts {
+    // A hit that barely clears a louder one's tail shows only once it fills the 4 ms of smoothing.
+    max_error_ms = if cut.strength < 0.02 { 4 } else { 2 }
+    expect (cut.attack - frames[index]).abs() <= max_error_ms * rate / 1000
+  }
+}
+
+test "the slider brings in loud hits before soft ones, at any volume" {
+  volume = each(1.0, 0.1)
+  notes = [0.1, 0.8, 0.02, 0.4].map(gain => gain * volume)
+  played = List.filled_by(4, i => Note { drum: :snare, frame: i * 22_000, gain: notes[i] })
+  analysis = analyze_mono(kit.render(played, 88_000, rate))
+
+  expect analysis.cuts(0).is_empty()
+  expect analysis.cuts(1).map(cut => cut.attack) == [22_000]
+  expect analysis.cuts(30).map(cut => cut.attack) == [22_000, 66_000]
+  expect analysis.cuts(50).map(cut => cut.attack) == [0, 22_000, 66_000]
+  expect analysis.cuts(100).size == 4
+}
+
+test "a longer minimum gap keeps the stronger hit of a flam" {
+  flam = [
+    Note { drum: :snare, frame: 880, gain: 0.1 },
+    Note { drum: :snare, frame: 2640, gain: 0.8 },
+  ]
+  samples = kit.render(flam, 10_000, rate)
+  recording = Recording.new(samples, 1, rate)
+  expect analyze(recording).cuts(100).map(cut => cut.attack) == [880, 2640]
+  expect analyze(recording, Options { min_gap: each(60ms, 1000h) }).cuts(100).map(cut => cut.attack)
+    == [2640]
+}
+
+test "a hit in just one channel is found" {
+  hit = kit.render([Note { drum: :hat, frame: 880, gain: 0.5 }], 4000, rate)
+  channel = each(0..3)
+  samples = List.filled_by(12_000, i => if i % 3 == channel { hit[i / 3] } else { 0.0 })
+  expect analyze(Recording.new(samples, 3, rate)).cuts(100).map(cut => cut.attack) == [880]
+}
+
+test "sound before the first cut is a lead-in" {
+  analysis = analyze_mono(kit.render([Note { drum: :hat, frame: 880, gain: 0.5 }], 4000, rate))
+  cut = analysis.cuts(100)[0]
+  expect analysis.slices(100)
+    == [Segment { start: 0, end: 879, cut: none }, Segment { start: 879, end: 4000, cut }]
+  expect analysis.slices(0) == [Segment { start: 0, end: 4000, cut: none }]
+}
+
+test "an empty recording has no slices" { expect analyze_mono([]).slices(100).is_empty() }
+
+test "silence gets no cuts, even with dither or an offset" {
+  var rng = random.new(1)
+  offset = each(0.0, 0.05)
+  dither = each(0.0, 0.0009)
+  samples = List.filled_by(rate, _ => F32(offset + dither * (rng.float() * 2.0 - 1.0)))
+  expect analyze_mono(samples).cuts(100).is_empty()
+}
+
+test "a beat below the level of silence gets cuts only when that level is lowered" {
+  samples = kit.rock(174.0).play(rate).map(sample => sample / 2000.0)
+  recording = Recording.new(samples, 1, rate)
+  expect analyze(recording).cuts(100).is_empty()
+  expect analyze(recording, Options { silence: 1.0e-6 }).cuts(100).size == 9
+}
+
+test "a held note gets a cut where it starts, and none while it lasts or where it stops" {
+  hz = each(30.0, 55.0, 440.0)
+  samples = List.filled_by(rate, i => {
+    if 880 <= i < 30_000 { F32(0.5 * (tau * hz * F64(i - 880) / F64(rate)).sin()) } else { 0.0 }
+  })
+
+  expect analyze_mono(samples).cuts(100).map(cut => cut.attack) == [880]
+}
+
+type ShortGap = Int where 1 <= it <= 200_000
+
+// Returns bursts of noise at random places and levels, with silence between some of them.
+fn any_sound(edit rng: random.Rng, size: Size) -> List<F32> {
+  var level = 0.0
+  List.filled_by(size, _ => {
+    level = if rng.below(80) == 0 { rng.float().powi(8) } else { level * 0.9 }
+    F32(level * (rng.float() * 2.0 - 1.0))
+  })
+}
+
+test "the rules hold for any sound" (seed: u32, gap_micros: ShortGap) {
+  var rng = random.new(seed)
+  (channels, sample_rate) = (rng.between(1, 3), rng.between(1000, 4000))
+  samples = any_sound(edit rng, rng.below(2000) * channels)
+  recording = Recording.new(samples, channels, sample_rate)
+  analysis = analyze(recording, Options { min_gap: gap_micros * 1us })
+
+  for sensitivity in 0..=100 by 10 {
+    slices = analysis.slices(sensitivity)
+    cuts = analysis.cuts(sensitivity)
+    expect slices.flat_map(slice => copy recording.between(slice.start, slice.end)) == samples
+    expect slices.filter_map(slice => slice.cut) == cuts
+    expect analysis.cuts(max(sensitivity - 10, 0)).all(cut => cuts.has(cut))
+    for i in 1..cuts.size {
+      expect (cuts[i].frame - cuts[i - 1].frame) * 1_000_000 >= gap_micros * sample_rate
+    }
+
+    for cut in cuts {
+      next = samples[cut.frame * channels..].first_items(sample_rate * 34 / 1000 * channels)
+      expect next.any(sample => sample.abs() > 0.001)
+    }
+  }
+}
