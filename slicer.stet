@@ -6,8 +6,10 @@
 pub module
 
 import ./stages/bands
+import ./stages/grid
 import ./stages/onsets
 import ./stages/placement
+import ./stages/pulse
 import ./stages/ranking
 import ./stages/recording as sound
 
@@ -17,6 +19,10 @@ pub type ChannelCount = sound.ChannelCount
 pub type Problem = sound.Problem
 pub type Cut = ranking.Cut
 pub type Sensitivity = ranking.Sensitivity
+pub type Tempo = pulse.Tempo
+pub type TempoRange = pulse.TempoRange
+pub type Grid = grid.Grid
+pub type Position = grid.Position
 
 pub type Gap = Duration where it > 0s
 pub type Amplitude = F32 where it > 0.0
@@ -29,7 +35,7 @@ pub data Options {
 }
 
 // Every cut that a recording can have. It doesn't borrow the samples.
-pub type Analysis { frames: Size, all_cuts: List<Cut> }
+pub type Analysis { frames: Size, sample_rate: SampleRate, all_cuts: List<Cut> }
 
 // The frames from `start` up to `end`. Only a lead-in, before the first cut, has no `cut`.
 pub data Segment { start: Size, end: Size, cut: Cut? }
@@ -38,7 +44,7 @@ pub fn analyze(recording: Recording, options: Options = Options {}) -> Analysis 
   found = onsets.find(bands.powers(recording), options.silence)
   hits = found.filter_map(onset => placement.place(recording, onset, options.silence))
   all_cuts = ranking.rank(hits, recording.frames_in(options.min_gap))
-  Analysis { frames: recording.frames, all_cuts }
+  Analysis { frames: recording.frames, sample_rate: recording.sample_rate, all_cuts }
 }
 
 // Returns the cuts at a position of the slider, in order.
@@ -57,4 +63,10 @@ pub fn Analysis.slices(self, sensitivity: Sensitivity) -> List<Segment> {
 
   if @frames > 0 { slices.push(Segment { start, end: @frames, cut: opening }) }
   slices
+}
+
+// Returns none if there are fewer than three cuts. The grid is fitted to all of the cuts, so it
+// stays still as the slider moves.
+pub fn Analysis.suggest_grid(self, range: TempoRange = TempoRange {}) -> Grid? {
+  grid.suggest(@all_cuts, @frames, @sample_rate, range)
 }

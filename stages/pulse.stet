@@ -58,7 +58,8 @@ pub fn find(strokes: [Stroke], length: F64, range: TempoRange) -> Pulse {
   best
 }
 
-// Returns the stretch of `passage_length` that has the most weight.
+// Returns a stretch of `passage_length` that has much of the weight. A later one has to be clearly
+// busier than an earlier one, since the opening says the most about where the beat is.
 fn busiest_passage(strokes: [Stroke]) -> [Stroke] {
   var best_start = 0, best_end = 1, best_weight = 0.0, start = 0, weight = 0.0
   for index, stroke in strokes {
@@ -68,7 +69,8 @@ fn busiest_passage(strokes: [Stroke]) -> [Stroke] {
       start += 1
     }
 
-    if weight > best_weight {
+    needed = if start == 0 { best_weight } else { 1.25 * best_weight }
+    if weight > needed {
       (best_start, best_end, best_weight) = (start, index + 1, weight)
     }
   }
@@ -122,21 +124,21 @@ fn repetition(strokes: [Stroke], lag: F64) -> F64 {
   if total > 0.0 { repeated / total } else { 0.0 }
 }
 
-// Rewards strokes that are on strong steps, and beats that have a stroke. Without the second part
+// Rewards strokes that are on strong steps, and beats that are struck hard. Without the second part
 // a doubled tempo would always win, since it turns every offbeat into a beat.
 fn Pulse.score(self, strokes: [Stroke]) -> F64 {
   by_phase = credits[Int(@feel)]
-  var total = 0.0, struck_beats = 0
+  var total = 0.0, on_beats = 0.0
   for stroke in strokes {
     beats = (stroke.time - @origin) / @period
     phase = beats - beats.floor()
     total += stroke.weight * by_phase[(phase * F64(phases) + 0.5).to_int_clamped(0, phases)]
-    struck_beats += Int((phase - 0.5).abs() > 0.5 - tolerance)
+    if (phase - 0.5).abs() > 0.5 - tolerance { on_beats += stroke.weight }
   }
 
   beat_count =
     ((strokes[strokes.size - 1].time - strokes[0].time) / @period + tolerance).floor() + 1.0
-  total * (1.0 + min(F64(struck_beats) / beat_count, 1.0))
+  total * (1.0 + 2.0 * on_beats / beat_count)
 }
 
 // Each step is given as its earliest and latest phase, and its worth. Swing delays the odd

@@ -1,0 +1,149 @@
+// Suggests a beat grid. It takes the rough pulse of one passage, and fits it to all of the hits.
+
+import ./pulse { Pulse, Stroke, TempoRange }
+import ./ranking { Cut }
+import ./recording { SampleRate }
+
+// One or two hits fit any tempo.
+const min_hits = 3
+
+// In beats. Hits that are further than this from a step are left out of the fit.
+const fit_tolerance = 0.08
+
+// In seconds. The ends of a loop that's played exactly are on beats if they're this close to them.
+const loop_tolerance = 0.005
+
+// A grid at one steady tempo. Beat 0 is the one that the first hit belongs to.
+pub type Grid {
+  // In beats a minute.
+  pub readonly tempo: F64,
+  // This is 4 for sixteenths, or 3 for triplets.
+  pub readonly steps_per_beat: Int,
+  // The share of the hits' strength that's within a fifth of a step of the grid. Random hits get
+  // about 0.4, and hits that are played in time get nearly 1.
+  pub readonly confidence: F64,
+  // The length in beats, if the recording starts and ends on a beat.
+  pub readonly loop_beats: Int?,
+  first_beat: F64,
+  frames_per_step: F64,
+} where 3 <= steps_per_beat <= 4
+
+// `step` counts from the start of the beat. `offset` is in frames, and is positive if it's late.
+pub data Position { beat: Int, step: Int, offset: Int }
+
+// Returns the nearest step to a frame, such as a cut's attack.
+pub fn Grid.position_of(self, frame: Size) -> Position {
+  steps = nearest_int((F64(frame) - @first_beat) / @frames_per_step)
+  (beat, step) = (steps.floor_div(@steps_per_beat), steps.floor_mod(@steps_per_beat))
+  Position { beat, step, offset: frame - @frame_of(beat, step) }
+}
+
+// Returns the frame where a step falls, which may be outside the recording.
+pub fn Grid.frame_of(self, beat: Int, step: Int = 0) -> Int {
+  nearest_int(@first_beat + (F64(beat) * F64(@steps_per_beat) + F64(step)) * @frames_per_step)
+}
+
+pub fn suggest(cuts: [Cut], frames: Size, sample_rate: SampleRate, range: TempoRange) -> Grid? {
+  claim (result is none) == (cuts.size < min_hits)
+
+  if cuts.size < min_hits { return none }
+
+  rate = F64(sample_rate)
+  length = F64(frames) / rate
+  strokes = cuts.map(cut => Stroke { time: F64(cut.attack) / rate, weight: F64(cut.strength) })
+
+  var fitted = refine(pulse.find(strokes, length, range), strokes, length, range)
+  loop_beats = whole_beats(fitted, strokes, length)
+  if loop_beats is some(beats) {
+    // A loop's length gives its tempo far more exactly than its hits do.
+    fitted = Pulse { ..fitted, origin: 0.0, period: within(length / F64(beats), range) }
+  }
+
+  steps_per_beat = fitted.feel.steps_per_beat
+  first_step = (beats_at(fitted, strokes[0].time) * F64(steps_per_beat)).round()
+  fitted.origin += (first_step / F64(steps_per_beat)).floor() * fitted.period
+
+  Grid {
+    // It's only off by rounding.
+    tempo: (60.0 / fitted.period).clamp(range.slowest, range.fastest),
+    steps_per_beat,
+    confidence: confidence(fitted, strokes),
+    loop_beats,
+    first_beat: fitted.origin * rate,
+    frames_per_step: fitted.period * rate / F64(steps_per_beat),
+  }
+}
+
+// Fits the strokes near the origin first, and then twice as far each time, so that a small error
+// in the period never adds up to a whole step.
+fn refine(rough: Pulse, strokes: [Stroke], length: F64, range: TempoRange) -> Pulse {
+  var fitted = rough
+  for doublings in 2..=max(nearest_int(length).bit_width() + 1, 3) {
+    reach = 2.0.powi(doublings)
+    near = strokes.filter(stroke => (stroke.time - rough.origin).abs() <= reach)
+    fitted = fit_line(fitted, near, range)
+  }
+
+  fitted
+}
+
+// Pairs the strokes that are on a beat or a straight eighth with their beat numbers. The steps
+// between those are left out, since swing moves them.
+fn anchors(fitted: Pulse, strokes: [Stroke]) -> List<(F64, Stroke)> {
+  divisions = if fitted.feel is :sixteenths { 2.0 } else { 1.0 }
+  strokes.filter_map(stroke => {
+    beats = beats_at(fitted, stroke.time)
+    beat = (beats * divisions).round() / divisions
+    if (beats - beat).abs() <= fit_tolerance { (beat, stroke) } else { none }
+  })
+}
+
+// Fits time against beat number, by weighted least squares.
+fn fit_line(guess: Pulse, strokes: [Stroke], range: TempoRange) -> Pulse {
+  points = anchors(guess, strokes)
+  if points.size < 2 or points[0].0 == points[points.size - 1].0 { return guess }
+
+  weight = points.sum(((_, stroke)) => stroke.weight)
+  mean_beat = points.sum(((beat, stroke)) => stroke.weight * beat) / weight
+  mean_time = points.sum(((_, stroke)) => stroke.weight * stroke.time) / weight
+  variance = points.sum(((beat, stroke)) => stroke.weight * (beat - mean_beat).powi(2))
+  covariance =
+    points.sum(((beat, stroke)) => stroke.weight * (beat - mean_beat) * (stroke.time - mean_time))
+
+  period = within(covariance / variance, range)
+  Pulse { ..guess, period, origin: mean_time - mean_beat * period }
+}
+
+// Returns the number of beats in the recording, if both of its ends are on one. Looser playing
+// leaves more doubt about where the beats are, so it allows the ends to be further off.
+fn whole_beats(fitted: Pulse, strokes: [Stroke], length: F64) -> Int? {
+  errors =
+    anchors(fitted, strokes).map(((beat, stroke)) => (beats_at(fitted, stroke.time) - beat).abs())
+  looseness = try errors.sorted().get(errors.size / 2)
+  tolerance = min(loop_tolerance / fitted.period + 4.0 * looseness, fit_tolerance)
+
+  (first, last) = (beats_at(fitted, 0.0), beats_at(fitted, length))
+  beats = nearest_int(last) - nearest_int(first)
+  is_trimmed = [first, last].all(end => (end - end.round()).abs() <= tolerance)
+  if is_trimmed and beats > 0 { beats } else { none }
+}
+
+fn confidence(fitted: Pulse, strokes: [Stroke]) -> F64 {
+  on_grid = strokes.filter(stroke => {
+    steps = beats_at(fitted, stroke.time) * F64(fitted.feel.steps_per_beat)
+    (steps - steps.round()).abs() <= 0.2
+  })
+
+  on_grid.sum(stroke => stroke.weight) / strokes.sum(stroke => stroke.weight)
+}
+
+fn beats_at(fitted: Pulse, time: F64) -> F64 { (time - fitted.origin) / fitted.period }
+
+// Returns the nearest period that the caller allows.
+fn within(period: F64, range: TempoRange) -> F64 {
+  period.clamp(60.0 / range.fastest, 60.0 / range.slowest)
+}
+
+fn nearest_int(x: F64) -> Int {
+  x.round().to_int() else panic("a place on the grid fits in an Int")
+}

@@ -1,0 +1,76 @@
+import random
+
+const rate = 48_000
+
+// A backbeat with a hit on each eighth. Each is up to `jitter` frames early or late.
+fn backbeat(tempo: F64, beats: Int, start: Int, jitter: Int = 0) -> List<Cut> {
+  var rng = random.new(7)
+  List.filled_by(2 * beats, i => {
+    attack = start + nearest_int(F64(i) * 30.0 * F64(rate) / tempo) + rng.between(-jitter, jitter)
+    cut_at(attack, F32([0.8, 0.2, 1.0, 0.2][i % 4]))
+  })
+}
+
+fn cut_at(attack: Size, strength: F32) -> Cut {
+  Cut { frame: attack, attack, strength, min_sensitivity: 1 }
+}
+
+test "two hits get no grid" {
+  expect suggest(backbeat(120.0, 1, 0), 24_000, rate, TempoRange {}) is none
+}
+
+test "a trimmed loop gets its exact tempo from its length" {
+  beats = each(4, 7, 16)
+  grid = try suggest(backbeat(120.0, beats, 100, 100), beats * 24_000, rate, TempoRange {})
+  expect grid.tempo == 120.0 and grid.loop_beats == beats and grid.confidence == 1.0
+  expect grid.frame_of(0) == 0 and grid.frame_of(1, 2) == 36_000
+  expect grid.position_of(36_010) == Position { beat: 1, step: 2, offset: 10 }
+  expect grid.position_of(47_000) == Position { beat: 2, step: 0, offset: -1000 }
+}
+
+test "a loop may be played loosely, but one that's exact can't be 20 ms too long" {
+  expect (try suggest(backbeat(120.0, 4, 600, 600), 96_000, rate, TempoRange {})).loop_beats == 4
+
+  grid = try suggest(backbeat(120.0, 4, 0), 96_960, rate, TempoRange {})
+  expect grid.loop_beats is none and grid.tempo.is_near(120.0, 1.0e-6)
+}
+
+test "the beats of an untrimmed recording count from its first hit" {
+  grid = try suggest(backbeat(120.0, 8, 100_000), 300_000, rate, TempoRange {})
+  expect grid.loop_beats is none and grid.frame_of(0) == 100_000
+  expect grid.position_of(94_000) == Position { beat: -1, step: 3, offset: 0 }
+}
+
+test "the grid stays with a loose drummer for ten minutes" {
+  cuts = backbeat(97.31, 1000, 5000, 500)
+  grid = try suggest(cuts, 30_000_000, rate, TempoRange {})
+  expect grid.tempo.is_near(97.31, 0.001)
+  for i, cut in cuts {
+    position = grid.position_of(cut.attack)
+    expect (position.beat, position.step) == (i / 2, i % 2 * 2) and position.offset.abs() < 550
+  }
+}
+
+test "random hits get a low confidence" {
+  var rng = random.new(1)
+  cuts = List.filled_by(300, i => cut_at(i * 10_000 + rng.below(9000), 1.0))
+  expect (try suggest(cuts, 3_000_000, rate, TempoRange {})).confidence < 0.6
+}
+
+test "any hits get a grid in the range" (seed: u32, range: TempoRange) {
+  var rng = random.new(seed), frame = 0
+  spread = 1 << rng.between(1, 24)
+  cuts = List.filled_by(rng.between(3, 8), _ => {
+    frame += 1 + rng.below(spread)
+    cut_at(frame, F32(10.0.powi(-rng.below(12))))
+  })
+
+  grid = try suggest(cuts, frame + 1, rate, range)
+  expect range.slowest <= grid.tempo <= range.fastest and 0.0 <= grid.confidence <= 1.0
+  expect grid.position_of(cuts[0].attack).beat == 0
+  for cut in cuts {
+    position = grid.position_of(cut.attack)
+    expect F64(position.offset.abs())
+      <= 30.0 * F64(rate) / grid.tempo / F64(grid.steps_per_beat) + 1.0
+  }
+}
