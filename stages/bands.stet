@@ -74,10 +74,10 @@ simd fn add_channel(samples: [F32], stride: Size, hop: Size, filters: Filters, e
     end = min(at + hop * stride, samples.size)
     while at < end {
       x = samples[at]
-      change = x - x2
+      change = x - x2 + bias
       for k in 0..band_count {
         // The newest output comes in last, so a sample waits for only one multiply-add.
-        y = y1[k].mul_add(feedback1[k], y2[k].mul_add(feedback2[k], change.mul_add(gain[k], bias)))
+        y = y1[k].mul_add(feedback1[k], y2[k].mul_add(feedback2[k], change * gain[k]))
         z = z1[k].mul_add(feedback1[k], z2[k].mul_add(feedback2[k], y - y2[k] + bias))
         (y2[k], y1[k], z2[k], z1[k]) = (y1[k], y, z1[k], z)
         energy[k] = z.mul_add(z, energy[k])

@@ -9,7 +9,7 @@ fn plain_powers(recording: Recording) -> List<Bands> {
     input = List.filled_by(recording.frames, i => recording.between(i, i + 1)[channel])
     for band in 0..band_count {
       changes = List.filled_by(input.size, i => input[i] - input[max(i - 2, 0)])
-      once = resonate(changes.map(x => x.mul_add(filters.gain[band], bias)), filters, band)
+      once = resonate(changes.map(x => (x + bias) * filters.gain[band]), filters, band)
       again = List.filled_by(once.size, i => once[i] - (once.get(i - 2) else 0.0) + bias)
       twice = resonate(again, filters, band)
       for index, edit row in rows {
