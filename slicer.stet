@@ -35,12 +35,20 @@ pub data Options {
 }
 
 // Every cut that a recording can have. It doesn't borrow the samples.
-pub type Analysis { frames: Size, sample_rate: SampleRate, all_cuts: List<Cut> }
+pub type Analysis { pub readonly frames: Size, sample_rate: SampleRate, all_cuts: List<Cut> }
+  claim ranking.are_apart(@all_cuts, 1)
+  claim every cut in @all_cuts { cut.frame < @frames }
 
 // The frames from `start` up to `end`. Only a lead-in, before the first cut, has no `cut`.
 pub data Segment { start: Size, end: Size, cut: Cut? }
 
 pub fn analyze(recording: Recording, options: Options = Options {}) -> Analysis {
+  claim result.frames == recording.frames
+  claim ranking.are_apart(result.all_cuts, recording.frames_in(options.min_gap))
+  claim every cut in result.all_cuts {
+    placement.is_well_placed(recording, cut.frame, cut.attack, options.silence)
+  }
+
   found = onsets.find(bands.powers(recording), options.silence)
   hits = found.filter_map(onset => placement.place(recording, onset, options.silence))
   all_cuts = ranking.rank(hits, recording.frames_in(options.min_gap))
@@ -49,20 +57,55 @@ pub fn analyze(recording: Recording, options: Options = Options {}) -> Analysis 
 
 // Returns the cuts at a position of the slider, in order.
 pub fn Analysis.cuts(self, sensitivity: Sensitivity) -> List<Cut> {
+  claim if sensitivity == 100 { identical(result, @all_cuts) }
+  claim every gap: Int {
+    if ranking.are_apart(@all_cuts, gap) { ranking.are_apart(result, gap) }
+  }
+
   @all_cuts.filter(cut => cut.min_sensitivity <= sensitivity)
 }
 
 // Returns the slices at a position of the slider, in order. They cover the whole recording, and
 // none is empty. `Recording.between` gives a slice's samples.
 pub fn Analysis.slices(self, sensitivity: Sensitivity) -> List<Segment> {
+  claim covers(result, @frames)
+
+  // The slices start at the cuts, and nowhere else but at frame 0.
+  claim every cut in @cuts(sensitivity) {
+    any slice in result { slice.start == cut.frame }
+  }
+
+  claim every slice in result {
+    slice.start == 0 or any cut in @cuts(sensitivity) { slice.start == cut.frame }
+  }
+
+  cuts = @cuts(sensitivity)
   var slices = List<Segment>(), start: Size = 0, opening: Cut? = none
-  for cut in @cuts(sensitivity) {
+  for index, cut in cuts {
+    invariant covers(slices, start)
+    invariant start == if index == 0 { 0 } else { cuts[index - 1].frame }
+    invariant every done in cuts[..index] {
+      done.frame == start or any slice in slices { slice.start == done.frame }
+    }
+
+    invariant every slice in slices {
+      slice.start == 0 or any each_cut in cuts { slice.start == each_cut.frame }
+    }
+
     if cut.frame > 0 { slices.push(Segment { start, end: cut.frame, cut: opening }) }
     (start, opening) = (cut.frame, cut)
   }
 
   if @frames > 0 { slices.push(Segment { start, end: @frames, cut: opening }) }
   slices
+}
+
+// The slices run from frame 0 to `frames`, each starting where the last one ended.
+pub spec fn covers(slices: [Segment], frames: Int) -> Bool {
+  frames == (slices.last()?.end else 0) and every i in 0..slices.size {
+    slices[i].start < slices[i].end <= frames
+      and slices[i].start == if i == 0 { 0 } else { slices[i - 1].end }
+  }
 }
 
 // Returns none if there are fewer than three cuts. The grid is fitted to all of the cuts, so it

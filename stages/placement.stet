@@ -12,8 +12,26 @@ const max_backup = 10
 // a cost, since a slice that's moved to a beat then sounds late.
 const backup_halving = 4
 
+// The cut is at most 10 ms before the attack, and there's sound within 24 ms after the attack.
+pub spec fn is_well_placed(recording: Recording, frame: Int, attack: Int, silence: F32) -> Bool {
+  frame <= attack < recording.frames
+    and (attack - frame) * 1000 <= 10 * recording.sample_rate
+    and has_sound(recording, attack, attack + 24 * (recording.sample_rate / 1000), silence)
+}
+
+spec fn has_sound(recording: Recording, start: Int, end: Int, silence: F32) -> Bool {
+  any i in 0..recording.samples.size {
+    start * recording.channels <= i < end * recording.channels
+      and recording.samples[i].abs() > silence
+  }
+}
+
 // Returns none if the onset is in silence, or is only the click of a sound that stops.
 pub fn place(recording: Recording, onset: Onset, silence: F32) -> Hit? {
+  require silence > 0.0
+
+  claim if result is some(hit) { is_well_placed(recording, hit.frame, hit.attack, silence) }
+
   hop = bands.hop_size(recording.sample_rate)
   attack = onset.hop * hop
   loudest = peak(recording, attack, attack + attack_length * hop)
@@ -30,6 +48,10 @@ pub fn place(recording: Recording, onset: Onset, silence: F32) -> Hit? {
 // comes to 0. A search of single frames would stop at any zero crossing, even one that's inside an
 // attack that began softly.
 fn quiet_point(recording: Recording, attack: Size, hop: Size) -> Size {
+  require hop >= 1
+
+  claim attack - max_backup * hop <= result <= attack
+
   block = hop.ceil_div(2)
   earliest = max(attack - max_backup * hop, 0)
 
@@ -54,6 +76,10 @@ fn quiet_point(recording: Recording, attack: Size, hop: Size) -> Size {
 
 // Of equally quiet joins, this returns the latest.
 fn quietest_join(recording: Recording, first: Size, last: Size) -> Size {
+  require first <= last
+
+  claim first <= result <= last
+
   var best = first, best_level = F32.infinity()
   for frame in first..=last {
     level = join_level(recording, frame)
@@ -70,12 +96,20 @@ fn join_level(recording: Recording, frame: Size) -> F32 { peak(recording, frame 
 fn peak(recording: Recording, start: Int, end: Int) -> F32 {
   require start <= end
 
+  claim every silence: F32 {
+    if result > silence > 0.0 { has_sound(recording, start, end, silence) }
+  }
+
   largest(recording.between(start.clamp(0, recording.frames), end.clamp(0, recording.frames)))
 }
 
 simd fn largest(samples: [F32]) -> F32 {
+  claim is_magnitude_in(samples, result)
+
   var lanes = [F32(0); 8], at = 0
   while at + 8 <= samples.size {
+    invariant every size in lanes { is_magnitude_in(samples, size) }
+
     for k in 0..8 {
       size = samples[at + k].abs()
       lanes[k] = if size > lanes[k] { size } else { lanes[k] }
@@ -94,4 +128,8 @@ simd fn largest(samples: [F32]) -> F32 {
   }
 
   most
+}
+
+spec fn is_magnitude_in(samples: [F32], size: F32) -> Bool {
+  size == 0.0 or any sample in samples { sample.abs() == size }
 }

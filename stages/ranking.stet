@@ -20,14 +20,46 @@ pub data Cut {
   min_sensitivity: Sensitivity,
 }
 
+// The cuts are in order, and every two of them are at least `gap` frames apart.
+pub spec fn are_apart(cuts: [Cut], gap: Int) -> Bool {
+  every j in 0..cuts.size {
+    every i in 0..j { cuts[j].frame - cuts[i].frame >= gap }
+  }
+}
+
 // Returns the cuts in order, at least `gap` frames apart. The stronger of two close hits wins.
 pub fn rank(take hits: List<Hit>, gap: Int) -> List<Cut> {
+  require gap >= 1
+
+  claim are_apart(result, gap)
+  claim every cut in result {
+    any hit in old hits { cut.frame == hit.frame and cut.attack == hit.attack }
+  }
+
+  // A hit only goes without a cut if there's another cut within the gap.
+  claim every hit in old hits {
+    any cut in result { (cut.frame - hit.frame).abs() < gap }
+  }
+
   hits.sort_by(hit => hit.frame)
   is_kept = choose(hits, gap)
   strongest = hits.max_by(hit => hit.rise) else return []
 
   var cuts = List<Cut>()
   for index, hit in hits {
+    invariant are_apart(cuts, gap)
+    invariant every cut in cuts {
+      any i in 0..index {
+        is_kept[i] and cut.frame == hits[i].frame and cut.attack == hits[i].attack
+      }
+    }
+
+    invariant every i in 0..index {
+      if is_kept[i] {
+        any cut in cuts { cut.frame == hits[i].frame }
+      }
+    }
+
     if is_kept[index] { cuts.push(cut_for(hit, strongest.rise)) }
   }
 
@@ -37,8 +69,38 @@ pub fn rank(take hits: List<Hit>, gap: Int) -> List<Cut> {
 // Goes from the strongest hit to the weakest, and keeps each one that isn't too close to one that
 // was kept. At most two kept hits are close to any other, so this is linear after the sort.
 fn choose(hits: [Hit], gap: Int) -> List<Bool> {
+  proved require gap >= 1
+  proved require every j in 0..hits.size {
+    every i in 0..j { hits[i].frame <= hits[j].frame }
+  }
+
+  claim result.size == hits.size
+  claim every j in 0..hits.size {
+    every i in 0..j {
+      if result[i] and result[j] { are_clear(hits, i, j, gap) }
+    }
+  }
+
+  claim every i in 0..hits.size {
+    any k in 0..hits.size { result[k] and not are_clear(hits, i, k, gap) }
+  }
+
   var is_kept = List.filled(hits.size, false), is_crowded = List.filled(hits.size, false)
-  for index in List.filled_by(hits.size, i => i).sorted_by(i => -hits[i].rise) {
+  order = List.filled_by(hits.size, i => i).sorted_by(i => -hits[i].rise)
+  for done, index in order {
+    invariant is_kept.size == hits.size and is_crowded.size == hits.size
+    invariant every i in 0..hits.size {
+      is_crowded[i] == any k in 0..hits.size { is_kept[k] and not are_clear(hits, i, k, gap) }
+    }
+
+    invariant every j in 0..hits.size {
+      every i in 0..j {
+        if is_kept[i] and is_kept[j] { are_clear(hits, i, j, gap) }
+      }
+    }
+
+    invariant every i in order[..done] { is_crowded[i] }
+
     if is_crowded[index] { continue }
 
     is_kept[index] = true
@@ -49,6 +111,10 @@ fn choose(hits: [Hit], gap: Int) -> List<Bool> {
   }
 
   is_kept
+}
+
+spec fn are_clear(hits: [Hit], a: Int, b: Int, gap: Int) -> Bool {
+  (hits[a].frame - hits[b].frame).abs() >= gap
 }
 
 fn cut_for(hit: Hit, strongest_rise: F32) -> Cut {

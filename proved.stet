@@ -1,0 +1,71 @@
+// The package's rules, stated with only the calls that its users make. This file is only here for
+// its proofs, and users can't import it.
+
+import ./slicer { Analysis, Options, Recording, Sensitivity }
+
+// Playing the slices in order gives back every sample.
+pub fn play_slices(recording: Recording, options: Options, sensitivity: Sensitivity) -> List<F32> {
+  claim identical(result, recording.samples)
+
+  slices = slicer.analyze(recording, options).slices(sensitivity)
+  var played = List<F32>()
+  for index, slice in slices {
+    invariant identical(
+      played,
+      recording.samples[
+        ..(if index == 0 { 0 } else { slices[index - 1].end }) * recording.channels
+      ],
+    )
+
+    played.extend(recording.between(slice.start, slice.end))
+  }
+
+  played
+}
+
+pub proof fn raising_the_sensitivity_keeps_every_cut(
+  analysis: Analysis,
+  low: Sensitivity,
+  high: Sensitivity,
+) {
+  require low <= high
+
+  claim every cut in analysis.cuts(low) {
+    any kept in analysis.cuts(high) { identical(kept, cut) }
+  }
+}
+
+pub fn cuts_keep_the_gap(
+  recording: Recording,
+  options: Options,
+  sensitivity: Sensitivity,
+) -> List<slicer.Cut> {
+  claim every j in 0..result.size {
+    every i in 0..j {
+      (result[j].frame - result[i].frame) * 1_000_000
+        >= options.min_gap.micros() * recording.sample_rate
+    }
+  }
+
+  slicer.analyze(recording, options).cuts(sensitivity)
+}
+
+// A silent recording has no cuts. In any other, sound follows each cut within 34 ms, so a silent
+// stretch has none either, apart from the lead-up to the hit that ends it.
+pub fn silence_gets_no_cuts(
+  recording: Recording,
+  options: Options,
+  sensitivity: Sensitivity,
+) -> List<slicer.Cut> {
+  claim if recording.samples.all(sample => sample.abs() <= options.silence) { result.is_empty() }
+  claim every cut in result {
+    any i in 0..recording.samples.size {
+      recording.samples[i].abs() > options.silence
+        and cut.frame * recording.channels
+          <= i
+          < (cut.frame + 34 * recording.sample_rate / 1000) * recording.channels
+    }
+  }
+
+  slicer.analyze(recording, options).cuts(sensitivity)
+}
