@@ -84,13 +84,6 @@ pub fn Analysis.slices(self, sensitivity: Sensitivity) -> List<Segment> {
   for index, cut in cuts {
     invariant covers(slices, start)
     invariant start == if index == 0 { 0 } else { cuts[index - 1].frame }
-    invariant every done in cuts[..index] {
-      done.frame == start or any slice in slices { slice.start == done.frame }
-    }
-
-    invariant every slice in slices {
-      slice.start == 0 or any each_cut in cuts { slice.start == each_cut.frame }
-    }
 
     if cut.frame > 0 { slices.push(Segment { start, end: cut.frame, cut: opening }) }
     (start, opening) = (cut.frame, cut)

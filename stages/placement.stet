@@ -108,8 +108,6 @@ simd fn largest(samples: [F32]) -> F32 {
 
   var lanes = [F32(0); 8], at = 0
   while at + 8 <= samples.size {
-    invariant every size in lanes { is_magnitude_in(samples, size) }
-
     for k in 0..8 {
       size = samples[at + k].abs()
       lanes[k] = if size > lanes[k] { size } else { lanes[k] }

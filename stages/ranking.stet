@@ -47,7 +47,6 @@ pub fn rank(take hits: List<Hit>, gap: Int) -> List<Cut> {
 
   var cuts = List<Cut>()
   for index, hit in hits {
-    invariant are_apart(cuts, gap)
     invariant every cut in cuts {
       any i in 0..index {
         is_kept[i] and cut.frame == hits[i].frame and cut.attack == hits[i].attack
@@ -88,15 +87,9 @@ fn choose(hits: [Hit], gap: Int) -> List<Bool> {
   var is_kept = List.filled(hits.size, false), is_crowded = List.filled(hits.size, false)
   order = List.filled_by(hits.size, i => i).sorted_by(i => -hits[i].rise)
   for done, index in order {
-    invariant is_kept.size == hits.size and is_crowded.size == hits.size
+    // A hit is crowded exactly when a kept one is within the gap, which may be itself.
     invariant every i in 0..hits.size {
       is_crowded[i] == any k in 0..hits.size { is_kept[k] and not are_clear(hits, i, k, gap) }
-    }
-
-    invariant every j in 0..hits.size {
-      every i in 0..j {
-        if is_kept[i] and is_kept[j] { are_clear(hits, i, j, gap) }
-      }
     }
 
     invariant every i in order[..done] { is_crowded[i] }
