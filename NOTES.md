@@ -11,3 +11,15 @@
 4. Silence gets no cuts.
 5. Each hit gets one cut, at a quiet point just before its attack.
 6. A loop that's played in time gets a grid that its hits fall on.
+
+## Other rules
+- Rises that are less than about 24 ms apart are one hit, whatever the minimum gap, so a tight flam stays in one slice.
+- Of two hits within the minimum gap, the stronger gets the cut. The earlier wins a tie.
+- Strength is relative to the recording's strongest hit, which appears at sensitivity 1.
+- Sound that's already playing when the recording starts counts as a hit at its start. A constant offset doesn't.
+- The click of a sound that stops dead isn't a hit. Nor is a rise in a recording's last 10 ms, unless it's at least twice as loud as what came before.
+- Channels are measured separately, so a hit counts even if it's in only one, or they're out of phase.
+- The grid is fitted to all the cuts, and doesn't change with the sensitivity.
+- Beat 0 is the beat that the first hit belongs to. The grid doesn't look for bar lines.
+- If both ends of the recording are on beats, the tempo comes from its length.
+- A swung sixteenth is reported as a late one, by its offset.
