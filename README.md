@@ -53,13 +53,13 @@ Each stage is a module in stages/.
 4. **ranking** enforces the minimum gap once, strongest hit first, so the slider only picks from a fixed list.
 5. **pulse** searches for the tempo, and **grid** fits it to all the hits.
 
-On one core of a Xeon with AVX2, 8 seconds of 48 kHz stereo takes about 5 ms to analyze, and an hour takes 2.5 s. The grid takes 1 to 3 ms, and moving the slider on a loop takes a few microseconds. test/long_recording.stet measures these.
+On one core of a Xeon with AVX2, 8 seconds of 48 kHz stereo takes about 5 ms to analyze, and an hour takes 2.5 s. The grid takes 1 to 3 ms, and moving the slider on a loop takes a few microseconds. To measure these, build test/long_recording.stet as you would the demo.
 
 ## What's proved
 These hold for every recording, options and sensitivity, whenever the calls return (proved.stet, and the claims in slicer.stet and stages/).
 - Playing the slices in order gives back every sample exactly. The slices start at frame 0 and at the cuts, and none is empty.
 - Raising the sensitivity keeps every cut that was there, unchanged.
-- No two cuts are closer than the minimum gap. A hit that was found only loses its cut to another cut within the gap.
+- No two cuts are closer than the minimum gap. The ranking stage only drops a hit that has a cut within the gap that it's given.
 - A recording with no sample above the silence level has no cuts. In any other, such a sample follows each cut within 34 ms.
 - A cut is at its `attack`, or at most 10 ms before it.
 

@@ -69,3 +69,13 @@ pub fn silence_gets_no_cuts(
 
   slicer.analyze(recording, options).cuts(sensitivity)
 }
+
+pub fn cuts_are_just_before_their_attacks(
+  recording: Recording,
+  options: Options,
+  sensitivity: Sensitivity,
+) -> List<slicer.Cut> {
+  claim every cut in result { 0 <= (cut.attack - cut.frame) * 100 <= recording.sample_rate }
+
+  slicer.analyze(recording, options).cuts(sensitivity)
+}

@@ -20,7 +20,7 @@ pub type Grid {
   // This is 4 for sixteenths, or 3 for triplets.
   pub readonly steps_per_beat: Int,
   // The share of the hits' strength that's within a fifth of a step of the grid. Random hits get
-  // about 0.4, and hits that are played in time get nearly 1.
+  // about 0.4, and hits that are played in time get nearly 1, or less with heavy swing.
   pub readonly confidence: F64,
   // The length in beats, if the recording starts and ends on a beat.
   pub readonly loop_beats: Int?,

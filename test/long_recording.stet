@@ -1,5 +1,5 @@
-// Slices a short loop and an hour of stereo with the optimized build, checks the answers, and
-// prints how long each step took.
+// Slices a short loop and an hour of stereo, checks the answers, and prints how long each step
+// took. The times only mean something in an optimized build.
 
 import slicer
 import ../demo/kit
