@@ -9,7 +9,7 @@ pub const size = 1010
 
 const rates = [44_100, 48_000, 96_000]
 
-// In turn, these are played on a beat and between beats.
+// A hit's drum is drawn from one of these.
 const on_beat: [Drum] = [:kick, :snare, :kick, :snare, :kick, :snare, :sub, :crash]
 const off_beat: [Drum] = [:hat, :hat, :hat, :shaker, :snare, :kick, :tom]
 
@@ -41,7 +41,7 @@ pub fn Studio.record(self, index: Size, edit sound: Sound) {
 
   sound.samples.clear()
   sound.samples.reserve(frames * sound.channels)
-  while sound.samples.size < frames * sound.channels {
+  for _ in 0..(frames * sound.channels).ceil_div(@noise.size) {
     sound.samples.extend(@noise.first_items(frames * sound.channels - sound.samples.size))
   }
 
@@ -62,7 +62,12 @@ pub fn Studio.record(self, index: Size, edit sound: Sound) {
       mix_mono(edit sound.samples[frame..], hit, F32(gain))
     } else {
       pan = 0.6 * rng.float() - 0.3
-      mix_stereo(edit sound.samples[2 * frame..], hit, F32(gain * (1.0 - pan)), F32(gain * (1.0 + pan)))
+      mix_stereo(
+        edit sound.samples[2 * frame..],
+        hit,
+        F32(gain * (1.0 - pan)),
+        F32(gain * (1.0 + pan)),
+      )
     }
   }
 }

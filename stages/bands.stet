@@ -1,10 +1,10 @@
 // Splits a recording into frequency bands, and measures the power in each, hop by hop.
 //
 // A filter has to run a sample at a time, so the bands run side by side instead, one in each lane
-// of a vector.
+// of a vector. So do two channels.
 
 import math { tau }
-import ./recording { Recording, SampleRate }
+import ./recording { Recording, SampleRate, max_sample_rate }
 
 pub const band_count = 8
 
@@ -24,22 +24,54 @@ const bias: F32 = 1.0e-15
 // is b * b, which is applied once for both passes.
 type Filters { gain: Bands, feedback1: Bands, feedback2: Bands }
 
-// Returns the number of frames in a hop, which is about a millisecond.
-pub fn hop_size(sample_rate: SampleRate) -> Int { sample_rate / 1000 }
+// The number of frames in a hop, which is about a millisecond.
+pub type HopSize = Int where 1 <= it <= max_hop_size
 
-// Returns each hop's mean square in each band. The channels are filtered separately and then
-// averaged, since mixing them first would lose a hit whose channels are out of phase.
+const max_hop_size = max_sample_rate / 1000
+
+pub fn hop_size(sample_rate: SampleRate) -> HopSize { sample_rate / 1000 }
+
+// The last hop may be short.
+pub fn hop_count(recording: Recording) -> Size {
+  recording.frames.ceil_div(hop_size(recording.sample_rate))
+}
+
 pub fn powers(recording: Recording) -> List<Bands> {
-  filters = Filters.new(recording.sample_rate)
-  hop = hop_size(recording.sample_rate)
-  var rows = List.filled(recording.frames.ceil_div(hop), [F32(0); band_count])
-  if recording.frames == 0 { return rows }
+  var rows = List.filled(hop_count(recording), [F32(0); band_count])
+  var meter = Meter.new(recording)
+  meter.measure(edit rows)
+  rows
+}
 
-  for channel in 0..recording.channels {
-    add_channel(recording.samples[channel..], recording.channels, hop, filters, edit rows)
+// Goes through a recording from its start, any number of hops at a time.
+pub type Meter {
+  recording: Recording,
+  filters: Filters,
+  frame: Size = 0,
+  // The filters of each pair of channels, and of the last channel if their number is odd.
+  pairs: List<Bank<2>> = [],
+  single: List<Bank<1>> = [],
+}
+
+pub fn Meter.new(recording: Recording) -> Meter {
+  Meter { recording, filters: Filters.new(recording.sample_rate) }
+}
+
+// Sets each row to the next hop's mean square in each band. The channels are filtered separately
+// and then averaged, since mixing them first would lose a hit whose channels are out of phase.
+pub fn Meter.measure(edit self, edit rows: [Bands]) {
+  if rows.is_empty() { return }
+
+  channels = @recording.channels
+  for pair in 0..channels / 2 {
+    add_channels(edit @pairs, pair, @recording, 2 * pair, @frame, @filters, edit rows)
   }
 
-  rows
+  if channels % 2 == 1 {
+    add_channels(edit @single, 0, @recording, channels - 1, @frame, @filters, edit rows)
+  }
+
+  @frame += rows.size * hop_size(@recording.sample_rate)
 }
 
 fn Filters.new(sample_rate: SampleRate) -> Filters {
@@ -56,36 +88,134 @@ fn Filters.new(sample_rate: SampleRate) -> Filters {
   filters
 }
 
-// Filters every `stride`th sample, and adds its share of the power to each row.
-simd fn add_channel(samples: [F32], stride: Size, hop: Size, filters: Filters, edit rows: [Bands]) {
-  require samples.size > 0, stride > 0
+// The state of n channels' filters between calls of `add_channels`.
+type Bank<n> { stations: [[F32; band_count * n]; 8] = [[0; band_count * n]; 8] }
 
-  gain = filters.gain
-  feedback1 = filters.feedback1
-  feedback2 = filters.feedback2
-  share = 1.0 / F32(hop * stride)
+// How many steps it takes a frame to get to these stations.
+const steps_to_z_input = 4
+const steps_to_z1 = 6
 
-  // The input is taken to have always been at its first value, so that an offset isn't a click.
-  var x1 = samples[0], x2 = samples[0], at: Size = 0
-  var y1 = [F32(0); band_count], y2 = [F32(0); band_count]
-  var z1 = [F32(0); band_count], z2 = [F32(0); band_count]
-  for edit row in rows {
-    var energy = [F32(0); band_count]
-    end = min(at + hop * stride, samples.size)
-    while at < end {
-      x = samples[at]
-      change = x - x2 + bias
-      for k in 0..band_count {
-        // The newest output comes in last, so a sample waits for only one multiply-add.
-        y = y1[k].mul_add(feedback1[k], y2[k].mul_add(feedback2[k], change * gain[k]))
-        z = z1[k].mul_add(feedback1[k], z2[k].mul_add(feedback2[k], y - y2[k] + bias))
-        (y2[k], y1[k], z2[k], z1[k]) = (y1[k], y, z1[k], z)
-        energy[k] = z.mul_add(z, energy[k])
-      }
+// Filters n channels from `channel` on, starting at frame `start`, and adds their share of the
+// power to each row. Channel 0 replaces what was there. A band's channels are in neighboring lanes.
+//
+// This works like an assembly line. A step does one operation for each of several frames, and moves
+// each on to the next station, so the processor seldom has to wait for a result. The stations are
+// variables, since they don't stay in registers as parts of a record or an array.
+simd fn add_channels<n>(
+  edit banks: List<Bank<n>>,
+  index: Size,
+  recording: Recording,
+  channel: Size,
+  start: Size,
+  filters: Filters,
+  edit rows: [Bands],
+) {
+  hop = hop_size(recording.sample_rate)
+  share = 1.0 / F32(hop * recording.channels)
+  gain = spread<n>(filters.gain)
+  feedback1 = spread<n>(filters.feedback1)
+  feedback2 = spread<n>(filters.feedback2)
 
-      (x2, x1, at) = (x1, x, at + stride)
+  // `y` is the first pass and `z` is the second. `y1` is the newest output, and `y2` the one
+  // before.
+  saved = if start > 0 { banks[index].stations } else { Bank<n> {}.stations }
+  var y_input = copy saved[0], y_partial = copy saved[1], y1 = copy saved[2], y2 = copy saved[3]
+  var y_change = copy saved[4], z_input = copy saved[5]
+  var z_partial = copy saved[6], z1 = copy saved[7]
+  var changes = [F32(0); max_hop_size * n * n]
+  var next_frame: Size = if start > 0 { start + steps_to_z1 } else { 0 }
+
+  // Before a recording's first row, two short runs fill the line.
+  for row in (if start > 0 { 0 } else { -2 })..rows.size {
+    count: HopSize = match row {
+      -2 => steps_to_z_input
+      -1 => steps_to_z1 - steps_to_z_input
+      else => min(hop, recording.frames + steps_to_z1 - next_frame)
     }
 
-    for k in 0..band_count { row[k] += energy[k] * share }
+    load_changes<n>(recording, channel, next_frame, count, edit changes)
+    next_frame += count
+
+    var energy = [F32(0); band_count * n]
+    for i in 0..count {
+      for k in 0..band_count * n {
+        y = y1[k].mul_add(feedback1[k], y_partial[k])
+        z = z1[k].mul_add(feedback1[k], z_partial[k])
+        y_partial[k] = y1[k].mul_add(feedback2[k], y_input[k])
+        z_partial[k] = z1[k].mul_add(feedback2[k], z_input[k])
+        energy[k] = z1[k].mul_add(z1[k], energy[k])
+        z_input[k] = y_change[k] + bias
+        y_change[k] = y - y2[k]
+        y_input[k] = changes[i * n * n + k % (n * n)] * gain[k]
+        (y2[k], y1[k], z1[k]) = (y1[k], y, z)
+      }
+    }
+
+    if row >= 0 {
+      var power = [F32(0); band_count]
+      if channel > 0 { power = rows[row] }
+      for c in 0..n {
+        for k in 0..band_count { power[k] += energy[k * n + c] * share }
+      }
+
+      rows[row] = power
+    } else if row == -2 {
+      // The second pass has only had the bias so far, and has to be at rest for frame 0.
+      for k in 0..band_count * n { (z_partial[k], z1[k]) = (0.0, 0.0) }
+    }
+  }
+
+  // A short recording with very many channels would have more in its banks than in its samples.
+  if next_frame == recording.frames + steps_to_z1 { return }
+
+  bank = Bank<n> { stations: [y_input, y_partial, y1, y2, y_change, z_input, z_partial, z1] }
+  if start > 0 { banks[index] = bank } else { banks.push(bank) }
+}
+
+inline fn spread<n>(numbers: Bands) -> [F32; band_count * n] {
+  var lanes = [F32(0); band_count * n]
+  for k in 0..band_count * n { lanes[k] = numbers[k / n] }
+  lanes
+}
+
+// In samples. The processor doesn't fetch ahead across a page by itself.
+const prefetch_distance = 1024
+
+// Works out x[i] - x[i - 2] + bias for `count` frames of n channels. A frame's changes are stored n
+// times over, since four numbers can be spread across a vector as they're loaded, and two can't.
+inline fn load_changes<n>(
+  recording: Recording,
+  channel: Size,
+  start: Size,
+  count: HopSize,
+  edit changes: [F32; max_hop_size * n * n],
+) {
+  (samples, channels) = (recording.samples, recording.channels)
+  vectors = (count + 7) / 8
+  if channels == n and 2 <= start <= recording.frames - 8 * vectors {
+    window = samples[(start - 2) * n..(start + 8 * vectors) * n]
+    for vector in 0..vectors {
+      at = vector * 8 * n
+      window.prefetch(at + prefetch_distance)
+
+      var change = [F32(0); 8 * n]
+      for k in 0..8 * n { change[k] = window[at + 2 * n + k] - window[at + k] + bias }
+      for half in 0..n {
+        for k in 0..8 * n {
+          changes[(at + 8 * half) * n + k] = change[8 * half + k / (n * n) * n + k % n]
+        }
+      }
+    }
+
+    return
+  }
+
+  // The input is taken to have always been at its first value, so that an offset isn't a click.
+  // Nothing that follows its last frame gets to the end of the line.
+  for i in 0..min(count, recording.frames - start) {
+    (now, before) = ((start + i) * channels + channel, max(start + i - 2, 0) * channels + channel)
+    for k in 0..n * n {
+      changes[i * n * n + k] = samples[now + k % n] - samples[before + k % n] + bias
+    }
   }
 }

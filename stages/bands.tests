@@ -35,9 +35,32 @@ fn resonate(input: [F32], filters: Filters, band: Int) -> List<F32> {
 
 test "the vector filters agree with the plain ones" (seed: u32, frames: u8, rate: SampleRate) {
   var rng = random.new(seed)
-  channels = rng.below(3) + 1
+  channels = rng.below(5) + 1
   samples = List.filled_by(Int(frames) * channels, _ => F32(rng.float() * 2.0 - 1.0))
   recording = Recording.new(samples, channels, rate)
+  expect powers(recording) == plain_powers(recording)
+}
+
+test "the powers are the same however many hops are measured at a time" (seed: u32, frames: u8) {
+  var rng = random.new(seed)
+  channels = rng.between(1, 5)
+  samples = List.filled_by(Int(frames) * channels, _ => F32(rng.float() * 2.0 - 1.0))
+  recording = Recording.new(samples, channels, rng.between(1000, 20_000))
+
+  var rows = List.filled(hop_count(recording), [F32(9); band_count])
+  var meter = Meter.new(recording), done = 0
+  while done < rows.size {
+    end = min(done + rng.below(4), rows.size)
+    meter.measure(edit rows[done..end])
+    done = end
+  }
+
+  expect rows == plain_powers(recording)
+}
+
+test "they also agree on sound that's as faint as the bias" {
+  samples = List.filled_by(240, i => F32(i % 7) * bias)
+  recording = Recording.new(samples, each(1, 2), each(1000, 44_100))
   expect powers(recording) == plain_powers(recording)
 }
 

@@ -3,7 +3,7 @@
 // The analysis steps through the sound a millisecond at a time, which has to hold a frame. Above
 // the upper limit, 32-bit floats are too coarse for the filter of the lowest band.
 const min_sample_rate = 1000
-const max_sample_rate = 384_000
+pub const max_sample_rate = 384_000
 
 // This is 180 dB over full scale. A much larger sample would overflow when its energy is added up.
 const max_sample: F32 = 1.0e9
