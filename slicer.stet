@@ -5,13 +5,12 @@
 
 pub module
 
-import ./stages/bands
 import ./stages/grid
-import ./stages/onsets
 import ./stages/placement
 import ./stages/pulse
 import ./stages/ranking
 import ./stages/recording as sound
+import ./stages/scan
 
 pub type Recording = sound.Recording
 pub type SampleRate = sound.SampleRate
@@ -45,12 +44,11 @@ pub data Segment { start: Size, end: Size, cut: Cut? }
 pub fn analyze(recording: Recording, options: Options = Options {}) -> Analysis {
   claim result.frames == recording.frames
   claim ranking.are_apart(result.all_cuts, recording.frames_in(options.min_gap))
-  claim every cut in result.all_cuts {
+  tested claim every cut in result.all_cuts {
     placement.is_well_placed(recording, cut.frame, cut.attack, options.silence)
   }
 
-  found = onsets.find(bands.powers(recording), options.silence)
-  hits = found.filter_map(onset => placement.place(recording, onset, options.silence))
+  hits = scan.find_hits(recording, options.silence)
   all_cuts = ranking.rank(hits, recording.frames_in(options.min_gap))
   Analysis { frames: recording.frames, sample_rate: recording.sample_rate, all_cuts }
 }

@@ -17,12 +17,12 @@ const quality = 0.9
 
 // This is added to each filter's input, 300 dB below full scale. Without it, the filters would
 // decay into subnormal numbers during silence, which are many times slower to compute with.
-const bias: F32 = 1.0e-15
+pub const bias: F32 = 1.0e-15
 
 // Each band goes through the same band-pass biquad twice, for slopes of 12 dB an octave. The
 // biquad is y[n] = b * (x[n] - x[n - 2]) + feedback1 * y[n - 1] + feedback2 * y[n - 2], and `gain`
 // is b * b, which is applied once for both passes.
-type Filters { gain: Bands, feedback1: Bands, feedback2: Bands }
+pub data Filters { gain: Bands, feedback1: Bands, feedback2: Bands }
 
 // The number of frames in a hop, which is about a millisecond.
 pub type HopSize = Int where 1 <= it <= max_hop_size
@@ -34,13 +34,6 @@ pub fn hop_size(sample_rate: SampleRate) -> HopSize { sample_rate / 1000 }
 // The last hop may be short.
 pub fn hop_count(recording: Recording) -> Size {
   recording.frames.ceil_div(hop_size(recording.sample_rate))
-}
-
-pub fn powers(recording: Recording) -> List<Bands> {
-  var rows = List.filled(hop_count(recording), [F32(0); band_count])
-  var meter = Meter.new(recording)
-  meter.measure(edit rows)
-  rows
 }
 
 // Goes through a recording from its start, any number of hops at a time.
@@ -74,7 +67,7 @@ pub fn Meter.measure(edit self, edit rows: [Bands]) {
   @frame += rows.size * hop_size(@recording.sample_rate)
 }
 
-fn Filters.new(sample_rate: SampleRate) -> Filters {
+pub fn Filters.new(sample_rate: SampleRate) -> Filters {
   var filters = Filters { gain: [0; 8], feedback1: [0; 8], feedback2: [0; 8] }
   for band, center in centers {
     // A band that the sample rate can't hold moves down to just below the Nyquist frequency.

@@ -1,36 +1,11 @@
 import random
+import ../plain/plain_bands
 
-// Filters one band of one channel at a time, in the same order of operations as the vector code.
-fn plain_powers(recording: Recording) -> List<Bands> {
-  filters = Filters.new(recording.sample_rate)
-  hop = recording.sample_rate / 1000
-  var rows = List.filled(recording.frames.ceil_div(hop), [F32(0); band_count])
-  for channel in 0..recording.channels {
-    input = List.filled_by(recording.frames, i => recording.between(i, i + 1)[channel])
-    for band in 0..band_count {
-      changes = List.filled_by(input.size, i => input[i] - input[max(i - 2, 0)])
-      once = resonate(changes.map(x => (x + bias) * filters.gain[band]), filters, band)
-      again = List.filled_by(once.size, i => once[i] - (once.get(i - 2) else 0.0) + bias)
-      twice = resonate(again, filters, band)
-      for index, edit row in rows {
-        var energy: F32 = 0.0
-        for z in twice[index * hop..].first_items(hop) { energy = z.mul_add(z, energy) }
-        row[band] += energy * (1.0 / F32(hop * recording.channels))
-      }
-    }
-  }
-
+fn powers(recording: Recording) -> List<Bands> {
+  var rows = List.filled(hop_count(recording), [F32(0); band_count])
+  var meter = Meter.new(recording)
+  meter.measure(edit rows)
   rows
-}
-
-fn resonate(input: [F32], filters: Filters, band: Int) -> List<F32> {
-  var output = List<F32>()
-  for i, x in input {
-    older = (output.get(i - 2) else 0.0).mul_add(filters.feedback2[band], x)
-    output.push((output.get(i - 1) else 0.0).mul_add(filters.feedback1[band], older))
-  }
-
-  output
 }
 
 test "the vector filters agree with the plain ones" (seed: u32, frames: u8, rate: SampleRate) {
@@ -38,7 +13,7 @@ test "the vector filters agree with the plain ones" (seed: u32, frames: u8, rate
   channels = rng.below(5) + 1
   samples = List.filled_by(Int(frames) * channels, _ => F32(rng.float() * 2.0 - 1.0))
   recording = Recording.new(samples, channels, rate)
-  expect powers(recording) == plain_powers(recording)
+  expect powers(recording) == plain_bands.powers(recording)
 }
 
 test "the powers are the same however many hops are measured at a time" (seed: u32, frames: u8) {
@@ -55,13 +30,13 @@ test "the powers are the same however many hops are measured at a time" (seed: u
     done = end
   }
 
-  expect rows == plain_powers(recording)
+  expect rows == plain_bands.powers(recording)
 }
 
 test "they also agree on sound that's as faint as the bias" {
   samples = List.filled_by(240, i => F32(i % 7) * bias)
   recording = Recording.new(samples, each(1, 2), each(1000, 44_100))
-  expect powers(recording) == plain_powers(recording)
+  expect powers(recording) == plain_bands.powers(recording)
 }
 
 // Returns a band's mean power over the second tenth of a second, once its filter has settled.

@@ -1,6 +1,7 @@
 // Finds the hops where the sound rises suddenly. All times here are in hops, of about a
 // millisecond, and each step of a window works on all the bands at once.
 
+import masks
 import math
 import ./bands { Bands, band_count }
 
@@ -31,22 +32,190 @@ pub const attack_length = 24
 // `rise` is how far the hit's peak is above the threshold, so it's always positive.
 pub data Onset { hop: Size, rise: F32 }
 
-// Returns the onsets in order. A band is ignored while it's well below the amplitude `silence`.
-pub fn find(take rows: List<Bands>, silence: F32) -> List<Onset> {
-  to_levels(edit rows)
-  curves = measure(rows, (silence / 2.0).sqrt())
+// Takes a recording's powers a piece at a time, and keeps only as much of the past as it needs.
+pub type Detector {
+  silent_level: F32,
+  // The latest powers and levels, oldest first. What's before the recording counts as silence.
+  powers: [Bands; smoothing - 1] = [[0; band_count]; smoothing - 1],
+  levels: List<Bands> = List.filled(lag + memory, [F32(0); band_count]),
+  // For each hop from `first_hop` on, how far its bands have risen in all, and what it adds to the
+  // thresholds around it. The first `judged` of them have been compared with their thresholds.
+  rises: List<F32> = [],
+  weights: List<F32> = [],
+  first_hop: Size = 0,
+  judged: Size = 0,
+  // The onset of the latest run of hops that's above the threshold, and the hop after that run.
+  run: Onset? = none,
+  run_end: Size = 0,
+  // The onset before that, which the run may still become a part of.
+  last: Onset? = none,
+}
 
-  var onsets = List<Onset>()
-  for peak in curves.peaks() {
-    onset = Onset { hop: curves.foot_of(peak.hop), rise: peak.rise }
-    if edit onsets.last() is some(last) and onset.hop - last.hop < attack_length {
-      last = merged(last, onset)
-    } else {
-      onsets.push(onset)
+// A band is ignored while it's well below the amplitude `silence`.
+pub fn Detector.new(silence: F32) -> Detector { Detector { silent_level: (silence / 2.0).sqrt() } }
+
+// Takes the next hops' powers, and returns in order the onsets that nothing later can change.
+pub fn Detector.add(edit self, powers: [Bands]) -> List<Onset> {
+  forgotten = max(@judged - max(reach, attack_length), 0)
+  @rises.remove_range(0, forgotten)
+  @weights.remove_range(0, forgotten)
+  (@first_hop, @judged) = (@first_hop + forgotten, @judged - forgotten)
+
+  kept = @rises.size
+  @rises.grow_by(powers.size, 0.0)
+  @weights.grow_by(powers.size, 0.0)
+  @levels.grow_to(lag + memory + powers.size, [0; band_count])
+  edit levels = @levels[..lag + memory + powers.size]
+  measure(
+    powers,
+    @silent_level,
+    edit @powers,
+    edit levels,
+    edit @rises[kept..],
+    edit @weights[kept..],
+  )
+  levels.copy_items(powers.size, 0, lag + memory)
+
+  @judge_until(max(@rises.size - reach, 0))
+}
+
+// Returns the rest of the onsets, once the recording has ended.
+pub fn Detector.finish(take self) -> List<Onset> {
+  var onsets = @judge_until(@rises.size)
+  @end_run(edit onsets)
+  if @last is some(last) { onsets.push(last) }
+  onsets
+}
+
+// Works out a level, a rise and a weight for each of `powers`. `levels` begins with earlier ones.
+//
+// A level is the fourth root of the recent mean power. That's close to how loud it sounds, and
+// unlike a logarithm it doesn't make a faint tick after silence into the largest rise of all.
+simd fn measure(
+  powers: [Bands],
+  silent_level: F32,
+  edit recent: [Bands; smoothing - 1],
+  edit levels: [Bands],
+  edit rises: [F32],
+  edit weights: [F32],
+) {
+  require levels.size == lag + memory + powers.size
+  require rises.size == powers.size, weights.size == powers.size
+
+  var oldest = copy recent[0], older = copy recent[1], newer = copy recent[2]
+  for hop, power in powers {
+    for k in 0..band_count {
+      mean = (oldest[k] + older[k] + newer[k] + power[k]) / F32(smoothing)
+      levels[lag + memory + hop][k] = mean.sqrt().sqrt()
+      (oldest[k], older[k], newer[k]) = (older[k], newer[k], power[k])
     }
   }
 
+  recent = [oldest, older, newer]
+
+  // The hops go in groups of `memory`. What each remembers is then the end of one group of levels
+  // and the start of the next, so its loudest level takes three comparisons.
+  var loudest_from = [[F32(0); band_count]; memory]
+  for group in 0..powers.size by memory {
+    var running = [F32(0); band_count]
+    for i in reverse 0..memory {
+      for k in 0..band_count { running[k] = larger(running[k], levels[group + i][k]) }
+      loudest_from[i] = running
+    }
+
+    running = [0; band_count]
+    for hop in group..min(group + memory, powers.size) {
+      var level = [F32(0); band_count], rise = [F32(0); band_count]
+      for k in 0..band_count {
+        level[k] = levels[lag + memory + hop][k]
+        above = level[k] - margins[k] * larger(running[k], loudest_from[hop - group][k])
+        rise[k] = if level[k] > silent_level { larger(above, 0.0) } else { 0.0 }
+        running[k] = larger(running[k], levels[memory + hop][k])
+      }
+
+      (total_rise, loudness) = totals_of(rise, level)
+      (rises[hop], weights[hop]) = (total_rise, total_rise + loudness_share * loudness)
+    }
+  }
+}
+
+// This is one instruction, unlike `max`, which has to look for a NaN.
+inline fn larger(a: F32, b: F32) -> F32 {
+  if a > b { a } else { b }
+}
+
+// Folds two rows in half three times, in the two halves of one vector.
+inline fn totals_of(a: Bands, b: Bands) -> (F32, F32) {
+  var low = [F32(0); 8]
+  var high = [F32(0); 8]
+  var fours = [F32(0); 8]
+  var twos = [F32(0); 8]
+  var ones = [F32(0); 8]
+  for k in 0..8 {
+    low[k] = if k < 4 { a[k % 4] } else { b[k % 4] }
+  }
+
+  for k in 0..8 {
+    high[k] = if k < 4 { a[k % 4 + 4] } else { b[k % 4 + 4] }
+  }
+
+  for k in 0..8 { fours[k] = low[k] + high[k] }
+  for k in 0..8 { twos[k] = fours[k] + fours[k ^ 2] }
+  for k in 0..8 { ones[k] = twos[k] + twos[k ^ 1] }
+  (ones[0], ones[4])
+}
+
+// Most hops have no rise at all, and so need no threshold. They're passed over 32 at a time.
+simd fn Detector.judge_until(edit self, end: Size) -> List<Onset> {
+  var onsets = List<Onset>()
+  for start in @judged..end by 32 {
+    var rising = positive_bits(@rises[start..min(start + 32, end)])
+    while rising != 0 {
+      index = start + masks.first_set_bit(rising)
+      excess = @rises[index] - @threshold(index)
+      if excess > 0.0 { @extend_run(index, excess, edit onsets) }
+      rising = masks.clear_first_set_bit(rising)
+    }
+  }
+
+  @judged = end
   onsets
+}
+
+inline fn positive_bits(numbers: [F32]) -> u64 {
+  require numbers.size <= 32
+
+  if numbers.size == 32 { return masks.bitmask_x32(k => numbers[k] > 0.0) }
+
+  var bits: u64 = 0
+  for k, number in numbers { bits |= u64(number > 0.0) << k }
+  bits
+}
+
+// What's outside the recording counts as silence.
+inline fn Detector.threshold(self, index: Size) -> F32 {
+  window = @weights[max(index - reach, 0)..min(index + reach + 1, @weights.size)]
+  math.sum(window) / F32(2 * reach + 1)
+}
+
+// Notes a hop that's `excess` above its threshold. A run's onset is the foot of its highest point.
+fn Detector.extend_run(edit self, index: Size, excess: F32, edit onsets: List<Onset>) {
+  hop = @first_hop + index
+  if hop != @run_end { @end_run(edit onsets) }
+  if excess > (@run?.rise else 0.0) {
+    @run = Onset { hop: @first_hop + @foot_of(index), rise: excess }
+  }
+
+  @run_end = hop + 1
+}
+
+fn Detector.end_run(edit self, edit onsets: List<Onset>) {
+  onset = @run.take() else return
+  if @last is some(last) and onset.hop - last.hop < attack_length {
+    @last = merged(last, onset)
+  } else if replace(edit @last, onset) is some(last) {
+    onsets.push(last)
+  }
 }
 
 // Two parts of one hit begin with the first, unless that's too faint to be part of the attack.
@@ -55,77 +224,8 @@ fn merged(first: Onset, second: Onset) -> Onset {
   Onset { hop: first.hop, rise: max(first.rise, second.rise) }
 }
 
-// Replaces each power with the fourth root of its recent mean. That's close to how loud it sounds,
-// and unlike a logarithm it doesn't make a faint tick after silence into the largest rise of all.
-simd fn to_levels(edit rows: [Bands]) {
-  // This goes backward, so that it only reads rows that haven't been replaced yet.
-  for hop in reverse 0..rows.size {
-    var total = [F32(0); band_count]
-    for row in rows[max(hop + 1 - smoothing, 0)..hop + 1] {
-      for k in 0..band_count { total[k] += row[k] }
-    }
-
-    for k in 0..band_count { rows[hop][k] = (total[k] / F32(smoothing)).sqrt().sqrt() }
-  }
-}
-
-// For each hop, how far its bands have risen in all, and what it adds to the thresholds around it.
-type Curves { rises: List<F32>, weights: List<F32> }
-
-simd fn measure(levels: [Bands], silent_level: F32) -> Curves {
-  var rises = List.filled(levels.size, F32(0)), weights = List.filled(levels.size, F32(0))
-  for hop, level in levels {
-    var loudest = [F32(0); band_count]
-    for row in levels[max(hop - lag - memory, 0)..max(hop - lag, 0)] {
-      for k in 0..band_count {
-        loudest[k] = if row[k] > loudest[k] { row[k] } else { loudest[k] }
-      }
-    }
-
-    var rise = [F32(0); band_count]
-    for k in 0..band_count {
-      above = level[k] - margins[k] * loudest[k]
-      rise[k] = if (above > 0.0) & (level[k] > silent_level) { above } else { 0.0 }
-    }
-
-    rises[hop] = total_of(rise)
-    weights[hop] = rises[hop] + loudness_share * total_of(level)
-  }
-
-  Curves { rises, weights }
-}
-
-// Adds in pairs, which is the order that a vector is folded in.
-inline fn total_of(row: Bands) -> F32 {
-  ((row[0] + row[4]) + (row[2] + row[6])) + ((row[1] + row[5]) + (row[3] + row[7]))
-}
-
-// Returns the highest point of each run of hops that's above the threshold.
-fn Curves.peaks(self) -> List<Onset> {
-  var peaks = List<Onset>(), was_above = false
-  for hop, rise in @rises {
-    // Most hops have no rise at all, and so need no threshold.
-    excess = if rise > 0.0 { rise - @threshold(hop) } else { 0.0 }
-    if was_above and edit peaks.last() is some(peak) {
-      if excess > peak.rise { peak = Onset { hop, rise: excess } }
-    } else if excess > 0.0 {
-      peaks.push(Onset { hop, rise: excess })
-    }
-
-    was_above = excess > 0.0
-  }
-
-  peaks
-}
-
-// What's outside the recording counts as silence.
-fn Curves.threshold(self, hop: Size) -> F32 {
-  window = @weights[max(hop - reach, 0)..min(hop + reach + 1, @weights.size)]
-  math.sum(window) / F32(2 * reach + 1)
-}
-
 // Walks back from a peak to where its rise began.
-fn Curves.foot_of(self, peak: Size) -> Size {
+fn Detector.foot_of(self, peak: Size) -> Size {
   var foot = peak
   while foot > max(peak - attack_length, 0) and @rises[foot - 1] >= foot_share * @rises[peak] {
     decreases foot

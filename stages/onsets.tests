@@ -1,4 +1,5 @@
 import random
+import ../plain/plain_onsets
 
 // Returns 300 hops at a steady power, which is `factor` times higher in one band from hop 100 on.
 fn step_up(band: Int, factor: F32) -> List<Bands> {
@@ -14,7 +15,13 @@ fn bursts(hops_and_powers: [(Int, F32)]) -> List<Bands> {
   rows
 }
 
-fn hops_in(rows: List<Bands>) -> List<Size> { find(rows, 0.001).map(onset => onset.hop) }
+fn find(rows: [Bands], piece_size: Int) -> List<Onset> {
+  var detector = Detector.new(0.001), onsets = List<Onset>()
+  for piece in rows.chunks(piece_size) { onsets.append(detector.add(piece)) }
+  onsets + detector.finish()
+}
+
+fn hops_in(rows: [Bands]) -> List<Size> { find(rows, 100).map(onset => onset.hop) }
 
 test "a jump in any one band is an onset, and so is the start of the sound" {
   expect hops_in(step_up(each(0..band_count), 100.0)) == [0, 100]
@@ -68,9 +75,8 @@ test "the vector windows agree with plain ones" (seed: u32, hops: u8) {
     for edit power in row { power = F32(rng.float().powi(40)) }
   }
 
-  var levels = copy powers
-  to_levels(edit levels)
-  curves = measure(levels, 0.1)
+  var detector = Detector { silent_level: 0.1 }
+  _ = detector.add(powers)
   for hop in 0..powers.size {
     var rise: F32 = 0.0, loudness: F32 = 0.0
     for band in 0..band_count {
@@ -78,7 +84,28 @@ test "the vector windows agree with plain ones" (seed: u32, hops: u8) {
       loudness += plain_level(powers, hop, band)
     }
 
-    expect curves.rises[hop].is_near(rise, 1.0e-5)
-    expect curves.weights[hop].is_near(rise + loudness_share * loudness, 1.0e-5)
+    expect detector.rises[hop].is_near(rise, 1.0e-5)
+    expect detector.weights[hop].is_near(rise + loudness_share * loudness, 1.0e-5)
   }
+}
+
+test "the onsets are the plain version's, in pieces of any size" (seed: u32) {
+  var rng = random.new(seed), row = [F32(0); band_count]
+  (spacing, fade) = (rng.between(5, 300), F32(0.5 + 0.5 * rng.float()))
+  rows = List.filled_by(rng.below(400), _ => {
+    for edit power in row {
+      power = if rng.below(spacing) == 0 { F32(rng.float().powi(8)) } else { power * fade }
+    }
+
+    row
+  })
+
+  expected = plain_onsets.find(rows, 0.001)
+  for piece_size in [1, rng.between(2, 100), 400] { expect find(rows, piece_size) == expected }
+}
+
+test "a rise that outlasts what the detector remembers has the plain version's onset" {
+  growth = each(F32(1.2), F32(1.5))
+  rows = List.filled_by(150, hop => [F32(1.0e-7) * growth.powi(hop); band_count])
+  expect find(rows, each(1, 7, 64)) == plain_onsets.find(rows, 0.001)
 }

@@ -1,0 +1,31 @@
+// Takes a recording through the bands, onsets and placement stages, a block at a time. So only the
+// hits take more memory as it gets longer.
+
+import ./bands { Meter, band_count }
+import ./onsets { Detector, Onset }
+import ./placement
+import ./ranking { Hit }
+import ./recording { Recording }
+
+// Returns the hits in the order of their onsets. `block_size` is in hops, and doesn't change them.
+pub fn find_hits(recording: Recording, silence: F32, block_size: Size = 256) -> List<Hit> {
+  require silence > 0.0, block_size > 0
+
+  hops = bands.hop_count(recording)
+  var meter = Meter.new(recording), detector = Detector.new(silence), hits = List<Hit>()
+  var block = List.filled(min(block_size, hops), [F32(0); band_count])
+  for start in 0..hops by block_size {
+    block.truncate(hops - start)
+    meter.measure(edit block)
+    place_all(recording, detector.add(block), silence, edit hits)
+  }
+
+  place_all(recording, detector.finish(), silence, edit hits)
+  hits
+}
+
+fn place_all(recording: Recording, found: [Onset], silence: F32, edit hits: List<Hit>) {
+  for onset in found {
+    if placement.place(recording, onset, silence) is some(hit) { hits.push(hit) }
+  }
+}
