@@ -140,7 +140,7 @@ simd fn measure(
 }
 
 // This is one instruction, unlike `max`, which has to look for a NaN.
-inline fn larger(a: F32, b: F32) -> F32 {
+pub inline fn larger(a: F32, b: F32) -> F32 {
   if a > b { a } else { b }
 }
 

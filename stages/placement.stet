@@ -1,7 +1,7 @@
 // Looks at the samples around an onset, to confirm that it's a hit and to find where to cut.
 
 import ./bands
-import ./onsets { Onset, attack_length }
+import ./onsets { Onset, attack_length, larger }
 import ./ranking { Hit }
 import ./recording { Recording }
 
@@ -30,16 +30,19 @@ spec fn has_sound(recording: Recording, start: Int, end: Int, silence: F32) -> B
 pub fn place(recording: Recording, onset: Onset, silence: F32) -> Hit? {
   require silence > 0.0
 
-  claim if result is some(hit) { is_well_placed(recording, hit.frame, hit.attack, silence) }
+  tested claim if result is some(hit) { is_well_placed(recording, hit.frame, hit.attack, silence) }
 
   hop = bands.hop_size(recording.sample_rate)
   attack = onset.hop * hop
-  loudest = peak(recording, attack, attack + attack_length * hop)
-  if not (loudest > silence) { return none }
 
-  was_as_loud = peak(recording, attack - attack_length * hop, attack) > loudest / 2.0
-  falls_silent = peak(recording, attack + 10 * hop, attack + attack_length * hop) <= silence
-  if was_as_loud and falls_silent { return none }
+  // Nearly every hit keeps sounding, and its first few samples there show that.
+  if not is_audible(recording, attack + 10 * hop, attack + attack_length * hop, silence) {
+    loudest = peak(recording, attack, attack + attack_length * hop)
+    if not (loudest > silence) { return none }
+
+    was_as_loud = peak(recording, attack - attack_length * hop, attack) > loudest / 2.0
+    if was_as_loud { return none }
+  }
 
   Hit { frame: quiet_point(recording, attack, hop), attack, rise: onset.rise }
 }
@@ -47,10 +50,10 @@ pub fn place(recording: Recording, onset: Onset, silence: F32) -> Hit? {
 // Goes back half a millisecond at a time, and weighs both how quiet each block is and how near it
 // comes to 0. A search of single frames would stop at any zero crossing, even one that's inside an
 // attack that began softly.
-fn quiet_point(recording: Recording, attack: Size, hop: Size) -> Size {
+simd fn quiet_point(recording: Recording, attack: Size, hop: Size) -> Size {
   require hop >= 1
 
-  claim attack - max_backup * hop <= result <= attack
+  tested claim attack - max_backup * hop <= result <= attack
 
   block = hop.ceil_div(2)
   earliest = max(attack - max_backup * hop, 0)
@@ -75,28 +78,51 @@ fn quiet_point(recording: Recording, attack: Size, hop: Size) -> Size {
 }
 
 // Of equally quiet joins, this returns the latest.
-fn quietest_join(recording: Recording, first: Size, last: Size) -> Size {
+inline fn quietest_join(recording: Recording, first: Size, last: Size) -> Size {
   require first <= last
 
-  claim first <= result <= last
+  tested claim first <= result <= last
 
-  var best = first, best_level = F32.infinity()
+  var best = first, best_level = F32.infinity(), before = frame_level(recording, first - 1)
   for frame in first..=last {
-    level = join_level(recording, frame)
-    if level <= best_level { (best, best_level) = (frame, level) }
+    after = frame_level(recording, frame)
+    level = larger(before, after)
+
+    // This has no branch, since noise would make one unpredictable.
+    best = max(best, frame * Int(level <= best_level))
+    (best_level, before) = (if level < best_level { level } else { best_level }, after)
   }
 
   best
 }
 
 // Returns how far from 0 a cut at `frame` leaves the end of one slice or the start of the next.
-fn join_level(recording: Recording, frame: Size) -> F32 { peak(recording, frame - 1, frame + 1) }
+inline fn join_level(recording: Recording, frame: Size) -> F32 {
+  larger(frame_level(recording, frame - 1), frame_level(recording, frame))
+}
 
-// Returns the largest magnitude in any channel. What's outside the recording counts as silence.
-fn peak(recording: Recording, start: Int, end: Int) -> F32 {
+inline fn frame_level(recording: Recording, frame: Int) -> F32 {
+  if not (0 <= frame < recording.frames) { return 0.0 }
+
+  samples = recording.between(frame, frame + 1)
+  if samples.size > 2 { return largest(samples) }
+  larger(samples[0].abs(), samples[samples.size - 1].abs())
+}
+
+fn is_audible(recording: Recording, start: Size, end: Size, silence: F32) -> Bool {
   require start <= end
 
-  claim every silence: F32 {
+  tested claim if result { has_sound(recording, start, end, silence) }
+
+  samples = recording.between(min(start, recording.frames), min(end, recording.frames))
+  samples.any(sample => sample.abs() > silence)
+}
+
+// Returns the largest magnitude in any channel. What's outside the recording counts as silence.
+inline fn peak(recording: Recording, start: Int, end: Int) -> F32 {
+  require start <= end
+
+  tested claim every silence: F32 {
     if result > silence > 0.0 { has_sound(recording, start, end, silence) }
   }
 
@@ -104,28 +130,23 @@ fn peak(recording: Recording, start: Int, end: Int) -> F32 {
 }
 
 simd fn largest(samples: [F32]) -> F32 {
-  claim is_magnitude_in(samples, result)
+  tested claim is_magnitude_in(samples, result)
 
-  var lanes = [F32(0); 8], at = 0
-  while at + 8 <= samples.size {
-    for k in 0..8 {
-      size = samples[at + k].abs()
-      lanes[k] = if size > lanes[k] { size } else { lanes[k] }
-    }
-
-    at += 8
+  if samples.size < 8 {
+    var most: F32 = 0.0
+    for sample in samples { most = larger(sample.abs(), most) }
+    return most
   }
 
-  var most: F32 = 0.0
-  for size in lanes {
-    most = if size > most { size } else { most }
+  // The last eight come first, and may overlap the vectors before them.
+  var lanes = [F32(0); 8], fours = [F32(0); 4]
+  for k in 0..8 { lanes[k] = larger(samples[samples.size - 8 + k].abs(), 0.0) }
+  for at in 0..samples.size - 8 by 8 {
+    for k in 0..8 { lanes[k] = larger(samples[at + k].abs(), lanes[k]) }
   }
 
-  for sample in samples[at..] {
-    most = if sample.abs() > most { sample.abs() } else { most }
-  }
-
-  most
+  for k in 0..4 { fours[k] = larger(lanes[k], lanes[k + 4]) }
+  larger(larger(fours[0], fours[2]), larger(fours[1], fours[3]))
 }
 
 spec fn is_magnitude_in(samples: [F32], size: F32) -> Bool {

@@ -1,4 +1,6 @@
 import math { tau }
+import random
+import ../plain/plain_placement
 
 // At this rate a hop is 8 frames, so the onset is at frame 800.
 const rate = 8000
@@ -58,4 +60,21 @@ test "a sound that stops dead isn't a hit, but a lone click is" {
 test "the vector peak agrees with a plain one" (drawn: List<i16>) {
   samples = drawn.map(n => F32(n))
   expect largest(samples) == (samples.map(sample => sample.abs()).max() else 0.0)
+}
+
+test "a hit is placed where the plain version places it" (seed: u32) {
+  var rng = random.new(seed), level = 0
+  (channels, hop, hops) = (rng.between(1, 9), rng.between(1, 12), rng.between(1, 60))
+
+  // There are few different samples, so that many joins tie.
+  samples = List.filled_by((hops * hop - rng.below(hop)) * channels, _ => {
+    if rng.below(8 * hop * channels) == 0 { level = [0, 0, 1, 4, 100][rng.below(5)] }
+    F32(rng.between(-level, level)) / 1000.0
+  })
+
+  recording = Recording.new(samples, channels, 1000 * hop)
+  for at in [0, rng.below(hops), rng.below(hops), hops - 1] {
+    found = Onset { hop: at, rise: 1.0 }
+    expect place(recording, found, 0.001) == plain_placement.place(recording, found, 0.001)
+  }
 }
