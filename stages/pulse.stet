@@ -1,5 +1,9 @@
 // Finds the steady beat that best explains when the hits were played. Times here are in seconds.
 
+part pulse_limits
+
+import arrays
+
 // In beats a minute. The range is that of common sequencers, and it bounds the search.
 pub type Tempo = F64 where 20.0 <= it <= 999.0
 
@@ -30,32 +34,80 @@ const tolerance = 0.07
 // The credit that a stroke earns at each of `phases` places in a beat, for each feel.
 const phases = 192
 
-const credits: List<List<F64>> = Feel.all.map(feel => {
-  List.filled_by(phases + 1, phase => credit(feel, F64(phase) / F64(phases)))
+type ByFeel = [F64; 2]
+
+const credits: [ByFeel; phases + 1] = arrays.filled_by(place => {
+  phase = F64(place) / F64(phases)
+  [credit(:sixteenths, phase), credit(:triplets, phase)]
 })
 
-// `strokes` are in order, and `length` is the whole recording's.
+const max_origins = 5
+
+// A stroke is played again if there's another this close to when it's due.
+const repeat_tolerance = 0.03
+
+// `strokes` are in order, and `length` is the whole recording's. Of the guesses that have the best
+// score, this returns the first.
 pub fn find(strokes: [Stroke], length: F64, range: TempoRange) -> Pulse {
   require not strokes.is_empty()
 
   passage = busiest_passage(strokes)
   origins = origins_to_try(passage)
+  periods = periods_to_try(length, range)
+  limits = ScoreLimits.new(passage, periods, origins)
+  repeat_limits = RepeatLimits.new(passage)
+
+  // The winner scores at least as much as the most promising period, and few others could.
+  promising = limits.highest.find_max_by(limit => limit) else panic("a range has a tempo")
+  (_, first_score) = best_for(passage, periods[promising], origins, limits.of(promising), 0.0)
 
   var best = Pulse { origin: passage[0].time, period: 60.0 / range.slowest, feel: :sixteenths }
-  var best_score = 0.0
-  for period in periods_to_try(length, range) {
-    repeats = repetition(passage, 2.0 * period.time) + repetition(passage, 4.0 * period.time)
-    appeal = period.appeal * (1.0 + 0.4 * repeats)
-    for origin in origins {
-      for feel in Feel.all {
-        pulse = Pulse { origin: origin.time, period: period.time, feel }
-        score = pulse.score(passage) * appeal * origin.appeal
-        if score > best_score { (best, best_score) = (pulse, score) }
-      }
+  var best_score = 0.0, needed = first_score
+  for index, period in periods {
+    limit = F64(limits.highest[index])
+    if limit * repeat_factor(period, _ => 1.0) < needed { continue }
+    if limit * repeat_factor(period, lag => repeat_limits.at(lag)) < needed { continue }
+
+    (pulse, score) = best_for(passage, period, origins, limits.of(index), needed)
+    if score > best_score {
+      (best, best_score, needed) = (pulse, score, max(needed, score))
     }
   }
 
   best
+}
+
+// Returns a period's best pulse and its score. It passes over origins that can't score `needed`.
+fn best_for(
+  passage: [Stroke],
+  period: Guess,
+  origins: [Guess],
+  limits: [F32],
+  needed: F64,
+) -> (Pulse, F64) {
+  factor = repeat_factor(period, lag => repetition(passage, lag))
+  appeal = period.appeal * factor
+
+  var best = Pulse { origin: origins[0].time, period: period.time, feel: :sixteenths }
+  var best_score = 0.0
+  for index, origin in origins {
+    if F64(limits[index]) * factor < needed { continue }
+
+    by_feel = scores(passage, origin.time, period.time)
+    for feel in Feel.all {
+      score = by_feel[Int(feel)] * appeal * origin.appeal
+      if score > best_score {
+        (best, best_score) = (Pulse { origin: origin.time, period: period.time, feel }, score)
+      }
+    }
+  }
+
+  (best, best_score)
+}
+
+// A period has more appeal if the strokes repeat by its half bar and its bar.
+fn repeat_factor(period: Guess, repetition_at: fn(F64) -> F64) -> F64 {
+  1.0 + 0.4 * (repetition_at(2.0 * period.time) + repetition_at(4.0 * period.time))
 }
 
 // Returns a stretch of `passage_length` that has much of the weight. A later one has to be clearly
@@ -83,16 +135,24 @@ fn busiest_passage(strokes: [Stroke]) -> [Stroke] {
 fn origins_to_try(passage: [Stroke]) -> List<Guess> {
   first = Guess { time: passage[0].time, appeal: if passage[0].time < 0.01 { 1.5 } else { 1.1 } }
   by_weight = passage.sorted_by(stroke => -stroke.weight)
-  [first] + by_weight.first_items(4).map(stroke => Guess { time: stroke.time, appeal: 1.0 })
+  [first]
+    + by_weight.first_items(max_origins - 1).map(stroke => Guess { time: stroke.time, appeal: 1.0 })
 }
 
-fn periods_to_try(length: F64, range: TempoRange) -> List<Guess> {
+// Working these out takes about as long as the search does.
+const default_periods: List<Guess> = periods_in(TempoRange {})
+
+fn periods_in(range: TempoRange) -> List<Guess> {
   span = range.fastest / range.slowest
   count = (span.ln() / tempo_ratio.ln()).to_int() else panic("a tempo range is finite")
-  var periods = List.filled_by(count + 1, i => {
+  List.filled_by(count + 1, i => {
     tempo = range.slowest * tempo_ratio.powi(i)
     Guess { time: 60.0 / tempo, appeal: appeal_of(tempo) }
   })
+}
+
+fn periods_to_try(length: F64, range: TempoRange) -> List<Guess> {
+  var periods = if range == (TempoRange {}) { copy default_periods } else { periods_in(range) }
 
   // A loop is usually trimmed to one of these numbers of beats.
   for beats in [2.0, 4.0, 8.0, 16.0, 32.0, 64.0] {
@@ -114,11 +174,13 @@ fn repetition(strokes: [Stroke], lag: F64) -> F64 {
   var repeated = 0.0, total = 0.0, later = 0
   for stroke in strokes {
     due = stroke.time + lag
-    while later < strokes.size and strokes[later].time < due - 0.03 { later += 1 }
+    while later < strokes.size and strokes[later].time < due - repeat_tolerance { later += 1 }
     if later == strokes.size { break }
 
     total += stroke.weight
-    if strokes[later].time <= due + 0.03 { repeated += min(stroke.weight, strokes[later].weight) }
+    if strokes[later].time <= due + repeat_tolerance {
+      repeated += min(stroke.weight, strokes[later].weight)
+    }
   }
 
   if total > 0.0 { repeated / total } else { 0.0 }
@@ -126,19 +188,19 @@ fn repetition(strokes: [Stroke], lag: F64) -> F64 {
 
 // Rewards strokes that are on strong steps, and beats that are struck hard. Without the second part
 // a doubled tempo would always win, since it turns every offbeat into a beat.
-fn Pulse.score(self, strokes: [Stroke]) -> F64 {
-  by_phase = credits[Int(@feel)]
-  var total = 0.0, on_beats = 0.0
+fn scores(strokes: [Stroke], origin: F64, period: F64) -> ByFeel {
+  var totals = [0.0; 2], on_beats = 0.0
   for stroke in strokes {
-    beats = (stroke.time - @origin) / @period
+    beats = (stroke.time - origin) / period
     phase = beats - beats.floor()
-    total += stroke.weight * by_phase[(phase * F64(phases) + 0.5).to_int_clamped(0, phases)]
+    earned = credits[(phase * F64(phases) + 0.5).to_int_clamped(0, phases)]
+    for feel in 0..2 { totals[feel] += stroke.weight * earned[feel] }
     if (phase - 0.5).abs() > 0.5 - tolerance { on_beats += stroke.weight }
   }
 
   beat_count =
-    ((strokes[strokes.size - 1].time - strokes[0].time) / @period + tolerance).floor() + 1.0
-  total * (1.0 + 2.0 * on_beats / beat_count)
+    ((strokes[strokes.size - 1].time - strokes[0].time) / period + tolerance).floor() + 1.0
+  arrays.map(totals, total => total * (1.0 + 2.0 * on_beats / beat_count))
 }
 
 // Each step is given as its earliest and latest phase, and its worth. Swing delays the odd

@@ -1,3 +1,6 @@
+import random
+import ../plain/plain_pulse
+
 // Each character is a step, and a digit is a stroke of that weight.
 fn strokes_of(steps: Str, steps_per_beat: Int, tempo: F64, start: F64 = 0.0) -> List<Stroke> {
   var strokes = List<Stroke>()
@@ -46,4 +49,75 @@ test "stray sounds before the playing starts are ignored" {
   strays = strokes_of("9.9.9", 4, 77.0)
   pulse = find(strays + strokes_of(backbeat.repeat(4), 4, 110.0, 20.0), 31.0, TempoRange {})
   expect_pulse(pulse, 110.0, 20.0)
+}
+
+// Returns strokes on some of a grid's steps, which may be exact, loose or as good as random. The
+// weights may be equal, so that guesses tie, or span many powers of ten.
+fn any_strokes(edit rng: random.Rng) -> List<Stroke> {
+  step = 60.0 / F64(rng.between(40, 300)) / F64(rng.between(1, 4))
+  jitter = [0.0, 0.05, 0.9][rng.below(3)] * step
+  (unevenness, start) = ([0, 1, 30][rng.below(3)], [0.0, 0.3, 1.0e5][rng.below(3)])
+
+  var steps = 0
+  List.filled_by(rng.between(1, 24), _ => {
+    time = start + F64(steps) * step + jitter * rng.float()
+    steps += rng.between(1, 3)
+    Stroke { time, weight: F64(F32((1.0 - 0.95 * rng.float()).powi(unevenness))) }
+  })
+}
+
+// It's narrow, to keep the plain search quick.
+fn any_range(edit rng: random.Rng) -> TempoRange {
+  slowest = 20.0 * 40.0.pow(rng.float())
+  TempoRange { slowest, fastest: slowest * (1.0 + 0.24 * rng.float()) }
+}
+
+test "the pulse is the one that scoring every guess finds" (seed: u32) {
+  var rng = random.new(seed)
+  (strokes, range) = (any_strokes(edit rng), any_range(edit rng))
+  length = strokes[strokes.size - 1].time + rng.float()
+  expect find(strokes, length, range) == plain_pulse.find(strokes, length, range)
+}
+
+test "so is a beat's, in the default range and the widest one" {
+  strokes = strokes_of(each(backbeat, "9999999999999999", "7..29..2.5..9..3").repeat(2), 4, 120.0)
+  range = each(TempoRange {}, TempoRange { slowest: 20.0, fastest: 999.0 })
+  length = each(4.0, 4.3)
+  expect find(strokes, length, range) == plain_pulse.find(strokes, length, range)
+}
+
+fn expect_within_limits(passage: [Stroke], periods: [Guess]) {
+  origins = origins_to_try(passage)
+  (limits, repeat_limits) = (ScoreLimits.new(passage, periods, origins), RepeatLimits.new(passage))
+  for index, period in periods {
+    for lag in [2.0 * period.time, 4.0 * period.time] {
+      expect repetition(passage, lag) <= repeat_limits.at(lag)
+    }
+
+    for i, origin in origins {
+      for score in scores(passage, origin.time, period.time) {
+        expect score * period.appeal * origin.appeal <= F64(limits.of(index)[i])
+      }
+
+      expect limits.of(index)[i] <= limits.highest[index]
+    }
+  }
+}
+
+test "no guess scores or repeats above its limit" (seed: u32) {
+  var rng = random.new(seed)
+  strokes = any_strokes(edit rng)
+  expect_within_limits(busiest_passage(strokes), periods_in(any_range(edit rng)))
+}
+
+test "the limits allow for the credit at every place in a beat" {
+  // The last beat of a passage at the fastest tempo has the most rounding.
+  (period, beat) = each((0.5, 0.0), (60.0 / 999.0, 132.0))
+  for place in 1..2000 {
+    late = Stroke { time: (beat + F64(place) / 2000.0) * period, weight: 1.0 }
+    expect_within_limits(
+      [Stroke { time: 0.0, weight: 1.0 }, late],
+      [Guess { time: period, appeal: 1.0 }],
+    )
+  }
 }
