@@ -1,5 +1,7 @@
 // The sound that's analyzed. It's checked here once, so that no later stage can fail.
 
+import parallel
+
 // The analysis steps through the sound a millisecond at a time, which has to hold a frame. Above
 // the upper limit, 32-bit floats are too coarse for the filter of the lowest band.
 const min_sample_rate = 1000
@@ -51,10 +53,45 @@ pub fn Recording.new(samples: [F32], channels: Int, sample_rate: Int) -> Recordi
   Recording { samples, channels: count, sample_rate: rate, frames: samples.size / count }
 }
 
-// A NaN fails every comparison, so this finds those too.
-simd fn find_bad_sample(samples: [F32]) -> Int? {
-  samples.find_where(sample => not (sample.abs() <= max_sample))
+// This spends its time waiting for memory, so it reads pieces on every core.
+fn find_bad_sample(samples: [F32], piece_size: Size = 1 << 16) -> Int? {
+  require piece_size > 0
+
+  is_clean = if samples.size <= piece_size {
+    are_good(samples)
+  } else {
+    pieces = samples.size.ceil_div(piece_size)
+    not parallel.filled_by(pieces, i => are_good(samples.chunk_up_to(i, piece_size))).has(false)
+  }
+
+  if is_clean { none } else { samples.find_where(sample => not is_good(sample)) }
 }
+
+// A core reads faster from several places at once, and when it asks ahead.
+const streams = 4
+const lanes = 16
+const prefetch_distance = 256
+
+simd fn are_good(samples: [F32]) -> Bool {
+  length = samples.size / (streams * lanes) * lanes
+  var bad = [u32(0); lanes]
+  for offset in 0..length by lanes {
+    for stream in 0..streams {
+      at = stream * length + offset
+      samples.prefetch(at + prefetch_distance)
+      for k in 0..lanes {
+        bad[k] = if is_good(samples[at + k]) { bad[k] } else { 1 }
+      }
+    }
+  }
+
+  var any_bad: u32 = 0
+  for k in 0..lanes { any_bad |= bad[k] }
+  any_bad == 0 and samples[streams * length..].all(is_good)
+}
+
+// A NaN fails every comparison, so it isn't good.
+fn is_good(sample: F32) -> Bool { sample.abs() <= max_sample }
 
 // Returns the samples of the frames from `start` up to `end`, without copying them.
 pub fn Recording.between(self, start: Size, end: Size) -> [F32] {

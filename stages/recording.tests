@@ -23,6 +23,19 @@ test "a sample that would spoil the filters is refused, wherever it is" {
   expect Recording.new(samples, 2, 44_100) fails :bad_sample(index)
 }
 
+test "the first bad sample is found in any piece, stream and lane" {
+  piece_size = each(7, 128, 150, 300)
+  for index in 0..300 {
+    var samples = List.filled(300, F32(1.0e9))
+    samples[index] = F32.nan()
+    expect find_bad_sample(samples[..index], piece_size) is none
+    expect find_bad_sample(samples, piece_size) == index
+
+    samples[299] = -2.0e9
+    expect find_bad_sample(samples, piece_size) == index
+  }
+}
+
 test "a problem says what's wrong" {
   expect "{Problem.bad_sample_rate(44)}" == "44 Hz is outside 1000 to 384000 Hz"
   expect "{Problem.bad_sample(7)}" == "sample 7 isn't a number, or is far beyond full scale"
