@@ -1,6 +1,10 @@
 // Takes a recording through the bands, onsets and placement stages, a block at a time. So only the
 // hits take more memory as it gets longer.
+//
+// The filters take most of the time, and can't be split among cores without changing how they
+// round. So one core only filters, while another looks for hits in the block before.
 
+import parallel
 import ./bands { Meter, band_count }
 import ./onsets { Detector, Onset }
 import ./placement
@@ -14,12 +18,19 @@ pub fn find_hits(recording: Recording, silence: F32, block_size: Size = 256) -> 
   hops = bands.hop_count(recording)
   var meter = Meter.new(recording), detector = Detector.new(silence), hits = List<Hit>()
   var block = List.filled(min(block_size, hops), [F32(0); band_count])
-  for start in 0..hops by block_size {
-    block.truncate(hops - start)
-    meter.measure(edit block)
-    place_all(recording, detector.add(block), silence, edit hits)
+  var next = List.filled(min(block_size, hops - block.size), [F32(0); band_count])
+  meter.measure(edit block)
+  for start in block_size..hops by block_size {
+    next.truncate(hops - start)
+    _ = parallel.both_complete(
+      () => meter.measure(edit next),
+      () => place_all(recording, detector.add(block), silence, edit hits),
+    )
+
+    swap(edit block, edit next)
   }
 
+  place_all(recording, detector.add(block), silence, edit hits)
   place_all(recording, detector.finish(), silence, edit hits)
   hits
 }
