@@ -79,6 +79,7 @@ pub fn Analysis.slices(self, sensitivity: Sensitivity) -> List<Segment> {
 
   cuts = @cuts(sensitivity)
   var slices = List<Segment>(), start: Size = 0, opening: Cut? = none
+  slices.reserve_exact(cuts.size + 1)
   for index, cut in cuts {
     invariant covers(slices, start)
     invariant start == if index == 0 { 0 } else { cuts[index - 1].frame }

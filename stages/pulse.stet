@@ -58,51 +58,47 @@ pub fn find(strokes: [Stroke], length: F64, range: TempoRange) -> Pulse {
   repeat_limits = RepeatLimits.new(passage)
 
   // The winner scores at least as much as the most promising period, and few others could.
-  promising = limits.highest.find_max_by(limit => limit) else panic("a range has a tempo")
-  (_, first_score) = best_for(passage, periods[promising], origins, limits.of(promising), 0.0)
-
-  var best = Pulse { origin: passage[0].time, period: 60.0 / range.slowest, feel: :sixteenths }
-  var best_score = 0.0, needed = first_score
-  for index, period in periods {
-    limit = F64(limits.highest[index])
-    if limit * repeat_factor(period, _ => 1.0) < needed { continue }
-    if limit * repeat_factor(period, lag => repeat_limits.at(lag)) < needed { continue }
-
-    (pulse, score) = best_for(passage, period, origins, limits.of(index), needed)
-    if score > best_score {
-      (best, best_score, needed) = (pulse, score, max(needed, score))
-    }
+  var leader = Leader {
+    pulse: Pulse { origin: passage[0].time, period: 60.0 / range.slowest, feel: :sixteenths },
   }
 
-  best
-}
+  promising = limits.highest.find_max_by(limit => limit) else panic("a range has a tempo")
+  var pacer = copy leader
+  pacer.challenge(passage, periods[promising], origins)
 
-// Returns a period's best pulse and its score. It passes over origins that can't score `needed`.
-fn best_for(
-  passage: [Stroke],
-  period: Guess,
-  origins: [Guess],
-  limits: [F32],
-  needed: F64,
-) -> (Pulse, F64) {
-  factor = repeat_factor(period, lag => repetition(passage, lag))
-  appeal = period.appeal * factor
+  for index, period in periods {
+    needed = if leader.score > pacer.score { leader.score } else { pacer.score }
+    if F64(limits.highest[index]) * repeat_factor(period, _ => 1.0) < needed { continue }
 
-  var best = Pulse { origin: origins[0].time, period: period.time, feel: :sixteenths }
-  var best_score = 0.0
-  for index, origin in origins {
-    if F64(limits[index]) * factor < needed { continue }
+    max_factor = repeat_factor(period, lag => repeat_limits.at(lag))
+    for i, origin in origins {
+      if limits.of(index, i) * max_factor < needed { continue }
 
-    by_feel = scores(passage, origin.time, period.time)
-    for feel in Feel.all {
-      score = by_feel[Int(feel)] * appeal * origin.appeal
-      if score > best_score {
-        (best, best_score) = (Pulse { origin: origin.time, period: period.time, feel }, score)
+      by_feel = scores(passage, origin.time, period.time)
+      if by_feel.any(score => score * (period.appeal * max_factor) * origin.appeal >= needed) {
+        leader.challenge(passage, period, [origin])
       }
     }
   }
 
-  (best, best_score)
+  leader.pulse
+}
+
+// The best guess so far.
+type Leader { pulse: Pulse, score: F64 = 0.0 }
+
+// Scores a period in full, from each of the origins.
+fn Leader.challenge(edit self, passage: [Stroke], period: Guess, origins: [Guess]) {
+  appeal = period.appeal * repeat_factor(period, lag => repetition(passage, lag))
+  for origin in origins {
+    by_feel = scores(passage, origin.time, period.time)
+    for feel in Feel.all {
+      score = by_feel[Int(feel)] * appeal * origin.appeal
+      if score > @score {
+        (@pulse, @score) = (Pulse { origin: origin.time, period: period.time, feel }, score)
+      }
+    }
+  }
 }
 
 // A period has more appeal if the strokes repeat by its half bar and its bar.

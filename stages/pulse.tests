@@ -96,10 +96,10 @@ fn expect_within_limits(passage: [Stroke], periods: [Guess]) {
 
     for i, origin in origins {
       for score in scores(passage, origin.time, period.time) {
-        expect score * period.appeal * origin.appeal <= F64(limits.of(index)[i])
+        expect score * period.appeal * origin.appeal <= limits.of(index, i)
       }
 
-      expect limits.of(index)[i] <= limits.highest[index]
+      expect limits.of(index, i) <= limits.highest[index]
     }
   }
 }

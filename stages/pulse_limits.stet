@@ -3,8 +3,6 @@
 
 part of pulse
 
-import arrays
-
 // Periods get their limits this many at a time.
 const lanes = 16
 
@@ -74,9 +72,8 @@ simd fn ScoreLimits.new(passage: [Stroke], periods: [Guess], origins: [Guess]) -
   ScoreLimits { by_origin, highest }
 }
 
-// Returns a period's limit for each origin.
-fn ScoreLimits.of(self, period: Size) -> [F32; max_origins] {
-  arrays.filled_by(origin => @by_origin[period / lanes][origin][period % lanes])
+fn ScoreLimits.of(self, period: Size, origin: Size) -> F64 {
+  @by_origin[period / lanes][origin][period % lanes]
 }
 
 const bins_per_second = 128.0
