@@ -82,18 +82,18 @@ pub fn Filters.new(sample_rate: SampleRate) -> Filters {
 }
 
 // The state of n channels' filters between calls of `add_channels`.
-type Bank<n> { stations: [[F32; band_count * n]; 8] = [[0; band_count * n]; 8] }
+type Bank<n> { stations: [[F32; band_count * n]; 5] = [[0; band_count * n]; 5] }
 
-// How many steps it takes a frame to get to these stations.
-const steps_to_z_input = 4
-const steps_to_z1 = 6
+// How many steps it takes a frame to get to the last station.
+const steps_to_z1 = 3
 
 // Filters n channels from `channel` on, starting at frame `start`, and adds their share of the
 // power to each row. Channel 0 replaces what was there. A band's channels are in neighboring lanes.
 //
 // This works like an assembly line. A step does one operation for each of several frames, and moves
 // each on to the next station, so the processor seldom has to wait for a result. The stations are
-// variables, since they don't stay in registers as parts of a record or an array.
+// variables, since they don't stay in registers as parts of a record or an array. Three more would
+// gain a little with AVX-512, but would nearly halve the speed with AVX2's fewer registers.
 simd fn add_channels<n>(
   edit banks: List<Bank<n>>,
   index: Size,
@@ -112,18 +112,17 @@ simd fn add_channels<n>(
   // `y` is the first pass and `z` is the second. `y1` is the newest output, and `y2` the one
   // before.
   saved = if start > 0 { banks[index].stations } else { Bank<n> {}.stations }
-  var y_input = copy saved[0], y_partial = copy saved[1], y1 = copy saved[2], y2 = copy saved[3]
-  var y_change = copy saved[4], z_input = copy saved[5]
-  var z_partial = copy saved[6], z1 = copy saved[7]
+  var y1 = copy saved[0], y2 = copy saved[1], z_input = copy saved[2]
+  var z_partial = copy saved[3], z1 = copy saved[4]
   var changes = [F32(0); max_hop_size * n * n]
   var next_frame: Size = if start > 0 { start + steps_to_z1 } else { 0 }
 
-  // Before a recording's first row, two short runs fill the line.
-  for row in (if start > 0 { 0 } else { -2 })..rows.size {
-    count: HopSize = match row {
-      -2 => steps_to_z_input
-      -1 => steps_to_z1 - steps_to_z_input
-      else => min(hop, recording.frames + steps_to_z1 - next_frame)
+  // Before a recording's first row, a short run fills the line.
+  for row in (if start > 0 { 0 } else { -1 })..rows.size {
+    count: HopSize = if row < 0 {
+      steps_to_z1
+    } else {
+      min(hop, recording.frames + steps_to_z1 - next_frame)
     }
 
     load_changes<n>(recording, channel, next_frame, count, edit changes)
@@ -132,14 +131,12 @@ simd fn add_channels<n>(
     var energy = [F32(0); band_count * n]
     for i in 0..count {
       for k in 0..band_count * n {
-        y = y1[k].mul_add(feedback1[k], y_partial[k])
+        y_input = changes[i * n * n + k % (n * n)] * gain[k]
+        y = y1[k].mul_add(feedback1[k], y2[k].mul_add(feedback2[k], y_input))
         z = z1[k].mul_add(feedback1[k], z_partial[k])
-        y_partial[k] = y1[k].mul_add(feedback2[k], y_input[k])
         z_partial[k] = z1[k].mul_add(feedback2[k], z_input[k])
         energy[k] = z1[k].mul_add(z1[k], energy[k])
-        z_input[k] = y_change[k] + bias
-        y_change[k] = y - y2[k]
-        y_input[k] = changes[i * n * n + k % (n * n)] * gain[k]
+        z_input[k] = y - y2[k] + bias
         (y2[k], y1[k], z1[k]) = (y1[k], y, z)
       }
     }
@@ -152,16 +149,13 @@ simd fn add_channels<n>(
       }
 
       rows[row] = power
-    } else if row == -2 {
-      // The second pass has only had the bias so far, and has to be at rest for frame 0.
-      for k in 0..band_count * n { (z_partial[k], z1[k]) = (0.0, 0.0) }
     }
   }
 
   // A short recording with very many channels would have more in its banks than in its samples.
   if next_frame == recording.frames + steps_to_z1 { return }
 
-  bank = Bank<n> { stations: [y_input, y_partial, y1, y2, y_change, z_input, z_partial, z1] }
+  bank = Bank<n> { stations: [y1, y2, z_input, z_partial, z1] }
   if start > 0 { banks[index] = bank } else { banks.push(bank) }
 }
 
