@@ -44,7 +44,7 @@ pub data Segment { start: Size, end: Size, cut: Cut? }
 pub fn analyze(recording: Recording, options: Options = Options {}) -> Analysis {
   claim result.frames == recording.frames
   claim ranking.are_apart(result.all_cuts, recording.frames_in(options.min_gap))
-  tested claim every cut in result.all_cuts {
+  claim every cut in result.all_cuts {
     placement.is_well_placed(recording, cut.frame, cut.attack, options.silence)
   }
 

@@ -30,7 +30,7 @@ spec fn has_sound(recording: Recording, start: Int, end: Int, silence: F32) -> B
 pub fn place(recording: Recording, onset: Onset, silence: F32) -> Hit? {
   require silence > 0.0
 
-  tested claim if result is some(hit) { is_well_placed(recording, hit.frame, hit.attack, silence) }
+  claim if result is some(hit) { is_well_placed(recording, hit.frame, hit.attack, silence) }
 
   hop = bands.hop_size(recording.sample_rate)
   attack = onset.hop * hop
@@ -53,7 +53,7 @@ pub fn place(recording: Recording, onset: Onset, silence: F32) -> Hit? {
 simd fn quiet_point(recording: Recording, attack: Size, hop: Size) -> Size {
   require hop >= 1
 
-  tested claim attack - max_backup * hop <= result <= attack
+  claim attack - max_backup * hop <= result <= attack
 
   block = hop.ceil_div(2)
   earliest = max(attack - max_backup * hop, 0)
@@ -81,7 +81,7 @@ simd fn quiet_point(recording: Recording, attack: Size, hop: Size) -> Size {
 inline fn quietest_join(recording: Recording, first: Size, last: Size) -> Size {
   require first <= last
 
-  tested claim first <= result <= last
+  claim first <= result <= last
 
   var best = first, best_level = F32.infinity(), before = frame_level(recording, first - 1)
   for frame in first..=last {
@@ -112,7 +112,7 @@ inline fn frame_level(recording: Recording, frame: Int) -> F32 {
 fn is_audible(recording: Recording, start: Size, end: Size, silence: F32) -> Bool {
   require start <= end
 
-  tested claim if result { has_sound(recording, start, end, silence) }
+  claim if result { has_sound(recording, start, end, silence) }
 
   samples = recording.between(min(start, recording.frames), min(end, recording.frames))
   samples.any(sample => sample.abs() > silence)
@@ -122,7 +122,7 @@ fn is_audible(recording: Recording, start: Size, end: Size, silence: F32) -> Boo
 inline fn peak(recording: Recording, start: Int, end: Int) -> F32 {
   require start <= end
 
-  tested claim every silence: F32 {
+  claim every silence: F32 {
     if result > silence > 0.0 { has_sound(recording, start, end, silence) }
   }
 
@@ -130,7 +130,7 @@ inline fn peak(recording: Recording, start: Int, end: Int) -> F32 {
 }
 
 simd fn largest(samples: [F32]) -> F32 {
-  tested claim is_magnitude_in(samples, result)
+  claim is_magnitude_in(samples, result)
 
   if samples.size < 8 {
     var most: F32 = 0.0

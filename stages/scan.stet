@@ -15,6 +15,8 @@ import ./recording { Recording }
 pub fn find_hits(recording: Recording, silence: F32, block_size: Size = 256) -> List<Hit> {
   require silence > 0.0, block_size > 0
 
+  claim every hit in result { placement.is_well_placed(recording, hit.frame, hit.attack, silence) }
+
   hops = bands.hop_count(recording)
   var meter = Meter.new(recording), detector = Detector.new(silence), hits = List<Hit>()
   var block = List.filled(min(block_size, hops), [F32(0); band_count])
