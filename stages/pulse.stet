@@ -2,8 +2,6 @@
 
 part pulse_limits
 
-import arrays
-
 // In beats a minute. The range is that of common sequencers, and it bounds the search.
 pub type Tempo = F64 where 20.0 <= it <= 999.0
 
@@ -36,7 +34,7 @@ const phases = 192
 
 type ByFeel = [F64; 2]
 
-const credits: [ByFeel; phases + 1] = arrays.filled_by(place => {
+const credits: List<ByFeel> = List.filled_by(phases + 1, place => {
   phase = F64(place) / F64(phases)
   [credit(:sixteenths, phase), credit(:triplets, phase)]
 })
@@ -196,7 +194,8 @@ fn scores(strokes: [Stroke], origin: F64, period: F64) -> ByFeel {
 
   beat_count =
     ((strokes[strokes.size - 1].time - strokes[0].time) / period + tolerance).floor() + 1.0
-  arrays.map(totals, total => total * (1.0 + 2.0 * on_beats / beat_count))
+  emphasis = 1.0 + 2.0 * on_beats / beat_count
+  [totals[0] * emphasis, totals[1] * emphasis]
 }
 
 // Each step is given as its earliest and latest phase, and its worth. Swing delays the odd

@@ -15,7 +15,9 @@ import ./recording { Recording }
 pub fn find_hits(recording: Recording, silence: F32, block_size: Size = 256) -> List<Hit> {
   require silence > 0.0, block_size > 0
 
-  claim every hit in result { placement.is_well_placed(recording, hit.frame, hit.attack, silence) }
+  claim every hit in result {
+    placement.is_well_placed(recording, hit.frame, hit.attack, silence)
+  }
 
   hops = bands.hop_count(recording)
   var meter = Meter.new(recording), detector = Detector.new(silence), hits = List<Hit>()
