@@ -1,5 +1,5 @@
 # slicer
-Finds each hit in a drum recording, cuts at a quiet point just before its attack, and suggests a beat grid. It's a package for Stet programs, and it uses no files, clock or network.
+Finds each hit in a drum recording, cuts at a quiet point just before its attack, and suggests a beat grid. It's a package for Stet programs, and it uses no files, clock or network. It does use idle cores, and its answers are the same on any number of them.
 
 Add it with `stet add PATH/TO/THIS/FOLDER audio/slicer`. This plays a loop's hits in reverse order:
 
@@ -47,13 +47,27 @@ Positions are in frames, so they also apply to your own 16-bit or 24-bit copy of
 
 ## How it works
 Each stage is a module in stages/.
-1. **bands** filters the sound into eight bands, one in each SIMD lane, and measures their power each millisecond.
+1. **bands** filters the sound into eight bands, with a SIMD lane for each band of two channels, and measures their power each millisecond.
 2. **onsets** compares each band with its recent peak, and the total rise with a moving threshold. Those windows use SIMD too.
 3. **placement** backs each cut up, by at most 10 ms, to a point that's quiet in every channel.
 4. **ranking** enforces the minimum gap once, strongest hit first, so the slider only picks from a fixed list.
-5. **pulse** searches for the tempo, and **grid** fits it to all the hits.
+5. **pulse** searches for the tempo, passing over guesses that an upper limit shows can't win, and **grid** fits it to all the hits.
 
-On one core of a Xeon with AVX2, 8 seconds of 48 kHz stereo takes about 5 ms to analyze, and an hour takes 2.5 s. The grid takes 1 to 3 ms, and moving the slider on a loop takes a few microseconds. To measure these, build test/long_recording.stet as you would the demo.
+**scan** takes the recording through the first three stages, a quarter of a second at a time. One core filters a block while another looks for hits in the block before.
+
+## Speed and memory
+bench/ takes in a made-up sample library, of 1,000 loops and ten five-minute takes. It checks and analyzes each recording, places its cuts on a grid, and slices it at 20 sensitivities. It prints the time of each step, and a checksum of the answers.
+
+    stet build bench/main.stet -o tmp/bench
+    tmp/bench 3   # three rounds
+
+| On a shared Xeon | The library, which is 3.3 hours of sound |
+|-|-|
+| Four cores, with AVX-512 | 1.3 s |
+| One core (`STET_CORES=1`), which takes the least CPU time | 1.5 s |
+| Four cores, with only AVX2 | 1.8 s |
+
+Checking and analyzing 8 seconds of 48 kHz stereo takes about 1 ms, and an hour takes 0.5 s. A loop's grid takes about 0.1 ms, and moving its slider about a microsecond. Analysis needs about 50 KB to work in, and beyond that only the hits take memory.
 
 ## What's proved
 These hold for every recording, options and sensitivity, whenever the calls return (proved.stet, and the claims in slicer.stet and stages/).
@@ -65,7 +79,7 @@ These hold for every recording, options and sensitivity, whenever the calls retu
 
 ## What's only tested
 - Finding the hits, how near `attack` is to the true one, how quiet a cut is, the strengths, and the whole grid. The tests use synthesized drums, and **no real recordings have been tried**.
-- That the vector filters and windows agree with plain versions.
+- That the filters, onsets, placement and tempo search give exactly the answers of the plain versions in plain/, and that the check finds every bad sample.
 - That nothing panics. Some indexes and conversions are checked at run time.
 
 ## Where it can be wrong
