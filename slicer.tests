@@ -1,6 +1,7 @@
 import math { tau }
 import random
-import ./demo/kit { Drum, Note, Pattern }
+import ./demo/kit { Drum, Note }
+import ./tests/grooves
 
 const rate = 44_100
 
@@ -104,28 +105,8 @@ test "a held note gets a cut where it starts, and none while it lasts or where i
   expect analyze_mono(samples).cuts(100).map(cut => cut.attack) == [880]
 }
 
-const grooves: List<Pattern> = [
-  kit.rock(104.0),
-  Pattern { tracks: [(:kick, "x...x...x...x..."), (:hat, "..x.")], tempo: 128.0 },
-  Pattern { tracks: [(:kick, "x.x.......xx...."), (:snare, "....x..o.o..x..o")], tempo: 136.5 },
-  Pattern {
-    tracks: [(:kick, "x.........x....."), (:snare, "....x..."), (:hat, "x.")],
-    tempo: 174.0,
-  },
-  Pattern {
-    tracks: [(:kick, "x......x..x....."), (:snare, "....x..."), (:hat, "xo")],
-    tempo: 90.0,
-    swing: 0.25,
-  },
-  Pattern {
-    tracks: [(:kick, "x.....x....o"), (:snare, "...x.."), (:hat, "x.o")],
-    tempo: 112.0,
-    steps_per_beat: 3,
-  },
-]
-
 test "a loop gets its own tempo, and each cut is on the step that was played" {
-  pattern = grooves[each(0..grooves.size)]
+  pattern = grooves.all[each(0..grooves.all.size)]
   analysis = analyze_mono(pattern.play(rate))
   suggested = try analysis.suggest_grid()
   expect suggested.tempo.is_near(pattern.tempo, 0.01) and suggested.loop_beats == 4
