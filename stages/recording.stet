@@ -37,13 +37,35 @@ pub type Recording {
   pub readonly sample_rate: SampleRate,
   pub readonly frames: Size,
 } where samples.size == frames * channels
+  claim are_in_range(@samples)
+
+// No sample is NaN, or beyond a billion times full scale.
+pub spec fn are_in_range(samples: [F32]) -> Bool {
+  every sample in samples { -1.0e9 <= sample <= 1.0e9 }
+}
+
+spec fn is_first_bad(samples: [F32], index: Int) -> Bool {
+  0 <= index < samples.size
+    and are_in_range(samples[..index])
+    and not (-1.0e9 <= samples[index] <= 1.0e9)
+}
 
 pub fn Recording.new(samples: [F32], channels: Int, sample_rate: Int) -> Recording fails Problem {
+  // Every valid recording is accepted, and nothing else is.
+  claim succeeds
+    == (1000 <= sample_rate <= 384_000
+      and 1 <= channels <= 1 << 56
+      and samples.size % channels == 0
+      and are_in_range(samples))
   claim if succeeds {
     identical(result.samples, samples)
       and result.channels == channels
       and result.sample_rate == sample_rate
   }
+
+  // A sample that's blamed is the first bad one.
+  claim if fails :bad_sample(index) { is_first_bad(samples, index) }
+  claim never panics
 
   rate = SampleRate.of(sample_rate) else fail :bad_sample_rate(sample_rate)
   count = ChannelCount.of(channels) else fail :bad_channel_count(channels)
@@ -57,11 +79,23 @@ pub fn Recording.new(samples: [F32], channels: Int, sample_rate: Int) -> Recordi
 fn find_bad_sample(samples: [F32], piece_size: Size = 1 << 16) -> Int? {
   require piece_size > 0
 
+  claim (result is none) == are_in_range(samples)
+  claim if result is some(index) { is_first_bad(samples, index) }
+
   is_clean = if samples.size <= piece_size {
     are_good(samples)
   } else {
     pieces = samples.size.ceil_div(piece_size)
-    not parallel.filled_by(pieces, i => are_good(samples.chunk_up_to(i, piece_size))).has(false)
+    verdicts = parallel.filled_by(pieces, i => are_good(samples.chunk_up_to(i, piece_size)))
+    prove every i in 0..pieces {
+      verdicts[i] == is_good_from(samples, i * piece_size, piece_size)
+    }
+
+    prove if not verdicts.has(false) {
+      every i in 0..pieces + 1 { is_good_from(samples, 0, i * piece_size) }
+    }
+
+    not verdicts.has(false)
   }
 
   if is_clean { none } else { samples.find_where(sample => not is_good(sample)) }
@@ -73,10 +107,24 @@ const lanes = 16
 const prefetch_distance = 256
 
 simd fn are_good(samples: [F32]) -> Bool {
+  claim result == samples.all(is_good)
+
   length = samples.size / (streams * lanes) * lanes
   var bad = [u32(0); lanes]
   for offset in 0..length by lanes {
+    invariant if samples.all(is_good) { are_zero(bad) }
+    invariant if are_zero(bad) {
+      every s in 0..streams { is_good_from(samples, s * length, offset) }
+    }
+
     for stream in 0..streams {
+      invariant if samples.all(is_good) { are_zero(bad) }
+      invariant if are_zero(bad) {
+        every s in 0..streams {
+          is_good_from(samples, s * length, offset + if s < stream { lanes } else { 0 })
+        }
+      }
+
       at = stream * length + offset
       samples.prefetch(at + prefetch_distance)
       for k in 0..lanes {
@@ -90,8 +138,22 @@ simd fn are_good(samples: [F32]) -> Bool {
   any_bad == 0 and samples[streams * length..].all(is_good)
 }
 
+spec fn are_zero(flags: [u32; lanes]) -> Bool {
+  every k in 0..lanes { flags[k] == 0 }
+}
+
+spec fn is_good_from(samples: [F32], start: Int, count: Int) -> Bool {
+  every i in 0..samples.size {
+    if start <= i < start + count { is_good(samples[i]) }
+  }
+}
+
 // A NaN fails every comparison, so it isn't good.
-fn is_good(sample: F32) -> Bool { sample.abs() <= max_sample }
+fn is_good(sample: F32) -> Bool {
+  claim result == (-1.0e9 <= sample <= 1.0e9)
+
+  sample.abs() <= max_sample
+}
 
 // Returns the samples of the frames from `start` up to `end`, without copying them.
 pub fn Recording.between(self, start: Size, end: Size) -> [F32] {
