@@ -35,6 +35,15 @@ pub proof fn raising_the_sensitivity_keeps_every_cut(
   }
 }
 
+// The slider has exactly the cuts whose `min_sensitivity` it has reached, and none at 0.
+pub proof fn a_cut_appears_at_its_min_sensitivity(analysis: Analysis, sensitivity: Sensitivity) {
+  claim identical(
+    analysis.cuts(sensitivity),
+    analysis.cuts(100).filter(cut => cut.min_sensitivity <= sensitivity),
+  )
+  claim analysis.cuts(0).is_empty()
+}
+
 pub fn cuts_keep_the_gap(
   recording: Recording,
   options: Options,

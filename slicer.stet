@@ -36,7 +36,7 @@ pub data Options {
 // Every cut that a recording can have. It doesn't borrow the samples.
 pub type Analysis { pub readonly frames: Size, sample_rate: SampleRate, all_cuts: List<Cut> }
   claim ranking.are_apart(@all_cuts, 1)
-  claim every cut in @all_cuts { cut.frame < @frames }
+  claim every cut in @all_cuts { cut.frame < @frames and cut.min_sensitivity >= 1 }
 
 // The frames from `start` up to `end`. Only a lead-in, before the first cut, has no `cut`.
 pub data Segment { start: Size, end: Size, cut: Cut? }
@@ -55,6 +55,7 @@ pub fn analyze(recording: Recording, options: Options = Options {}) -> Analysis 
 
 // Returns the cuts at a position of the slider, in order.
 pub fn Analysis.cuts(self, sensitivity: Sensitivity) -> List<Cut> {
+  claim identical(result, @all_cuts.filter(cut => cut.min_sensitivity <= sensitivity))
   claim if sensitivity == 100 { identical(result, @all_cuts) }
   claim every gap: Int {
     if ranking.are_apart(@all_cuts, gap) { ranking.are_apart(result, gap) }
@@ -77,12 +78,22 @@ pub fn Analysis.slices(self, sensitivity: Sensitivity) -> List<Segment> {
     slice.start == 0 or any cut in @cuts(sensitivity) { slice.start == cut.frame }
   }
 
+  // A slice's `cut` is the one at its start, and it's only none if there's no cut there.
+  claim every slice in result { is_opened_by(@cuts(sensitivity), slice.start, slice.cut) }
+
   cuts = @cuts(sensitivity)
   var slices = List<Segment>(), start: Size = 0, opening: Cut? = none
   slices.reserve_exact(cuts.size + 1)
   for index, cut in cuts {
     invariant covers(slices, start)
     invariant start == if index == 0 { 0 } else { cuts[index - 1].frame }
+    invariant if index == 0 {
+      opening is none
+    } else {
+      opening is some(last) and identical(last, cuts[index - 1])
+    }
+
+    invariant every slice in slices { is_opened_by(cuts, slice.start, slice.cut) }
 
     if cut.frame > 0 { slices.push(Segment { start, end: cut.frame, cut: opening }) }
     (start, opening) = (cut.frame, cut)
@@ -97,6 +108,14 @@ pub spec fn covers(slices: [Segment], frames: Int) -> Bool {
   frames == (slices.last()?.end else 0) and every i in 0..slices.size {
     slices[i].start < slices[i].end <= frames
       and slices[i].start == if i == 0 { 0 } else { slices[i - 1].end }
+  }
+}
+
+spec fn is_opened_by(cuts: [Cut], start: Int, opening: Cut?) -> Bool {
+  if opening is some(own) {
+    own.frame == start and any cut in cuts { identical(cut, own) }
+  } else {
+    every cut in cuts { cut.frame != start }
   }
 }
 

@@ -32,6 +32,7 @@ pub fn rank(take hits: List<Hit>, gap: Int) -> List<Cut> {
   require gap >= 1
 
   claim are_apart(result, gap)
+  claim every cut in result { cut.min_sensitivity >= 1 }
   claim every cut in result {
     any hit in old hits { cut.frame == hit.frame and cut.attack == hit.attack }
   }
