@@ -42,6 +42,8 @@ pub type Analysis { pub readonly frames: Size, sample_rate: SampleRate, all_cuts
 pub data Segment { start: Size, end: Size, cut: Cut? }
 
 pub fn analyze(recording: Recording, options: Options = Options {}) -> Analysis {
+  claim never panics
+  claim terminates
   claim result.frames == recording.frames
   claim ranking.are_apart(result.all_cuts, recording.frames_in(options.min_gap))
   claim every cut in result.all_cuts {

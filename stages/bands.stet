@@ -38,13 +38,18 @@ pub fn hop_count(recording: Recording) -> Size {
 
 // Goes through a recording from its start, any number of hops at a time.
 pub type Meter {
-  recording: Recording,
+  pub readonly recording: Recording,
+  // How many have been measured.
+  pub readonly hops: Size = 0,
   filters: Filters,
-  frame: Size = 0,
   // The filters of each pair of channels, and of the last channel if their number is odd.
   pairs: List<Bank<2>> = [],
   single: List<Bank<1>> = [],
 }
+  claim if @hops == 0 { @pairs.is_empty() and @single.is_empty() }
+  claim if 0 < @hops < hop_count(@recording) {
+    @pairs.size == @recording.channels / 2 and @single.size == @recording.channels % 2
+  }
 
 pub fn Meter.new(recording: Recording) -> Meter {
   Meter { recording, filters: Filters.new(recording.sample_rate) }
@@ -53,18 +58,26 @@ pub fn Meter.new(recording: Recording) -> Meter {
 // Sets each row to the next hop's mean square in each band. The channels are filtered separately
 // and then averaged, since mixing them first would lose a hit whose channels are out of phase.
 pub fn Meter.measure(edit self, edit rows: [Bands]) {
+  proved require @hops + rows.size <= hop_count(@recording)
+
+  claim @hops == old @hops + rows.size
+
   if rows.is_empty() { return }
 
   channels = @recording.channels
+  start = @hops * hop_size(@recording.sample_rate)
+  spec is_last = @hops + rows.size == hop_count(@recording)
   for pair in 0..channels / 2 {
-    add_channels(edit @pairs, pair, @recording, 2 * pair, @frame, @filters, edit rows)
+    invariant @pairs.size == if @hops > 0 { channels / 2 } else if is_last { 0 } else { pair }
+
+    add_channels(edit @pairs, pair, @recording, 2 * pair, start, @filters, edit rows)
   }
 
   if channels % 2 == 1 {
-    add_channels(edit @single, 0, @recording, channels - 1, @frame, @filters, edit rows)
+    add_channels(edit @single, 0, @recording, channels - 1, start, @filters, edit rows)
   }
 
-  @frame += rows.size * hop_size(@recording.sample_rate)
+  @hops += rows.size
 }
 
 pub fn Filters.new(sample_rate: SampleRate) -> Filters {
@@ -103,6 +116,15 @@ simd fn add_channels<n>(
   filters: Filters,
   edit rows: [Bands],
 ) {
+  proved require channel + n <= recording.channels
+  proved require if start > 0 { index < banks.size }
+  proved require rows.size > 0
+    and start + (rows.size - 1) * hop_size(recording.sample_rate) < recording.frames
+
+  spec is_last = start + rows.size * hop_size(recording.sample_rate) >= recording.frames
+
+  claim banks.size == (old banks).size + if start > 0 or is_last { 0 } else { 1 }
+
   hop = hop_size(recording.sample_rate)
   share = 1.0 / F32(hop * recording.channels)
   gain = spread<n>(filters.gain)
@@ -119,6 +141,9 @@ simd fn add_channels<n>(
 
   // Before a recording's first row, a short run fills the line.
   for row in (if start > 0 { 0 } else { -1 })..rows.size {
+    invariant next_frame
+      == if row < 0 { 0 } else { min(start + row * hop, recording.frames) + steps_to_z1 }
+
     count: HopSize = if row < 0 {
       steps_to_z1
     } else {
@@ -177,6 +202,8 @@ inline fn load_changes<n>(
   count: HopSize,
   edit changes: [F32; max_hop_size * n * n],
 ) {
+  proved require channel + n <= recording.channels
+
   (samples, channels) = (recording.samples, recording.channels)
   vectors = (count + 7) / 8
   if channels == n and 2 <= start <= recording.frames - 8 * vectors {
@@ -201,6 +228,7 @@ inline fn load_changes<n>(
   // Nothing that follows its last frame gets to the end of the line.
   for i in 0..min(count, recording.frames - start) {
     (now, before) = ((start + i) * channels + channel, max(start + i - 2, 0) * channels + channel)
+    prove before <= now and now + n <= samples.size
     for k in 0..n * n {
       changes[i * n * n + k] = samples[now + k % n] - samples[before + k % n] + bias
     }

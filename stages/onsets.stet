@@ -29,8 +29,10 @@ const foot_share: F32 = 0.08
 // A drum's click and its body can rise this far apart, and still sound like one hit.
 pub const attack_length = 24
 
-// `rise` is how far the hit's peak is above the threshold, so it's always positive.
-pub data Onset { hop: Size, rise: F32 }
+// How far a hit's peak is above the threshold.
+pub type Rise = F32 where it > 0.0
+
+pub data Onset { hop: Size, rise: Rise }
 
 // Takes a recording's powers a piece at a time, and keeps only as much of the past as it needs.
 pub type Detector {
@@ -50,12 +52,28 @@ pub type Detector {
   // The onset before that, which the run may still become a part of.
   last: Onset? = none,
 }
+  claim @judged <= @rises.size and @weights.size == @rises.size and @hops() <= max_hops
+  claim (@run?.hop else -1) < @hops() and (@last?.hop else -1) < @hops()
+
+// No list is longer than this, so no recording has more hops.
+const max_hops = 1 << 48
+
+// How many hops it has been given.
+pub spec fn Detector.hops(self) -> Int { @first_hop + @rises.size }
+
+pub spec fn are_before(onsets: [Onset], end: Int) -> Bool {
+  every onset in onsets { onset.hop < end }
+}
 
 // A band is ignored while it's well below the amplitude `silence`.
 pub fn Detector.new(silence: F32) -> Detector { Detector { silent_level: (silence / 2.0).sqrt() } }
 
 // Takes the next hops' powers, and returns in order the onsets that nothing later can change.
 pub fn Detector.add(edit self, powers: [Bands]) -> List<Onset> {
+  proved require @hops() + powers.size <= max_hops
+
+  claim @hops() == (old self).hops() + powers.size and are_before(result, @hops())
+
   forgotten = max(@judged - max(reach, attack_length), 0)
   @rises.remove_range(0, forgotten)
   @weights.remove_range(0, forgotten)
@@ -81,6 +99,8 @@ pub fn Detector.add(edit self, powers: [Bands]) -> List<Onset> {
 
 // Returns the rest of the onsets, once the recording has ended.
 pub fn Detector.finish(take self) -> List<Onset> {
+  claim are_before(result, (old self).hops())
+
   var onsets = @judge_until(@rises.size)
   @end_run(edit onsets)
   if @last is some(last) { onsets.push(last) }
@@ -167,10 +187,17 @@ inline fn totals_of(a: Bands, b: Bands) -> (F32, F32) {
 
 // Most hops have no rise at all, and so need no threshold. They're passed over 32 at a time.
 simd fn Detector.judge_until(edit self, end: Size) -> List<Onset> {
+  proved require end <= @rises.size
+
+  claim are_before(result, @hops())
+
   var onsets = List<Onset>()
   for start in @judged..end by 32 {
     var rising = positive_bits(@rises[start..min(start + 32, end)])
     while rising != 0 {
+      invariant rising >> min(32, end - start) == 0
+      decreases rising
+
       index = start + masks.first_set_bit(rising)
       excess = @rises[index] - @threshold(index)
       if excess > 0.0 { @extend_run(index, excess, edit onsets) }
@@ -184,6 +211,8 @@ simd fn Detector.judge_until(edit self, end: Size) -> List<Onset> {
 
 inline fn positive_bits(numbers: [F32]) -> u64 {
   require numbers.size <= 32
+
+  claim result >> numbers.size == 0
 
   if numbers.size == 32 { return masks.bitmask_x32(k => numbers[k] > 0.0) }
 
@@ -199,7 +228,11 @@ inline fn Detector.threshold(self, index: Size) -> F32 {
 }
 
 // Notes a hop that's `excess` above its threshold. A run's onset is the foot of its highest point.
-fn Detector.extend_run(edit self, index: Size, excess: F32, edit onsets: List<Onset>) {
+fn Detector.extend_run(edit self, index: Size, excess: Rise, edit onsets: List<Onset>) {
+  proved require index < @rises.size
+
+  claim if are_before(old onsets, @hops()) { are_before(onsets, @hops()) }
+
   hop = @first_hop + index
   if hop != @run_end { @end_run(edit onsets) }
   if excess > (@run?.rise else 0.0) {
@@ -226,6 +259,10 @@ fn merged(first: Onset, second: Onset) -> Onset {
 
 // Walks back from a peak to where its rise began.
 fn Detector.foot_of(self, peak: Size) -> Size {
+  require peak < @rises.size
+
+  claim result <= peak
+
   var foot = peak
   while foot > max(peak - attack_length, 0) and @rises[foot - 1] >= foot_share * @rises[peak] {
     decreases foot

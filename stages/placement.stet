@@ -29,6 +29,7 @@ spec fn has_sound(recording: Recording, start: Int, end: Int, silence: F32) -> B
 // Returns none if the onset is in silence, or is only the click of a sound that stops.
 pub fn place(recording: Recording, onset: Onset, silence: F32) -> Hit? {
   require silence > 0.0
+  proved require onset.hop < bands.hop_count(recording)
 
   claim if result is some(hit) { is_well_placed(recording, hit.frame, hit.attack, silence) }
 

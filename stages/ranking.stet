@@ -3,11 +3,13 @@
 // Hits that are too close together are settled here, once, before the slider is known. The slider
 // then only picks from one fixed list, so it can't move a cut or take one away as it rises.
 
+import ./onsets { Rise }
+
 // A position of the slider. There are no cuts at 0, and all of them at 100.
 pub type Sensitivity = Int where 0 <= it <= 100
 
 // A hit that asks for a cut at `frame`. Only the ratios between the rises of hits matter.
-pub data Hit { frame: Size, attack: Size, rise: F32 }
+pub data Hit { frame: Size, attack: Size, rise: Rise }
 
 pub data Cut {
   // The first frame of the slice that starts here.
@@ -111,12 +113,15 @@ spec fn are_clear(hits: [Hit], a: Int, b: Int, gap: Int) -> Bool {
   (hits[a].frame - hits[b].frame).abs() >= gap
 }
 
-fn cut_for(hit: Hit, strongest_rise: F32) -> Cut {
-  strength = hit.rise / strongest_rise
+fn cut_for(hit: Hit, strongest_rise: Rise) -> Cut {
+  // The strongest isn't divided by itself, so that even an infinite rise would have a strength.
+  strength: F32 = if hit.rise < strongest_rise { hit.rise / strongest_rise } else { 1.0 }
   Cut { frame: hit.frame, attack: hit.attack, strength, min_sensitivity: slider_position(strength) }
 }
 
 // The square root spreads out the faint hits, which would otherwise crowd the top of the slider.
 fn slider_position(strength: F32) -> Sensitivity {
+  proved require 0.0 <= strength <= 1.0
+
   (100.0 - 99.0 * strength.sqrt()).round().to_int(1, 100) else panic("a strength is from 0 to 1")
 }

@@ -25,6 +25,12 @@ pub fn find_hits(recording: Recording, silence: F32, block_size: Size = 256) -> 
   var next = List.filled(min(block_size, hops - block.size), [F32(0); band_count])
   meter.measure(edit block)
   for start in block_size..hops by block_size {
+    invariant identical(meter.recording, recording)
+    invariant meter.hops == min(start, hops) and detector.hops() + block.size == meter.hops
+    invariant if start < hops {
+      block.size == block_size and min(block_size, hops - start) <= next.size <= block_size
+    }
+
     next.truncate(hops - start)
     _ = parallel.both_complete(
       () => meter.measure(edit next),
@@ -40,6 +46,9 @@ pub fn find_hits(recording: Recording, silence: F32, block_size: Size = 256) -> 
 }
 
 fn place_all(recording: Recording, found: [Onset], silence: F32, edit hits: List<Hit>) {
+  require silence > 0.0
+  proved require onsets.are_before(found, bands.hop_count(recording))
+
   for onset in found {
     if placement.place(recording, onset, silence) is some(hit) { hits.push(hit) }
   }
