@@ -12,6 +12,7 @@
 4. Silence gets no cuts.
 5. Each hit gets one cut, at a quiet point just before its attack.
 6. A loop that's played in time gets a grid that its hits fall on.
+7. No recording or option can crash or hang my program.
 
 ## Other rules
 - Rises that are less than about 24 ms apart are one hit, whatever the minimum gap, so a tight flam stays in one slice.
@@ -23,4 +24,5 @@
 - The grid is fitted to all the cuts, and doesn't change with the sensitivity.
 - Beat 0 is the beat that the first hit belongs to. The grid doesn't look for bar lines.
 - If both ends of the recording are on beats, the tempo comes from its length.
+- `frame_of` takes any beat and step. A frame that would be beyond ±2^62 is given as that limit.
 - A swung sixteenth is reported as a late one, by its offset.

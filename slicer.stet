@@ -5,6 +5,9 @@
 
 pub module
 
+// A panic would take down the program that imports this.
+must not panic
+
 import ./stages/grid
 import ./stages/placement
 import ./stages/pulse
@@ -42,7 +45,6 @@ pub type Analysis { pub readonly frames: Size, sample_rate: SampleRate, all_cuts
 pub data Segment { start: Size, end: Size, cut: Cut? }
 
 pub fn analyze(recording: Recording, options: Options = Options {}) -> Analysis {
-  claim never panics
   claim terminates
   claim result.frames == recording.frames
   claim ranking.are_apart(result.all_cuts, recording.frames_in(options.min_gap))
@@ -124,5 +126,9 @@ spec fn is_opened_by(cuts: [Cut], start: Int, opening: Cut?) -> Bool {
 // Returns none if there are fewer than three cuts. The grid is fitted to all of the cuts, so it
 // stays still as the slider moves.
 pub fn Analysis.suggest_grid(self, range: TempoRange = TempoRange {}) -> Grid? {
+  claim terminates
+  claim (result is none) == (@cuts(100).size < 3)
+  claim if result is some(found) { range.slowest <= found.tempo <= range.fastest }
+
   grid.suggest(@all_cuts, @frames, @sample_rate, range)
 }

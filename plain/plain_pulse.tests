@@ -72,12 +72,12 @@ fn origins_to_try(passage: [Stroke]) -> List<Guess> {
 }
 
 fn periods_to_try(length: F64, range: TempoRange) -> List<Guess> {
-  span = range.fastest / range.slowest
-  count = (span.ln() / tempo_ratio.ln()).to_int() else panic("a tempo range is finite")
-  var periods = List.filled_by(count + 1, i => {
-    tempo = range.slowest * tempo_ratio.powi(i)
-    Guess { time: 60.0 / tempo, appeal: appeal_of(tempo) }
-  })
+  var periods = List<Guess>()
+  loop {
+    tempo = range.slowest * tempo_ratio.powi(periods.size)
+    if tempo > range.fastest { break }
+    periods.push(Guess { time: 60.0 / tempo, appeal: appeal_of(tempo) })
+  }
 
   // A loop is usually trimmed to one of these numbers of beats.
   for beats in [2.0, 4.0, 8.0, 16.0, 32.0, 64.0] {

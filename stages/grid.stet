@@ -1,6 +1,6 @@
 // Suggests a beat grid. It takes the rough pulse of one passage, and fits it to all of the hits.
 
-import ./pulse { Pulse, Stroke, TempoRange }
+import ./pulse { Period, Pulse, Stroke, TempoRange, Time }
 import ./ranking { Cut }
 import ./recording { SampleRate }
 
@@ -27,30 +27,42 @@ pub type Grid {
   first_beat: F64,
   frames_per_step: F64,
 } where 3 <= steps_per_beat <= 4
+  claim @first_beat.abs() <= 1.0e30 and 1.0 <= @frames_per_step <= 1.0e6
 
 // `step` counts from the start of the beat. `offset` is in frames, and is positive if it's late.
 pub data Position { beat: Int, step: Int, offset: Int }
 
 // Returns the nearest step to a frame, such as a cut's attack.
 pub fn Grid.position_of(self, frame: Size) -> Position {
+  claim 0 <= result.step < @steps_per_beat
+  claim @frame_of(result.beat, result.step) + result.offset == frame
+
   steps = nearest_int((F64(frame) - @first_beat) / @frames_per_step)
   (beat, step) = (steps.floor_div(@steps_per_beat), steps.floor_mod(@steps_per_beat))
   Position { beat, step, offset: frame - @frame_of(beat, step) }
 }
 
-// Returns the frame where a step falls, which may be outside the recording.
+// Returns the frame where a step falls, which may be outside the recording. It stops at 2^62
+// frames either way, so that any beat and step have one.
 pub fn Grid.frame_of(self, beat: Int, step: Int = 0) -> Int {
+  claim result.abs() <= 1 << 62
+
   nearest_int(@first_beat + (F64(beat) * F64(@steps_per_beat) + F64(step)) * @frames_per_step)
 }
 
 pub fn suggest(cuts: [Cut], frames: Size, sample_rate: SampleRate, range: TempoRange) -> Grid? {
   claim (result is none) == (cuts.size < min_hits)
+  claim if result is some(grid) { range.slowest <= grid.tempo <= range.fastest }
 
   if cuts.size < min_hits { return none }
 
   rate = F64(sample_rate)
-  length = F64(frames) / rate
-  strokes = cuts.map(cut => Stroke { time: F64(cut.attack) / rate, weight: F64(cut.strength) })
+  length = seconds(frames, sample_rate)
+
+  // Cuts are in the order of their frames, and the search needs that of their attacks.
+  var strokes =
+    cuts.map(cut => Stroke { time: seconds(cut.attack, sample_rate), weight: F64(cut.strength) })
+  strokes.sort_by(stroke => stroke.time)
 
   var fitted = refine(pulse.find(strokes, length, range), strokes, length, range)
   loop_beats = whole_beats(fitted, strokes, length)
@@ -60,23 +72,40 @@ pub fn suggest(cuts: [Cut], frames: Size, sample_rate: SampleRate, range: TempoR
   }
 
   steps_per_beat = fitted.feel.steps_per_beat
-  first_step = (beats_at(fitted, strokes[0].time) * F64(steps_per_beat)).round()
-  fitted.origin += (first_step / F64(steps_per_beat)).floor() * fitted.period
-
   Grid {
     // It's only off by rounding.
     tempo: (60.0 / fitted.period).clamp(range.slowest, range.fastest),
     steps_per_beat,
     confidence: confidence(fitted, strokes),
     loop_beats,
-    first_beat: fitted.origin * rate,
+    first_beat: start_of_beat(fitted, strokes[0].time) * rate,
     frames_per_step: fitted.period * rate / F64(steps_per_beat),
   }
+}
+
+// Returns when the beat begins that has the nearest step to `time`.
+fn start_of_beat(fitted: Pulse, time: Time) -> F64 {
+  claim result.abs() <= 1.0e19
+
+  steps_per_beat = F64(fitted.feel.steps_per_beat)
+  prove 3.0 <= steps_per_beat <= 4.0
+  prove beats_at(fitted, time).abs() <= 1.0e16
+  step = (beats_at(fitted, time) * steps_per_beat).round()
+  prove step.abs() <= 1.0e17
+  fitted.origin + (step / steps_per_beat).floor() * fitted.period
+}
+
+fn seconds(frames: Size, sample_rate: SampleRate) -> F64 {
+  claim 0.0 <= result <= 1.0e14
+
+  F64(frames) / F64(sample_rate)
 }
 
 // Fits the strokes near the origin first, and then twice as far each time, so that a small error
 // in the period never adds up to a whole step.
 fn refine(rough: Pulse, strokes: [Stroke], length: F64, range: TempoRange) -> Pulse {
+  proved require length >= 0.0
+
   var fitted = rough
   for doublings in 2..=max(nearest_int(length).bit_width() + 1, 3) {
     reach = 2.0.powi(doublings)
@@ -110,22 +139,28 @@ fn fit_line(guess: Pulse, strokes: [Stroke], range: TempoRange) -> Pulse {
   covariance =
     points.sum(((beat, stroke)) => stroke.weight * (beat - mean_beat) * (stroke.time - mean_time))
 
-  period = within(covariance / variance, range)
-  Pulse { ..guess, period, origin: mean_time - mean_beat * period }
+  // Strokes with no weight don't make a line either.
+  slope = covariance / variance
+  if slope.is_nan() { return guess }
+
+  period = within(slope, range)
+  origin = Time.of(mean_time - mean_beat * period) else return guess
+  Pulse { ..guess, period, origin }
 }
 
 // Returns the number of beats in the recording, if both of its ends are on one. Looser playing
 // leaves more doubt about where the beats are, so it allows the ends to be further off.
 fn whole_beats(fitted: Pulse, strokes: [Stroke], length: F64) -> Int? {
+  claim if result is some(beats) { beats >= 1 }
+
   errors =
     anchors(fitted, strokes).map(((beat, stroke)) => (beats_at(fitted, stroke.time) - beat).abs())
   looseness = try errors.sorted().get(errors.size / 2)
   tolerance = min(loop_tolerance / fitted.period + 4.0 * looseness, fit_tolerance)
 
   (first, last) = (beats_at(fitted, 0.0), beats_at(fitted, length))
-  beats = nearest_int(last) - nearest_int(first)
   is_trimmed = [first, last].all(end => (end - end.round()).abs() <= tolerance)
-  if is_trimmed and beats > 0 { beats } else { none }
+  if is_trimmed { (last.round() - first.round()).to_int(low: 1) } else { none }
 }
 
 fn confidence(fitted: Pulse, strokes: [Stroke]) -> F64 {
@@ -140,10 +175,18 @@ fn confidence(fitted: Pulse, strokes: [Stroke]) -> F64 {
 fn beats_at(fitted: Pulse, time: F64) -> F64 { (time - fitted.origin) / fitted.period }
 
 // Returns the nearest period that the caller allows.
-fn within(period: F64, range: TempoRange) -> F64 {
-  period.clamp(60.0 / range.fastest, 60.0 / range.slowest)
+fn within(period: F64, range: TempoRange) -> Period {
+  proved require not period.is_nan()
+
+  nearest = period.clamp(60.0 / range.fastest, 60.0 / range.slowest)
+  prove 0.05 <= nearest <= 4.0
+  nearest
 }
 
 fn nearest_int(x: F64) -> Int {
-  x.round().to_int() else panic("a place on the grid fits in an Int")
+  proved require not x.is_nan()
+
+  claim result.abs() <= 1 << 62 and (x < 0.0 or result >= 0)
+
+  x.round().to_int_clamped(-(1 << 62), 1 << 62)
 }

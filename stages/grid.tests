@@ -74,3 +74,16 @@ test "any hits get a grid in the range" (seed: u32, range: TempoRange) {
       <= 30.0 * F64(rate) / grid.tempo / F64(grid.steps_per_beat) + 1.0
   }
 }
+
+test "a beat that's too far away for its frame to fit gets the furthest frame" {
+  grid = try suggest(backbeat(120.0, 4, 0), 96_000, rate, TempoRange {})
+  expect grid.frame_of(1 << 40) == 24_000 << 40
+  expect grid.frame_of(Int.max_value(), each(0, Int.max_value())) == 1 << 62
+  expect grid.frame_of(0, Int.min_value()) == -(1 << 62)
+}
+
+test "the grid doesn't depend on the order of the attacks" {
+  cuts = backbeat(120.0, 8, 1000, 300)
+  expect suggest(cuts.reversed(), 200_000, rate, TempoRange {})
+    == suggest(cuts, 200_000, rate, TempoRange {})
+}

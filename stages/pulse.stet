@@ -9,10 +9,20 @@ pub type Tempo = F64 where 20.0 <= it <= 999.0
 // tempo is known, give it as both ends.
 pub data TempoRange { slowest: Tempo = 70.0, fastest: Tempo = 180.0 } where slowest <= fastest
 
-pub data Stroke { time: F64, weight: F64 }
+// These are wide enough for any number of frames at 1 kHz, and for a beat at any tempo.
+pub type Time = F64 where -1.0e14 <= it <= 1.0e14
+pub type Period = F64 where 0.05 <= it <= 4.0
+
+pub data Stroke { time: Time, weight: F64 }
+
+pub spec fn are_in_order(strokes: [Stroke]) -> Bool {
+  every j in 0..strokes.size {
+    every i in 0..j { strokes[i].time <= strokes[j].time }
+  }
+}
 
 // A beat falls at `origin`, and at every whole number of periods before and after it.
-pub data Pulse { origin: F64, period: F64, feel: Feel }
+pub data Pulse { origin: Time, period: Period, feel: Feel }
 
 pub table Feel | steps_per_beat: Int {
   sixteenths   | 4
@@ -20,7 +30,8 @@ pub table Feel | steps_per_beat: Int {
 }
 
 // A period or an origin, with how likely it is before it's compared with the strokes.
-data Guess { time: F64, appeal: F64 }
+data PeriodGuess { time: Period, appeal: F64 }
+data OriginGuess { time: Time, appeal: F64 }
 
 // Tempos are tried on a passage this long, and this far apart. Neighbors then drift by 16 ms.
 const passage_length = 8.0
@@ -44,10 +55,11 @@ const max_origins = 5
 // A stroke is played again if there's another this close to when it's due.
 const repeat_tolerance = 0.03
 
-// `strokes` are in order, and `length` is the whole recording's. Of the guesses that have the best
-// score, this returns the first.
+// `length` is the whole recording's. Of the guesses that have the best score, this returns the
+// first.
 pub fn find(strokes: [Stroke], length: F64, range: TempoRange) -> Pulse {
   require not strokes.is_empty()
+  proved require are_in_order(strokes)
 
   passage = busiest_passage(strokes)
   origins = origins_to_try(passage)
@@ -60,7 +72,7 @@ pub fn find(strokes: [Stroke], length: F64, range: TempoRange) -> Pulse {
     pulse: Pulse { origin: passage[0].time, period: 60.0 / range.slowest, feel: :sixteenths },
   }
 
-  promising = limits.highest.find_max_by(limit => limit) else panic("a range has a tempo")
+  promising = limits.highest.find_max_by(limit => limit) else never
   var pacer = copy leader
   pacer.challenge(passage, periods[promising], origins)
 
@@ -86,7 +98,9 @@ pub fn find(strokes: [Stroke], length: F64, range: TempoRange) -> Pulse {
 type Leader { pulse: Pulse, score: F64 = 0.0 }
 
 // Scores a period in full, from each of the origins.
-fn Leader.challenge(edit self, passage: [Stroke], period: Guess, origins: [Guess]) {
+fn Leader.challenge(edit self, passage: [Stroke], period: PeriodGuess, origins: [OriginGuess]) {
+  require not passage.is_empty()
+
   appeal = period.appeal * repeat_factor(period, lag => repetition(passage, lag))
   for origin in origins {
     by_feel = scores(passage, origin.time, period.time)
@@ -100,15 +114,23 @@ fn Leader.challenge(edit self, passage: [Stroke], period: Guess, origins: [Guess
 }
 
 // A period has more appeal if the strokes repeat by its half bar and its bar.
-fn repeat_factor(period: Guess, repetition_at: fn(F64) -> F64) -> F64 {
+inline fn repeat_factor(period: PeriodGuess, repetition_at: fn(F64) -> F64) -> F64 {
   1.0 + 0.4 * (repetition_at(2.0 * period.time) + repetition_at(4.0 * period.time))
 }
 
 // Returns a stretch of `passage_length` that has much of the weight. A later one has to be clearly
 // busier than an earlier one, since the opening says the most about where the beat is.
 fn busiest_passage(strokes: [Stroke]) -> [Stroke] {
+  require not strokes.is_empty()
+  proved require are_in_order(strokes)
+
+  claim is_passage(result)
+
   var best_start = 0, best_end = 1, best_weight = 0.0, start = 0, weight = 0.0
   for index, stroke in strokes {
+    invariant 0 <= start <= index and 0 <= best_start < best_end <= strokes.size
+    invariant strokes[best_end - 1].time - strokes[best_start].time <= passage_length
+
     weight += stroke.weight
     while start < index and stroke.time - strokes[start].time > passage_length {
       weight -= strokes[start].weight
@@ -124,36 +146,64 @@ fn busiest_passage(strokes: [Stroke]) -> [Stroke] {
   strokes[best_start..best_end]
 }
 
+spec fn is_passage(strokes: [Stroke]) -> Bool {
+  not strokes.is_empty()
+    and are_in_order(strokes)
+    and strokes[strokes.size - 1].time - strokes[0].time <= passage_length
+}
+
 // One of the strongest strokes is nearly always on a beat. So is the first, most of all if the
 // recording was trimmed to start with it.
-fn origins_to_try(passage: [Stroke]) -> List<Guess> {
-  first = Guess { time: passage[0].time, appeal: if passage[0].time < 0.01 { 1.5 } else { 1.1 } }
+fn origins_to_try(passage: [Stroke]) -> List<OriginGuess> {
+  require not passage.is_empty()
+
+  claim result.size <= max_origins
+
+  first = OriginGuess {
+    time: passage[0].time,
+    appeal: if passage[0].time < 0.01 { 1.5 } else { 1.1 },
+  }
+
   by_weight = passage.sorted_by(stroke => -stroke.weight)
-  [first]
-    + by_weight.first_items(max_origins - 1).map(stroke => Guess { time: stroke.time, appeal: 1.0 })
+  [first] + by_weight.first_items(max_origins - 1)
+    .map(stroke => OriginGuess { time: stroke.time, appeal: 1.0 })
 }
 
 // Working these out takes about as long as the search does.
-const default_periods: List<Guess> = periods_in(TempoRange {})
+const default_periods: List<PeriodGuess> = periods_in(TempoRange {})
 
-fn periods_in(range: TempoRange) -> List<Guess> {
-  span = range.fastest / range.slowest
-  count = (span.ln() / tempo_ratio.ln()).to_int() else panic("a tempo range is finite")
-  List.filled_by(count + 1, i => {
-    tempo = range.slowest * tempo_ratio.powi(i)
-    Guess { time: 60.0 / tempo, appeal: appeal_of(tempo) }
-  })
+// The steps up from a range's slowest tempo. The last is over 50 times it, which no range reaches.
+const speedups: List<F64> = List.filled_by(1958, i => tempo_ratio.powi(i + 1))
+
+expect 20.0 * speedups[speedups.size - 1] > 999.0
+
+fn periods_in(range: TempoRange) -> List<PeriodGuess> {
+  claim not result.is_empty()
+
+  var periods: List<PeriodGuess> = [guess_for(range.slowest)]
+  for speedup in speedups {
+    tempo = range.slowest * speedup
+    if not (range.slowest <= tempo <= range.fastest) { break }
+    periods.push(guess_for(tempo))
+  }
+
+  periods
 }
 
-fn periods_to_try(length: F64, range: TempoRange) -> List<Guess> {
+fn guess_for(tempo: Tempo, bonus: F64 = 1.0) -> PeriodGuess {
+  prove 0.05 <= 60.0 / tempo <= 4.0
+  PeriodGuess { time: 60.0 / tempo, appeal: bonus * appeal_of(tempo) }
+}
+
+fn periods_to_try(length: F64, range: TempoRange) -> List<PeriodGuess> {
+  claim not result.is_empty()
+
   var periods = if range == (TempoRange {}) { copy default_periods } else { periods_in(range) }
 
   // A loop is usually trimmed to one of these numbers of beats.
   for beats in [2.0, 4.0, 8.0, 16.0, 32.0, 64.0] {
     tempo = 60.0 * beats / length
-    if range.slowest <= tempo <= range.fastest {
-      periods.push(Guess { time: 60.0 / tempo, appeal: 1.3 * appeal_of(tempo) })
-    }
+    if range.slowest <= tempo <= range.fastest { periods.push(guess_for(tempo, bonus: 1.3)) }
   }
 
   periods
@@ -183,6 +233,8 @@ fn repetition(strokes: [Stroke], lag: F64) -> F64 {
 // Rewards strokes that are on strong steps, and beats that are struck hard. Without the second part
 // a doubled tempo would always win, since it turns every offbeat into a beat.
 fn scores(strokes: [Stroke], origin: F64, period: F64) -> ByFeel {
+  require not strokes.is_empty()
+
   var totals = [0.0; 2], on_beats = 0.0
   for stroke in strokes {
     beats = (stroke.time - origin) / period

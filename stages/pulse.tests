@@ -86,7 +86,7 @@ test "so is a beat's, in the default range and the widest one" {
   expect find(strokes, length, range) == plain_pulse.find(strokes, length, range)
 }
 
-fn expect_within_limits(passage: [Stroke], periods: [Guess]) {
+fn expect_within_limits(passage: [Stroke], periods: [PeriodGuess]) {
   origins = origins_to_try(passage)
   (limits, repeat_limits) = (ScoreLimits.new(passage, periods, origins), RepeatLimits.new(passage))
   for index, period in periods {
@@ -117,7 +117,7 @@ test "the limits allow for the credit at every place in a beat" {
     late = Stroke { time: (beat + F64(place) / 2000.0) * period, weight: 1.0 }
     expect_within_limits(
       [Stroke { time: 0.0, weight: 1.0 }, late],
-      [Guess { time: period, appeal: 1.0 }],
+      [PeriodGuess { time: period, appeal: 1.0 }],
     )
   }
 }

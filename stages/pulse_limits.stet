@@ -20,10 +20,17 @@ const max_credit_on_half: F32 = 0.75
 // Limits on score times appeal, before repetition is counted. Each item of `by_origin` is a group
 // of periods, and `highest` has each period's highest limit.
 type ScoreLimits { by_origin: List<[[F32; lanes]; max_origins]>, highest: List<F32> }
+  claim @highest.size <= @by_origin.size * lanes
 
 // Gives each stroke the most credit that there is near it.
-simd fn ScoreLimits.new(passage: [Stroke], periods: [Guess], origins: [Guess]) -> ScoreLimits {
-  require origins.size <= max_origins
+simd fn ScoreLimits.new(
+  passage: [Stroke],
+  periods: [PeriodGuess],
+  origins: [OriginGuess],
+) -> ScoreLimits {
+  require not passage.is_empty(), origins.size <= max_origins
+
+  claim result.highest.size == periods.size
 
   start = passage[0].time
   strokes = passage.map(stroke => (F32(stroke.time - start), F32(stroke.weight)))
@@ -36,6 +43,8 @@ simd fn ScoreLimits.new(passage: [Stroke], periods: [Guess], origins: [Guess]) -
   var by_origin = List.filled(periods.size.ceil_div(lanes), [[F32(0); lanes]; max_origins])
   var highest = List<F32>()
   for group, edit limits in by_origin {
+    invariant highest.size == group * lanes
+
     var rate = [F32(0); lanes], appeal = [F32(0); lanes], most = [F32(0); lanes]
     for k, period in periods.chunk_up_to(group, lanes) {
       (rate[k], appeal[k]) = (F32(1.0 / period.time), F32(period.appeal) * round_up)
@@ -73,6 +82,8 @@ simd fn ScoreLimits.new(passage: [Stroke], periods: [Guess], origins: [Guess]) -
 }
 
 fn ScoreLimits.of(self, period: Size, origin: Size) -> F64 {
+  require period < @highest.size, origin < max_origins
+
   @by_origin[period / lanes][origin][period % lanes]
 }
 
@@ -84,11 +95,16 @@ const widest_repeat = repeat_tolerance + 0.0001
 // `by_lag` has the lesser weight of every pair of strokes, in the bin for the time between them.
 // `weight_before` has the weight of the first i strokes.
 type RepeatLimits { passage: [Stroke], by_lag: List<F64>, weight_before: List<F64> }
+  claim not @passage.is_empty() and @weight_before.size == @passage.size + 1
 
 simd fn RepeatLimits.new(passage: [Stroke]) -> RepeatLimits {
+  proved require is_passage(passage)
+
   var by_lag = List.filled(bin_of(passage[passage.size - 1].time - passage[0].time) + 1, 0.0)
   var weight_before: List<F64> = [0.0]
   for index, stroke in passage {
+    invariant weight_before.size == index + 1
+
     weight_before.push(weight_before[index] + stroke.weight)
     for later in passage[index..] {
       by_lag[bin_of(later.time - stroke.time)] += min(stroke.weight, later.weight)
@@ -100,6 +116,8 @@ simd fn RepeatLimits.new(passage: [Stroke]) -> RepeatLimits {
 
 // Returns at least `repetition(passage, lag)`.
 fn RepeatLimits.at(self, lag: F64) -> F64 {
+  require 0.1 <= lag <= 16.0
+
   (shortest, longest) = (lag - widest_repeat, lag + widest_repeat)
   bins = @by_lag.first_items(bin_of(longest) + 1)
   repeated = bins[min(bin_of(shortest), bins.size)..].sum()
@@ -111,5 +129,8 @@ fn RepeatLimits.at(self, lag: F64) -> F64 {
 }
 
 inline fn bin_of(lag: F64) -> Size {
-  (lag * bins_per_second).to_int(0, 1 << 20) else panic("a lag is a few seconds")
+  proved require 0.0 <= lag <= 20.0
+
+  prove 0.0 <= lag * bins_per_second <= 3000.0
+  (lag * bins_per_second).to_int(0, 1 << 20) else never
 }

@@ -65,7 +65,6 @@ pub fn Recording.new(samples: [F32], channels: Int, sample_rate: Int) -> Recordi
 
   // A sample that's blamed is the first bad one.
   claim if fails :bad_sample(index) { is_first_bad(samples, index) }
-  claim never panics
 
   rate = SampleRate.of(sample_rate) else fail :bad_sample_rate(sample_rate)
   count = ChannelCount.of(channels) else fail :bad_channel_count(channels)
