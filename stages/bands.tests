@@ -33,6 +33,26 @@ test "the powers are the same however many hops are measured at a time" (seed: u
   expect rows == plain_bands.powers(recording)
 }
 
+test "they agree across the edges of blocks at any rate" (seed: u32, any_rate: SampleRate) {
+  var rng = random.new(seed)
+  rate = [any_rate, 44_100, 48_000, 88_200, 96_000, 192_000, 384_000][rng.below(7)]
+  (hop, channels) = (rate / 1000, rng.between(1, 4))
+
+  // The filters read a few frames ahead, so they're likeliest to slip if a hop ends near the end.
+  frames = max(rng.between(2, 4) * hop + rng.between(-12, 12), 0)
+  samples = List.filled_by(frames * channels, _ => F32(rng.float() * 2.0 - 1.0))
+  recording = Recording.new(samples, channels, rate)
+
+  var rows = List.filled(hop_count(recording), [F32(9); band_count])
+  var meter = Meter.new(recording)
+  block_size = rng.between(1, 2)
+  for start in 0..rows.size by block_size {
+    meter.measure(edit rows[start..min(start + block_size, rows.size)])
+  }
+
+  expect rows == plain_bands.powers(recording)
+}
+
 test "they also agree on sound that's as faint as the bias" {
   samples = List.filled_by(240, i => F32(i % 7) * bias)
   recording = Recording.new(samples, each(1, 2), each(1000, 44_100))
@@ -66,4 +86,16 @@ test "the loudest samples that are allowed don't overflow" {
   square =
     List.filled_by(rate / 10, i => F32(if i / half_period % 2 == 0 { 1.0e9 } else { -1.0e9 }))
   expect powers(Recording.new(square, 1, rate)).all(row => row.all(power => power.is_finite()))
+}
+
+test "every filter dies away, at every sample rate" {
+  set_time_limit(120s)
+  for rate in 1000..=max_sample_rate {
+    filters = Filters.new(rate)
+    for band in 0..band_count {
+      // A biquad is stable if its feedbacks are inside this triangle.
+      (first, second) = (F64(filters.feedback1[band]), F64(filters.feedback2[band]))
+      expect second > -1.0 and first.abs() < 1.0 - second and 0.0 < filters.gain[band] < 1.0
+    }
+  }
 }

@@ -10,7 +10,17 @@ fn plain_hits(recording: Recording, silence: F32) -> List<Hit> {
 }
 
 test "a beat's hits are those that the plain stages find" {
-  (rate, channels) = each((44_100, 2), (22_050, 1), (8000, 3))
+  set_time_limit(120s)
+  (rate, channels) = each(
+    (44_100, 2),
+    (22_050, 1),
+    (8000, 3),
+    (48_000, 2),
+    (48_000, 3),
+    (96_000, 1),
+    (96_000, 2),
+    (384_000, 1),
+  )
   mono = kit.rock(360.0).play(rate)
   samples = List.filled_by(mono.size * channels, i => mono[i / channels] / F32(1 + i % channels))
   recording = Recording.new(samples, channels, rate)
