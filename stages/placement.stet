@@ -1,9 +1,10 @@
 // Looks at the samples around an onset, to confirm that it's a hit and to find where to cut.
 
+import ../plain/plain_placement as plain
 import ./bands
 import ./onsets { Onset, attack_length, larger }
 import ./ranking { Hit }
-import ./recording { Recording }
+import ./recording { Recording, are_in_range }
 
 // How many hops a cut may back up. A 50 Hz tone crosses zero once in this time.
 const max_backup = 10
@@ -31,6 +32,7 @@ pub fn place(recording: Recording, onset: Onset, silence: F32) -> Hit? {
   require silence > 0.0
   proved require onset.hop < bands.hop_count(recording)
 
+  claim same as plain.place
   claim if result is some(hit) { is_well_placed(recording, hit.frame, hit.attack, silence) }
 
   hop = bands.hop_size(recording.sample_rate)
@@ -54,13 +56,18 @@ pub fn place(recording: Recording, onset: Onset, silence: F32) -> Hit? {
 simd fn quiet_point(recording: Recording, attack: Size, hop: Size) -> Size {
   require hop >= 1
 
+  claim same as plain.quiet_point
   claim attack - max_backup * hop <= result <= attack
 
   block = hop.ceil_div(2)
   earliest = max(attack - max_backup * hop, 0)
 
   var best = attack, best_cost = F32.infinity(), end = attack
+  spec var passes = 0
   while end > earliest {
+    invariant best == plain.quiet_point.after(passes).best
+      and end == plain.quiet_point.after(passes).end
+    invariant identical(best_cost, plain.quiet_point.after(passes).best_cost)
     decreases end
 
     start = max(end - block, earliest)
@@ -73,6 +80,7 @@ simd fn quiet_point(recording: Recording, attack: Size, hop: Size) -> Size {
     }
 
     end = start
+    spec passes += 1
   }
 
   best
@@ -82,10 +90,15 @@ simd fn quiet_point(recording: Recording, attack: Size, hop: Size) -> Size {
 inline fn quietest_join(recording: Recording, first: Size, last: Size) -> Size {
   require first <= last
 
+  claim same as plain.quietest_join
   claim first <= result <= last
 
   var best = first, best_level = F32.infinity(), before = frame_level(recording, first - 1)
   for frame in first..=last {
+    invariant identical(before, frame_level(recording, frame - 1))
+    invariant best <= frame and best == plain.quietest_join.after(frame - first).best
+    invariant best_level == plain.quietest_join.after(frame - first).best_level
+
     after = frame_level(recording, frame)
     level = larger(before, after)
 
@@ -99,10 +112,14 @@ inline fn quietest_join(recording: Recording, first: Size, last: Size) -> Size {
 
 // Returns how far from 0 a cut at `frame` leaves the end of one slice or the start of the next.
 inline fn join_level(recording: Recording, frame: Size) -> F32 {
+  claim same as plain.join_level
+
   larger(frame_level(recording, frame - 1), frame_level(recording, frame))
 }
 
 inline fn frame_level(recording: Recording, frame: Int) -> F32 {
+  claim is_peak_of(stretch(recording, frame, frame + 1), result)
+
   if not (0 <= frame < recording.frames) { return 0.0 }
 
   samples = recording.between(frame, frame + 1)
@@ -113,7 +130,7 @@ inline fn frame_level(recording: Recording, frame: Int) -> F32 {
 fn is_audible(recording: Recording, start: Size, end: Size, silence: F32) -> Bool {
   require start <= end
 
-  claim if result { has_sound(recording, start, end, silence) }
+  claim result == has_sound(recording, start, end, silence)
 
   samples = recording.between(min(start, recording.frames), min(end, recording.frames))
   samples.any(sample => sample.abs() > silence)
@@ -123,15 +140,20 @@ fn is_audible(recording: Recording, start: Size, end: Size, silence: F32) -> Boo
 inline fn peak(recording: Recording, start: Int, end: Int) -> F32 {
   require start <= end
 
+  claim same as plain.peak
   claim every silence: F32 {
-    if result > silence > 0.0 { has_sound(recording, start, end, silence) }
+    if silence > 0.0 {
+      (result > silence) == has_sound(recording, start, end, silence)
+    }
   }
 
   largest(recording.between(start.clamp(0, recording.frames), end.clamp(0, recording.frames)))
 }
 
 simd fn largest(samples: [F32]) -> F32 {
-  claim is_magnitude_in(samples, result)
+  proved require are_in_range(samples)
+
+  claim is_peak_of(samples, result)
 
   if samples.size < 8 {
     var most: F32 = 0.0
@@ -143,6 +165,13 @@ simd fn largest(samples: [F32]) -> F32 {
   var lanes = [F32(0); 8], fours = [F32(0); 4]
   for k in 0..8 { lanes[k] = larger(samples[samples.size - 8 + k].abs(), 0.0) }
   for at in 0..samples.size - 8 by 8 {
+    invariant every k in 0..8 { is_magnitude_in(samples, lanes[k]) }
+    invariant every i in 0..samples.size {
+      if i < at or i >= samples.size - 8 {
+        any k in 0..8 { samples[i].abs() <= lanes[k] }
+      }
+    }
+
     for k in 0..8 { lanes[k] = larger(samples[at + k].abs(), lanes[k]) }
   }
 
@@ -151,5 +180,15 @@ simd fn largest(samples: [F32]) -> F32 {
 }
 
 spec fn is_magnitude_in(samples: [F32], size: F32) -> Bool {
-  size == 0.0 or any sample in samples { sample.abs() == size }
+  identical(size, F32(0)) or any sample in samples { identical(sample.abs(), size) }
+}
+
+spec fn is_peak_of(samples: [F32], size: F32) -> Bool {
+  is_magnitude_in(samples, size) and every sample in samples { sample.abs() <= size }
+}
+
+spec fn stretch(recording: Recording, start: Int, end: Int) -> [F32] {
+  require start <= end
+
+  recording.between(start.clamp(0, recording.frames), end.clamp(0, recording.frames))
 }

@@ -1,4 +1,4 @@
-// The plain version of stages/placement, which the tests compare it with.
+// The plain version of stages/placement, which is proved to give the same answers.
 
 import ../stages/bands
 import ../stages/onsets { Onset }
@@ -11,6 +11,9 @@ const backup_halving = 4
 
 // Returns none if the onset is in silence, or is only the click of a sound that stops.
 pub fn place(recording: Recording, onset: Onset, silence: F32) -> Hit? {
+  require silence > 0.0
+  proved require onset.hop < bands.hop_count(recording)
+
   hop = bands.hop_size(recording.sample_rate)
   attack = onset.hop * hop
   loudest = peak(recording, attack, attack + attack_length * hop)
@@ -26,7 +29,9 @@ pub fn place(recording: Recording, onset: Onset, silence: F32) -> Hit? {
 // Goes back half a millisecond at a time, and weighs both how quiet each block is and how near it
 // comes to 0. A search of single frames would stop at any zero crossing, even one that's inside an
 // attack that began softly.
-fn quiet_point(recording: Recording, attack: Size, hop: Size) -> Size {
+pub fn quiet_point(recording: Recording, attack: Size, hop: Size) -> Size {
+  require hop >= 1
+
   block = hop.ceil_div(2)
   earliest = max(attack - max_backup * hop, 0)
 
@@ -48,7 +53,9 @@ fn quiet_point(recording: Recording, attack: Size, hop: Size) -> Size {
 }
 
 // Of equally quiet joins, this returns the latest.
-fn quietest_join(recording: Recording, first: Size, last: Size) -> Size {
+pub fn quietest_join(recording: Recording, first: Size, last: Size) -> Size {
+  require first <= last
+
   var best = first, best_level = F32.infinity()
   for frame in first..=last {
     level = join_level(recording, frame)
@@ -59,10 +66,14 @@ fn quietest_join(recording: Recording, first: Size, last: Size) -> Size {
 }
 
 // Returns how far from 0 a cut at `frame` leaves the end of one slice or the start of the next.
-fn join_level(recording: Recording, frame: Size) -> F32 { peak(recording, frame - 1, frame + 1) }
+pub fn join_level(recording: Recording, frame: Size) -> F32 {
+  peak(recording, frame - 1, frame + 1)
+}
 
 // Returns the largest magnitude in any channel. What's outside the recording counts as silence.
-fn peak(recording: Recording, start: Int, end: Int) -> F32 {
+pub fn peak(recording: Recording, start: Int, end: Int) -> F32 {
+  require start <= end
+
   samples = recording.between(start.clamp(0, recording.frames), end.clamp(0, recording.frames))
   samples.map(sample => sample.abs()).max() else 0.0
 }
