@@ -3,7 +3,10 @@
 // A filter has to run a sample at a time, so the bands run side by side instead, one in each lane
 // of a vector. So do two channels.
 
+part proofs/bands
+
 import math { tau }
+import ../plain/filter_model as model { Filtered, Lane }
 import ./recording { Recording, SampleRate, max_sample_rate }
 
 pub const band_count = 8
@@ -48,8 +51,16 @@ pub type Meter {
 }
   claim if @hops == 0 { @pairs.is_empty() and @single.is_empty() }
   claim if 0 < @hops < hop_count(@recording) {
-    @pairs.size == @recording.channels / 2 and @single.size == @recording.channels % 2
+    @pairs.size == @recording.channels / 2
+      and @single.size == @recording.channels % 2
+      and (every i, bank in @pairs { line_of<2>(@sound(), 2 * i).is_saved(@frame(), bank) })
+      and (every bank in @single {
+        line_of<1>(@sound(), 2 * @pairs.size).is_saved(@frame(), bank)
+      })
   }
+
+pub spec fn Meter.sound(self) -> Filtered { Filtered { recording: @recording, filters: @filters } }
+spec fn Meter.frame(self) -> Int { @hops * hop_size(@recording.sample_rate) }
 
 pub fn Meter.new(recording: Recording) -> Meter {
   Meter { recording, filters: Filters.new(recording.sample_rate) }
@@ -61,14 +72,21 @@ pub fn Meter.measure(edit self, edit rows: [Bands]) {
   proved require @hops + rows.size <= hop_count(@recording)
 
   claim @hops == old @hops + rows.size
+  claim @sound().has_rows(@recording.channels, (old self).frame(), rows)
 
   if rows.is_empty() { return }
 
   channels = @recording.channels
   start = @hops * hop_size(@recording.sample_rate)
   spec is_last = @hops + rows.size == hop_count(@recording)
+  spec sound = @sound()
+  spec end = start + rows.size * sound.hop()
   for pair in 0..channels / 2 {
     invariant @pairs.size == if @hops > 0 { channels / 2 } else if is_last { 0 } else { pair }
+    invariant if pair > 0 { sound.has_rows(2 * pair, start, rows) }
+    invariant every i, bank in @pairs {
+      line_of<2>(sound, 2 * i).is_saved(if i < pair { end } else { start }, bank)
+    }
 
     add_channels(edit @pairs, pair, @recording, 2 * pair, start, @filters, edit rows)
   }
@@ -116,14 +134,21 @@ simd fn add_channels<n>(
   filters: Filters,
   edit rows: [Bands],
 ) {
+  spec sound = Filtered { recording, filters }
+  spec line = line_of<n>(sound, channel)
+  spec end = start + rows.size * sound.hop()
+  spec is_last = end >= recording.frames
+
   proved require channel + n <= recording.channels
-  proved require if start > 0 { index < banks.size }
-  proved require rows.size > 0
-    and start + (rows.size - 1) * hop_size(recording.sample_rate) < recording.frames
+  proved require rows.size > 0 and end - sound.hop() < recording.frames
+  proved require if start > 0 { index < banks.size and line.is_saved(start, banks[index]) }
+  proved require start > 0 or is_last or index == banks.size
+  proved require if channel > 0 { sound.has_rows(channel, start, rows) }
 
-  spec is_last = start + rows.size * hop_size(recording.sample_rate) >= recording.frames
-
+  claim sound.has_rows(channel + n, start, rows)
   claim banks.size == (old banks).size + if start > 0 or is_last { 0 } else { 1 }
+  claim is_last or line.is_saved(end, banks[index])
+  claim every i in 0..(old banks).size { i == index or identical(banks[i], (old banks)[i]) }
 
   hop = hop_size(recording.sample_rate)
   share = 1.0 / F32(hop * recording.channels)
@@ -139,10 +164,22 @@ simd fn add_channels<n>(
   var changes = [F32(0); max_hop_size * n * n]
   var next_frame: Size = if start > 0 { start + steps_to_z1 } else { 0 }
 
+  prove every k in 0..band_count * n { is_lane_at(line.lane(k), 0, [0.0, 0.0, 0.0, 0.0, 0.0]) } by {
+    a_lane_starts_at_rest(line.lane(k))
+  }
+
   // Before a recording's first row, a short run fills the line.
   for row in (if start > 0 { 0 } else { -1 })..rows.size {
     invariant next_frame
       == if row < 0 { 0 } else { min(start + row * hop, recording.frames) + steps_to_z1 }
+    invariant line.is_at(next_frame, [y1, y2, z_input, z_partial, z1])
+    invariant every r in 0..rows.size {
+      if r < row {
+        sound.has_row(channel + n, start + r * hop, rows[r])
+      } else {
+        identical(rows[r], (old rows)[r])
+      }
+    }
 
     count: HopSize = if row < 0 {
       steps_to_z1
@@ -151,13 +188,26 @@ simd fn add_channels<n>(
     }
 
     load_changes<n>(recording, channel, next_frame, count, edit changes)
+    spec first = next_frame
     next_frame += count
 
     var energy = [F32(0); band_count * n]
     for i in 0..count {
+      invariant line.is_at(first + i, [y1, y2, z_input, z_partial, z1])
+      invariant every k in 0..band_count * n { has_energy(line.lane(k), first, i, energy[k]) }
+
       for k in 0..band_count * n {
-        y_input = changes[i * n * n + k % (n * n)] * gain[k]
-        y = y1[k].mul_add(feedback1[k], y2[k].mul_add(feedback2[k], y_input))
+        invariant every j in 0..band_count * n {
+          steps = i + Int(j < k)
+          is_lane_at(line.lane(j), first + steps, [y1[j], y2[j], z_input[j], z_partial[j], z1[j]])
+            and has_energy(line.lane(j), first, steps, energy[j])
+        }
+
+        change = changes[i * n * n + k % (n * n)]
+        spec stations = [y1[k], y2[k], z_input[k], z_partial[k], z1[k]]
+        proof a_step_moves_a_lane_on(line.lane(k), first + i, change, stations)
+
+        y = y1[k].mul_add(feedback1[k], y2[k].mul_add(feedback2[k], change * gain[k]))
         z = z1[k].mul_add(feedback1[k], z_partial[k])
         z_partial[k] = z1[k].mul_add(feedback2[k], z_input[k])
         energy[k] = z1[k].mul_add(z1[k], energy[k])
@@ -170,6 +220,8 @@ simd fn add_channels<n>(
       var power = [F32(0); band_count]
       if channel > 0 { power = rows[row] }
       for c in 0..n {
+        invariant sound.has_row(channel + c, start + row * hop, power)
+
         for k in 0..band_count { power[k] += energy[k * n + c] * share }
       }
 
@@ -204,11 +256,15 @@ inline fn load_changes<n>(
 ) {
   proved require channel + n <= recording.channels
 
+  claim has_changes<n>(recording, channel, start, min(count, recording.frames - start), changes)
+
   (samples, channels) = (recording.samples, recording.channels)
   vectors = (count + 7) / 8
   if channels == n and 2 <= start <= recording.frames - 8 * vectors {
     window = samples[(start - 2) * n..(start + 8 * vectors) * n]
     for vector in 0..vectors {
+      invariant has_changes<n>(recording, channel, start, 8 * vector, changes)
+
       at = vector * 8 * n
       window.prefetch(at + prefetch_distance)
 
@@ -227,6 +283,8 @@ inline fn load_changes<n>(
   // The input is taken to have always been at its first value, so that an offset isn't a click.
   // Nothing that follows its last frame gets to the end of the line.
   for i in 0..min(count, recording.frames - start) {
+    invariant has_changes<n>(recording, channel, start, i, changes)
+
     (now, before) = ((start + i) * channels + channel, max(start + i - 2, 0) * channels + channel)
     prove before <= now and now + n <= samples.size
     for k in 0..n * n {

@@ -88,7 +88,7 @@ test "the loudest samples that are allowed don't overflow" {
   expect powers(Recording.new(square, 1, rate)).all(row => row.all(power => power.is_finite()))
 }
 
-test "every filter dies away, at every sample rate" {
+test "every filter dies away and stays at rest, at every sample rate" {
   set_time_limit(120s)
   for rate in 1000..=max_sample_rate {
     filters = Filters.new(rate)
@@ -96,6 +96,11 @@ test "every filter dies away, at every sample rate" {
       // A biquad is stable if its feedbacks are inside this triangle.
       (first, second) = (F64(filters.feedback1[band]), F64(filters.feedback2[band]))
       expect second > -1.0 and first.abs() < 1.0 - second and 0.0 < filters.gain[band] < 1.0
+
+      // This is `model.stay_at_rest`, which the proof of the filters supposes.
+      for feedback in [filters.feedback1[band], filters.feedback2[band]] {
+        expect F32(0).mul_add(feedback, 0.0).bits() == 0
+      }
     }
   }
 }
