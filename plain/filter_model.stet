@@ -76,3 +76,17 @@ pub spec fn Filtered.has_row(self, channels: Int, start: Int, row: Bands) -> Boo
 pub spec fn Filtered.has_rows(self, channels: Int, start: Int, rows: [Bands]) -> Bool {
   every i in 0..rows.size { @has_row(channels, start + i * @hop(), rows[i]) }
 }
+
+pub spec fn Filtered.row(self, start: Int) -> Bands {
+  claim every band in 0..band_count {
+    identical(result[band], @power(@recording.channels, band, start))
+  }
+
+  var row = [F32(0); band_count]
+  for band in 0..band_count { row[band] = @power(@recording.channels, band, start) }
+  row
+}
+
+pub spec fn Filtered.rows(self) -> List<Bands> {
+  range_list(0, (@recording.frames + @hop() - 1) / @hop()).map(i => @row(i * @hop()))
+}

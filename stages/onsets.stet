@@ -1,8 +1,12 @@
 // Finds the hops where the sound rises suddenly. All times here are in hops, of about a
 // millisecond, and each step of a window works on all the bands at once.
 
+part proofs/onsets
+
 import masks
 import math
+import ../plain/filter_model { Band }
+import ../plain/onset_model as model { Powers }
 import ./bands { Bands, band_count }
 
 // Power is averaged over this long, which steadies noise without blurring an attack.
@@ -51,6 +55,8 @@ pub type Detector {
   run_end: Size = 0,
   // The onset before that, which the run may still become a part of.
   last: Onset? = none,
+  // All of the powers that it's going to get, which the claims describe its answers by.
+  pub readonly whole: ProofOnly<Powers> = proof_only(Powers { rows: [], silence: 0.0 }),
 }
   claim @judged <= @rises.size and @weights.size == @rises.size and @hops() <= max_hops
   claim (@run?.hop else -1) < @hops() and (@last?.hop else -1) < @hops()
@@ -66,13 +72,21 @@ pub spec fn are_before(onsets: [Onset], end: Int) -> Bool {
 }
 
 // A band is ignored while it's well below the amplitude `silence`.
-pub fn Detector.new(silence: F32) -> Detector { Detector { silent_level: (silence / 2.0).sqrt() } }
+pub fn Detector.new(silence: F32, whole: ProofOnly<Powers>) -> Detector {
+  claim identical(result.whole, whole)
+  claim if whole.are_numbers() and identical(silence, whole.silence) { result.has_measured() }
+
+  Detector { silent_level: (silence / 2.0).sqrt(), whole }
+}
 
 // Takes the next hops' powers, and returns in order the onsets that nothing later can change.
 pub fn Detector.add(edit self, powers: [Bands]) -> List<Onset> {
   proved require @hops() + powers.size <= max_hops
 
   claim @hops() == (old self).hops() + powers.size and are_before(result, @hops())
+  claim if (old self).has_measured() and is_piece(@whole, (old self).hops(), powers) {
+    @has_measured()
+  }
 
   forgotten = max(@judged - max(reach, attack_length), 0)
   @rises.remove_range(0, forgotten)
@@ -91,6 +105,8 @@ pub fn Detector.add(edit self, powers: [Bands]) -> List<Onset> {
     edit levels,
     edit @rises[kept..],
     edit @weights[kept..],
+    @whole,
+    proof_only(@first_hop + kept),
   )
   levels.copy_items(powers.size, 0, lag + memory)
 
@@ -118,12 +134,28 @@ simd fn measure(
   edit levels: [Bands],
   edit rises: [F32],
   edit weights: [F32],
+  whole: ProofOnly<Powers>,
+  start: ProofOnly<Size>,
 ) {
   require levels.size == lag + memory + powers.size
   require rises.size == powers.size, weights.size == powers.size
 
+  spec applies =
+    is_piece(whole, start, powers) and is_ready(whole, start, silent_level, old recent, old levels)
+
+  claim if applies {
+    has_curves(whole, start, rises, weights)
+      and has_levels(whole, start, powers.size, levels)
+      and has_powers(whole, start + powers.size - recent.size, recent)
+  }
+
   var oldest = copy recent[0], older = copy recent[1], newer = copy recent[2]
   for hop, power in powers {
+    invariant if applies {
+      has_levels(whole, start, hop, levels)
+        and has_powers(whole, start + hop - 3, [oldest, older, newer])
+    }
+
     for k in 0..band_count {
       mean = (oldest[k] + older[k] + newer[k] + power[k]) / F32(smoothing)
       levels[lag + memory + hop][k] = mean.sqrt().sqrt()
@@ -137,20 +169,53 @@ simd fn measure(
   // and the start of the next, so its loudest level takes three comparisons.
   var loudest_from = [[F32(0); band_count]; memory]
   for group in 0..powers.size by memory {
+    invariant if applies {
+      has_curves(whole, start, rises.first_items(group), weights.first_items(group))
+    }
+
+    spec split = start + group - lag
     var running = [F32(0); band_count]
     for i in reverse 0..memory {
+      invariant if applies {
+        is_loudest(whole, split - memory + i, split, running) and every j in i..memory {
+          is_loudest(whole, split - memory + j, split, loudest_from[j])
+        }
+      }
+
+      proof one_hop_window(whole, split - memory + i)
+      proof split_window(whole, split - memory + i, split - memory + i + 1, split)
       for k in 0..band_count { running[k] = larger(running[k], levels[group + i][k]) }
       loudest_from[i] = running
     }
 
     running = [0; band_count]
     for hop in group..min(group + memory, powers.size) {
+      invariant if applies {
+        is_loudest(whole, split, start + hop - lag, running)
+          and has_curves(whole, start, rises[..hop], weights[..hop])
+      }
+
+      proof split_window(whole, start + hop - lag - memory, split, start + hop - lag)
+      proof grow_window(whole, split, start + hop - lag)
+      prove if applies {
+        every k in 0..band_count {
+          identical(levels[memory + hop][k], whole.level(start + hop - lag, k))
+        }
+      }
+
       var level = [F32(0); band_count], rise = [F32(0); band_count]
       for k in 0..band_count {
         level[k] = levels[lag + memory + hop][k]
         above = level[k] - margins[k] * larger(running[k], loudest_from[hop - group][k])
         rise[k] = if level[k] > silent_level { larger(above, 0.0) } else { 0.0 }
         running[k] = larger(running[k], levels[memory + hop][k])
+      }
+
+      prove every k in 0..band_count {
+        if applies {
+          identical(level[k], whole.level(start + hop, k))
+            and identical(rise[k], whole.band_rise(start + hop, k))
+        }
       }
 
       (total_rise, loudness) = totals_of(rise, level)
@@ -166,6 +231,9 @@ pub inline fn larger(a: F32, b: F32) -> F32 {
 
 // Folds two rows in half three times, in the two halves of one vector.
 inline fn totals_of(a: Bands, b: Bands) -> (F32, F32) {
+  claim identical(result.0, ((a[0] + a[4]) + (a[2] + a[6])) + ((a[1] + a[5]) + (a[3] + a[7])))
+  claim identical(result.1, ((b[0] + b[4]) + (b[2] + b[6])) + ((b[1] + b[5]) + (b[3] + b[7])))
+
   var low = [F32(0); 8]
   var high = [F32(0); 8]
   var fours = [F32(0); 8]

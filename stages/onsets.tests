@@ -16,7 +16,8 @@ fn bursts(hops_and_powers: [(Int, F32)]) -> List<Bands> {
 }
 
 fn find(rows: [Bands], piece_size: Int) -> List<Onset> {
-  var detector = Detector.new(0.001), onsets = List<Onset>()
+  var detector = Detector.new(0.001, proof_only(Powers { rows, silence: 0.001 }))
+  var onsets = List<Onset>()
   for piece in rows.chunks(piece_size) { onsets.append(detector.add(piece)) }
   onsets + detector.finish()
 }

@@ -5,6 +5,7 @@
 // round. So one core only filters, while another looks for hits in the block before.
 
 import parallel
+import ../plain/onset_model { Powers }
 import ./bands { Meter, band_count }
 import ./onsets { Detector, Onset }
 import ./placement
@@ -20,7 +21,9 @@ pub fn find_hits(recording: Recording, silence: F32, block_size: Size = 256) -> 
   }
 
   hops = bands.hop_count(recording)
-  var meter = Meter.new(recording), detector = Detector.new(silence), hits = List<Hit>()
+  var meter = Meter.new(recording), hits = List<Hit>()
+  spec whole = Powers { rows: meter.sound().rows(), silence }
+  var detector = Detector.new(silence, proof_only(whole))
   var block = List.filled(min(block_size, hops), [F32(0); band_count])
   var next = List.filled(min(block_size, hops - block.size), [F32(0); band_count])
   meter.measure(edit block)

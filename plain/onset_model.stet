@@ -1,0 +1,72 @@
+// What stages/onsets works out, as formulas that see a whole recording's powers at once. It's
+// proved to give these answers to the bit, whatever pieces it gets the powers in.
+
+import ../stages/bands { Bands, band_count }
+import ./filter_model { Band }
+
+const lag = 8
+const memory = 26
+const margins: Bands = [1.5, 1.45, 1.4, 1.35, 1.3, 1.22, 1.16, 1.12]
+const loudness_share: F32 = 0.015
+
+// There's a row for each hop. What's outside the recording counts as silence.
+pub spec data Powers { rows: List<Bands>, silence: F32 }
+
+pub spec fn Powers.at(self, hop: Int, band: Band) -> F32 {
+  if 0 <= hop < @rows.size { @rows[hop][band] } else { 0.0 }
+}
+
+pub spec fn Powers.level(self, hop: Int, band: Band) -> F32 {
+  opaque
+
+  if hop < 0 { return 0.0 }
+
+  total = @at(hop - 3, band) + @at(hop - 2, band) + @at(hop - 1, band) + @at(hop, band)
+  (total / 4.0).sqrt().sqrt()
+}
+
+// The proof supposes this, since a sliding maximum doesn't treat a NaN as a plain one does. It's
+// only tested that the filters never overflow.
+pub spec fn Powers.are_numbers(self) -> Bool {
+  every hop: Int {
+    every band in 0..band_count { is_magnitude(@level(hop, band)) }
+  }
+}
+
+pub spec fn is_magnitude(x: F32) -> Bool { x > 0.0 or identical(x, F32(0)) }
+
+pub spec fn Powers.loudest(self, start: Int, end: Int, band: Band) -> F32 {
+  decreases max(end - start, 0)
+
+  claim is_magnitude(result)
+
+  if end <= start { return 0.0 }
+
+  earlier = @loudest(start, end - 1, band)
+  if @level(end - 1, band) > earlier { @level(end - 1, band) } else { earlier }
+}
+
+pub spec fn Powers.silent_level(self) -> F32 { (@silence / 2.0).sqrt() }
+
+pub spec fn Powers.band_rise(self, hop: Int, band: Band) -> F32 {
+  opaque
+
+  above = @level(hop, band) - margins[band] * @loudest(hop - lag - memory, hop - lag, band)
+  if above > 0.0 and @level(hop, band) > @silent_level() { above } else { 0.0 }
+}
+
+pub spec fn Powers.rise(self, hop: Int) -> F32 {
+  opaque
+
+  ((@band_rise(hop, 0) + @band_rise(hop, 4)) + (@band_rise(hop, 2) + @band_rise(hop, 6)))
+    + ((@band_rise(hop, 1) + @band_rise(hop, 5)) + (@band_rise(hop, 3) + @band_rise(hop, 7)))
+}
+
+// What a hop adds to the thresholds around it.
+pub spec fn Powers.weight(self, hop: Int) -> F32 {
+  opaque
+
+  loudness = ((@level(hop, 0) + @level(hop, 4)) + (@level(hop, 2) + @level(hop, 6)))
+    + ((@level(hop, 1) + @level(hop, 5)) + (@level(hop, 3) + @level(hop, 7)))
+  @rise(hop) + loudness_share * loudness
+}
