@@ -2,12 +2,16 @@
 // proved to give these answers to the bit, whatever pieces it gets the powers in.
 
 import ../stages/bands { Bands, band_count }
+import ../stages/onsets { Onset, sum }
 import ./filter_model { Band }
 
 const lag = 8
 const memory = 26
 const margins: Bands = [1.5, 1.45, 1.4, 1.35, 1.3, 1.22, 1.16, 1.12]
 const loudness_share: F32 = 0.015
+const reach = 40
+const foot_share: F32 = 0.08
+const attack_length = 24
 
 // There's a row for each hop. What's outside the recording counts as silence.
 pub spec data Powers { rows: List<Bands>, silence: F32 }
@@ -70,3 +74,55 @@ pub spec fn Powers.weight(self, hop: Int) -> F32 {
     + ((@level(hop, 1) + @level(hop, 5)) + (@level(hop, 3) + @level(hop, 7)))
   @rise(hop) + loudness_share * loudness
 }
+
+pub spec fn Powers.weights_around(self, hop: Size) -> List<F32> {
+  range_list(max(hop - reach, 0), min(hop + reach + 1, @rows.size)).map(near => @weight(near))
+}
+
+pub spec fn Powers.threshold(self, hop: Size) -> F32 {
+  opaque
+
+  sum(@weights_around(hop)) / F32(2 * reach + 1)
+}
+
+pub spec fn Powers.excess(self, hop: Size) -> F32 {
+  if @rise(hop) > 0.0 { @rise(hop) - @threshold(hop) } else { 0.0 }
+}
+
+// Walks back from `hop` to where the rise to `peak` began.
+pub spec fn Powers.foot(self, peak: Size, hop: Size) -> Size {
+  is_rising = hop > max(peak - attack_length, 0) and @rise(hop - 1) >= foot_share * @rise(peak)
+  if is_rising { @foot(peak, hop - 1) } else { hop }
+}
+
+// Each run of hops before `end` that's above the threshold, as the foot of its highest point.
+pub spec fn Powers.runs(self, end: Size) -> List<Onset> {
+  if end == 0 { return [] }
+
+  hop = end - 1
+  earlier = @runs(hop)
+  if not (@excess(hop) > 0.0) { return earlier }
+
+  onset = Onset { hop: @foot(hop, hop), rise: @excess(hop) }
+  if hop > 0 and @excess(hop - 1) > 0.0 and earlier.last() is some(highest) {
+    if onset.rise > highest.rise { but_last(earlier) + [onset] } else { earlier }
+  } else {
+    earlier + [onset]
+  }
+}
+
+// Runs that are close are one hit. It begins with the first, unless that's too faint.
+pub spec fn joined(runs: [Onset]) -> List<Onset> {
+  run = runs.last() else return []
+  earlier = joined(runs[..runs.size - 1])
+  if earlier.last() is some(last) and run.hop - last.hop < attack_length {
+    both = Onset { hop: last.hop, rise: max(last.rise, run.rise) }
+    but_last(earlier) + [if last.rise < foot_share * run.rise { run } else { both }]
+  } else {
+    earlier + [run]
+  }
+}
+
+pub spec fn but_last(onsets: [Onset]) -> [Onset] { onsets[..max(onsets.size - 1, 0)] }
+
+pub spec fn Powers.onsets(self) -> List<Onset> { joined(@runs(min(@rows.size, 1 << 56))) }

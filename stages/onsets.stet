@@ -6,7 +6,7 @@ part proofs/onsets
 import masks
 import math
 import ../plain/filter_model { Band }
-import ../plain/onset_model as model { Powers }
+import ../plain/onset_model { Powers, but_last, joined }
 import ./bands { Bands, band_count }
 
 // Power is averaged over this long, which steadies noise without blurring an attack.
@@ -74,7 +74,9 @@ pub spec fn are_before(onsets: [Onset], end: Int) -> Bool {
 // A band is ignored while it's well below the amplitude `silence`.
 pub fn Detector.new(silence: F32, whole: ProofOnly<Powers>) -> Detector {
   claim identical(result.whole, whole)
-  claim if whole.are_numbers() and identical(silence, whole.silence) { result.has_measured() }
+  claim if whole.are_numbers() and identical(silence, whole.silence) {
+    result.is_on_track() and result.given().is_empty()
+  }
 
   Detector { silent_level: (silence / 2.0).sqrt(), whole }
 }
@@ -84,8 +86,8 @@ pub fn Detector.add(edit self, powers: [Bands]) -> List<Onset> {
   proved require @hops() + powers.size <= max_hops
 
   claim @hops() == (old self).hops() + powers.size and are_before(result, @hops())
-  claim if (old self).has_measured() and is_piece(@whole, (old self).hops(), powers) {
-    @has_measured()
+  claim if (old self).is_on_track() and is_piece(@whole, (old self).hops(), powers) {
+    @is_on_track() and identical((old self).given() + result, @given())
   }
 
   forgotten = max(@judged - max(reach, attack_length), 0)
@@ -116,6 +118,9 @@ pub fn Detector.add(edit self, powers: [Bands]) -> List<Onset> {
 // Returns the rest of the onsets, once the recording has ended.
 pub fn Detector.finish(take self) -> List<Onset> {
   claim are_before(result, (old self).hops())
+  claim if (old self).is_on_track() and (old self).hops() == (old @whole).rows.size {
+    identical((old self).given() + result, (old @whole).onsets())
+  }
 
   var onsets = @judge_until(@rises.size)
   @end_run(edit onsets)
@@ -257,20 +262,42 @@ inline fn totals_of(a: Bands, b: Bands) -> (F32, F32) {
 simd fn Detector.judge_until(edit self, end: Size) -> List<Onset> {
   proved require end <= @rises.size
 
+  spec given = (old self).given()
+  spec applies = old @judged <= end
+    and (old self).can_judge(old @judged, end)
+    and (old self).has_judged(old @judged, given)
+
   claim are_before(result, @hops())
+  claim @judged == end
+  claim if applies { @has_judged(end, given + result) }
 
   var onsets = List<Onset>()
   for start in @judged..end by 32 {
-    var rising = positive_bits(@rises[start..min(start + 32, end)])
+    invariant if applies { @has_judged(start, given + onsets) }
+
+    stop = min(start + 32, end)
+    var rising = positive_bits(@rises[start..stop])
+    spec var done = start
     while rising != 0 {
-      invariant rising >> min(32, end - start) == 0
+      invariant start <= done <= stop
+      invariant every k in 0..64 {
+        has_bit(rising, k) == (done <= start + k < stop and @rises[start + k] > 0.0)
+      }
+
+      invariant if applies { @has_judged(done, given + onsets) }
       decreases rising
 
       index = start + masks.first_set_bit(rising)
+      prove every i in done..index { not has_bit(rising, i - start) }
+      proof pass_over(self, done, index, given + onsets)
       excess = @rises[index] - @threshold(index)
-      if excess > 0.0 { @extend_run(index, excess, edit onsets) }
+      if excess > 0.0 { @extend_run(index, excess, edit onsets, proof_only(given)) }
       rising = masks.clear_first_set_bit(rising)
+      spec done = index + 1
     }
+
+    prove every i in done..stop { not has_bit(rising, i - start) }
+    proof pass_over(self, done, stop, given + onsets)
   }
 
   @judged = end
@@ -280,7 +307,9 @@ simd fn Detector.judge_until(edit self, end: Size) -> List<Onset> {
 inline fn positive_bits(numbers: [F32]) -> u64 {
   require numbers.size <= 32
 
-  claim result >> numbers.size == 0
+  claim every k in 0..64 {
+    has_bit(result, k) == (k < numbers.size and numbers[k] > 0.0)
+  }
 
   if numbers.size == 32 { return masks.bitmask_x32(k => numbers[k] > 0.0) }
 
@@ -291,15 +320,42 @@ inline fn positive_bits(numbers: [F32]) -> u64 {
 
 // What's outside the recording counts as silence.
 inline fn Detector.threshold(self, index: Size) -> F32 {
+  proved require index < @weights.size
+
+  claim if @can_judge(index, index + 1) { identical(result, @whole.threshold(@first_hop + index)) }
+
   window = @weights[max(index - reach, 0)..min(index + reach + 1, @weights.size)]
-  math.sum(window) / F32(2 * reach + 1)
+  prove if @can_judge(index, index + 1) {
+    identical(window, @whole.weights_around(@first_hop + index))
+  }
+
+  sum(window) / F32(2 * reach + 1)
+}
+
+// The claims let a proof call this.
+pub simd fn sum(weights: [F32]) -> F32 {
+  claim never panics
+  claim terminates
+
+  math.sum(weights)
 }
 
 // Notes a hop that's `excess` above its threshold. A run's onset is the foot of its highest point.
-fn Detector.extend_run(edit self, index: Size, excess: Rise, edit onsets: List<Onset>) {
+fn Detector.extend_run(
+  edit self,
+  index: Size,
+  excess: Rise,
+  edit onsets: List<Onset>,
+  given: ProofOnly<List<Onset>>,
+) {
   proved require index < @rises.size
 
   claim if are_before(old onsets, @hops()) { are_before(onsets, @hops()) }
+  claim if (old self).can_judge(index, index + 1)
+      and (old self).has_judged(index, given + old onsets)
+      and identical(excess, @whole.excess(@first_hop + index)) {
+    @has_judged(index + 1, given + onsets)
+  }
 
   hop = @first_hop + index
   if hop != @run_end { @end_run(edit onsets) }
@@ -329,10 +385,16 @@ fn merged(first: Onset, second: Onset) -> Onset {
 fn Detector.foot_of(self, peak: Size) -> Size {
   require peak < @rises.size
 
+  spec applies = @can_judge(peak, peak + 1)
+  spec top = @first_hop + peak
+
   claim result <= peak
+  claim if applies { @first_hop + result == @whole.foot(top, top) }
 
   var foot = peak
   while foot > max(peak - attack_length, 0) and @rises[foot - 1] >= foot_share * @rises[peak] {
+    invariant foot <= peak
+    invariant if applies { @whole.foot(top, @first_hop + foot) == @whole.foot(top, top) }
     decreases foot
 
     foot -= 1

@@ -106,3 +106,71 @@ proof fn split_window(whole: Powers, start: Int, middle: Int, end: Int) {
     the_loudest_is_in_either_part(whole, start, middle, end, k)
   }
 }
+
+// The onsets that nothing from hop `end` on can change.
+spec fn settled(whole: Powers, end: Size) -> [Onset] { but_last(joined(but_last(whole.runs(end)))) }
+
+spec fn is_last_of(onsets: [Onset], last: Onset?) -> Bool {
+  if last is some(onset) {
+    not onsets.is_empty() and identical(onsets[onsets.size - 1], onset)
+  } else {
+    onsets.is_empty()
+  }
+}
+
+// It has dealt with the hops before its `index`, and has returned `given`.
+spec fn Detector.has_judged(self, index: Int, given: [Onset]) -> Bool {
+  end = Size.of(@first_hop + index) else return false
+  runs = @whole.runs(end)
+  is_last_of(runs, @run)
+    and is_last_of(joined(but_last(runs)), @last)
+    and identical(given, settled(@whole, end))
+    and @run_end <= end
+    and (end == 0 or (@run_end == end) == (@whole.excess(end - 1) > 0.0))
+}
+
+// It has the rises and weights of all the hops around those from `start` up to `end`.
+spec fn Detector.can_judge(self, start: Int, end: Int) -> Bool {
+  has_curves(@whole, @first_hop, @rises, @weights)
+    and @hops() <= @whole.rows.size
+    and (@first_hop == 0 or start >= reach)
+    and (@hops() == @whole.rows.size or end <= max(@rises.size - reach, 0))
+}
+
+// It has been given the first `hops()` of the whole recording's powers, and has returned `given()`.
+pub spec fn Detector.is_on_track(self) -> Bool {
+  @has_measured()
+    and @has_judged(@judged, @given())
+    and @judged == max(@rises.size - reach, 0)
+    and (@first_hop == 0 or @judged >= reach)
+}
+
+proof fn no_rise_makes_no_run(whole: Powers, start: Size, end: Size) {
+  require start <= end
+
+  claim if every hop in start..end { not (whole.excess(hop) > 0.0) } {
+    identical(whole.runs(end), whole.runs(start))
+  }
+
+  if start < end { no_rise_makes_no_run(whole, start, end - 1) }
+}
+
+pub spec fn Detector.given(self) -> [Onset] { settled(@whole, @first_hop + @judged) }
+
+proof fn pass_over(detector: Detector, start: Int, end: Int, given: [Onset]) {
+  require 0 <= start <= end <= detector.rises.size
+  require every i in start..end { not (detector.rises[i] > 0.0) }
+
+  spec is_known = has_curves(detector.whole, detector.first_hop, detector.rises, detector.weights)
+
+  claim if is_known and detector.has_judged(start, given) { detector.has_judged(end, given) }
+
+  (first, last) = (detector.first_hop + start, detector.first_hop + end)
+  prove every hop in first..last {
+    if is_known {
+      identical(detector.whole.rise(hop), detector.rises[hop - detector.first_hop])
+    }
+  }
+
+  no_rise_makes_no_run(detector.whole, first, last)
+}
