@@ -1,6 +1,7 @@
 // The package's rules, stated with only the calls that its users make. This file is only here for
 // its proofs, and users can't import it.
 
+import ./plain/hit_model
 import ./slicer { Analysis, Options, Recording, Sensitivity }
 
 // Playing the slices in order gives back every sample.
@@ -87,4 +88,27 @@ pub fn cuts_are_just_before_their_attacks(
   claim every cut in result { 0 <= (cut.attack - cut.frame) * 100 <= recording.sample_rate }
 
   slicer.analyze(recording, options).cuts(sensitivity)
+}
+
+// Finding nothing would meet the claims above. This one says that each of the model's hits has a
+// cut at it, or nearer than the minimum gap, and that there are no other cuts.
+pub fn every_hit_gets_a_cut(recording: Recording, options: Options) -> List<slicer.Cut> {
+  spec hits = hit_model.hits(recording, options.silence)
+  spec applies = hit_model.applies(recording, options.silence)
+
+  claim if applies {
+    every hit in hits {
+      any cut in result {
+        (cut.frame - hit.frame).abs() * 1_000_000 < options.min_gap.micros() * recording.sample_rate
+      }
+    }
+  }
+
+  claim if applies {
+    every cut in result {
+      any hit in hits { cut.frame == hit.frame and cut.attack == hit.attack }
+    }
+  }
+
+  slicer.analyze(recording, options).cuts(100)
 }

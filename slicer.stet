@@ -8,6 +8,7 @@ pub module
 // A panic would take down the program that imports this.
 must not panic
 
+import ./plain/hit_model
 import ./stages/grid
 import ./stages/placement
 import ./stages/pulse
@@ -50,6 +51,14 @@ pub fn analyze(recording: Recording, options: Options = Options {}) -> Analysis 
   claim ranking.are_apart(result.all_cuts, recording.frames_in(options.min_gap))
   claim every cut in result.all_cuts {
     placement.is_well_placed(recording, cut.frame, cut.attack, options.silence)
+  }
+
+  claim if hit_model.applies(recording, options.silence) {
+    ranking.are_cuts_of(
+      hit_model.hits(recording, options.silence),
+      result.all_cuts,
+      recording.frames_in(options.min_gap),
+    )
   }
 
   hits = scan.find_hits(recording, options.silence)

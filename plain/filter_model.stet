@@ -88,5 +88,5 @@ pub spec fn Filtered.row(self, start: Int) -> Bands {
 }
 
 pub spec fn Filtered.rows(self) -> List<Bands> {
-  range_list(0, (@recording.frames + @hop() - 1) / @hop()).map(i => @row(i * @hop()))
+  range_list(0, @recording.frames.ceil_div(@hop())).map(i => @row(i * @hop()))
 }

@@ -14,6 +14,9 @@ pub fn place(recording: Recording, onset: Onset, silence: F32) -> Hit? {
   require silence > 0.0
   proved require onset.hop < bands.hop_count(recording)
 
+  claim never panics
+  claim terminates
+
   hop = bands.hop_size(recording.sample_rate)
   attack = onset.hop * hop
   loudest = peak(recording, attack, attack + attack_length * hop)
@@ -37,6 +40,8 @@ pub fn quiet_point(recording: Recording, attack: Size, hop: Size) -> Size {
 
   var best = attack, best_cost = F32.infinity(), end = attack
   while end > earliest {
+    decreases end
+
     start = max(end - block, earliest)
     penalty = 1.0 + F32(attack - end) / F32(backup_halving * hop)
     level = peak(recording, end - block, end)

@@ -99,6 +99,9 @@ pub fn Meter.measure(edit self, edit rows: [Bands]) {
 }
 
 pub fn Filters.new(sample_rate: SampleRate) -> Filters {
+  claim never panics
+  claim terminates
+
   var filters = Filters { gain: [0; 8], feedback1: [0; 8], feedback2: [0; 8] }
   for band, center in centers {
     // A band that the sample rate can't hold moves down to just below the Nyquist frequency.

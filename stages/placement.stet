@@ -35,6 +35,12 @@ pub fn place(recording: Recording, onset: Onset, silence: F32) -> Hit? {
   claim same as plain.place
   claim if result is some(hit) { is_well_placed(recording, hit.frame, hit.attack, silence) }
 
+  // An onset is a hit if it's still sounding after 10 ms, however loud it was before.
+  spec size = recording.sample_rate / 1000
+  claim if has_sound(recording, (onset.hop + 10) * size, (onset.hop + 24) * size, silence) {
+    result is some(hit) and hit.attack == onset.hop * size
+  }
+
   hop = bands.hop_size(recording.sample_rate)
   attack = onset.hop * hop
 

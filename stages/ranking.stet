@@ -29,20 +29,23 @@ pub spec fn are_apart(cuts: [Cut], gap: Int) -> Bool {
   }
 }
 
+// Each cut is a hit's, and a hit only goes without one if there's another cut within the gap.
+pub spec fn are_cuts_of(hits: [Hit], cuts: [Cut], gap: Int) -> Bool {
+  (every cut in cuts {
+    any hit in hits { cut.frame == hit.frame and cut.attack == hit.attack }
+  })
+    and every hit in hits {
+      any cut in cuts { (cut.frame - hit.frame).abs() < gap }
+    }
+}
+
 // Returns the cuts in order, at least `gap` frames apart. The stronger of two close hits wins.
 pub fn rank(take hits: List<Hit>, gap: Int) -> List<Cut> {
   require gap >= 1
 
   claim are_apart(result, gap)
   claim every cut in result { cut.min_sensitivity >= 1 }
-  claim every cut in result {
-    any hit in old hits { cut.frame == hit.frame and cut.attack == hit.attack }
-  }
-
-  // A hit only goes without a cut if there's another cut within the gap.
-  claim every hit in old hits {
-    any cut in result { (cut.frame - hit.frame).abs() < gap }
-  }
+  claim are_cuts_of(old hits, result, gap)
 
   hits.sort_by(hit => hit.frame)
   is_kept = choose(hits, gap)
