@@ -1,6 +1,6 @@
 import math { tau }
 import random
-import ./demo/kit { Drum, Note }
+import ./demo/kit { Drum, Note, Pattern }
 import ./tests/grooves
 
 const rate = 44_100
@@ -64,6 +64,30 @@ test "a longer minimum gap keeps the stronger hit of a flam" {
     == [2640]
 }
 
+test "a tight flam is one hit, however short the minimum gap" {
+  (second, attacks) = each((880 + 15 * 44, 1), (880 + 28 * 44, 2))
+  flam = [
+    Note { drum: :snare, frame: 880, gain: 0.1 },
+    Note { drum: :snare, frame: second, gain: 0.8 },
+  ]
+  samples = kit.render(flam, 10_000, rate)
+  cuts = analyze(Recording.new(samples, 1, rate), Options { min_gap: 1us }).cuts(100)
+  expect cuts.map(cut => cut.attack) == [880, second][..attacks]
+}
+
+test "a hit whose channels are out of phase is found" {
+  hit = kit.render([Note { drum: :snare, frame: 880, gain: 0.5 }], 4000, rate)
+  samples = hit.flat_map(sample => [sample, -sample])
+  expect analyze(Recording.new(samples, 2, rate)).cuts(100).map(cut => cut.attack) == [880]
+}
+
+test "a rise in the last 10 ms is only a hit if it's twice as loud as what came before" {
+  (gain, attacks) = each((0.2, 1), (1.0, 2))
+  notes = [Note { drum: :sub, frame: 0, gain: 0.2 }, Note { drum: :hat, frame: 4400, gain }]
+  expect analyze_mono(kit.render(notes, 4400 + 8 * 44, rate)).cuts(100).size == attacks
+  expect analyze_mono(kit.render(notes, 4400 + 12 * 44, rate)).cuts(100).size == 2
+}
+
 test "a hit in just one channel is found" {
   hit = kit.render([Note { drum: :hat, frame: 880, gain: 0.5 }], 4000, rate)
   channel = each(0..3)
@@ -117,6 +141,24 @@ test "a loop gets its own tempo, and each cut is on the step that was played" {
     .filter(step => pattern.tracks.any(((_, track)) => track[step % track.size] != '.'))
   positions = analysis.cuts(100).map(cut => suggested.position_of(cut.attack))
   expect positions.map(position => position.beat * pattern.steps_per_beat + position.step) == played
+}
+
+test "a swung sixteenth is a late one" {
+  // A step is 7,350 frames, and swing delays the odd ones by a fifth of that.
+  pattern = Pattern {
+    tracks: [(:kick, "x.......x......."), (:snare, "....x..."), (:hat, "x")],
+    tempo: 90.0,
+    swing: 0.2,
+  }
+
+  analysis = analyze_mono(pattern.play(rate))
+  suggested = try analysis.suggest_grid()
+  expect analysis.cuts(100).size == 16
+  for step, cut in analysis.cuts(100) {
+    position = suggested.position_of(cut.attack)
+    expect position.step == step % 4
+      and (position.offset - step % 2 * 1470).abs() <= 2 * rate / 1000
+  }
 }
 
 type ShortGap = Int where 1 <= it <= 200_000

@@ -88,6 +88,21 @@ test "the loudest samples that are allowed don't overflow" {
   expect powers(Recording.new(square, 1, rate)).all(row => row.all(power => power.is_finite()))
 }
 
+// The proof of the onsets supposes this.
+test "no power is NaN or negative, whatever the samples" (seed: u32, rate: SampleRate) {
+  var rng = random.new(seed), sample: F32 = 0.0
+  extremes: [F32] = [1.0e9, -1.0e9, 1.0, 0.0, -0.0, -bias, 1.0e-44]
+  (channels, hold) = (rng.between(1, 3), 1 << rng.below(12))
+  samples = List.filled_by(rate / 20 * channels, _ => {
+    if rng.below(hold) == 0 { sample = extremes[rng.below(extremes.size)] }
+    sample
+  })
+
+  for row in powers(Recording.new(samples, channels, rate)) {
+    expect row.all(power => power < 1.0e20 and power.bits() >> 31 == 0)
+  }
+}
+
 test "every filter dies away and stays at rest, at every sample rate" {
   set_time_limit(120s)
   for rate in 1000..=max_sample_rate {

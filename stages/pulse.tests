@@ -53,13 +53,13 @@ test "stray sounds before the playing starts are ignored" {
 
 // Returns strokes on some of a grid's steps, which may be exact, loose or as good as random. The
 // weights may be equal, so that guesses tie, or span many powers of ten.
-fn any_strokes(edit rng: random.Rng) -> List<Stroke> {
+fn any_strokes(edit rng: random.Rng, most: Int = 24) -> List<Stroke> {
   step = 60.0 / F64(rng.between(40, 300)) / F64(rng.between(1, 4))
   jitter = [0.0, 0.05, 0.9][rng.below(3)] * step
   (unevenness, start) = ([0, 1, 30][rng.below(3)], [0.0, 0.3, 1.0e5][rng.below(3)])
 
   var steps = 0
-  List.filled_by(rng.between(1, 24), _ => {
+  List.filled_by(rng.between(1, most), _ => {
     time = start + F64(steps) * step + jitter * rng.float()
     steps += rng.between(1, 3)
     Stroke { time, weight: F64(F32((1.0 - 0.95 * rng.float()).powi(unevenness))) }
@@ -76,6 +76,14 @@ test "the pulse is the one that scoring every guess finds" (seed: u32) {
   var rng = random.new(seed)
   (strokes, range) = (any_strokes(edit rng), any_range(edit rng))
   length = strokes[strokes.size - 1].time + rng.float()
+  expect find(strokes, length, range) == plain_pulse.find(strokes, length, range)
+}
+
+test "so is a long, busy take's" (seed: u32) {
+  var rng = random.new(seed)
+  strokes =
+    (any_strokes(edit rng, 150) + any_strokes(edit rng, 150)).sorted_by(stroke => stroke.time)
+  (length, range) = (strokes[strokes.size - 1].time + rng.float(), any_range(edit rng))
   expect find(strokes, length, range) == plain_pulse.find(strokes, length, range)
 }
 
