@@ -15,6 +15,11 @@ fn expect_cuts_before(cuts: [Cut], frames: [Size], max_early: Int) {
   for index, cut in cuts { expect 0 <= frames[index] - cut.frame <= max_early }
 }
 
+test "the defaults are those that the README gives" {
+  expect (Options {}) == Options { min_gap: 30ms, silence: 0.001 }
+  expect (TempoRange {}) == TempoRange { slowest: 70.0, fastest: 180.0 }
+}
+
 test "each drum by itself gets one cut, within 2 ms before its attack" {
   sample_rate = each(22_050, 44_100, 96_000)
   start = each(0, 1234)

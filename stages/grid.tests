@@ -51,6 +51,21 @@ test "the grid stays with a loose drummer for ten minutes" {
   }
 }
 
+test "confidence is the share of the strength that's within a fifth of a step" {
+  // A step is 6,000 frames, and the backbeat's strengths add up to 8.8.
+  (late, expected) = each((1150, 1.0), (1250, 8.8 / 9.3))
+  var cuts = backbeat(120.0, 8, 0)
+  cuts.insert(1, cut_at(6000 + late, 0.5))
+  expect (try suggest(cuts, 192_000, rate, TempoRange {})).confidence.is_near(expected, 1.0e-6)
+}
+
+test "however loosely it's played, a loop can't be a tenth of a beat too long" {
+  strokes = List.filled_by(4, beat => Stroke { time: 0.5 * F64(beat) + 0.03, weight: 1.0 })
+  fitted = Pulse { origin: 0.0, period: 0.5, feel: :sixteenths }
+  expect whole_beats(fitted, strokes, 2.03) == 4
+  expect whole_beats(fitted, strokes, 2.05) is none
+}
+
 test "random hits get a low confidence" {
   var rng = random.new(1)
   cuts = List.filled_by(300, i => cut_at(i * 10_000 + rng.below(9000), 1.0))
