@@ -106,8 +106,6 @@ pub fn Analysis.slices(self, sensitivity: Sensitivity) -> List<Segment> {
       opening is some(last) and identical(last, cuts[index - 1])
     }
 
-    invariant every slice in slices { is_opened_by(cuts, slice.start, slice.cut) }
-
     if cut.frame > 0 { slices.push(Segment { start, end: cut.frame, cut: opening }) }
     (start, opening) = (cut.frame, cut)
   }

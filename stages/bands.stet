@@ -167,10 +167,6 @@ simd fn add_channels<n>(
   var changes = [F32(0); max_hop_size * n * n]
   var next_frame: Size = if start > 0 { start + steps_to_z1 } else { 0 }
 
-  prove every k in 0..band_count * n { is_lane_at(line.lane(k), 0, [0.0, 0.0, 0.0, 0.0, 0.0]) } by {
-    a_lane_starts_at_rest(line.lane(k))
-  }
-
   // Before a recording's first row, a short run fills the line.
   for row in (if start > 0 { 0 } else { -1 })..rows.size {
     invariant next_frame
@@ -196,8 +192,8 @@ simd fn add_channels<n>(
 
     var energy = [F32(0); band_count * n]
     for i in 0..count {
+      // Each step moves every lane on by one frame of the model.
       invariant line.is_at(first + i, [y1, y2, z_input, z_partial, z1])
-      invariant every k in 0..band_count * n { has_energy(line.lane(k), first, i, energy[k]) }
 
       for k in 0..band_count * n {
         invariant every j in 0..band_count * n {
@@ -286,8 +282,6 @@ inline fn load_changes<n>(
   // The input is taken to have always been at its first value, so that an offset isn't a click.
   // Nothing that follows its last frame gets to the end of the line.
   for i in 0..min(count, recording.frames - start) {
-    invariant has_changes<n>(recording, channel, start, i, changes)
-
     (now, before) = ((start + i) * channels + channel, max(start + i - 2, 0) * channels + channel)
     prove before <= now and now + n <= samples.size
     for k in 0..n * n {

@@ -178,9 +178,7 @@ fn beats_at(fitted: Pulse, time: F64) -> F64 { (time - fitted.origin) / fitted.p
 fn within(period: F64, range: TempoRange) -> Period {
   proved require not period.is_nan()
 
-  nearest = period.clamp(60.0 / range.fastest, 60.0 / range.slowest)
-  prove 0.05 <= nearest <= 4.0
-  nearest
+  period.clamp(60.0 / range.fastest, 60.0 / range.slowest)
 }
 
 fn nearest_int(x: F64) -> Int {

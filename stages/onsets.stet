@@ -5,7 +5,6 @@ part proofs/onsets
 
 import masks
 import math
-import ../plain/filter_model { Band }
 import ../plain/onset_model { Powers, but_last, joined }
 import ./bands { Bands, band_count }
 
@@ -187,7 +186,6 @@ simd fn measure(
         }
       }
 
-      proof one_hop_window(whole, split - memory + i)
       proof split_window(whole, split - memory + i, split - memory + i + 1, split)
       for k in 0..band_count { running[k] = larger(running[k], levels[group + i][k]) }
       loudest_from[i] = running
@@ -325,9 +323,6 @@ inline fn Detector.threshold(self, index: Size) -> F32 {
   claim if @can_judge(index, index + 1) { identical(result, @whole.threshold(@first_hop + index)) }
 
   window = @weights[max(index - reach, 0)..min(index + reach + 1, @weights.size)]
-  prove if @can_judge(index, index + 1) {
-    identical(window, @whole.weights_around(@first_hop + index))
-  }
 
   sum(window) / F32(2 * reach + 1)
 }
@@ -393,8 +388,6 @@ fn Detector.foot_of(self, peak: Size) -> Size {
 
   var foot = peak
   while foot > max(peak - attack_length, 0) and @rises[foot - 1] >= foot_share * @rises[peak] {
-    invariant foot <= peak
-    invariant if applies { @whole.foot(top, @first_hop + foot) == @whole.foot(top, top) }
     decreases foot
 
     foot -= 1

@@ -191,6 +191,7 @@ fn periods_in(range: TempoRange) -> List<PeriodGuess> {
 }
 
 fn guess_for(tempo: Tempo, bonus: F64 = 1.0) -> PeriodGuess {
+  // This shows that it's a Period.
   prove 0.05 <= 60.0 / tempo <= 4.0
   PeriodGuess { time: 60.0 / tempo, appeal: bonus * appeal_of(tempo) }
 }

@@ -43,8 +43,6 @@ simd fn ScoreLimits.new(
   var by_origin = List.filled(periods.size.ceil_div(lanes), [[F32(0); lanes]; max_origins])
   var highest = List<F32>()
   for group, edit limits in by_origin {
-    invariant highest.size == group * lanes
-
     var rate = [F32(0); lanes], appeal = [F32(0); lanes], most = [F32(0); lanes]
     for k, period in periods.chunk_up_to(group, lanes) {
       (rate[k], appeal[k]) = (F32(1.0 / period.time), F32(period.appeal) * round_up)
@@ -131,6 +129,7 @@ fn RepeatLimits.at(self, lag: F64) -> F64 {
 inline fn bin_of(lag: F64) -> Size {
   proved require 0.0 <= lag <= 20.0
 
+  // This rules out the `never`.
   prove 0.0 <= lag * bins_per_second <= 3000.0
   (lag * bins_per_second).to_int(0, 1 << 20) else never
 }

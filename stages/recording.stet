@@ -86,9 +86,6 @@ fn find_bad_sample(samples: [F32], piece_size: Size = 1 << 16) -> Int? {
   } else {
     pieces = samples.size.ceil_div(piece_size)
     verdicts = parallel.filled_by(pieces, i => are_good(samples.chunk_up_to(i, piece_size)))
-    prove every i in 0..pieces {
-      verdicts[i] == is_good_from(samples, i * piece_size, piece_size)
-    }
 
     prove if not verdicts.has(false) {
       every i in 0..pieces + 1 { is_good_from(samples, 0, i * piece_size) }
@@ -112,12 +109,13 @@ simd fn are_good(samples: [F32]) -> Bool {
   var bad = [u32(0); lanes]
   for offset in 0..length by lanes {
     invariant if samples.all(is_good) { are_zero(bad) }
+
+    // While no flag is set, each stream has been good so far.
     invariant if are_zero(bad) {
       every s in 0..streams { is_good_from(samples, s * length, offset) }
     }
 
     for stream in 0..streams {
-      invariant if samples.all(is_good) { are_zero(bad) }
       invariant if are_zero(bad) {
         every s in 0..streams {
           is_good_from(samples, s * length, offset + if s < stream { lanes } else { 0 })

@@ -38,7 +38,6 @@ pub fn find_hits(recording: Recording, silence: F32, block_size: Size = 256) -> 
       block.size == block_size and min(block_size, hops - start) <= next.size <= block_size
     }
 
-    invariant are_well_placed(recording, hits, silence)
     invariant if applies {
       detector.is_on_track()
         and onsets.is_piece(whole, detector.hops(), block)

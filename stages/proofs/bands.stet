@@ -20,8 +20,6 @@ spec fn is_lane_at(lane: Lane, frame: Int, stations: [F32; 5]) -> Bool {
     and (frame > frames + 2 or identical(stations[4], lane.twice(frame - 3)))
 }
 
-proof fn a_lane_starts_at_rest(lane: Lane) { claim is_lane_at(lane, 0, [0.0, 0.0, 0.0, 0.0, 0.0]) }
-
 proof fn a_step_moves_a_lane_on(lane: Lane, frame: Int, change: F32, stations: [F32; 5]) {
   require 0 <= frame < lane.recording.frames + steps_to_z1, is_lane_at(lane, frame, stations)
   require if frame < lane.recording.frames {

@@ -53,34 +53,6 @@ spec fn Detector.has_measured(self) -> Bool {
     and has_curves(@whole, @first_hop, @rises, @weights)
 }
 
-proof fn the_loudest_is_in_either_part(
-  whole: Powers,
-  start: Int,
-  middle: Int,
-  end: Int,
-  band: Band,
-) {
-  require start <= middle <= end
-  decreases end - middle
-
-  claim identical(
-    whole.loudest(start, end, band),
-    larger(whole.loudest(middle, end, band), whole.loudest(start, middle, band)),
-  )
-
-  if middle < end {
-    the_loudest_is_in_either_part(whole, start, middle, end - 1, band)
-  }
-}
-
-proof fn one_hop_window(whole: Powers, hop: Int) {
-  claim if whole.are_numbers() {
-    every k in 0..band_count {
-      identical(whole.loudest(hop, hop + 1, k), whole.level(hop, k))
-    }
-  }
-}
-
 proof fn grow_window(whole: Powers, start: Int, end: Int) {
   require start <= end
 
@@ -102,8 +74,6 @@ proof fn split_window(whole: Powers, start: Int, middle: Int, end: Int) {
       whole.loudest(start, end, k),
       larger(whole.loudest(middle, end, k), whole.loudest(start, middle, k)),
     )
-  } by {
-    the_loudest_is_in_either_part(whole, start, middle, end, k)
   }
 }
 
@@ -155,8 +125,10 @@ proof fn no_rise_makes_no_run(whole: Powers, start: Size, end: Size) {
   if start < end { no_rise_makes_no_run(whole, start, end - 1) }
 }
 
+// The onsets that it should have returned so far.
 pub spec fn Detector.given(self) -> [Onset] { settled(@whole, @first_hop + @judged) }
 
+// Hops with no rise count as judged, without a look at their thresholds.
 proof fn pass_over(detector: Detector, start: Int, end: Int, given: [Onset]) {
   require 0 <= start <= end <= detector.rises.size
   require every i in start..end { not (detector.rises[i] > 0.0) }
@@ -166,11 +138,6 @@ proof fn pass_over(detector: Detector, start: Int, end: Int, given: [Onset]) {
   claim if is_known and detector.has_judged(start, given) { detector.has_judged(end, given) }
 
   (first, last) = (detector.first_hop + start, detector.first_hop + end)
-  prove every hop in first..last {
-    if is_known {
-      identical(detector.whole.rise(hop), detector.rises[hop - detector.first_hop])
-    }
-  }
 
   no_rise_makes_no_run(detector.whole, first, last)
 }
