@@ -80,6 +80,7 @@ pub fn Analysis.cuts(self, sensitivity: Sensitivity) -> List<Cut> {
 // Returns the slices at a position of the slider, in order. They cover the whole recording, and
 // none is empty. `Recording.between` gives a slice's samples.
 pub fn Analysis.slices(self, sensitivity: Sensitivity) -> List<Segment> {
+  claim terminates
   claim covers(result, @frames)
 
   // The slices start at the cuts, and nowhere else but at frame 0.

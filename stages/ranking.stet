@@ -126,5 +126,5 @@ fn cut_for(hit: Hit, strongest_rise: Rise) -> Cut {
 fn slider_position(strength: F32) -> Sensitivity {
   proved require 0.0 <= strength <= 1.0
 
-  (100.0 - 99.0 * strength.sqrt()).round().to_int(1, 100) else panic("a strength is from 0 to 1")
+  (100.0 - 99.0 * strength.sqrt()).round().to_int(1, 100) else never
 }

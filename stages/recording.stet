@@ -51,6 +51,8 @@ spec fn is_first_bad(samples: [F32], index: Int) -> Bool {
 }
 
 pub fn Recording.new(samples: [F32], channels: Int, sample_rate: Int) -> Recording fails Problem {
+  claim terminates
+
   // Every valid recording is accepted, and nothing else is.
   claim succeeds
     == (1000 <= sample_rate <= 384_000
