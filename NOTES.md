@@ -12,7 +12,7 @@
 4. Silence gets no cuts.
 5. Each hit gets one cut, at a quiet point just before its attack.
 6. A loop that's played in time gets a grid that its hits fall on.
-7. No recording or option can crash or hang my program.
+7. No call crashes or hangs my program, so long as its arguments are ones that it allows.
 
 ## Other rules
 - Rises that are less than about 24 ms apart are one hit, whatever the minimum gap, so a tight flam stays in one slice.

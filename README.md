@@ -70,19 +70,35 @@ bench/ takes in a made-up sample library, of 1,000 loops and ten five-minute tak
 Checking and analyzing 8 seconds of 48 kHz stereo takes about 1 ms, and an hour takes 0.5 s. A loop's grid takes about 0.1 ms, and moving its slider about a microsecond. Analysis needs about 50 KB to work in, and beyond that only the hits take memory.
 
 ## What's proved
-These hold for every recording, options and sensitivity, whenever the calls return (proved.stet, and the claims in slicer.stet and stages/).
-- Playing the slices in order gives back every sample exactly. The slices start at frame 0 and at the cuts, and none is empty.
-- Raising the sensitivity keeps every cut that was there, unchanged.
-- No two cuts are closer than the minimum gap. The ranking stage only drops a hit that has a cut within the gap that it's given.
+These hold for every recording, options and sensitivity (proved.stet, and the claims in slicer.stet and stages/). They assume that Stet's own libraries work, and that memory doesn't run out.
+- No call panics, apart from the caller's mistakes that are checked at run time (below). Checking, analyzing, slicing and suggesting a grid always end.
+- `Recording.new` accepts every valid recording, and refuses every other. A sample that it blames is the first bad one.
+- Playing the slices in order gives back every sample exactly. The slices start at frame 0 and at the cuts, and none is empty. A slice's `cut` is the one at its start, and is none only if there's no cut there.
+- `cuts(s)` is exactly the cuts whose `min_sensitivity` is at most `s`, and there are none at 0. So raising the sensitivity keeps every cut that was there, unchanged.
+- No two cuts are closer than the minimum gap.
 - A recording with no sample above the silence level has no cuts. In any other, such a sample follows each cut within 34 ms.
 - A cut is at its `attack`, or at most 10 ms before it.
+- There's a grid exactly if there are three cuts or more at sensitivity 100, and its tempo is in the range that was asked for. A position's `offset`, added to the `frame_of` its beat and step, gives back the frame.
+
+One more is proved **provided that the filters never give a NaN**, which is only tested.
+- The tuned filters, onsets and placement find exactly the hits that their plain descriptions do (plain/hit_model.stet), to the bit, at any rate and in blocks of any size. At sensitivity 100, each of those hits has a cut, or there's another cut within the minimum gap of it. There are no other cuts.
+
+That proof stops at the descriptions, and doesn't say that their hits are the ones that you hear. They also share the filters' coefficients, the length of a hop and the threshold's sum with the tuned code.
+
+## What's checked at run time
+A caller's mistake panics: `between` with frames that are out of order or beyond the recording, or a value outside its type. That's a sensitivity outside 0 to 100, a negative frame, a gap or a silence level that isn't positive, or a tempo range that's backward or outside 20 to 999 bpm. Convert a user's input with a call such as `Sensitivity.of`.
+
+To prove that your own use can't panic, put `claim never panics` on the function that calls the package. A `must not panic` in your program is refused, since it doesn't get through the guards that rest on the package's claims.
 
 ## What's only tested
-- Finding the hits, how near `attack` is to the true one, how quiet a cut is, the strengths, and the whole grid. The tests use synthesized drums, and **no real recordings have been tried**.
-- That the filters, onsets, placement and tempo search give exactly the answers of the plain versions in plain/, and that the check finds every bad sample.
-- That nothing panics. Some indexes and conversions are checked at run time.
+- That the hits are the ones that were played, how near `attack` is to the true one, how quiet a cut is, and that the hits fall on the grid. The tests use two synthesized kits. One is dry and exact, and the other has rooms, distortion, loose timing and tails that carry over the loop's start (tests/). **No real recordings have been tried.**
+- The strengths, where each cut appears on the slider, and that the stronger of two close hits gets the cut.
+- That the tempo search gives exactly the answer of scoring every guess (plain/plain_pulse.tests).
+- That each filter passes its own band, and never gives a NaN. The tests check that the filters are stable at every allowed rate, and try the most extreme samples.
 
 ## Where it can be wrong
 - A soft hit under a louder one's tail can be missed. If its attack is slow, as a shaker's or a pure bass note's is, the cut can land several milliseconds into it.
+- A room that rings for over half a second hides some soft hits, and a hall can hide a loud one. Heavy clipping can put a cut several milliseconds late.
+- A tail that's ringing when the recording starts gets a cut. A hit in the next 24 ms shares that cut, so its `attack` can be that much early. If the recording starts between beats, the tail can also pull a short loop's grid off its hits.
 - Steady noise above the silence level gets a few faint cuts, high on the slider.
 - The grid has one tempo, and doesn't follow a drummer who speeds up. It can be at half, double, 2/3 or 4/3 of the true tempo, mostly if the loop isn't trimmed, and a narrower range mends that. A syncopated recording that starts between beats can get its beat on the wrong step. `confidence` says how well the hits fit the steps, and doesn't detect either mistake.
