@@ -4,6 +4,7 @@
 - SPEC.md doesn't say what silence is. Here it's sound that never goes above a level that the caller can set, which is -60 dBFS by default.
 - SPEC.md doesn't say whether the two ends of a recording count as cuts. Here they don't, so the first and the last slice can be shorter than the minimum gap. Otherwise a hit near either end would be lost.
 - SPEC.md doesn't say whether a tail that's ringing when the recording starts is a hit. Here it is, since it looks like a hit that was trimmed tightly. But if the recording starts between beats, the grid can take it for a beat, which goes against rule 6. Of 2,000 such loops of one or two bars, 11% had a hit off the grid, against 4% with no tail. Fitting again without the first cut helped straight loops and hurt swung ones, so that isn't done.
+- How fast a roll should be sliced? Hits of one volume are told apart from about 37 ms (55 ms for a snare), so a faster roll loses cuts, against rule 5. A shorter `treble_memory` would get hi-hats down to 33 ms, but would cut a buzzy bass note into its cycles from about 48 Hz down, and not only below 40 Hz.
 
 ## Rules that must always hold
 1. Playing the slices in order gives back my recording, sample for sample.

@@ -98,6 +98,7 @@ To prove that your own use can't panic, put `claim never panics` on the function
 
 ## Where it can be wrong
 - A soft hit under a louder one's tail can be missed. If its attack is slow, as a shaker's or a pure bass note's is, the cut can land several milliseconds into it.
+- A roll's hits can be missed if they're less than about 37 ms apart, or 55 ms for a drum that rings as a snare does, whatever the minimum gap. The other way round, a buzzy note below 40 Hz can get a cut for each cycle.
 - A room that rings for over half a second hides some soft hits, and a hall can hide a loud one. Heavy clipping can put a cut several milliseconds late.
 - A tail that's ringing when the recording starts gets a cut. A hit in the next 24 ms shares that cut, so its `attack` can be that much early. If the recording starts between beats, the tail can also pull a short loop's grid off its hits.
 - Steady noise above the silence level gets a few faint cuts, high on the slider.

@@ -6,7 +6,7 @@ import ../stages/onsets { Onset, sum }
 import ./filter_model { Band }
 
 const lag = 8
-const memory = 26
+const memories: [Int; band_count] = [26, 26, 26, 26, 26, 26, 17, 17]
 const margins: Bands = [1.5, 1.45, 1.4, 1.35, 1.3, 1.22, 1.16, 1.12]
 const loudness_share: F32 = 0.015
 const reach = 40
@@ -55,7 +55,7 @@ pub spec fn Powers.silent_level(self) -> F32 { (@silence / 2.0).sqrt() }
 pub spec fn Powers.band_rise(self, hop: Int, band: Band) -> F32 {
   opaque
 
-  above = @level(hop, band) - margins[band] * @loudest(hop - lag - memory, hop - lag, band)
+  above = @level(hop, band) - margins[band] * @loudest(hop - lag - memories[band], hop - lag, band)
   if above > 0.0 and @level(hop, band) > @silent_level() { above } else { 0.0 }
 }
 

@@ -7,7 +7,7 @@ import ../stages/onsets { Onset }
 
 const smoothing = 4
 const lag = 8
-const memory = 26
+const memories: [Int; band_count] = [26, 26, 26, 26, 26, 26, 17, 17]
 const margins: Bands = [1.5, 1.45, 1.4, 1.35, 1.3, 1.22, 1.16, 1.12]
 const reach = 40
 const loudness_share: F32 = 0.015
@@ -59,8 +59,8 @@ fn measure(levels: [Bands], silent_level: F32) -> Curves {
   var rises = List.filled(levels.size, F32(0)), weights = List.filled(levels.size, F32(0))
   for hop, level in levels {
     var loudest = [F32(0); band_count]
-    for row in levels[max(hop - lag - memory, 0)..max(hop - lag, 0)] {
-      for k in 0..band_count {
+    for k, memory in memories {
+      for row in levels[max(hop - lag - memory, 0)..max(hop - lag, 0)] {
         loudest[k] = if row[k] > loudest[k] { row[k] } else { loudest[k] }
       }
     }

@@ -17,6 +17,11 @@ const smoothing = 4
 const lag = 8
 const memory = 26
 
+// The bands from `first_treble` up forget sooner, or each hit of a roll would hide the next. With
+// the lag, they still look back over one cycle of a 40 Hz buzz.
+const treble_memory = 17
+const first_treble = 6
+
 // A band only rises when it's this many times its remembered level. Noise wavers more in a narrow
 // band, so the low ones need more. A factor of 1.19 is 3 dB.
 const margins: Bands = [1.5, 1.45, 1.4, 1.35, 1.3, 1.22, 1.16, 1.12]
@@ -169,47 +174,63 @@ simd fn measure(
 
   recent = [oldest, older, newer]
 
-  // The hops go in groups of `memory`. What each remembers is then the end of one group of levels
-  // and the start of the next, so its loudest level takes three comparisons.
-  var loudest_from = [[F32(0); band_count]; memory]
-  for group in 0..powers.size by memory {
+  // The hops go in groups of `treble_memory`. What each remembers of the treble is then the end of
+  // one group of levels and the start of the next, so its loudest level takes three comparisons.
+  extra = memory - treble_memory
+  var loudest_from = [[F32(0); band_count]; treble_memory]
+  for group in 0..powers.size by treble_memory {
     invariant if applies {
       has_curves(whole, start, rises.first_items(group), weights.first_items(group))
     }
 
     spec split = start + group - lag
     var running = [F32(0); band_count]
-    for i in reverse 0..memory {
+    for i in reverse 0..treble_memory {
       invariant if applies {
-        is_loudest(whole, split - memory + i, split, running) and every j in i..memory {
-          is_loudest(whole, split - memory + j, split, loudest_from[j])
-        }
+        is_loudest(whole, split - treble_memory + i, split, running)
+          and every j in i..treble_memory {
+            is_loudest(whole, split - treble_memory + j, split, loudest_from[j])
+          }
       }
 
-      proof split_window(whole, split - memory + i, split - memory + i + 1, split)
-      for k in 0..band_count { running[k] = larger(running[k], levels[group + i][k]) }
+      proof split_window(whole, split - treble_memory + i, split - treble_memory + i + 1, split)
+      for k in 0..band_count {
+        running[k] = larger(running[k], levels[group + extra + i][k])
+      }
+
       loudest_from[i] = running
     }
 
     running = [0; band_count]
-    for hop in group..min(group + memory, powers.size) {
+    for hop in group..min(group + treble_memory, powers.size) {
       invariant if applies {
         is_loudest(whole, split, start + hop - lag, running)
           and has_curves(whole, start, rises[..hop], weights[..hop])
       }
 
-      proof split_window(whole, start + hop - lag - memory, split, start + hop - lag)
-      proof grow_window(whole, split, start + hop - lag)
+      spec end = start + hop - lag
+      proof split_window(whole, end - treble_memory, split, end)
+      proof split_window(whole, end - memory, end - treble_memory, end)
+      proof grow_window(whole, split, end)
       prove if applies {
-        every k in 0..band_count {
-          identical(levels[memory + hop][k], whole.level(start + hop - lag, k))
-        }
+        every k in 0..band_count { identical(levels[memory + hop][k], whole.level(end, k)) }
+      }
+
+      // The other bands remember these levels too.
+      var earlier = [F32(0); band_count]
+      for i in 0..extra {
+        invariant if applies { is_loudest(whole, end - memory, end - memory + i, earlier) }
+
+        proof grow_window(whole, end - memory, end - memory + i)
+        for k in 0..band_count { earlier[k] = larger(earlier[k], levels[hop + i][k]) }
       }
 
       var level = [F32(0); band_count], rise = [F32(0); band_count]
       for k in 0..band_count {
         level[k] = levels[lag + memory + hop][k]
-        above = level[k] - margins[k] * larger(running[k], loudest_from[hop - group][k])
+        lately = larger(running[k], loudest_from[hop - group][k])
+        remembered = if k < first_treble { larger(lately, earlier[k]) } else { lately }
+        above = level[k] - margins[k] * remembered
         rise[k] = if level[k] > silent_level { larger(above, 0.0) } else { 0.0 }
         running[k] = larger(running[k], levels[memory + hop][k])
       }

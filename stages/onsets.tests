@@ -59,7 +59,8 @@ test "a rise that stays below silence isn't an onset" {
 // Works out one band's rise at one hop, straight from the powers.
 fn plain_rise(powers: [Bands], hop: Int, band: Int, silent_level: F32) -> F32 {
   var loudest: F32 = 0.0
-  for age in lag + 1..=lag + memory { loudest = max(loudest, plain_level(powers, hop - age, band)) }
+  span = if band < first_treble { memory } else { treble_memory }
+  for age in lag + 1..=lag + span { loudest = max(loudest, plain_level(powers, hop - age, band)) }
 
   level = plain_level(powers, hop, band)
   if level > silent_level { max(level - margins[band] * loudest, 0.0) } else { 0.0 }
