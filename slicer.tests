@@ -69,6 +69,17 @@ test "a longer minimum gap keeps the stronger hit of a flam" {
     == [2640]
 }
 
+test "an accent is stronger than the ghost note before it, and gets the cut if only one can" {
+  drag = [
+    Note { drum: :snare, frame: 880, gain: 0.15 },
+    Note { drum: :snare, frame: 3080, gain: 0.5 },
+  ]
+  samples = kit.render(drag, 10_000, rate)
+  recording = Recording.new(samples, 1, rate)
+  expect analyze(recording).cuts(1).map(cut => cut.attack) == [3080]
+  expect analyze(recording, Options { min_gap: 60ms }).cuts(100).map(cut => cut.attack) == [3080]
+}
+
 test "a tight flam is one hit, however short the minimum gap" {
   (second, attacks) = each((880 + 15 * 44, 1), (880 + 28 * 44, 2))
   flam = [
