@@ -18,7 +18,7 @@
 ## Other rules
 - Rises that are less than about 24 ms apart are one hit, whatever the minimum gap, so a tight flam stays in one slice.
 - Of two hits within the minimum gap, the stronger gets the cut. The earlier wins a tie.
-- Strength is relative to the recording's strongest hit, which appears at sensitivity 1.
+- Strength is how much sound a hit adds to what was already playing, and less if it barely stands out. It's relative to the recording's strongest hit, which appears at sensitivity 1.
 - Sound that's already playing when the recording starts counts as a hit at its start. A constant offset doesn't.
 - The click of a sound that stops dead isn't a hit. Nor is a rise in a recording's last 10 ms, unless it's at least twice as loud as what came before.
 - Channels are measured separately, so a hit counts even if it's in only one, or they're out of phase.

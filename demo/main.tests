@@ -12,7 +12,7 @@ test "with no arguments, it lists the slices of its own beat" {
   (code, output) = run([])
   expect code == 0 and output.lines().size == 11
   expect output.lines()[0] == "104.00 bpm, 4 steps a beat, a loop of 4 beats, confidence 1.00"
-  expect output.lines()[4] == "    25138    38090     1.00      2.1"
+  expect output.lines()[4] == "    25138    38090     0.97      2.1"
 }
 
 test "it saves a file's slices in reverse order" {

@@ -12,6 +12,7 @@ const loudness_share: F32 = 0.015
 const reach = 40
 const foot_share: F32 = 0.08
 const attack_length = 24
+const max_boost: F32 = 4.0
 
 // There's a row for each hop. What's outside the recording counts as silence.
 pub spec data Powers { rows: List<Bands>, silence: F32 }
@@ -52,10 +53,14 @@ pub spec fn Powers.loudest(self, start: Int, end: Int, band: Band) -> F32 {
 
 pub spec fn Powers.silent_level(self) -> F32 { (@silence / 2.0).sqrt() }
 
+pub spec fn Powers.remembered(self, hop: Int, band: Band) -> F32 {
+  @loudest(hop - lag - memories[band], hop - lag, band)
+}
+
 pub spec fn Powers.band_rise(self, hop: Int, band: Band) -> F32 {
   opaque
 
-  above = @level(hop, band) - margins[band] * @loudest(hop - lag - memories[band], hop - lag, band)
+  above = @level(hop, band) - margins[band] * @remembered(hop, band)
   if above > 0.0 and @level(hop, band) > @silent_level() { above } else { 0.0 }
 }
 
@@ -64,6 +69,23 @@ pub spec fn Powers.rise(self, hop: Int) -> F32 {
 
   ((@band_rise(hop, 0) + @band_rise(hop, 4)) + (@band_rise(hop, 2) + @band_rise(hop, 6)))
     + ((@band_rise(hop, 1) + @band_rise(hop, 5)) + (@band_rise(hop, 3) + @band_rise(hop, 7)))
+}
+
+// The level of the power that a band has over what it remembers.
+pub spec fn Powers.added(self, hop: Int, band: Band) -> F32 {
+  gained = power_of(@level(hop, band)) - power_of(@remembered(hop, band))
+  (if gained > 0.0 { gained } else { 0.0 }).sqrt().sqrt()
+}
+
+spec fn power_of(level: F32) -> F32 { (level * level) * (level * level) }
+
+pub spec fn Powers.addition(self, hop: Int) -> F32 {
+  opaque
+
+  if not (@rise(hop) > 0.0) { return 0.0 }
+
+  ((@added(hop, 0) + @added(hop, 4)) + (@added(hop, 2) + @added(hop, 6)))
+    + ((@added(hop, 1) + @added(hop, 5)) + (@added(hop, 3) + @added(hop, 7)))
 }
 
 // What a hop adds to the thresholds around it.
@@ -89,13 +111,20 @@ pub spec fn Powers.excess(self, hop: Size) -> F32 {
   if @rise(hop) > 0.0 { @rise(hop) - @threshold(hop) } else { 0.0 }
 }
 
+// The sound that a hop adds, but from one to `max_boost` times its excess.
+pub spec fn Powers.strength(self, hop: Size) -> F32 {
+  most = max_boost * @excess(hop)
+  capped = if @addition(hop) < most { @addition(hop) } else { most }
+  if capped > @excess(hop) { capped } else { @excess(hop) }
+}
+
 // Walks back from `hop` to where the rise to `peak` began.
 pub spec fn Powers.foot(self, peak: Size, hop: Size) -> Size {
   is_rising = hop > max(peak - attack_length, 0) and @rise(hop - 1) >= foot_share * @rise(peak)
   if is_rising { @foot(peak, hop - 1) } else { hop }
 }
 
-// Each run of hops before `end` that's above the threshold, as the foot of its highest point.
+// Each run of hops before `end` that's above the threshold, as the foot of its strongest point.
 pub spec fn Powers.runs(self, end: Size) -> List<Onset> {
   if end == 0 { return [] }
 
@@ -103,7 +132,7 @@ pub spec fn Powers.runs(self, end: Size) -> List<Onset> {
   earlier = @runs(hop)
   if not (@excess(hop) > 0.0) { return earlier }
 
-  onset = Onset { hop: @foot(hop, hop), rise: @excess(hop) }
+  onset = Onset { hop: @foot(hop, hop), rise: @strength(hop) }
   if hop > 0 and @excess(hop - 1) > 0.0 and earlier.last() is some(highest) {
     if onset.rise > highest.rise { but_last(earlier) + [onset] } else { earlier }
   } else {

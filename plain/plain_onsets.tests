@@ -13,6 +13,7 @@ const reach = 40
 const loudness_share: F32 = 0.015
 const foot_share: F32 = 0.08
 const attack_length = 24
+const max_boost: F32 = 4.0
 
 // Returns the onsets in order. A band is ignored while it's well below the amplitude `silence`.
 pub fn find(take rows: List<Bands>, silence: F32) -> List<Onset> {
@@ -52,11 +53,13 @@ fn to_levels(edit rows: [Bands]) {
   }
 }
 
-// For each hop, how far its bands have risen in all, and what it adds to the thresholds around it.
-type Curves { rises: List<F32>, weights: List<F32> }
+// For each hop, how far its bands have risen in all, the level of the sound that's new in it, and
+// what it adds to the thresholds around it.
+type Curves { rises: List<F32>, additions: List<F32>, weights: List<F32> }
 
 fn measure(levels: [Bands], silent_level: F32) -> Curves {
   var rises = List.filled(levels.size, F32(0)), weights = List.filled(levels.size, F32(0))
+  var additions = List<F32>()
   for hop, level in levels {
     var loudest = [F32(0); band_count]
     for k, memory in memories {
@@ -65,34 +68,41 @@ fn measure(levels: [Bands], silent_level: F32) -> Curves {
       }
     }
 
-    var rise = [F32(0); band_count]
+    var rise = [F32(0); band_count], added = [F32(0); band_count]
     for k in 0..band_count {
       above = level[k] - margins[k] * loudest[k]
       rise[k] = if (above > 0.0) & (level[k] > silent_level) { above } else { 0.0 }
+      added[k] = max(power_of(level[k]) - power_of(loudest[k]), 0.0).sqrt().sqrt()
     }
 
+    additions.push(total_of(added))
     rises[hop] = total_of(rise)
     weights[hop] = rises[hop] + loudness_share * total_of(level)
   }
 
-  Curves { rises, weights }
+  Curves { rises, additions, weights }
 }
+
+fn power_of(level: F32) -> F32 { (level * level) * (level * level) }
 
 // Adds in pairs, which is the order that a vector is folded in.
 fn total_of(row: Bands) -> F32 {
   ((row[0] + row[4]) + (row[2] + row[6])) + ((row[1] + row[5]) + (row[3] + row[7]))
 }
 
-// Returns the highest point of each run of hops that's above the threshold.
+// Returns the strongest point of each run of hops that's above the threshold.
 fn Curves.peaks(self) -> List<Onset> {
   var peaks = List<Onset>(), was_above = false
   for hop, rise in @rises {
     // Most hops have no rise at all, and so need no threshold.
     excess = if rise > 0.0 { rise - @threshold(hop) } else { 0.0 }
-    if was_above and edit peaks.last() is some(peak) {
-      if excess > peak.rise { peak = Onset { hop, rise: excess } }
-    } else if excess > 0.0 {
-      peaks.push(Onset { hop, rise: excess })
+    if excess > 0.0 {
+      point = Onset { hop, rise: @additions[hop].clamp(excess, max_boost * excess) }
+      if was_above and edit peaks.last() is some(peak) {
+        if point.rise > peak.rise { peak = point }
+      } else {
+        peaks.push(point)
+      }
     }
 
     was_above = excess > 0.0

@@ -37,7 +37,12 @@ const foot_share: F32 = 0.08
 // A drum's click and its body can rise this far apart, and still sound like one hit.
 pub const attack_length = 24
 
-// How far a hit's peak is above the threshold.
+// A hit is as strong as the sound that it adds, up to this many times its excess over the
+// threshold. The excess alone would rank an accent below the ghost note that it's measured against,
+// and the added sound alone would make much of noise that barely gets over.
+const max_boost: F32 = 4.0
+
+// How strong a hit is, as a sum of its bands' levels.
 pub type Rise = F32 where it > 0.0
 
 pub data Onset { hop: Size, rise: Rise }
@@ -48,9 +53,11 @@ pub type Detector {
   // The latest powers and levels, oldest first. What's before the recording counts as silence.
   powers: [Bands; smoothing - 1] = [[0; band_count]; smoothing - 1],
   levels: List<Bands> = List.filled(lag + memory, [F32(0); band_count]),
-  // For each hop from `first_hop` on, how far its bands have risen in all, and what it adds to the
-  // thresholds around it. The first `judged` of them have been compared with their thresholds.
+  // For each hop from `first_hop` on, how far its bands have risen in all, the level of the sound
+  // that's new in it, and what it adds to the thresholds around it. The first `judged` of them have
+  // been compared with their thresholds.
   rises: List<F32> = [],
+  additions: List<F32> = [],
   weights: List<F32> = [],
   first_hop: Size = 0,
   judged: Size = 0,
@@ -62,7 +69,8 @@ pub type Detector {
   // All of the powers that it's going to get, which the claims describe its answers by.
   pub readonly whole: ProofOnly<Powers> = proof_only(Powers { rows: [], silence: 0.0 }),
 }
-  claim @judged <= @rises.size and @weights.size == @rises.size and @hops() <= max_hops
+  claim @judged <= @rises.size and @hops() <= max_hops
+  claim @additions.size == @rises.size and @weights.size == @rises.size
   claim (@run?.hop else -1) < @hops() and (@last?.hop else -1) < @hops()
 
 // No list is longer than this, so no recording has more hops.
@@ -96,11 +104,13 @@ pub fn Detector.add(edit self, powers: [Bands]) -> List<Onset> {
 
   forgotten = max(@judged - max(reach, attack_length), 0)
   @rises.remove_range(0, forgotten)
+  @additions.remove_range(0, forgotten)
   @weights.remove_range(0, forgotten)
   (@first_hop, @judged) = (@first_hop + forgotten, @judged - forgotten)
 
   kept = @rises.size
   @rises.grow_by(powers.size, 0.0)
+  @additions.grow_by(powers.size, 0.0)
   @weights.grow_by(powers.size, 0.0)
   @levels.grow_to(lag + memory + powers.size, [0; band_count])
   edit levels = @levels[..lag + memory + powers.size]
@@ -110,6 +120,7 @@ pub fn Detector.add(edit self, powers: [Bands]) -> List<Onset> {
     edit @powers,
     edit levels,
     edit @rises[kept..],
+    edit @additions[kept..],
     edit @weights[kept..],
     @whole,
     proof_only(@first_hop + kept),
@@ -132,7 +143,8 @@ pub fn Detector.finish(take self) -> List<Onset> {
   onsets
 }
 
-// Works out a level, a rise and a weight for each of `powers`. `levels` begins with earlier ones.
+// Works out a level, a rise, an addition and a weight for each of `powers`. `levels` begins with
+// earlier ones.
 //
 // A level is the fourth root of the recent mean power. That's close to how loud it sounds, and
 // unlike a logarithm it doesn't make a faint tick after silence into the largest rise of all.
@@ -142,18 +154,19 @@ simd fn measure(
   edit recent: [Bands; smoothing - 1],
   edit levels: [Bands],
   edit rises: [F32],
+  edit additions: [F32],
   edit weights: [F32],
   whole: ProofOnly<Powers>,
   start: ProofOnly<Size>,
 ) {
   require levels.size == lag + memory + powers.size
-  require rises.size == powers.size, weights.size == powers.size
+  require rises.size == powers.size, additions.size == powers.size, weights.size == powers.size
 
   spec applies =
     is_piece(whole, start, powers) and is_ready(whole, start, silent_level, old recent, old levels)
 
   claim if applies {
-    has_curves(whole, start, rises, weights)
+    has_curves(whole, start, rises, additions, weights)
       and has_levels(whole, start, powers.size, levels)
       and has_powers(whole, start + powers.size - recent.size, recent)
   }
@@ -180,7 +193,13 @@ simd fn measure(
   var loudest_from = [[F32(0); band_count]; treble_memory]
   for group in 0..powers.size by treble_memory {
     invariant if applies {
-      has_curves(whole, start, rises.first_items(group), weights.first_items(group))
+      has_curves(
+        whole,
+        start,
+        rises.first_items(group),
+        additions.first_items(group),
+        weights.first_items(group),
+      )
     }
 
     spec split = start + group - lag
@@ -205,7 +224,7 @@ simd fn measure(
     for hop in group..min(group + treble_memory, powers.size) {
       invariant if applies {
         is_loudest(whole, split, start + hop - lag, running)
-          and has_curves(whole, start, rises[..hop], weights[..hop])
+          and has_curves(whole, start, rises[..hop], additions[..hop], weights[..hop])
       }
 
       spec end = start + hop - lag
@@ -225,12 +244,12 @@ simd fn measure(
         for k in 0..band_count { earlier[k] = larger(earlier[k], levels[hop + i][k]) }
       }
 
-      var level = [F32(0); band_count], rise = [F32(0); band_count]
+      var level = [F32(0); band_count], rise = [F32(0); band_count], before = [F32(0); band_count]
       for k in 0..band_count {
         level[k] = levels[lag + memory + hop][k]
         lately = larger(running[k], loudest_from[hop - group][k])
-        remembered = if k < first_treble { larger(lately, earlier[k]) } else { lately }
-        above = level[k] - margins[k] * remembered
+        before[k] = if k < first_treble { larger(lately, earlier[k]) } else { lately }
+        above = level[k] - margins[k] * before[k]
         rise[k] = if level[k] > silent_level { larger(above, 0.0) } else { 0.0 }
         running[k] = larger(running[k], levels[memory + hop][k])
       }
@@ -238,14 +257,32 @@ simd fn measure(
       prove every k in 0..band_count {
         if applies {
           identical(level[k], whole.level(start + hop, k))
+            and identical(before[k], whole.remembered(start + hop, k))
             and identical(rise[k], whole.band_rise(start + hop, k))
         }
       }
 
       (total_rise, loudness) = totals_of(rise, level)
       (rises[hop], weights[hop]) = (total_rise, total_rise + loudness_share * loudness)
+      additions[hop] = 0.0
+      if total_rise > 0.0 {
+        var added = [F32(0); band_count]
+        for k in 0..band_count { added[k] = added_level(before[k], level[k]) }
+        prove every k in 0..band_count {
+          if applies { identical(added[k], whole.added(start + hop, k)) }
+        }
+
+        additions[hop] = totals_of(added, added).0
+      }
     }
   }
+}
+
+// Returns the level of a sound that would bring a band from `before` up to `after`. It's their
+// powers that add, and not their levels.
+inline fn added_level(before: F32, after: F32) -> F32 {
+  (low, high) = (before * before, after * after)
+  larger(high * high - low * low, 0.0).sqrt().sqrt()
 }
 
 // This is one instruction, unlike `max`, which has to look for a NaN.
@@ -310,7 +347,10 @@ simd fn Detector.judge_until(edit self, end: Size) -> List<Onset> {
       prove every i in done..index { not has_bit(rising, i - start) }
       proof pass_over(self, done, index, given + onsets)
       excess = @rises[index] - @threshold(index)
-      if excess > 0.0 { @extend_run(index, excess, edit onsets, proof_only(given)) }
+      if excess > 0.0 {
+        @extend_run(index, boosted(excess, @additions[index]), edit onsets, proof_only(given))
+      }
+
       rising = masks.clear_first_set_bit(rising)
       spec done = index + 1
     }
@@ -321,6 +361,10 @@ simd fn Detector.judge_until(edit self, end: Size) -> List<Onset> {
 
   @judged = end
   onsets
+}
+
+fn boosted(excess: Rise, addition: F32) -> Rise {
+  larger(if addition < max_boost * excess { addition } else { max_boost * excess }, excess)
 }
 
 inline fn positive_bits(numbers: [F32]) -> u64 {
@@ -356,11 +400,11 @@ pub simd fn sum(weights: [F32]) -> F32 {
   math.sum(weights)
 }
 
-// Notes a hop that's `excess` above its threshold. A run's onset is the foot of its highest point.
+// Notes a hop that's above its threshold. A run's onset is the foot of its strongest point.
 fn Detector.extend_run(
   edit self,
   index: Size,
-  excess: Rise,
+  rise: Rise,
   edit onsets: List<Onset>,
   given: ProofOnly<List<Onset>>,
 ) {
@@ -369,15 +413,14 @@ fn Detector.extend_run(
   claim if are_before(old onsets, @hops()) { are_before(onsets, @hops()) }
   claim if (old self).can_judge(index, index + 1)
       and (old self).has_judged(index, given + old onsets)
-      and identical(excess, @whole.excess(@first_hop + index)) {
+      and @whole.excess(@first_hop + index) > 0.0
+      and identical(rise, @whole.strength(@first_hop + index)) {
     @has_judged(index + 1, given + onsets)
   }
 
   hop = @first_hop + index
   if hop != @run_end { @end_run(edit onsets) }
-  if excess > (@run?.rise else 0.0) {
-    @run = Onset { hop: @first_hop + @foot_of(index), rise: excess }
-  }
+  if rise > (@run?.rise else 0.0) { @run = Onset { hop: @first_hop + @foot_of(index), rise } }
 
   @run_end = hop + 1
 }

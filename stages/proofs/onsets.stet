@@ -28,8 +28,15 @@ spec fn is_loudest(whole: Powers, start: Int, end: Int, row: Bands) -> Bool {
   every k in 0..band_count { identical(row[k], whole.loudest(start, end, k)) }
 }
 
-spec fn has_curves(whole: Powers, start: Int, rises: [F32], weights: [F32]) -> Bool {
+spec fn has_curves(
+  whole: Powers,
+  start: Int,
+  rises: [F32],
+  additions: [F32],
+  weights: [F32],
+) -> Bool {
   (every i in 0..rises.size { identical(rises[i], whole.rise(start + i)) })
+    and (every i in 0..additions.size { identical(additions[i], whole.addition(start + i)) })
     and every i in 0..weights.size { identical(weights[i], whole.weight(start + i)) }
 }
 
@@ -50,7 +57,7 @@ spec fn is_ready(
 spec fn Detector.has_measured(self) -> Bool {
   @hops() <= @whole.rows.size
     and is_ready(@whole, @hops(), @silent_level, @powers, @levels)
-    and has_curves(@whole, @first_hop, @rises, @weights)
+    and has_curves(@whole, @first_hop, @rises, @additions, @weights)
 }
 
 proof fn grow_window(whole: Powers, start: Int, end: Int) {
@@ -99,9 +106,9 @@ spec fn Detector.has_judged(self, index: Int, given: [Onset]) -> Bool {
     and (end == 0 or (@run_end == end) == (@whole.excess(end - 1) > 0.0))
 }
 
-// It has the rises and weights of all the hops around those from `start` up to `end`.
+// It has the curves of all the hops around those from `start` up to `end`.
 spec fn Detector.can_judge(self, start: Int, end: Int) -> Bool {
-  has_curves(@whole, @first_hop, @rises, @weights)
+  has_curves(@whole, @first_hop, @rises, @additions, @weights)
     and @hops() <= @whole.rows.size
     and (@first_hop == 0 or start >= reach)
     and (@hops() == @whole.rows.size or end <= max(@rises.size - reach, 0))
@@ -133,7 +140,9 @@ proof fn pass_over(detector: Detector, start: Int, end: Int, given: [Onset]) {
   require 0 <= start <= end <= detector.rises.size
   require every i in start..end { not (detector.rises[i] > 0.0) }
 
-  spec is_known = has_curves(detector.whole, detector.first_hop, detector.rises, detector.weights)
+  spec is_known = has_curves(
+    detector.whole, detector.first_hop, detector.rises, detector.additions, detector.weights,
+  )
 
   claim if is_known and detector.has_judged(start, given) { detector.has_judged(end, given) }
 
