@@ -102,5 +102,5 @@ To prove that your own use can't panic, put `claim never panics` on the function
 - A roll's hits can be missed if they're less than about 37 ms apart, or 55 ms for a drum that rings as a snare does, whatever the minimum gap. The other way round, a buzzy note below 40 Hz can get a cut for each cycle.
 - A room that rings for over half a second hides some soft hits, and a hall can hide a loud one. Heavy clipping can put a cut several milliseconds late.
 - A tail that's ringing when the recording starts gets a cut. A hit in the next 24 ms shares that cut, so its `attack` can be that much early. If the recording starts between beats, the tail can also pull a short loop's grid off its hits.
-- Steady noise above the silence level gets a few faint cuts, high on the slider.
+- Steady noise above the silence level gets a few faint cuts, high on the slider. So, rarely, do the overlapping tails of a kick roll.
 - The grid has one tempo, and doesn't follow a drummer who speeds up. It can be at half, double, 2/3 or 4/3 of the true tempo, mostly if the loop isn't trimmed, and a narrower range mends that. A syncopated recording that starts between beats can get its beat on the wrong step. `confidence` says how well the hits fit the steps, and doesn't detect either mistake.

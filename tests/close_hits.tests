@@ -31,8 +31,12 @@ test "each hit of a roll gets a cut, unless they're closer than the README allow
   })
 
   cuts = cuts_in(kit.render(notes, frame + rate / 20, rate, seed), rate, Options { min_gap: 1ms })
-  expect cuts.size == notes.size
-  for index, cut in cuts { expect is_for(cut, notes[index], rate) }
+  for note in notes { expect cuts.count(cut => is_for(cut, note, rate)) == 1 }
+
+  // The tails of several kicks can drift into phase, which is a real rise, though a faint one.
+  for cut in cuts {
+    expect notes.any(note => is_for(cut, note, rate)) or (drum == :kick and cut.strength < 0.1)
+  }
 }
 
 // This is the other side of the test above, since a buzz is a roll that's too fast to hear as one.
