@@ -152,6 +152,24 @@ test "a held note gets a cut where it starts, and none while it lasts or where i
   expect analyze_mono(samples).cuts(100).map(cut => cut.attack) == [880]
 }
 
+// Returns a bass note that's cut off near a peak, at frame 7500.
+fn gated_note() -> List<F32> {
+  var samples = kit.render([Note { drum: :sub, frame: 880, gain: 0.8 }], 12_000, rate)
+  samples[7500..].fill(0.0)
+  samples
+}
+
+test "a note that stops dead doesn't take the cut of a hit that soon follows" {
+  var samples = kit.render([Note { drum: :snare, frame: 8360, gain: 0.5 }], 12_000, rate)
+  for i, sample in gated_note() { samples[i] += sample }
+  expect_cuts_before(analyze_mono(samples).cuts(100), [880, 8360], rate / 500)
+}
+
+test "a note that stops dead gets no cut there, even if the recording has an offset" {
+  samples = gated_note().map(sample => sample + 0.002)
+  expect analyze_mono(samples).cuts(100).map(cut => cut.attack) == [880]
+}
+
 test "a loop gets its own tempo, and each cut is on the step that was played" {
   pattern = grooves.all[each(0..grooves.all.size)]
   analysis = analyze_mono(pattern.play(rate))
