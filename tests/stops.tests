@@ -1,0 +1,43 @@
+// Notes that a sampler or a gate cuts off. The click that this leaves looks just like an attack.
+
+import random
+import slicer { Cut, Recording }
+import ../demo/kit { Drum, Note }
+
+const rate = 48_000
+const frames_per_ms = rate / 1000
+const frames = 300 * frames_per_ms
+
+// A long note from the start, which is cut off at frame `stop`, and then the `later` notes. Under
+// them is an offset or a hiss, which may be above the level of silence.
+fn cuts_with_a_stop(stop: Size, later: [Note], edit rng: random.Rng) -> List<Cut> {
+  (offset, hiss) = [(0.0, 0.0), (0.002, 0.0), (0.0, 0.002)][rng.below(3)]
+  var samples = kit.render(later, frames, rate, rng.below(1000))
+  for i, sample in kit.render([Note { drum: :sub, frame: 0, gain: 0.9 }], stop, rate) {
+    samples[i] += sample
+  }
+
+  for edit sample in samples { sample += F32(offset + hiss * (rng.float() * 2.0 - 1.0)) }
+  slicer.analyze(Recording.new(samples, 1, rate)).cuts(100)
+}
+
+fn any_stop(edit rng: random.Rng) -> Size { rng.between(60 * frames_per_ms, 150 * frames_per_ms) }
+
+test "a note gets no cut where it stops, at any point of its cycle" (seed: u32) {
+  var rng = random.new(seed)
+  stop = any_stop(edit rng)
+  cuts = cuts_with_a_stop(stop, [], edit rng)
+  expect cuts.all(cut => (cut.attack - stop).abs() > 30 * frames_per_ms)
+}
+
+test "the hit after a stop gets one cut, at its own attack" (seed: u32) {
+  var rng = random.new(seed)
+  stop = any_stop(edit rng)
+
+  // With no rest, the hit chokes the note, and the click is part of its attack.
+  rest = each(0, rng.between(0, 23 * frames_per_ms), rng.between(0, 60 * frames_per_ms))
+  hit = Note { drum: each(Drum.kick, Drum.snare, Drum.hat), frame: stop + rest, gain: 0.8 }
+  cuts = cuts_with_a_stop(stop, [hit], edit rng)
+    .filter(cut => stop - 30 * frames_per_ms < cut.attack < hit.frame + 30 * frames_per_ms)
+  expect cuts.size == 1 and (cuts[0].attack - hit.frame).abs() <= 6 * frames_per_ms
+}
