@@ -20,7 +20,8 @@
 - Of two hits within the minimum gap, the stronger gets the cut. The earlier wins a tie.
 - Strength is how much sound a hit adds to what was already playing, and less if it barely stands out. It's relative to the recording's strongest hit, which appears at sensitivity 1.
 - Sound that's already playing when the recording starts counts as a hit at its start. A constant offset doesn't.
-- The click of a sound that stops dead isn't a hit. Nor is a rise in a recording's last 10 ms, unless it's at least twice as loud as what came before.
+- The click of a sound that stops dead isn't a hit, if 4 ms follow that are silent or 36 dB quieter than the sound was. The next hit then gets the cut, however soon it comes. If other sound goes on louder than that, the click counts as a hit.
+- A rise in a recording's last 10 ms isn't a hit, unless it's at least twice as loud as what came before.
 - Channels are measured separately, so a hit counts even if it's in only one, or they're out of phase.
 - The grid is fitted to all the cuts, and doesn't change with the sensitivity.
 - Beat 0 is the beat that the first hit belongs to. The grid doesn't look for bar lines.

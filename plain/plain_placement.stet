@@ -1,6 +1,6 @@
 // The plain version of stages/placement, which is proved to give the same answers.
 
-import ../stages/bands
+import ../stages/bands { HopSize }
 import ../stages/onsets { Onset }
 import ../stages/ranking { Hit }
 import ../stages/recording { Recording }
@@ -8,6 +8,9 @@ import ../stages/recording { Recording }
 const attack_length = 24
 const max_backup = 10
 const backup_halving = 4
+const max_click = 10
+const rest_length = 4
+const rest_depth: F32 = 64.0
 
 // Returns none if the onset is in silence, or is only the click of a sound that stops.
 pub fn place(recording: Recording, onset: Onset, silence: F32) -> Hit? {
@@ -18,15 +21,41 @@ pub fn place(recording: Recording, onset: Onset, silence: F32) -> Hit? {
   claim terminates
 
   hop = bands.hop_size(recording.sample_rate)
-  attack = onset.hop * hop
-  loudest = peak(recording, attack, attack + attack_length * hop)
-  if not (loudest > silence) { return none }
-
-  was_as_loud = peak(recording, attack - attack_length * hop, attack) > loudest / 2.0
-  falls_silent = peak(recording, attack + 10 * hop, attack + attack_length * hop) <= silence
-  if was_as_loud and falls_silent { return none }
-
+  attack = try find_attack(recording, onset.hop * hop, hop, silence)
   Hit { frame: quiet_point(recording, attack, hop), attack, rise: onset.rise }
+}
+
+// If the onset at `start` is the click of a sound that stops, the hit is what ends the rest.
+pub fn find_attack(recording: Recording, start: Size, hop: HopSize, silence: F32) -> Size? {
+  require silence > 0.0
+  proved require start < recording.frames
+
+  faint = max(silence, peak(recording, start - rest_length * hop, start) / rest_depth)
+  rest = first_rest(recording, start, hop, faint) else return start
+  before = peak(recording, start - attack_length * hop, start)
+  if peak(recording, start, start + rest * hop) > 2.0 * before { return start }
+
+  for i in rest..attack_length {
+    if is_audible(recording, start + i * hop, start + (i + 1) * hop, faint) {
+      return start + i * hop
+    }
+  }
+
+  none
+}
+
+// Returns how many hops after `start` the sound first stays at or below `faint` for a while.
+pub fn first_rest(recording: Recording, start: Size, hop: HopSize, faint: F32) -> Size? {
+  require faint > 0.0
+  proved require start < recording.frames
+
+  for i in 0..=max_click {
+    if not is_audible(recording, start + i * hop, start + (i + rest_length) * hop, faint) {
+      return i
+    }
+  }
+
+  none
 }
 
 // Goes back half a millisecond at a time, and weighs both how quiet each block is and how near it
@@ -73,6 +102,12 @@ pub fn quietest_join(recording: Recording, first: Size, last: Size) -> Size {
 // Returns how far from 0 a cut at `frame` leaves the end of one slice or the start of the next.
 pub fn join_level(recording: Recording, frame: Size) -> F32 {
   peak(recording, frame - 1, frame + 1)
+}
+
+pub fn is_audible(recording: Recording, start: Size, end: Size, silence: F32) -> Bool {
+  require start <= end and silence > 0.0
+
+  peak(recording, start, end) > silence
 }
 
 // Returns the largest magnitude in any channel. What's outside the recording counts as silence.

@@ -1,7 +1,7 @@
 // Looks at the samples around an onset, to confirm that it's a hit and to find where to cut.
 
 import ../plain/plain_placement as plain
-import ./bands
+import ./bands { HopSize }
 import ./onsets { Onset, attack_length, larger }
 import ./ranking { Hit }
 import ./recording { Recording, are_in_range }
@@ -12,6 +12,13 @@ const max_backup = 10
 // A point this many hops before the attack has to be twice as quiet to get the cut. Backing up has
 // a cost, since a slice that's moved to a beat then sounds late.
 const backup_halving = 4
+
+// A sound has stopped dead if a rest begins within `max_click` hops of its onset. A rest is too
+// long to be a bass note's zero crossing, and is silent or this many times quieter than the sound
+// was. Silence alone won't do, since a recording can have an offset or a hiss that's above it.
+const max_click = 10
+const rest_length = 4
+const rest_depth: F32 = 64.0
 
 // The cut is at most 10 ms before the attack, and there's sound within 24 ms after the attack.
 pub spec fn is_well_placed(recording: Recording, frame: Int, attack: Int, silence: F32) -> Bool {
@@ -35,25 +42,73 @@ pub fn place(recording: Recording, onset: Onset, silence: F32) -> Hit? {
   claim same as plain.place
   claim if result is some(hit) { is_well_placed(recording, hit.frame, hit.attack, silence) }
 
-  // An onset is a hit if it's still sounding after 10 ms, however loud it was before.
+  // An onset is a hit if it's still sounding after 14 ms, above silence and within 36 dB of what
+  // came just before. It keeps its attack unless the sound rests for 4 ms within those 14.
   spec size = recording.sample_rate / 1000
-  claim if has_sound(recording, (onset.hop + 10) * size, (onset.hop + 24) * size, silence) {
-    result is some(hit) and hit.attack == onset.hop * size
+  spec start = onset.hop * size
+  spec faint = max(silence, plain.peak(recording, start - 4 * size, start) / 64.0)
+  claim if has_sound(recording, start + 14 * size, start + 24 * size, faint) { result is not none }
+  claim if every i in 0..=10 {
+    has_sound(recording, start + i * size, start + (i + 4) * size, faint)
+  } {
+    result is some(hit) and hit.attack == start
   }
 
   hop = bands.hop_size(recording.sample_rate)
-  attack = onset.hop * hop
+  attack = try find_attack(recording, onset.hop * hop, hop, silence)
+  Hit { frame: quiet_point(recording, attack, hop), attack, rise: onset.rise }
+}
 
-  // Nearly every hit keeps sounding, and its first few samples there show that.
-  if not is_audible(recording, attack + 10 * hop, attack + attack_length * hop, silence) {
-    loudest = peak(recording, attack, attack + attack_length * hop)
-    if not (loudest > silence) { return none }
+// A sound that stops dead rises in every band, as a hit does, but a rest follows. Then the hit is
+// whatever ends that rest, if it's soon enough to have become part of the same onset.
+fn find_attack(recording: Recording, start: Size, hop: HopSize, silence: F32) -> Size? {
+  require silence > 0.0
+  proved require start < recording.frames
 
-    was_as_loud = peak(recording, attack - attack_length * hop, attack) > loudest / 2.0
-    if was_as_loud { return none }
+  claim same as plain.find_attack
+  claim if result is some(attack) {
+    attack < recording.frames
+      and has_sound(recording, attack, attack + attack_length * hop, silence)
   }
 
-  Hit { frame: quiet_point(recording, attack, hop), attack, rise: onset.rise }
+  faint = max(silence, peak(recording, start - rest_length * hop, start) / rest_depth)
+
+  // Nearly every hit keeps sounding, and the first few samples of each stretch show that.
+  rest = first_rest(recording, start, hop, faint) else return start
+  before = peak(recording, start - attack_length * hop, start)
+  if peak(recording, start, start + rest * hop) > 2.0 * before { return start }
+
+  for i in rest..attack_length {
+    if is_audible(recording, start + i * hop, start + (i + 1) * hop, faint) {
+      return start + i * hop
+    }
+  }
+
+  none
+}
+
+// Returns how many hops after `start` the sound first stays at or below `faint` for a while.
+fn first_rest(recording: Recording, start: Size, hop: HopSize, faint: F32) -> Size? {
+  require faint > 0.0
+  proved require start < recording.frames
+
+  claim same as plain.first_rest
+  claim if result is some(rest) {
+    rest <= max_click
+      and not has_sound(recording, start + rest * hop, start + (rest + rest_length) * hop, faint)
+  }
+
+  claim result == 0 or has_sound(recording, start, start + rest_length * hop, faint)
+
+  for i in 0..=max_click {
+    invariant i == 0 or has_sound(recording, start, start + rest_length * hop, faint)
+
+    if not is_audible(recording, start + i * hop, start + (i + rest_length) * hop, faint) {
+      return i
+    }
+  }
+
+  none
 }
 
 // Goes back half a millisecond at a time, and weighs both how quiet each block is and how near it
@@ -134,8 +189,9 @@ inline fn frame_level(recording: Recording, frame: Int) -> F32 {
 }
 
 fn is_audible(recording: Recording, start: Size, end: Size, silence: F32) -> Bool {
-  require start <= end
+  require start <= end and silence > 0.0
 
+  claim same as plain.is_audible
   claim result == has_sound(recording, start, end, silence)
 
   samples = recording.between(min(start, recording.frames), min(end, recording.frames))
