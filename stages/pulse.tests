@@ -45,6 +45,11 @@ test "the range chooses between a tempo and its double" {
   expect_pulse(find(strokes, 3.3, TempoRange { slowest: 170.0, fastest: 170.0 }), 170.0, 0.0)
 }
 
+test "a trimmed loop of 32 bars isn't taken at half its tempo" {
+  strokes = strokes_of("9...95..8.3...2.".repeat(32), 4, 146.0)
+  expect_pulse(find(strokes, 128.0 * 60.0 / 146.0, TempoRange {}), 146.0, 0.0)
+}
+
 test "stray sounds before the playing starts are ignored" {
   strays = strokes_of("9.9.9", 4, 77.0)
   pulse = find(strays + strokes_of(backbeat.repeat(4), 4, 110.0, 20.0), 31.0, TempoRange {})
