@@ -50,6 +50,17 @@ test "a trimmed loop of 32 bars isn't taken at half its tempo" {
   expect_pulse(find(strokes, 128.0 * 60.0 / 146.0, TempoRange {}), 146.0, 0.0)
 }
 
+test "a long loop keeps its tempo when it's played twice over, again and again" (seed: u32) {
+  var rng = random.new(seed)
+  bar = "9" + List.filled_by(15, _ => ["2", "5", "9", ".", ".", "."][rng.below(6)]).join("")
+  tempo = 70.0 + 110.0 * rng.float()
+  periods = [8, 16 << rng.below(6)].map(bars => {
+    find(strokes_of(bar.repeat(bars), 4, tempo), F64(4 * bars) * 60.0 / tempo, TempoRange {}).period
+  })
+
+  expect periods[1].is_near(periods[0], 0.005)
+}
+
 test "stray sounds before the playing starts are ignored" {
   strays = strokes_of("9.9.9", 4, 77.0)
   pulse = find(strays + strokes_of(backbeat.repeat(4), 4, 110.0, 20.0), 31.0, TempoRange {})
