@@ -79,9 +79,9 @@ fn periods_to_try(length: F64, range: TempoRange) -> List<Guess> {
     periods.push(Guess { time: 60.0 / tempo, appeal: appeal_of(tempo) })
   }
 
-  // A loop is usually trimmed to one of these numbers of beats.
-  for beats in [2.0, 4.0, 8.0, 16.0, 32.0, 64.0] {
-    tempo = 60.0 * beats / length
+  // A loop is usually trimmed to 2, 4, 8 or more beats, by powers of two.
+  for doublings in 1..=32 {
+    tempo = 60.0 * 2.0.powi(doublings) / length
     if range.slowest <= tempo <= range.fastest {
       periods.push(Guess { time: 60.0 / tempo, appeal: 1.3 * appeal_of(tempo) })
     }

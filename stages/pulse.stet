@@ -201,9 +201,9 @@ fn periods_to_try(length: F64, range: TempoRange) -> List<PeriodGuess> {
 
   var periods = if range == (TempoRange {}) { copy default_periods } else { periods_in(range) }
 
-  // A loop is usually trimmed to one of these numbers of beats.
-  for beats in [2.0, 4.0, 8.0, 16.0, 32.0, 64.0] {
-    tempo = 60.0 * beats / length
+  // A loop is usually trimmed to 2, 4, 8 or more beats, by powers of two.
+  for doublings in 1..=32 {
+    tempo = 60.0 * 2.0.powi(doublings) / length
     if range.slowest <= tempo <= range.fastest { periods.push(guess_for(tempo, bonus: 1.3)) }
   }
 
