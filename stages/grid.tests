@@ -35,6 +35,11 @@ test "a loop may be played loosely, but one that's exact can't be 20 ms too long
   expect grid.loop_beats is none and grid.tempo.is_near(120.0, 1.0e-6)
 }
 
+test "a loose take that starts 23 ms before the beat gets a grid that its hits are on" {
+  grid = try suggest(backbeat(150.0, 16, 1100, 576), 16 * 19_200, rate, TempoRange {})
+  expect grid.confidence == 1.0 and grid.loop_beats is none
+}
+
 test "the beats of an untrimmed recording count from its first hit" {
   grid = try suggest(backbeat(120.0, 8, 100_000), 300_000, rate, TempoRange {})
   expect grid.loop_beats is none and grid.frame_of(0) == 100_000
