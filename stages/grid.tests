@@ -40,6 +40,14 @@ test "a loose take that starts 23 ms before the beat gets a grid that its hits a
   expect grid.confidence == 1.0 and grid.loop_beats is none
 }
 
+test "most hits of a loose take are on its grid, however near to beats its ends are" (seed: u32) {
+  var rng = random.new(seed)
+  (beat, beats) = (rng.between(17_000, 26_000), 4 * rng.between(2, 16))
+  cuts = backbeat(60.0 * F64(rate) / F64(beat), beats, rng.between(500, 1500), 500)
+  grid = try suggest(cuts, beats * beat + rng.between(-1000, 2500), rate, TempoRange {})
+  expect grid.confidence >= 0.75
+}
+
 test "the beats of an untrimmed recording count from its first hit" {
   grid = try suggest(backbeat(120.0, 8, 100_000), 300_000, rate, TempoRange {})
   expect grid.loop_beats is none and grid.frame_of(0) == 100_000
