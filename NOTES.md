@@ -25,6 +25,6 @@
 - Channels are measured separately, so a hit counts even if it's in only one, or they're out of phase.
 - The grid is fitted to all the cuts, and doesn't change with the sensitivity.
 - Beat 0 is the beat that the first hit belongs to. The grid doesn't look for bar lines.
-- If both ends of the recording are on beats, the tempo comes from its length.
+- If both ends of the recording are on beats, the tempo comes from its length, unless that would put over a quarter of the hits' strength off the grid. Swung sixteenths aren't counted in that.
 - `frame_of` takes any beat and step. A frame that would be beyond ±2^62 is given as that limit.
 - A swung sixteenth is reported as a late one, by its offset.

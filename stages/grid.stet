@@ -65,10 +65,11 @@ pub fn suggest(cuts: [Cut], frames: Size, sample_rate: SampleRate, range: TempoR
   strokes.sort_by(stroke => stroke.time)
 
   var fitted = refine(pulse.find(strokes, length, range), strokes, length, range)
-  loop_beats = whole_beats(fitted, strokes, length)
-  if loop_beats is some(beats) {
+  var loop_beats: Int? = none
+  if whole_beats(fitted, strokes, length) is some(beats) {
     // A loop's length gives its tempo far more exactly than its hits do.
-    fitted = Pulse { ..fitted, origin: 0.0, period: within(length / F64(beats), range) }
+    looped = Pulse { ..fitted, origin: 0.0, period: within(length / F64(beats), range) }
+    if keeps_the_hits(looped, fitted, strokes) { (fitted, loop_beats) = (looped, beats) }
   }
 
   steps_per_beat = fitted.feel.steps_per_beat
@@ -161,6 +162,12 @@ fn whole_beats(fitted: Pulse, strokes: [Stroke], length: F64) -> Int? {
   (first, last) = (beats_at(fitted, 0.0), beats_at(fitted, length))
   is_trimmed = [first, last].all(end => (end - end.round()).abs() <= tolerance)
   if is_trimmed { (last.round() - first.round()).to_int(low: 1) } else { none }
+}
+
+// A loose take's ends can be near beats by chance, and a grid through them then misses its hits.
+fn keeps_the_hits(looped: Pulse, fitted: Pulse, strokes: [Stroke]) -> Bool {
+  straight = anchors(fitted, strokes).map(((_, stroke)) => stroke)
+  confidence(looped, straight) >= 0.75 * confidence(fitted, straight)
 }
 
 fn confidence(fitted: Pulse, strokes: [Stroke]) -> F64 {
