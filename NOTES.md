@@ -1,9 +1,10 @@
 # Notes
 
 ## Open questions
-- SPEC.md doesn't say what silence is. Here it's sound that never goes above a level that the caller can set, which is -60 dBFS by default.
+- SPEC.md doesn't say what silence is. Here it's sound that never goes above a level that the caller can set, which is -60 dBFS by default. Should a hit that's only just above it get a cut, as rule 5 says? One can need to be about 8 dB above it, or more if it's in one of several channels, since a band has to reach that level too. Without that, dither gets cuts.
 - SPEC.md doesn't say whether the two ends of a recording count as cuts. Here they don't, so the first and the last slice can be shorter than the minimum gap. Otherwise a hit near either end would be lost.
-- SPEC.md doesn't say whether a tail that's ringing when the recording starts is a hit. Here it is, since it looks like a hit that was trimmed tightly. But if the recording starts between beats, the grid can take it for a beat, which goes against rule 6. Of 2,000 such loops of one or two bars, 11% had a hit off the grid, against 4% with no tail. Fitting again without the first cut helped straight loops and hurt swung ones, so that isn't done.
+- SPEC.md doesn't say whether a tail that's ringing when the recording starts is a hit. Here it is, since it looks like a hit that was trimmed tightly. But if the recording starts between beats, the grid can take it for a beat, which goes against rule 6. Of 1,200 such loops of one or two bars, 27 had a hit over 8 ms off the grid, and 2 of those over 20 ms, against none with no tail. Fitting again without the first cut helped straight loops and hurt swung ones, so that isn't done.
+- Should a recording be taken to start on a beat? Beats are only tried at hits, so about 1 in 10 trimmed loops that start with a rest get their beat on the wrong step. Trying frame 0 too would help those, and could mislead a take that starts at random.
 - How fast a roll should be sliced? Hits of one volume are told apart from about 37 ms (55 ms for a snare), so a faster roll loses cuts, against rule 5. A shorter `treble_memory` would get hi-hats down to 33 ms, but would cut a buzzy bass note into its cycles from about 48 Hz down, and not only below 40 Hz.
 
 ## Rules that must always hold

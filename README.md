@@ -93,14 +93,18 @@ To prove that your own use can't panic, put `claim never panics` on the function
 ## What's only tested
 - That the hits are the ones that were played, how near `attack` is to the true one, how quiet a cut is, and that the hits fall on the grid. The tests use two synthesized kits. One is dry and exact, and the other has rooms, distortion, loose timing and tails that carry over the loop's start (tests/). **No real recordings have been tried.**
 - The strengths, where each cut appears on the slider, and that the stronger of two close hits gets the cut.
+- That `position_of` gives the nearest step, and that `loop_beats` and `confidence` are right.
 - That the tempo search gives exactly the answer of scoring every guess (plain/plain_pulse.tests).
 - That each filter passes its own band, and never gives a NaN. The tests check that the filters are stable at every allowed rate, and try the most extreme samples.
 
 ## Where it can be wrong
+- A hit that's less than about 8 dB above the silence level can be missed, or 17 dB if it's in one of eight channels. Lower `silence` for a quiet recording.
 - A soft hit under a louder one's tail can be missed. If its attack is slow, as a shaker's or a pure bass note's is, the cut can land several milliseconds into it.
 - Within about 50 ms of another hit, one that's less than four times as loud can get the lower strength, and so lose the cut if the gap is too long for both.
 - A roll's hits can be missed if they're less than about 37 ms apart, or 55 ms for a drum that rings as a snare does, whatever the minimum gap. The other way round, a buzzy note below 40 Hz can get a cut for each cycle.
 - A room that rings for over half a second hides some soft hits, and a hall can hide a loud one. Heavy clipping can put a cut several milliseconds late.
-- A tail that's ringing when the recording starts gets a cut. A hit in the next 24 ms shares that cut, so its `attack` can be that much early. If the recording starts between beats, the tail can also pull a short loop's grid off its hits.
-- Steady noise above the silence level gets a few faint cuts, high on the slider. So, rarely, do the overlapping tails of a kick roll.
-- The grid has one tempo, and doesn't follow a drummer who speeds up. It can be at half, double, 2/3 or 4/3 of the true tempo, mostly if the loop isn't trimmed, and a narrower range mends that. A syncopated recording that starts between beats can get its beat on the wrong step. `confidence` says how well the hits fit the steps, and doesn't detect either mistake.
+- A tail that's ringing when the recording starts gets a cut, and so does steady noise above the silence level. A hit in the next 24 ms shares that cut, so its `attack` can be that much early. If the recording starts between beats, the tail can also pull a short loop's grid off its hits.
+- Later on, such noise gets a few faint cuts, high on the slider. So, rarely, do the overlapping tails of a kick roll.
+- The grid has one tempo, and doesn't follow a drummer who speeds up. It can be at half, double, 2/3 or 4/3 of the true tempo, mostly if the loop isn't trimmed, has only one bar or isn't in 4/4, and a narrower range mends that. A syncopated recording that starts between beats, or with a rest, can get its beat on the wrong step. `confidence` says how well the hits fit the steps, and doesn't detect either mistake.
+- The tempo is chosen from eight seconds of hits, so it's arbitrary if they're further apart than that. After a break of many bars, the grid can miss a loose drummer's hits.
+- A loose take whose ends are within about 20 ms of beats can be taken for a loop, and get a grid that's that far off.
