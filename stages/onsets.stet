@@ -240,7 +240,6 @@ simd fn measure(
       for i in 0..extra {
         invariant if applies { is_loudest(whole, end - memory, end - memory + i, earlier) }
 
-        proof grow_window(whole, end - memory, end - memory + i)
         for k in 0..band_count { earlier[k] = larger(earlier[k], levels[hop + i][k]) }
       }
 
