@@ -112,3 +112,8 @@ pub fn every_hit_gets_a_cut(recording: Recording, options: Options) -> List<slic
 
   slicer.analyze(recording, options).cuts(100)
 }
+
+// Whenever a grid gives a loop's length in beats, its beat 0 is at the loop's first frame.
+pub proof fn a_loop_starts_on_beat_0(grid: slicer.Grid) {
+  claim grid.loop_beats is none or grid.frame_of(0) == 0
+}

@@ -28,6 +28,7 @@ pub type Grid {
   frames_per_step: F64,
 } where 3 <= steps_per_beat <= 4
   claim @first_beat.abs() <= 1.0e30 and 1.0 <= @frames_per_step <= 1.0e6
+  claim @loop_beats is none or @first_beat == 0.0
 
 // `step` counts from the start of the beat. `offset` is in frames, and is positive if it's late.
 pub data Position { beat: Int, step: Int, offset: Int }

@@ -48,6 +48,59 @@ test "most hits of a loose take are on its grid, however near to beats its ends 
   expect grid.confidence >= 0.75
 }
 
+// A backbeat that's cut `skipped` sixteenths into its first bar, and lasts for `beats`.
+fn cut_backbeat(step: Size, skipped: Size, beats: Size, jitter: Size) -> List<Cut> {
+  played = backbeat(15.0 * F64(rate) / F64(step), beats + 4, step, jitter)
+  played.filter_map(cut => {
+    attack = cut.attack - (skipped + 1) * step
+    is_inside = -jitter <= attack < 4 * beats * step - jitter
+    if is_inside { cut_at(max(attack, 0), cut.strength) } else { none }
+  })
+}
+
+test "whole bars that start on any step start on beat 0, with their hits on steps" (seed: u32) {
+  var rng = random.new(seed)
+  (step, beats, jitter) = (rng.between(5200, 7100), 4 * rng.between(1, 8), each(0, 150))
+  var cuts = cut_backbeat(step, rng.below(16), beats, jitter)
+  has_tail = each(false, true)
+  if has_tail and cuts[0].attack > jitter { cuts.insert(0, cut_at(0, F32(rng.float()))) }
+
+  range = TempoRange {
+    slowest: 13.0 * F64(rate) / F64(step),
+    fastest: 17.0 * F64(rate) / F64(step),
+  }
+
+  grid = try suggest(cuts, 4 * beats * step, rate, range)
+  expect grid.loop_beats == beats and grid.frame_of(0) == 0 and grid.frame_of(1) == 4 * step
+  for cut in cuts { expect grid.position_of(cut.attack).offset.abs() <= jitter }
+}
+
+test "a take that starts off the beat keeps its beats, unless it's whole bars from a step" {
+  // A step is 6,000 frames, and the leeway is 240.
+  (start, frames, is_loop) = each(
+    (12_000, 192_000, true),
+    (12_200, 192_400, true),
+    (12_300, 192_300, false),
+    (12_000, 192_300, false),
+    (9000, 192_000, false),
+    (12_000, 216_000, false),
+    (12_000, 240_000, false),
+    (12_000, 198_000, false),
+  )
+
+  grid = try suggest(backbeat(120.0, 7, start), frames, rate, TempoRange {})
+  expect (grid.loop_beats, grid.frame_of(0)) == if is_loop { (8, 0) } else { (none, start) }
+}
+
+test "a loop of any number of beats counts the rests that it starts with" {
+  (rests, beats) = (each(1..6), each(4..8))
+  cuts = backbeat(120.0, beats, rests * 24_000)
+  grid =
+    try suggest(cuts, (rests + beats) * 24_000, rate, TempoRange { slowest: 110.0, fastest: 130.0 })
+  expect grid.loop_beats == rests + beats
+  expect grid.position_of(cuts[0].attack) == Position { beat: rests, step: 0, offset: 0 }
+}
+
 test "the beats of an untrimmed recording count from its first hit" {
   grid = try suggest(backbeat(120.0, 8, 100_000), 300_000, rate, TempoRange {})
   expect grid.loop_beats is none and grid.frame_of(0) == 100_000
