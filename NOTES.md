@@ -4,7 +4,7 @@
 - SPEC.md doesn't say what silence is. Here it's sound that never goes above a level that the caller can set, which is -60 dBFS by default. Should a hit that's only just above it get a cut, as rule 5 says? One can need to be about 8 dB above it, or more if it's in one of several channels, since a band has to reach that level too. Without that, dither gets cuts.
 - SPEC.md doesn't say whether the two ends of a recording count as cuts. Here they don't, so the first and the last slice can be shorter than the minimum gap. Otherwise a hit near either end would be lost.
 - SPEC.md doesn't say whether a tail that's ringing when the recording starts is a hit. Here it is, since it looks like a hit that was trimmed tightly. But if the recording starts between beats, the grid can take it for a beat, which goes against rule 6. Of 1,200 such loops of one or two bars, 27 had a hit over 8 ms off the grid, and 2 of those over 20 ms, against none with no tail. Fitting again without the first cut helped straight loops and hurt swung ones, so that isn't done.
-- Should a recording be taken to start on a beat? Beats are only tried at hits, so about 1 in 10 trimmed loops that start with a rest get their beat on the wrong step. Trying frame 0 too would help those, and could mislead a take that starts at random.
+- Should a swung loop that starts with a rest be taken to start on a beat? If its main hits are swung sixteenths, the grid's steps are put on those. The start is then between steps, so it gets no `loop_beats`, as about 4 in 10 random swung loops of that kind don't. Allowing for swing would also take more untrimmed takes for loops.
 - How fast a roll should be sliced? Hits of one volume are told apart from about 37 ms (55 ms for a snare), so a faster roll loses cuts, against rule 5. A shorter `treble_memory` would get hi-hats down to 33 ms, but would cut a buzzy bass note into its cycles from about 48 Hz down, and not only below 40 Hz.
 
 ## Rules that must always hold
@@ -15,6 +15,7 @@
 5. Each hit gets one cut, at a quiet point just before its attack.
 6. A loop that's played in time gets a grid that its hits fall on.
 7. No call crashes or hangs my program, so long as its arguments are ones that it allows.
+8. When it gives my loop's length in beats, beat 0 is at my loop's first frame.
 
 ## Other rules
 - Rises that are less than about 24 ms apart are one hit, whatever the minimum gap, so a tight flam stays in one slice.
@@ -25,7 +26,8 @@
 - A rise in a recording's last 10 ms isn't a hit, unless it's at least twice as loud as what came before.
 - Channels are measured separately, so a hit counts even if it's in only one, or they're out of phase.
 - The grid is fitted to all the cuts, and doesn't change with the sensitivity.
-- Beat 0 is the beat that the first hit belongs to. The grid doesn't look for bar lines.
-- If both ends of the recording are on beats, the tempo comes from its length, unless that would put over a quarter of the hits' strength off the grid. Swung sixteenths aren't counted in that.
+- With no `loop_beats`, beat 0 is the beat that the first hit belongs to. The grid doesn't look for bar lines.
+- If the recording is a multiple of four beats long at the suggested tempo, and starts on one of the grid's steps, then its start is a beat, even if a tail is ringing there. Its ends get the same leeway as any loop's, which is 5 ms, or more if the playing is loose.
+- If both ends of the recording are on beats, it gets `loop_beats` and the tempo comes from its length, unless that would put over a quarter of the hits' strength off the grid. Swung sixteenths aren't counted in that.
 - `frame_of` takes any beat and step. A frame that would be beyond ±2^62 is given as that limit.
 - A swung sixteenth is reported as a late one, by its offset.

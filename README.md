@@ -34,7 +34,7 @@ fn reverse_hits(samples: [F32]) -> List<F32> {
 | `analysis.cuts(sensitivity)` | The cuts at a slider position, from 0 (none) to 100 (all). 85 is a good start. Each has its `frame`, its hit's `attack`, a `strength` up to 1, and the `min_sensitivity` at which it appears. |
 | `analysis.slices(sensitivity)` | The slices, each with a `start`, an `end` and its `cut`. Whatever comes before the first cut is a slice with no cut. |
 | `recording.between(start, end)` | A slice's samples, without a copy. |
-| `analysis.suggest_grid(range)` | The `tempo`, `steps_per_beat` (4 or 3), a `confidence`, and `loop_beats` if the recording is a whole number of beats. It's none with fewer than three hits. The range is 70 to 180 bpm unless you pass one, such as `TempoRange { slowest: 80.0, fastest: 100.0 }`. |
+| `analysis.suggest_grid(range)` | The `tempo`, `steps_per_beat` (4 or 3), a `confidence`, and `loop_beats` if the recording is a whole number of beats. Beat 0 is then at frame 0, and otherwise it's the first hit's beat. There's no grid with fewer than three hits. The range is 70 to 180 bpm unless you pass one, such as `TempoRange { slowest: 80.0, fastest: 100.0 }`. |
 | `grid.position_of(frame)`, `grid.frame_of(beat, step)` | The nearest beat and step, with how many frames late the frame is, and the other way round. |
 
 Positions are in frames, so they also apply to your own 16-bit or 24-bit copy of the sound.
@@ -79,6 +79,7 @@ These hold for every recording, options and sensitivity (proved.stet, and the cl
 - A recording with no sample above the silence level has no cuts. In any other, such a sample follows each cut within 34 ms.
 - A cut is at its `attack`, or at most 10 ms before it.
 - There's a grid exactly if there are three cuts or more at sensitivity 100, and its tempo is in the range that was asked for. A position's `offset`, added to the `frame_of` its beat and step, gives back the frame.
+- Whenever a grid has `loop_beats`, its beat 0 is at frame 0.
 
 One more is proved **provided that the filters never give a NaN**, which is only tested.
 - The tuned filters, onsets and placement find exactly the hits that their plain descriptions do (plain/hit_model.stet), to the bit, at any rate and in blocks of any size. At sensitivity 100, each of those hits has a cut, or there's another cut within the minimum gap of it. There are no other cuts.
@@ -93,7 +94,7 @@ To prove that your own use can't panic, put `claim never panics` on the function
 ## What's only tested
 - That the hits are the ones that were played, how near `attack` is to the true one, how quiet a cut is, and that the hits fall on the grid. The tests use two synthesized kits. One is dry and exact, and the other has rooms, distortion, loose timing and tails that carry over the loop's start (tests/). **No real recordings have been tried.**
 - The strengths, where each cut appears on the slider, and that the stronger of two close hits gets the cut.
-- That `position_of` gives the nearest step, and that `loop_beats` and `confidence` are right.
+- That `position_of` gives the nearest step, which recordings get `loop_beats`, and that it and `confidence` are right.
 - That the tempo search gives exactly the answer of scoring every guess (plain/plain_pulse.tests).
 - That each filter passes its own band, and never gives a NaN. The tests check that the filters are stable at every allowed rate, and try the most extreme samples.
 
@@ -105,6 +106,8 @@ To prove that your own use can't panic, put `claim never panics` on the function
 - A room that rings for over half a second hides some soft hits, and a hall can hide a loud one. Heavy clipping can put a cut several milliseconds late.
 - A tail that's ringing when the recording starts gets a cut, and so does steady noise above the silence level. A hit in the next 24 ms shares that cut, so its `attack` can be that much early. If the recording starts between beats, the tail can also pull a short loop's grid off its hits.
 - Later on, such noise gets a few faint cuts, high on the slider. So, rarely, do the overlapping tails of a kick roll.
-- The grid has one tempo, and doesn't follow a drummer who speeds up. It can be at half, double, 2/3 or 4/3 of the true tempo, mostly if the loop isn't trimmed, has only one bar or isn't in 4/4, and a narrower range mends that. A syncopated recording that starts between beats, or with a rest, can get its beat on the wrong step. `confidence` says how well the hits fit the steps, and doesn't detect either mistake.
+- The grid has one tempo, and doesn't follow a drummer who speeds up. It can be at half, double, 2/3 or 4/3 of the true tempo, mostly if the loop isn't trimmed, has only one bar or isn't in 4/4, and a narrower range mends that. A syncopated recording that starts between beats, or with a rest, can get its beat on the wrong step if it isn't whole bars at the suggested tempo. `confidence` says how well the hits fit the steps, and doesn't detect either mistake.
+- Whole bars that were cut on an off-beat are taken to start on a beat.
+- A loop that starts with a rest gets no `loop_beats` if the steps that fit its hits miss its start, as they can if its main hits are swung sixteenths, or are few and loose.
 - The tempo is chosen from eight seconds of hits, so it's arbitrary if they're further apart than that. After a break of many bars, the grid can miss a loose drummer's hits.
-- A loose take whose ends are within about 20 ms of beats can be taken for a loop, and get a grid that's that far off.
+- A loose take whose ends are within about 20 ms of beats, or of steps that are whole bars apart, can be taken for a loop, and get a grid that's that far off.

@@ -13,7 +13,10 @@ const fit_tolerance = 0.08
 // In seconds. The ends of a loop that's played exactly are on beats if they're this close to them.
 const loop_tolerance = 0.005
 
-// A grid at one steady tempo. Beat 0 is the one that the first hit belongs to.
+const beats_per_bar = 4
+
+// A grid at one steady tempo. Beat 0 is at frame 0 if there's a `loop_beats`, and otherwise it's
+// the one that the first hit belongs to.
 pub type Grid {
   // In beats a minute.
   pub readonly tempo: F64,
@@ -22,7 +25,8 @@ pub type Grid {
   // The share of the hits' strength that's within a fifth of a step of the grid. Random hits get
   // about 0.4, and hits that are played in time get nearly 1, or less with heavy swing.
   pub readonly confidence: F64,
-  // The length in beats, if the recording starts and ends on a beat.
+  // The length in beats, if the recording starts and ends on a beat. Whole bars that start on a
+  // step are taken to start on a beat.
   pub readonly loop_beats: Int?,
   first_beat: F64,
   frames_per_step: F64,
@@ -80,7 +84,11 @@ pub fn suggest(cuts: [Cut], frames: Size, sample_rate: SampleRate, range: TempoR
     steps_per_beat,
     confidence: confidence(fitted, strokes),
     loop_beats,
-    first_beat: start_of_beat(fitted, strokes[0].time) * rate,
+    first_beat: if loop_beats is none {
+      start_of_beat(fitted, strokes[0].time) * rate
+    } else {
+      0.0
+    },
     frames_per_step: fitted.period * rate / F64(steps_per_beat),
   }
 }
@@ -150,8 +158,9 @@ fn fit_line(guess: Pulse, strokes: [Stroke], range: TempoRange) -> Pulse {
   Pulse { ..guess, period, origin }
 }
 
-// Returns the number of beats in the recording, if both of its ends are on one. Looser playing
-// leaves more doubt about where the beats are, so it allows the ends to be further off.
+// Returns the number of beats in the recording, if both of its ends are on one, or it's whole bars
+// from any step. Looser playing leaves more doubt about where the steps are, so it allows the ends
+// to be further off.
 fn whole_beats(fitted: Pulse, strokes: [Stroke], length: F64) -> Int? {
   claim if result is some(beats) { beats >= 1 }
 
@@ -160,9 +169,14 @@ fn whole_beats(fitted: Pulse, strokes: [Stroke], length: F64) -> Int? {
   looseness = try errors.sorted().get(errors.size / 2)
   tolerance = min(loop_tolerance / fitted.period + 4.0 * looseness, fit_tolerance)
 
-  (first, last) = (beats_at(fitted, 0.0), beats_at(fitted, length))
-  is_trimmed = [first, last].all(end => (end - end.round()).abs() <= tolerance)
-  if is_trimmed { (last.round() - first.round()).to_int(low: 1) } else { none }
+  // The ends are counted in beats from the step that's nearest to the start.
+  steps_per_beat = F64(fitted.feel.steps_per_beat)
+  start = (beats_at(fitted, 0.0) * steps_per_beat).round() / steps_per_beat
+  (first, last) = (beats_at(fitted, 0.0) - start, beats_at(fitted, length) - start)
+  if not [first, last].all(end => (end - end.round()).abs() <= tolerance) { return none }
+
+  beats = try last.round().to_int(low: 1)
+  if start == start.round() or beats % beats_per_bar == 0 { beats } else { none }
 }
 
 // A loose take's ends can be near beats by chance, and a grid through them then misses its hits.

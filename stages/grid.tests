@@ -148,7 +148,7 @@ test "any hits get a grid in the range" (seed: u32, range: TempoRange) {
 
   grid = try suggest(cuts, frame + 1, rate, range)
   expect range.slowest <= grid.tempo <= range.fastest and 0.0 <= grid.confidence <= 1.0
-  expect grid.position_of(cuts[0].attack).beat == 0
+  expect grid.position_of(if grid.loop_beats is none { cuts[0].attack } else { 0 }).beat == 0
   for cut in cuts {
     position = grid.position_of(cut.attack)
     expect F64(position.offset.abs())
