@@ -4,6 +4,8 @@ import random
 import slicer { Cut, Options, Recording }
 import ./noise { Burst }
 
+const rates = [44_100, 48_000, 96_000]
+
 // The gap is too short to hide a second cut.
 fn cuts_in(samples: [F32], rate: Int) -> List<Cut> {
   slicer.analyze(Recording.new(samples, 1, rate), Options { min_gap: 1ms }).cuts(100)
@@ -26,4 +28,48 @@ test "a clap gets one cut, at its first burst" {
   var rng = random.new(each(0..40))
   samples = noise.render(wide_clap(4410), 26_460, 44_100, edit rng)
   expect_attacks(cuts_in(samples, 44_100), [4410], 44_100)
+}
+
+// The bursts are within 2 dB of each other, and from `closest` to 12 ms apart.
+fn any_clap(start: Size, gain: F64, closest: Int, rate: Int, edit rng: random.Rng) -> List<Burst> {
+  decay = rng.between(2000, 5000) * 1us
+  var bursts = List<Burst>(), next = start
+  for left in reverse 0..rng.between(2, 4) {
+    bursts.push(Burst {
+      start: next,
+      gain: gain * (0.8 + 0.2 * rng.float()),
+      decay: if left > 0 { decay } else { rng.between(20, 80) * 1ms },
+      length: if left > 0 { 12ms } else { 500ms },
+    })
+
+    next += rng.between(closest * rate / 1000, 12 * rate / 1000)
+  }
+
+  bursts
+}
+
+test "up to four bursts of about one volume, at most 12 ms apart, are one hit" (seed: u32) {
+  var rng = random.new(seed)
+  rate = rates[rng.below(rates.size)]
+  start = rng.below(rate / 50)
+  clap = any_clap(start, 0.05 + 0.9 * rng.float(), each(1, 10), rate, edit rng)
+  expect_attacks(cuts_in(noise.render(clap, rate / 5, rate, edit rng), rate), [start], rate)
+}
+
+test "a clap in the ring of another has its attack at its first burst" (seed: u32) {
+  var rng = random.new(seed)
+  second = rng.between(6000, 8000)
+  samples = noise.render(wide_clap(0) + wide_clap(second), second + 4410, 44_100, edit rng)
+  cuts = cuts_in(samples, 44_100)
+  expect cuts.size == 2 and (cuts[1].attack - second).abs() <= 4 * 44
+}
+
+// This is the other side of the tests above.
+test "a clap after a ghost note gets its own cut" (seed: u32) {
+  var rng = random.new(seed)
+  rate = rates[rng.below(rates.size)]
+  start = rng.between(30 * rate / 1000, 70 * rate / 1000)
+  ghost = Burst { ..noise.tick(0), gain: 0.1 }
+  bursts = [ghost] + any_clap(start, 0.8, 1, rate, edit rng)
+  expect_attacks(cuts_in(noise.render(bursts, rate / 6, rate, edit rng), rate), [0, start], rate)
 }
