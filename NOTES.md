@@ -19,6 +19,8 @@
 
 ## Other rules
 - Rises that are less than about 24 ms apart are one hit, whatever the minimum gap, so a tight flam stays in one slice.
+- Up to four bursts of about one volume, each at most 12 ms after the one before, are one hit, whose attack is at the first burst. So a hand clap gets one cut.
+- While a noisy hit rings and fades, a rise that's very faint beside that ring isn't a hit.
 - Of two hits within the minimum gap, the stronger gets the cut. The earlier wins a tie.
 - Strength is how much sound a hit adds to what was already playing, and less if it barely stands out. It's relative to the recording's strongest hit, which appears at sensitivity 1.
 - Sound that's already playing when the recording starts counts as a hit at its start. A constant offset doesn't.

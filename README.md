@@ -48,7 +48,7 @@ Positions are in frames, so they also apply to your own 16-bit or 24-bit copy of
 ## How it works
 Each stage is a module in stages/.
 1. **bands** filters the sound into eight bands, with a SIMD lane for each band of two channels, and measures their power each millisecond.
-2. **onsets** compares each band with its recent peak, and the total rise with a moving threshold. Those windows use SIMD too. A hit's strength is the sound that it adds.
+2. **onsets** compares each band with its recent peak, and the total rise with a moving threshold. Those windows use SIMD too. A hit's strength is the sound that it adds. It asks **repeats** whether a rise is only a later part of a clap, which shows in the shape of the treble.
 3. **placement** backs each cut up, by at most 10 ms, to a point that's quiet in every channel.
 4. **ranking** enforces the minimum gap once, strongest hit first, so the slider only picks from a fixed list.
 5. **pulse** searches for the tempo, passing over guesses that an upper limit shows can't win, and **grid** fits it to all the hits.
@@ -84,7 +84,7 @@ These hold for every recording, options and sensitivity (proved.stet, and the cl
 One more is proved **provided that the filters never give a NaN**, which is only tested.
 - The tuned filters, onsets and placement find exactly the hits that their plain descriptions do (plain/hit_model.stet), to the bit, at any rate and in blocks of any size. At sensitivity 100, each of those hits has a cut, or there's another cut within the minimum gap of it. There are no other cuts.
 
-That proof stops at the descriptions, and doesn't say that their hits are the ones that you hear. They also share the filters' coefficients, the length of a hop and the threshold's sum with the tuned code.
+That proof stops at the descriptions, and doesn't say that their hits are the ones that you hear. They also share the filters' coefficients, the length of a hop, the threshold's sum and all of stages/repeats.stet with the tuned code.
 
 ## What's checked at run time
 A caller's mistake panics: `between` with frames that are out of order or beyond the recording, or a value outside its type. That's a sensitivity outside 0 to 100, a negative frame, a gap or a silence level that isn't positive, or a tempo range that's backward or outside 20 to 999 bpm. Convert a user's input with a call such as `Sensitivity.of`.
@@ -103,6 +103,7 @@ To prove that your own use can't panic, put `claim never panics` on the function
 - A soft hit under a louder one's tail can be missed. If its attack is slow, as a shaker's or a pure bass note's is, the cut can land several milliseconds into it.
 - Within about 50 ms of another hit, one that's less than four times as loud can get the lower strength, and so lose the cut if the gap is too long for both.
 - A roll's hits can be missed if they're less than about 37 ms apart, or 55 ms for a drum that rings as a snare does, whatever the minimum gap. The other way round, a buzzy note below 40 Hz can get a cut for each cycle.
+- A clap can get a second cut if its bursts differ by over 3 dB. Under another hit's loud tail, it can get one too, or have its cut at a later burst.
 - A room that rings for over half a second hides some soft hits, and a hall can hide a loud one. Heavy clipping can put a cut several milliseconds late.
 - A tail that's ringing when the recording starts gets a cut, and so does steady noise above the silence level. A hit in the next 24 ms shares that cut, so its `attack` can be that much early. If the recording starts between beats, the tail can also pull a short loop's grid off its hits.
 - Later on, such noise gets a few faint cuts, high on the slider. So, rarely, do the overlapping tails of a kick roll.

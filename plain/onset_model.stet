@@ -3,6 +3,7 @@
 
 import ../stages/bands { Bands, band_count }
 import ../stages/onsets { Onset, sum }
+import ../stages/repeats { Treble }
 import ./filter_model { Band }
 
 const lag = 8
@@ -12,6 +13,7 @@ const loudness_share: F32 = 0.015
 const reach = 40
 const foot_share: F32 = 0.08
 const attack_length = 24
+const history = 102
 const max_boost: F32 = 4.0
 
 // There's a row for each hop. What's outside the recording counts as silence.
@@ -107,8 +109,17 @@ pub spec fn Powers.threshold(self, hop: Size) -> F32 {
   sum(@weights_around(hop)) / F32(2 * reach + 1)
 }
 
+// How far a rise is above its threshold. The wavering of a noise's ring doesn't count.
 pub spec fn Powers.excess(self, hop: Size) -> F32 {
-  if @rise(hop) > 0.0 { @rise(hop) - @threshold(hop) } else { 0.0 }
+  opaque
+
+  claim @rise(hop) > 0.0 or not (result > 0.0)
+
+  excess = @rise(hop) - @threshold(hop)
+  if not (@rise(hop) > 0.0 and excess > 0.0) { return 0.0 }
+
+  (treble, at) = (Treble { levels: @trebles_around(hop) }, min(hop, history))
+  if treble.is_wavering(at, excess, @addition(hop)) { 0.0 } else { excess }
 }
 
 // The sound that a hop adds, but from one to `max_boost` times its excess.
@@ -120,11 +131,32 @@ pub spec fn Powers.strength(self, hop: Size) -> F32 {
 
 // Walks back from `hop` to where the rise to `peak` began.
 pub spec fn Powers.foot(self, peak: Size, hop: Size) -> Size {
+  claim min(peak - attack_length, hop) <= result <= hop
+
   is_rising = hop > max(peak - attack_length, 0) and @rise(hop - 1) >= foot_share * @rise(peak)
   if is_rising { @foot(peak, hop - 1) } else { hop }
 }
 
-// Each run of hops before `end` that's above the threshold, as the foot of its strongest point.
+pub spec fn Powers.treble(self, hop: Int) -> F32 {
+  opaque
+
+  @level(hop, 6) + @level(hop, 7)
+}
+
+pub spec fn Powers.trebles_around(self, hop: Size) -> List<F32> {
+  range_list(max(hop - history, 0), min(hop + reach + 1, @rows.size)).map(near => @treble(near))
+}
+
+// A sound starts at the foot of its rise, or at the first burst if it's a clap.
+pub spec fn Powers.start(self, peak: Size) -> Size {
+  opaque
+
+  (from, foot) = (max(peak - history, 0), @foot(peak, peak))
+  treble = Treble { levels: @trebles_around(peak) }
+  if treble.start_of_clap(foot - from, peak - from) is some(first) { from + first } else { foot }
+}
+
+// Each run of hops before `end` that's above the threshold, as the start of its strongest point.
 pub spec fn Powers.runs(self, end: Size) -> List<Onset> {
   if end == 0 { return [] }
 
@@ -132,7 +164,7 @@ pub spec fn Powers.runs(self, end: Size) -> List<Onset> {
   earlier = @runs(hop)
   if not (@excess(hop) > 0.0) { return earlier }
 
-  onset = Onset { hop: @foot(hop, hop), rise: @strength(hop) }
+  onset = Onset { hop: @start(hop), rise: @strength(hop) }
   if hop > 0 and @excess(hop - 1) > 0.0 and earlier.last() is some(highest) {
     if onset.rise > highest.rise { but_last(earlier) + [onset] } else { earlier }
   } else {

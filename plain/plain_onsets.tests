@@ -22,7 +22,7 @@ pub fn find(take rows: List<Bands>, silence: F32) -> List<Onset> {
 
   var onsets = List<Onset>()
   for peak in curves.peaks() {
-    onset = Onset { hop: curves.foot_of(peak.hop), rise: peak.rise }
+    onset = Onset { hop: curves.start_of(peak.hop), rise: peak.rise }
     if edit onsets.last() is some(last) and onset.hop - last.hop < attack_length {
       last = merged(last, onset)
     } else {
@@ -53,9 +53,9 @@ fn to_levels(edit rows: [Bands]) {
   }
 }
 
-// For each hop, how far its bands have risen in all, the level of the sound that's new in it, and
-// what it adds to the thresholds around it.
-type Curves { rises: List<F32>, additions: List<F32>, weights: List<F32> }
+// For each hop, how far its bands have risen in all, the level of the sound that's new in it,
+// what it adds to the thresholds around it, and its treble's level.
+type Curves { rises: List<F32>, additions: List<F32>, weights: List<F32>, trebles: List<F32> }
 
 fn measure(levels: [Bands], silent_level: F32) -> Curves {
   var rises = List.filled(levels.size, F32(0)), weights = List.filled(levels.size, F32(0))
@@ -80,7 +80,7 @@ fn measure(levels: [Bands], silent_level: F32) -> Curves {
     weights[hop] = rises[hop] + loudness_share * total_of(level)
   }
 
-  Curves { rises, additions, weights }
+  Curves { rises, additions, weights, trebles: levels.map(level => level[6] + level[7]) }
 }
 
 fn power_of(level: F32) -> F32 { (level * level) * (level * level) }
@@ -96,7 +96,8 @@ fn Curves.peaks(self) -> List<Onset> {
   for hop, rise in @rises {
     // Most hops have no rise at all, and so need no threshold.
     excess = if rise > 0.0 { rise - @threshold(hop) } else { 0.0 }
-    if excess > 0.0 {
+    is_above = excess > 0.0 and not @is_wavering(hop, excess)
+    if is_above {
       point = Onset { hop, rise: @additions[hop].clamp(excess, max_boost * excess) }
       if was_above and edit peaks.last() is some(peak) {
         if point.rise > peak.rise { peak = point }
@@ -105,7 +106,7 @@ fn Curves.peaks(self) -> List<Onset> {
       }
     }
 
-    was_above = excess > 0.0
+    was_above = is_above
   }
 
   peaks
@@ -128,3 +129,45 @@ fn Curves.foot_of(self, peak: Size) -> Size {
 
   foot
 }
+
+// A faint rise while the treble fades is only the ring of a noise.
+fn Curves.is_wavering(self, hop: Size, excess: F32) -> Bool {
+  treble = @trebles[hop]
+  is_faint = excess < treble / 8.0 and @additions[hop] < 1.5 * treble
+  is_faint and treble < 0.95 * @loudest(hop - 25, hop - lag)
+}
+
+// A sound starts at the foot of its rise, or at the first burst if it's a clap.
+fn Curves.start_of(self, peak: Size) -> Size {
+  foot = @foot_of(peak)
+  floor = @trebles[peak] / 1.9
+  bursts = @bursts(foot - 56, foot, floor)
+  ends = hops(foot - 56, foot)
+    .filter(hop => @treble(hop) >= floor and @treble(hop) > 1.25 * @treble(hop + 4))
+  var earliest = foot
+  for hop in reverse (bursts + ends).sorted() {
+    if earliest - hop <= 14 { earliest = hop }
+  }
+
+  first = bursts.first_where(hop => hop >= earliest) else foot
+  level = @loudest(first, first + 4)
+  is_clap = foot - first >= 18
+    and 1.15 * @loudest(first - 22, first - 4) < level <= 1.4 * @loudest(foot - 18, foot - 4)
+  if is_clap { first } else { foot }
+}
+
+// Returns the hops from `start` up to `end` where the treble has jumped to `floor` or above.
+fn Curves.bursts(self, start: Int, end: Int, floor: F32) -> List<Int> {
+  hops(start, end).filter(hop => {
+    @treble(hop) >= floor
+      and hops(hop - 4, hop).any(before => @treble(hop) > 1.25 * @treble(before))
+  })
+}
+
+fn Curves.loudest(self, start: Int, end: Int) -> F32 {
+  hops(start, end).map(hop => @treble(hop)).max() else 0.0
+}
+
+fn Curves.treble(self, hop: Int) -> F32 { @trebles.get(hop) else 0.0 }
+
+fn hops(start: Int, end: Int) -> List<Int> { List.filled_by(end - start, i => start + i) }

@@ -7,6 +7,7 @@ import masks
 import math
 import ../plain/onset_model { Powers, but_last, joined }
 import ./bands { Bands, band_count }
+import ./repeats { Treble }
 
 // Power is averaged over this long, which steadies noise without blurring an attack.
 const smoothing = 4
@@ -14,12 +15,12 @@ const smoothing = 4
 // A band is compared with its loudest level over `memory` hops, which end `lag` hops ago. The lag
 // gives an attack time to build. The memory outlasts a cycle of a 40 Hz tone, so that the cycles of
 // a bass note don't look like hits.
-const lag = 8
+pub const lag = 8
 const memory = 26
 
 // The bands from `first_treble` up forget sooner, or each hit of a roll would hide the next. With
 // the lag, they still look back over one cycle of a 40 Hz buzz.
-const treble_memory = 17
+pub const treble_memory = 17
 const first_treble = 6
 
 // A band only rises when it's this many times its remembered level. Noise wavers more in a narrow
@@ -36,6 +37,9 @@ const foot_share: F32 = 0.08
 
 // A drum's click and its body can rise this far apart, and still sound like one hit.
 pub const attack_length = 24
+
+// How far before a hop the detector looks as it judges it.
+const history = attack_length + repeats.look_back
 
 // A hit is as strong as the sound that it adds, up to this many times its excess over the
 // threshold. The excess alone would rank an accent below the ghost note that it's measured against,
@@ -54,11 +58,12 @@ pub type Detector {
   powers: [Bands; smoothing - 1] = [[0; band_count]; smoothing - 1],
   levels: List<Bands> = List.filled(lag + memory, [F32(0); band_count]),
   // For each hop from `first_hop` on, how far its bands have risen in all, the level of the sound
-  // that's new in it, and what it adds to the thresholds around it. The first `judged` of them have
-  // been compared with their thresholds.
+  // that's new in it, what it adds to the thresholds around it, and its treble's level. The first
+  // `judged` of them have been compared with their thresholds.
   rises: List<F32> = [],
   additions: List<F32> = [],
   weights: List<F32> = [],
+  trebles: List<F32> = [],
   first_hop: Size = 0,
   judged: Size = 0,
   // The onset of the latest run of hops that's above the threshold, and the hop after that run.
@@ -71,6 +76,7 @@ pub type Detector {
 }
   claim @judged <= @rises.size and @hops() <= max_hops
   claim @additions.size == @rises.size and @weights.size == @rises.size
+  claim @trebles.size == @rises.size
   claim (@run?.hop else -1) < @hops() and (@last?.hop else -1) < @hops()
 
 // No list is longer than this, so no recording has more hops.
@@ -102,16 +108,18 @@ pub fn Detector.add(edit self, powers: [Bands]) -> List<Onset> {
     @is_on_track() and identical((old self).given() + result, @given())
   }
 
-  forgotten = max(@judged - max(reach, attack_length), 0)
+  forgotten = max(@judged - history, 0)
   @rises.remove_range(0, forgotten)
   @additions.remove_range(0, forgotten)
   @weights.remove_range(0, forgotten)
+  @trebles.remove_range(0, forgotten)
   (@first_hop, @judged) = (@first_hop + forgotten, @judged - forgotten)
 
   kept = @rises.size
   @rises.grow_by(powers.size, 0.0)
   @additions.grow_by(powers.size, 0.0)
   @weights.grow_by(powers.size, 0.0)
+  @trebles.grow_by(powers.size, 0.0)
   @levels.grow_to(lag + memory + powers.size, [0; band_count])
   edit levels = @levels[..lag + memory + powers.size]
   measure(
@@ -122,6 +130,7 @@ pub fn Detector.add(edit self, powers: [Bands]) -> List<Onset> {
     edit @rises[kept..],
     edit @additions[kept..],
     edit @weights[kept..],
+    edit @trebles[kept..],
     @whole,
     proof_only(@first_hop + kept),
   )
@@ -143,8 +152,8 @@ pub fn Detector.finish(take self) -> List<Onset> {
   onsets
 }
 
-// Works out a level, a rise, an addition and a weight for each of `powers`. `levels` begins with
-// earlier ones.
+// Works out a level, a rise, an addition, a weight and a treble for each of `powers`. `levels`
+// begins with earlier ones.
 //
 // A level is the fourth root of the recent mean power. That's close to how loud it sounds, and
 // unlike a logarithm it doesn't make a faint tick after silence into the largest rise of all.
@@ -156,17 +165,19 @@ simd fn measure(
   edit rises: [F32],
   edit additions: [F32],
   edit weights: [F32],
+  edit trebles: [F32],
   whole: ProofOnly<Powers>,
   start: ProofOnly<Size>,
 ) {
   require levels.size == lag + memory + powers.size
   require rises.size == powers.size, additions.size == powers.size, weights.size == powers.size
+  require trebles.size == powers.size
 
   spec applies =
     is_piece(whole, start, powers) and is_ready(whole, start, silent_level, old recent, old levels)
 
   claim if applies {
-    has_curves(whole, start, rises, additions, weights)
+    has_curves(whole, start, rises, additions, weights, trebles)
       and has_levels(whole, start, powers.size, levels)
       and has_powers(whole, start + powers.size - recent.size, recent)
   }
@@ -199,6 +210,7 @@ simd fn measure(
         rises.first_items(group),
         additions.first_items(group),
         weights.first_items(group),
+        trebles.first_items(group),
       )
     }
 
@@ -224,7 +236,14 @@ simd fn measure(
     for hop in group..min(group + treble_memory, powers.size) {
       invariant if applies {
         is_loudest(whole, split, start + hop - lag, running)
-          and has_curves(whole, start, rises[..hop], additions[..hop], weights[..hop])
+          and has_curves(
+            whole,
+            start,
+            rises[..hop],
+            additions[..hop],
+            weights[..hop],
+            trebles[..hop],
+          )
       }
 
       spec end = start + hop - lag
@@ -263,6 +282,7 @@ simd fn measure(
 
       (total_rise, loudness) = totals_of(rise, level)
       (rises[hop], weights[hop]) = (total_rise, total_rise + loudness_share * loudness)
+      trebles[hop] = level[first_treble] + level[first_treble + 1]
       additions[hop] = 0.0
       if total_rise > 0.0 {
         var added = [F32(0); band_count]
@@ -345,7 +365,7 @@ simd fn Detector.judge_until(edit self, end: Size) -> List<Onset> {
       index = start + masks.first_set_bit(rising)
       prove every i in done..index { not has_bit(rising, i - start) }
       proof pass_over(self, done, index, given + onsets)
-      excess = @rises[index] - @threshold(index)
+      excess = @excess(index)
       if excess > 0.0 {
         @extend_run(index, boosted(excess, @additions[index]), edit onsets, proof_only(given))
       }
@@ -360,6 +380,21 @@ simd fn Detector.judge_until(edit self, end: Size) -> List<Onset> {
 
   @judged = end
   onsets
+}
+
+// Returns how far a hop's rise is above its threshold, or 0 if it's no new sound.
+inline fn Detector.excess(self, index: Size) -> F32 {
+  proved require index < @rises.size
+
+  claim if @can_judge(index, index + 1) and @rises[index] > 0.0 {
+    identical(result, @whole.excess(@first_hop + index))
+  }
+
+  excess = @rises[index] - @threshold(index)
+  if not (excess > 0.0) { return 0.0 }
+
+  (treble, at) = (@treble_around(index), min(index, history))
+  if treble.is_wavering(at, excess, @additions[index]) { 0.0 } else { excess }
 }
 
 fn boosted(excess: Rise, addition: F32) -> Rise {
@@ -399,7 +434,7 @@ pub simd fn sum(weights: [F32]) -> F32 {
   math.sum(weights)
 }
 
-// Notes a hop that's above its threshold. A run's onset is the foot of its strongest point.
+// Notes a hop that's above its threshold. A run's onset is the start of its strongest point.
 fn Detector.extend_run(
   edit self,
   index: Size,
@@ -419,7 +454,7 @@ fn Detector.extend_run(
 
   hop = @first_hop + index
   if hop != @run_end { @end_run(edit onsets) }
-  if rise > (@run?.rise else 0.0) { @run = Onset { hop: @first_hop + @foot_of(index), rise } }
+  if rise > (@run?.rise else 0.0) { @run = Onset { hop: @first_hop + @start_of(index), rise } }
 
   @run_end = hop + 1
 }
@@ -439,6 +474,29 @@ fn merged(first: Onset, second: Onset) -> Onset {
   Onset { hop: first.hop, rise: max(first.rise, second.rise) }
 }
 
+// Returns where the sound began that's rising at `peak`.
+fn Detector.start_of(self, peak: Size) -> Size {
+  proved require peak < @rises.size
+
+  claim result <= peak
+  claim if @can_judge(peak, peak + 1) { @first_hop + result == @whole.start(@first_hop + peak) }
+
+  (from, foot) = (max(peak - history, 0), @foot_of(peak))
+  start = @treble_around(peak).start_of_clap(foot - from, peak - from) else return foot
+  from + start
+}
+
+// It begins `history` hops before `index`, or where the recording does.
+fn Detector.treble_around(self, index: Size) -> Treble {
+  proved require index < @rises.size
+
+  claim if @can_judge(index, index + 1) {
+    identical(result.levels, @whole.trebles_around(@first_hop + index))
+  }
+
+  Treble { levels: @trebles[max(index - history, 0)..min(index + reach + 1, @trebles.size)] }
+}
+
 // Walks back from a peak to where its rise began.
 fn Detector.foot_of(self, peak: Size) -> Size {
   require peak < @rises.size
@@ -446,7 +504,7 @@ fn Detector.foot_of(self, peak: Size) -> Size {
   spec applies = @can_judge(peak, peak + 1)
   spec top = @first_hop + peak
 
-  claim result <= peak
+  claim peak - attack_length <= result <= peak
   claim if applies { @first_hop + result == @whole.foot(top, top) }
 
   var foot = peak

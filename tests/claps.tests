@@ -64,12 +64,20 @@ test "a clap in the ring of another has its attack at its first burst" (seed: u3
   expect cuts.size == 2 and (cuts[1].attack - second).abs() <= 4 * 44
 }
 
-// This is the other side of the tests above.
-test "a clap after a ghost note gets its own cut" (seed: u32) {
+fn expect_a_ghost_note_and_a_clap(seed: u32) {
   var rng = random.new(seed)
   rate = rates[rng.below(rates.size)]
   start = rng.between(30 * rate / 1000, 70 * rate / 1000)
   ghost = Burst { ..noise.tick(0), gain: 0.1 }
   bursts = [ghost] + any_clap(start, 0.8, 1, rate, edit rng)
   expect_attacks(cuts_in(noise.render(bursts, rate / 6, rate, edit rng), rate), [0, start], rate)
+}
+
+// This is the other side of the tests above.
+test "a clap after a ghost note gets its own cut" (seed: u32) {
+  expect_a_ghost_note_and_a_clap(seed)
+}
+
+test "a clap whose first two bursts run together gets one cut" {
+  expect_a_ghost_note_and_a_clap(34)
 }

@@ -34,10 +34,12 @@ spec fn has_curves(
   rises: [F32],
   additions: [F32],
   weights: [F32],
+  trebles: [F32],
 ) -> Bool {
   (every i in 0..rises.size { identical(rises[i], whole.rise(start + i)) })
     and (every i in 0..additions.size { identical(additions[i], whole.addition(start + i)) })
-    and every i in 0..weights.size { identical(weights[i], whole.weight(start + i)) }
+    and (every i in 0..weights.size { identical(weights[i], whole.weight(start + i)) })
+    and every i in 0..trebles.size { identical(trebles[i], whole.treble(start + i)) }
 }
 
 // This is all that `measure` needs of the hops before `start`.
@@ -54,10 +56,14 @@ spec fn is_ready(
     and has_levels(whole, start, 0, levels)
 }
 
+spec fn Detector.knows_its_curves(self) -> Bool {
+  has_curves(@whole, @first_hop, @rises, @additions, @weights, @trebles)
+}
+
 spec fn Detector.has_measured(self) -> Bool {
   @hops() <= @whole.rows.size
     and is_ready(@whole, @hops(), @silent_level, @powers, @levels)
-    and has_curves(@whole, @first_hop, @rises, @additions, @weights)
+    and @knows_its_curves()
 }
 
 proof fn grow_window(whole: Powers, start: Int, end: Int) {
@@ -108,9 +114,9 @@ spec fn Detector.has_judged(self, index: Int, given: [Onset]) -> Bool {
 
 // It has the curves of all the hops around those from `start` up to `end`.
 spec fn Detector.can_judge(self, start: Int, end: Int) -> Bool {
-  has_curves(@whole, @first_hop, @rises, @additions, @weights)
+  @knows_its_curves()
     and @hops() <= @whole.rows.size
-    and (@first_hop == 0 or start >= reach)
+    and (@first_hop == 0 or start >= history)
     and (@hops() == @whole.rows.size or end <= max(@rises.size - reach, 0))
 }
 
@@ -119,7 +125,7 @@ pub spec fn Detector.is_on_track(self) -> Bool {
   @has_measured()
     and @has_judged(@judged, @given())
     and @judged == max(@rises.size - reach, 0)
-    and (@first_hop == 0 or @judged >= reach)
+    and (@first_hop == 0 or @judged >= history)
 }
 
 proof fn no_rise_makes_no_run(whole: Powers, start: Size, end: Size) {
@@ -140,9 +146,7 @@ proof fn pass_over(detector: Detector, start: Int, end: Int, given: [Onset]) {
   require 0 <= start <= end <= detector.rises.size
   require every i in start..end { not (detector.rises[i] > 0.0) }
 
-  spec is_known = has_curves(
-    detector.whole, detector.first_hop, detector.rises, detector.additions, detector.weights,
-  )
+  spec is_known = detector.knows_its_curves()
 
   claim if is_known and detector.has_judged(start, given) { detector.has_judged(end, given) }
 
