@@ -4,6 +4,7 @@
 import random
 import slicer { Cut, Options, Recording }
 import ../demo/kit { Drum, Note }
+import ./noise
 
 const rates = [44_100, 48_000, 96_000]
 
@@ -46,6 +47,26 @@ test "the cycles of a buzzy note aren't hits, from 40 Hz up" (seed: u32) {
   cycle = any_length(edit rng, 2, 25, rate)
   sawtooth = List.filled_by(rate / 5, i => F32(0.5 - F64(i % cycle) / F64(cycle)))
   expect cuts_in(sawtooth, rate).all(cut => cut.attack < 2 * cycle)
+}
+
+test "a sawtooth at C1 gets one cut" {
+  var samples = List.filled(52_920, F32(0))
+  for i in 0..44_100 {
+    seconds = F64(i) / 44_100.0
+    (cycles, fade) = (32.7 * seconds, min((1.0 - seconds) / 0.05, 1.0))
+    samples[4410 + i] = F32((cycles - cycles.round()) * (-seconds / 0.5).exp() * fade)
+  }
+
+  cuts = cuts_in(samples, 44_100)
+  expect cuts.size == 1 and (cuts[0].attack - 4410).abs() <= 88
+}
+
+test "sixteen ticks that are 40 ms apart get a cut each" {
+  var rng = random.new(each(0..10))
+  ticks = List.filled_by(16, i => noise.tick(4410 + i * 1764))
+  cuts = cuts_in(noise.render(ticks, 88_200, 44_100, edit rng), 44_100)
+  expect cuts.size == 16
+  for i, cut in cuts { expect (cut.attack - ticks[i].start).abs() <= 4 * 44 }
 }
 
 test "of two hits on a drum, one that's four times as loud is the stronger" (seed: u32) {
