@@ -40,13 +40,48 @@ test "each hit of a roll gets a cut, unless they're closer than the README allow
   }
 }
 
+// A sawtooth, or a pulse wave of any width, which starts at any point of its cycle and may decay.
+fn any_buzz(hz: F64, gain: F64, frames: Size, rate: Int, edit rng: random.Rng) -> List<F32> {
+  (is_sawtooth, width) = (rng.below(2) == 0, 0.05 + 0.45 * rng.float())
+  (start, damping) = (rng.float(), F64(rng.below(5)))
+  List.filled_by(frames, i => {
+    seconds = F64(i) / F64(rate)
+    cycles = start + hz * seconds
+    phase = cycles - cycles.floor()
+    wave = if is_sawtooth { 0.5 - phase } else if phase < width { 1.0 - width } else { -width }
+    F32(gain * wave * (-damping * seconds).exp())
+  })
+}
+
 // This is the other side of the test above, since a buzz is a roll that's too fast to hear as one.
-test "the cycles of a buzzy note aren't hits, from 40 Hz up" (seed: u32) {
+test "the cycles of a buzzy note aren't hits, from 30 Hz up" (seed: u32) {
   var rng = random.new(seed)
   rate = rates[rng.below(rates.size)]
-  cycle = any_length(edit rng, 2, 25, rate)
+  cycle = rng.between(rate / 500, rate / 30)
   sawtooth = List.filled_by(rate / 5, i => F32(0.5 - F64(i % cycle) / F64(cycle)))
-  expect cuts_in(sawtooth, rate).all(cut => cut.attack < 2 * cycle)
+  cuts = cuts_in(sawtooth, rate)
+  expect cuts.size == 1 and cuts[0].attack < 2 * cycle
+}
+
+test "a buzzy note of 30 Hz or more gets one cut, whatever its shape" (seed: u32) {
+  var rng = random.new(seed)
+  rate = rates[rng.below(rates.size)]
+  hz = 30.0 * each(1.0, 1.5, 16.0).pow(rng.float())
+  start = any_length(edit rng, 1, 10, rate)
+  note = any_buzz(hz, 0.1 + 0.9 * rng.float(), rate / 5, rate, edit rng)
+  cuts = cuts_in(List.filled(start, F32(0)) + note, rate, Options { min_gap: 1ms })
+  expect cuts.size == 1 and (cuts[0].attack - start).abs() <= 2 * rate / 1000
+}
+
+test "a drum over a low buzzy note gets a cut, at any point of the note's cycle" (seed: u32) {
+  var rng = random.new(seed)
+  rate = rates[rng.below(rates.size)]
+  drum = each(Drum.kick, Drum.snare, Drum.hat)
+  hit = Note { drum, frame: any_length(edit rng, 80, 120, rate), gain: 0.8 }
+  var samples = kit.render([hit], rate / 6, rate, seed)
+  note = any_buzz(30.0 + 10.0 * rng.float(), 0.2, samples.size - 1, rate, edit rng)
+  for i, sample in note { samples[1 + i] += sample }
+  expect cuts_in(samples, rate).any(cut => is_for(cut, hit, rate))
 }
 
 test "a sawtooth at C1 gets one cut" {
