@@ -5,7 +5,6 @@
 - SPEC.md doesn't say whether the two ends of a recording count as cuts. Here they don't, so the first and the last slice can be shorter than the minimum gap. Otherwise a hit near either end would be lost.
 - SPEC.md doesn't say whether a tail that's ringing when the recording starts is a hit. Here it is, since it looks like a hit that was trimmed tightly. But if the recording starts between beats, the grid can take it for a beat, which goes against rule 6. Of 1,200 such loops of one or two bars, 27 had a hit over 8 ms off the grid, and 2 of those over 20 ms, against none with no tail. Fitting again without the first cut helped straight loops and hurt swung ones, so that isn't done.
 - Should a swung loop that starts with a rest be taken to start on a beat? If its main hits are swung sixteenths, the grid's steps are put on those. The start is then between steps, so it gets no `loop_beats`, as about 4 in 10 random swung loops of that kind don't. Allowing for swing would also take more untrimmed takes for loops.
-- How fast a roll should be sliced? Hits of one volume are told apart from about 37 ms (55 ms for a snare), so a faster roll loses cuts, against rule 5. A shorter `treble_memory` would get hi-hats down to 33 ms, but would cut a buzzy bass note into its cycles from about 48 Hz down, and not only below 40 Hz.
 
 ## Rules that must always hold
 1. Playing the slices in order gives back my recording, sample for sample.
@@ -16,15 +15,18 @@
 6. A loop that's played in time gets a grid that its hits fall on.
 7. No call crashes or hangs my program, so long as its arguments are ones that it allows.
 8. When it gives my loop's length in beats, beat 0 is at my loop's first frame.
+9. A clap or a held note gets one cut, and each hit of a roll still gets its own, within README.md's limits.
 
 ## Other rules
 - Rises that are less than about 24 ms apart are one hit, whatever the minimum gap, so a tight flam stays in one slice.
 - Up to four bursts of about one volume, each at most 12 ms after the one before, are one hit, whose attack is at the first burst. So a hand clap gets one cut.
 - While a noisy hit rings and fades, a rise that's very faint beside that ring isn't a hit.
+- A buzzy note of 30 Hz or more gets one cut.
+- A roll that's faster than README.md's limits may lose cuts.
 - Of two hits within the minimum gap, the stronger gets the cut. The earlier wins a tie.
 - Strength is how much sound a hit adds to what was already playing, and less if it barely stands out. It's relative to the recording's strongest hit, which appears at sensitivity 1.
 - Sound that's already playing when the recording starts counts as a hit at its start. A constant offset doesn't.
-- The click of a sound that stops dead isn't a hit, if 4 ms follow that are silent or 36 dB quieter than the sound was. The next hit then gets the cut, however soon it comes. If other sound goes on louder than that, the click counts as a hit.
+- The click of a sound that stops dead isn't a hit, if 4 ms follow that are silent or 36 dB quieter than the sound was. The next hit then gets the cut, however soon it comes, unless it's taken for a buzzy note's cycle. If other sound goes on louder than that, the click counts as a hit.
 - A rise in a recording's last 10 ms isn't a hit, unless it's at least twice as loud as what came before.
 - Channels are measured separately, so a hit counts even if it's in only one, or they're out of phase.
 - The grid is fitted to all the cuts, and doesn't change with the sensitivity.

@@ -48,7 +48,7 @@ Positions are in frames, so they also apply to your own 16-bit or 24-bit copy of
 ## How it works
 Each stage is a module in stages/.
 1. **bands** filters the sound into eight bands, with a SIMD lane for each band of two channels, and measures their power each millisecond.
-2. **onsets** compares each band with its recent peak, and the total rise with a moving threshold. Those windows use SIMD too. A hit's strength is the sound that it adds. It asks **repeats** whether a rise is only a later part of a clap, which shows in the shape of the treble.
+2. **onsets** compares each band with its recent peak, and the total rise with a moving threshold. Those windows use SIMD too. A hit's strength is the sound that it adds. It asks **repeats** whether a rise is only a later part of a clap or a buzzy note, which shows in the shape of the treble.
 3. **placement** backs each cut up, by at most 10 ms, to a point that's quiet in every channel.
 4. **ranking** enforces the minimum gap once, strongest hit first, so the slider only picks from a fixed list.
 5. **pulse** searches for the tempo, passing over guesses that an upper limit shows can't win, and **grid** fits it to all the hits.
@@ -102,7 +102,9 @@ To prove that your own use can't panic, put `claim never panics` on the function
 - A hit that's less than about 8 dB above the silence level can be missed, or 17 dB if it's in one of eight channels. Lower `silence` for a quiet recording.
 - A soft hit under a louder one's tail can be missed. If its attack is slow, as a shaker's or a pure bass note's is, the cut can land several milliseconds into it.
 - Within about 50 ms of another hit, one that's less than four times as loud can get the lower strength, and so lose the cut if the gap is too long for both.
-- A roll's hits can be missed if they're less than about 37 ms apart, or 55 ms for a drum that rings as a snare does, whatever the minimum gap. The other way round, a buzzy note below 40 Hz can get a cut for each cycle.
+- A roll's hits can be missed if they're less than about 37 ms apart, or 55 ms for a drum that rings as a snare does, whatever the minimum gap. The other way round, a buzzy note below 30 Hz can get a cut for each cycle.
+- A hit within about 35 ms of another, or of the end of a buzzy note, can be taken for such a cycle unless it's about twice as loud in some band. So a roll that fast may get only its first cut. A roll over a buzzy note that has about as much treble can lose cuts too.
+- A buzzy note below 40 Hz can get a faint cut where it comes out from under a louder hit or a hiss. One that starts softly can have its cut up to a cycle late, or a second one there if it lasts only a cycle or two.
 - A clap can get a second cut if its bursts differ by over 3 dB. Under another hit's loud tail, it can get one too, or have its cut at a later burst.
 - A room that rings for over half a second hides some soft hits, and a hall can hide a loud one. Heavy clipping can put a cut several milliseconds late.
 - A tail that's ringing when the recording starts gets a cut, and so does steady noise above the silence level. A hit in the next 24 ms shares that cut, so its `attack` can be that much early. If the recording starts between beats, the tail can also pull a short loop's grid off its hits.

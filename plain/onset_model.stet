@@ -3,7 +3,7 @@
 
 import ../stages/bands { Bands, band_count }
 import ../stages/onsets { Onset, sum }
-import ../stages/repeats { Treble }
+import ../stages/repeats { Stretch }
 import ./filter_model { Band }
 
 const lag = 8
@@ -13,7 +13,7 @@ const loudness_share: F32 = 0.015
 const reach = 40
 const foot_share: F32 = 0.08
 const attack_length = 24
-const history = 102
+const history = 118
 const max_boost: F32 = 4.0
 
 // There's a row for each hop. What's outside the recording counts as silence.
@@ -73,6 +73,26 @@ pub spec fn Powers.rise(self, hop: Int) -> F32 {
     + ((@band_rise(hop, 1) + @band_rise(hop, 5)) + (@band_rise(hop, 3) + @band_rise(hop, 7)))
 }
 
+// What a band's rise would be with the longest memory.
+pub spec fn Powers.long_band_rise(self, hop: Int, band: Band) -> F32 {
+  opaque
+
+  above = @level(hop, band) - margins[band] * @loudest(hop - lag - memories[0], hop - lag, band)
+  if above > 0.0 and @level(hop, band) > @silent_level() { above } else { 0.0 }
+}
+
+pub spec fn Powers.long_rise(self, hop: Int) -> F32 {
+  opaque
+
+  if not (@rise(hop) > 0.0) { return 0.0 }
+
+  even = (@long_band_rise(hop, 0) + @long_band_rise(hop, 4))
+    + (@long_band_rise(hop, 2) + @long_band_rise(hop, 6))
+  odd = (@long_band_rise(hop, 1) + @long_band_rise(hop, 5))
+    + (@long_band_rise(hop, 3) + @long_band_rise(hop, 7))
+  even + odd
+}
+
 // The level of the power that a band has over what it remembers.
 pub spec fn Powers.added(self, hop: Int, band: Band) -> F32 {
   gained = power_of(@level(hop, band)) - power_of(@remembered(hop, band))
@@ -109,7 +129,7 @@ pub spec fn Powers.threshold(self, hop: Size) -> F32 {
   sum(@weights_around(hop)) / F32(2 * reach + 1)
 }
 
-// How far a rise is above its threshold. The wavering of a noise's ring doesn't count.
+// How far a rise is above its threshold. A note's cycles and a noise's wavering don't count.
 pub spec fn Powers.excess(self, hop: Size) -> F32 {
   opaque
 
@@ -118,8 +138,10 @@ pub spec fn Powers.excess(self, hop: Size) -> F32 {
   excess = @rise(hop) - @threshold(hop)
   if not (@rise(hop) > 0.0 and excess > 0.0) { return 0.0 }
 
-  (treble, at) = (Treble { levels: @trebles_around(hop) }, min(hop, history))
-  if treble.is_wavering(at, excess, @addition(hop)) { 0.0 } else { excess }
+  (stretch, from) = (@stretch_around(hop), max(hop - history, 0))
+  (foot, peak) = (@foot(hop, hop) - from, hop - from)
+  if stretch.is_cycle(foot, peak, @rise(hop), @threshold(hop)) { return 0.0 }
+  if stretch.is_wavering(peak, excess, @addition(hop)) { 0.0 } else { excess }
 }
 
 // The sound that a hop adds, but from one to `max_boost` times its excess.
@@ -143,17 +165,22 @@ pub spec fn Powers.treble(self, hop: Int) -> F32 {
   @level(hop, 6) + @level(hop, 7)
 }
 
-pub spec fn Powers.trebles_around(self, hop: Size) -> List<F32> {
-  range_list(max(hop - history, 0), min(hop + reach + 1, @rows.size)).map(near => @treble(near))
+pub spec fn Powers.stretch_around(self, hop: Size) -> Stretch {
+  hops = range_list(max(hop - history, 0), min(hop + reach + 1, @rows.size))
+  Stretch {
+    trebles: hops.map(near => @treble(near)),
+    weights: hops.map(near => @weight(near)),
+    long_rises: hops.map(near => @long_rise(near)),
+  }
 }
 
-// A sound starts at the foot of its rise, or at the first burst if it's a clap.
+// A sound starts at the foot of its rise, unless that's a burst of a clap or a buzzy note.
 pub spec fn Powers.start(self, peak: Size) -> Size {
   opaque
 
-  (from, foot) = (max(peak - history, 0), @foot(peak, peak))
-  treble = Treble { levels: @trebles_around(peak) }
-  if treble.start_of_clap(foot - from, peak - from) is some(first) { from + first } else { foot }
+  from = max(peak - history, 0)
+  (foot, min_rise) = (@foot(peak, peak), foot_share * @rise(peak))
+  from + @stretch_around(peak).start_of(foot - from, peak - from, min_rise)
 }
 
 // Each run of hops before `end` that's above the threshold, as the start of its strongest point.

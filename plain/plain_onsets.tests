@@ -54,12 +54,19 @@ fn to_levels(edit rows: [Bands]) {
 }
 
 // For each hop, how far its bands have risen in all, the level of the sound that's new in it,
-// what it adds to the thresholds around it, and its treble's level.
-type Curves { rises: List<F32>, additions: List<F32>, weights: List<F32>, trebles: List<F32> }
+// what it adds to the thresholds around it, its treble's level, and its rise if the treble had the
+// longest memory too.
+type Curves {
+  rises: List<F32>,
+  additions: List<F32>,
+  weights: List<F32>,
+  trebles: List<F32>,
+  long_rises: List<F32>,
+}
 
 fn measure(levels: [Bands], silent_level: F32) -> Curves {
   var rises = List.filled(levels.size, F32(0)), weights = List.filled(levels.size, F32(0))
-  var additions = List<F32>()
+  var additions = List<F32>(), long_rises = List<F32>()
   for hop, level in levels {
     var loudest = [F32(0); band_count]
     for k, memory in memories {
@@ -75,12 +82,26 @@ fn measure(levels: [Bands], silent_level: F32) -> Curves {
       added[k] = max(power_of(level[k]) - power_of(loudest[k]), 0.0).sqrt().sqrt()
     }
 
+    var long_rise = copy rise
+    for row in levels[max(hop - lag - memories[0], 0)..max(hop - lag, 0)] {
+      for k in 0..band_count {
+        long_rise[k] = (level[k] - margins[k] * row[k]).clamp(0.0, long_rise[k])
+      }
+    }
+
+    long_rises.push(total_of(long_rise))
     additions.push(total_of(added))
     rises[hop] = total_of(rise)
     weights[hop] = rises[hop] + loudness_share * total_of(level)
   }
 
-  Curves { rises, additions, weights, trebles: levels.map(level => level[6] + level[7]) }
+  Curves {
+    rises,
+    additions,
+    weights,
+    trebles: levels.map(level => level[6] + level[7]),
+    long_rises,
+  }
 }
 
 fn power_of(level: F32) -> F32 { (level * level) * (level * level) }
@@ -96,7 +117,7 @@ fn Curves.peaks(self) -> List<Onset> {
   for hop, rise in @rises {
     // Most hops have no rise at all, and so need no threshold.
     excess = if rise > 0.0 { rise - @threshold(hop) } else { 0.0 }
-    is_above = excess > 0.0 and not @is_wavering(hop, excess)
+    is_above = excess > 0.0 and not @is_cycle(hop) and not @is_wavering(hop, excess)
     if is_above {
       point = Onset { hop, rise: @additions[hop].clamp(excess, max_boost * excess) }
       if was_above and edit peaks.last() is some(peak) {
@@ -130,6 +151,32 @@ fn Curves.foot_of(self, peak: Size) -> Size {
   foot
 }
 
+// A rise is a note's cycle if it's in a buzz, and is slight or only there because the treble
+// forgets.
+fn Curves.is_cycle(self, hop: Size) -> Bool {
+  is_slight = @rises[hop] <= @trebles[hop] / 16.0
+  if is_slight and not @bursts(hop - 31, hop - lag, @trebles[hop] / 1.25).is_empty() { return true }
+
+  @long_rises[hop] <= @threshold(hop) and (@comes_again(@foot_of(hop)) or @came_before(hop))
+}
+
+// The burst at `foot` dies away, and another follows within a cycle at 30 Hz.
+fn Curves.comes_again(self, foot: Size) -> Bool {
+  top = @loudest(foot - lag, foot + lag)
+  start = @bursts(foot - lag, foot, top / 1.4).first() else foot
+  dies_away = top > 2.0 * @loudest(start + 15, start + 22)
+  dies_away and not @bursts(start + 22, start + 35, top / 1.4).is_empty()
+}
+
+// A forgotten burst began within a cycle before this one, and wasn't the click of a stop.
+fn Curves.came_before(self, hop: Size) -> Bool {
+  floor = @trebles[hop] / 1.25
+  own = @bursts(hop - lag, hop + 1, floor).first() else return false
+  @quietest(hop - 68, hop - 34) <= 3.0 * @quietest(hop - 34, hop)
+    and @bursts(own - 31, hop - 25, floor)
+      .any(burst => @treble(burst) >= 1.1 * @loudest(hop - 25, hop - lag))
+}
+
 // A faint rise while the treble fades is only the ring of a noise.
 fn Curves.is_wavering(self, hop: Size, excess: F32) -> Bool {
   treble = @trebles[hop]
@@ -137,7 +184,7 @@ fn Curves.is_wavering(self, hop: Size, excess: F32) -> Bool {
   is_faint and treble < 0.95 * @loudest(hop - 25, hop - lag)
 }
 
-// A sound starts at the foot of its rise, or at the first burst if it's a clap.
+// A sound starts at the foot of its rise, unless that's a burst of a clap or a buzzy note.
 fn Curves.start_of(self, peak: Size) -> Size {
   foot = @foot_of(peak)
   floor = @trebles[peak] / 1.9
@@ -153,7 +200,12 @@ fn Curves.start_of(self, peak: Size) -> Size {
   level = @loudest(first, first + 4)
   is_clap = foot - first >= 18
     and 1.15 * @loudest(first - 22, first - 4) < level <= 1.4 * @loudest(foot - 18, foot - 4)
-  if is_clap { first } else { foot }
+    and @bursts(first - 31, first - 4, level / 1.25).is_empty()
+  if is_clap { return first }
+  if not @comes_again(foot) and not @came_before(foot) { return foot }
+
+  near = hops(if @comes_again(foot) { max(foot - 36, 0) } else { foot }, peak + 1)
+  near.first_where(hop => @long_rises[hop] >= foot_share * @rises[peak]) else foot
 }
 
 // Returns the hops from `start` up to `end` where the treble has jumped to `floor` or above.
@@ -166,6 +218,10 @@ fn Curves.bursts(self, start: Int, end: Int, floor: F32) -> List<Int> {
 
 fn Curves.loudest(self, start: Int, end: Int) -> F32 {
   hops(start, end).map(hop => @treble(hop)).max() else 0.0
+}
+
+fn Curves.quietest(self, start: Int, end: Int) -> F32 {
+  hops(start, end).map(hop => @weights.get(hop) else 0.0).min() else 0.0
 }
 
 fn Curves.treble(self, hop: Int) -> F32 { @trebles.get(hop) else 0.0 }

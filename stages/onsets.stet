@@ -7,7 +7,7 @@ import masks
 import math
 import ../plain/onset_model { Powers, but_last, joined }
 import ./bands { Bands, band_count }
-import ./repeats { Treble }
+import ./repeats { Stretch }
 
 // Power is averaged over this long, which steadies noise without blurring an attack.
 const smoothing = 4
@@ -18,8 +18,9 @@ const smoothing = 4
 pub const lag = 8
 const memory = 26
 
-// The bands from `first_treble` up forget sooner, or each hit of a roll would hide the next. With
-// the lag, they still look back over one cycle of a 40 Hz buzz.
+// The bands from `first_treble` up forget sooner, or each hit of a roll would hide the next. So a
+// buzz below 40 Hz rises in each cycle. A hop's long rise is what's left of its rise if every band
+// has the full memory, and those cycles have none.
 pub const treble_memory = 17
 const first_treble = 6
 
@@ -58,12 +59,13 @@ pub type Detector {
   powers: [Bands; smoothing - 1] = [[0; band_count]; smoothing - 1],
   levels: List<Bands> = List.filled(lag + memory, [F32(0); band_count]),
   // For each hop from `first_hop` on, how far its bands have risen in all, the level of the sound
-  // that's new in it, what it adds to the thresholds around it, and its treble's level. The first
-  // `judged` of them have been compared with their thresholds.
+  // that's new in it, what it adds to the thresholds around it, its treble's level and its long
+  // rise. The first `judged` of them have been compared with their thresholds.
   rises: List<F32> = [],
   additions: List<F32> = [],
   weights: List<F32> = [],
   trebles: List<F32> = [],
+  long_rises: List<F32> = [],
   first_hop: Size = 0,
   judged: Size = 0,
   // The onset of the latest run of hops that's above the threshold, and the hop after that run.
@@ -76,7 +78,7 @@ pub type Detector {
 }
   claim @judged <= @rises.size and @hops() <= max_hops
   claim @additions.size == @rises.size and @weights.size == @rises.size
-  claim @trebles.size == @rises.size
+  claim @trebles.size == @rises.size and @long_rises.size == @rises.size
   claim (@run?.hop else -1) < @hops() and (@last?.hop else -1) < @hops()
 
 // No list is longer than this, so no recording has more hops.
@@ -113,6 +115,7 @@ pub fn Detector.add(edit self, powers: [Bands]) -> List<Onset> {
   @additions.remove_range(0, forgotten)
   @weights.remove_range(0, forgotten)
   @trebles.remove_range(0, forgotten)
+  @long_rises.remove_range(0, forgotten)
   (@first_hop, @judged) = (@first_hop + forgotten, @judged - forgotten)
 
   kept = @rises.size
@@ -120,6 +123,7 @@ pub fn Detector.add(edit self, powers: [Bands]) -> List<Onset> {
   @additions.grow_by(powers.size, 0.0)
   @weights.grow_by(powers.size, 0.0)
   @trebles.grow_by(powers.size, 0.0)
+  @long_rises.grow_by(powers.size, 0.0)
   @levels.grow_to(lag + memory + powers.size, [0; band_count])
   edit levels = @levels[..lag + memory + powers.size]
   measure(
@@ -131,6 +135,7 @@ pub fn Detector.add(edit self, powers: [Bands]) -> List<Onset> {
     edit @additions[kept..],
     edit @weights[kept..],
     edit @trebles[kept..],
+    edit @long_rises[kept..],
     @whole,
     proof_only(@first_hop + kept),
   )
@@ -152,8 +157,8 @@ pub fn Detector.finish(take self) -> List<Onset> {
   onsets
 }
 
-// Works out a level, a rise, an addition, a weight and a treble for each of `powers`. `levels`
-// begins with earlier ones.
+// Works out a level, a rise, an addition, a weight, a treble and a long rise for each of `powers`.
+// `levels` begins with earlier ones.
 //
 // A level is the fourth root of the recent mean power. That's close to how loud it sounds, and
 // unlike a logarithm it doesn't make a faint tick after silence into the largest rise of all.
@@ -166,18 +171,19 @@ simd fn measure(
   edit additions: [F32],
   edit weights: [F32],
   edit trebles: [F32],
+  edit long_rises: [F32],
   whole: ProofOnly<Powers>,
   start: ProofOnly<Size>,
 ) {
   require levels.size == lag + memory + powers.size
   require rises.size == powers.size, additions.size == powers.size, weights.size == powers.size
-  require trebles.size == powers.size
+  require trebles.size == powers.size, long_rises.size == powers.size
 
   spec applies =
     is_piece(whole, start, powers) and is_ready(whole, start, silent_level, old recent, old levels)
 
   claim if applies {
-    has_curves(whole, start, rises, additions, weights, trebles)
+    has_curves(whole, start, rises, additions, weights, trebles, long_rises)
       and has_levels(whole, start, powers.size, levels)
       and has_powers(whole, start + powers.size - recent.size, recent)
   }
@@ -211,6 +217,7 @@ simd fn measure(
         additions.first_items(group),
         weights.first_items(group),
         trebles.first_items(group),
+        long_rises.first_items(group),
       )
     }
 
@@ -243,6 +250,7 @@ simd fn measure(
             additions[..hop],
             weights[..hop],
             trebles[..hop],
+            long_rises[..hop],
           )
       }
 
@@ -283,15 +291,23 @@ simd fn measure(
       (total_rise, loudness) = totals_of(rise, level)
       (rises[hop], weights[hop]) = (total_rise, total_rise + loudness_share * loudness)
       trebles[hop] = level[first_treble] + level[first_treble + 1]
-      additions[hop] = 0.0
+      (additions[hop], long_rises[hop]) = (0.0, 0.0)
       if total_rise > 0.0 {
-        var added = [F32(0); band_count]
-        for k in 0..band_count { added[k] = added_level(before[k], level[k]) }
-        prove every k in 0..band_count {
-          if applies { identical(added[k], whole.added(start + hop, k)) }
+        var added = [F32(0); band_count], long_rise = [F32(0); band_count]
+        for k in 0..band_count {
+          added[k] = added_level(before[k], level[k])
+          above = level[k] - margins[k] * larger(before[k], earlier[k])
+          long_rise[k] = if level[k] > silent_level { larger(above, 0.0) } else { 0.0 }
         }
 
-        additions[hop] = totals_of(added, added).0
+        prove every k in 0..band_count {
+          if applies {
+            identical(added[k], whole.added(start + hop, k))
+              and identical(long_rise[k], whole.long_band_rise(start + hop, k))
+          }
+        }
+
+        (additions[hop], long_rises[hop]) = totals_of(added, long_rise)
       }
     }
   }
@@ -390,11 +406,14 @@ inline fn Detector.excess(self, index: Size) -> F32 {
     identical(result, @whole.excess(@first_hop + index))
   }
 
-  excess = @rises[index] - @threshold(index)
+  threshold = @threshold(index)
+  excess = @rises[index] - threshold
   if not (excess > 0.0) { return 0.0 }
 
-  (treble, at) = (@treble_around(index), min(index, history))
-  if treble.is_wavering(at, excess, @additions[index]) { 0.0 } else { excess }
+  (stretch, from) = (@stretch_around(index), max(index - history, 0))
+  (foot, peak) = (@foot_of(index) - from, index - from)
+  if stretch.is_cycle(foot, peak, @rises[index], threshold) { return 0.0 }
+  if stretch.is_wavering(peak, excess, @additions[index]) { 0.0 } else { excess }
 }
 
 fn boosted(excess: Rise, addition: F32) -> Rise {
@@ -481,20 +500,25 @@ fn Detector.start_of(self, peak: Size) -> Size {
   claim result <= peak
   claim if @can_judge(peak, peak + 1) { @first_hop + result == @whole.start(@first_hop + peak) }
 
-  (from, foot) = (max(peak - history, 0), @foot_of(peak))
-  start = @treble_around(peak).start_of_clap(foot - from, peak - from) else return foot
-  from + start
+  from = max(peak - history, 0)
+  (foot, min_rise) = (@foot_of(peak), foot_share * @rises[peak])
+  from + @stretch_around(peak).start_of(foot - from, peak - from, min_rise)
 }
 
 // It begins `history` hops before `index`, or where the recording does.
-fn Detector.treble_around(self, index: Size) -> Treble {
+fn Detector.stretch_around(self, index: Size) -> Stretch {
   proved require index < @rises.size
 
   claim if @can_judge(index, index + 1) {
-    identical(result.levels, @whole.trebles_around(@first_hop + index))
+    identical(result, @whole.stretch_around(@first_hop + index))
   }
 
-  Treble { levels: @trebles[max(index - history, 0)..min(index + reach + 1, @trebles.size)] }
+  (start, end) = (max(index - history, 0), min(index + reach + 1, @rises.size))
+  Stretch {
+    trebles: @trebles[start..end],
+    weights: @weights[start..end],
+    long_rises: @long_rises[start..end],
+  }
 }
 
 // Walks back from a peak to where its rise began.

@@ -1,3 +1,4 @@
+import arrays
 import random
 import ../plain/plain_onsets
 
@@ -101,6 +102,24 @@ test "the onsets are the plain version's, in pieces of any size" (seed: u32) {
 
     row
   })
+
+  expected = plain_onsets.find(rows, 0.001)
+  for piece_size in [1, rng.between(2, 100), 400] { expect find(rows, piece_size) == expected }
+}
+
+test "trains of even bursts have the plain version's onsets, in pieces of any size" (seed: u32) {
+  var rng = random.new(seed), rows = List<Bands>(), row = [F32(0); band_count]
+  while rows.size < 300 {
+    (spacing, volume) = (rng.between(4, 40), F32(rng.float().powi(4)))
+    for left in reverse 0..rng.between(1, 6) {
+      fade = F32(if left > 0 { 0.4 + 0.3 * rng.float() } else { 0.96 })
+      for edit power in row { power += volume * F32(0.5 + rng.float()) }
+      for _ in 0..spacing {
+        rows.push(arrays.map(row, power => power * F32(0.5 + rng.float())))
+        for edit power in row { power *= fade }
+      }
+    }
+  }
 
   expected = plain_onsets.find(rows, 0.001)
   for piece_size in [1, rng.between(2, 100), 400] { expect find(rows, piece_size) == expected }

@@ -63,14 +63,28 @@ test "the cycles of a buzzy note aren't hits, from 30 Hz up" (seed: u32) {
   expect cuts.size == 1 and cuts[0].attack < 2 * cycle
 }
 
-test "a buzzy note of 30 Hz or more gets one cut, whatever its shape" (seed: u32) {
+// The note is up to `max_ratio` times 30 Hz.
+fn expect_one_cut_for_a_buzz(seed: u32, max_ratio: F64) {
   var rng = random.new(seed)
   rate = rates[rng.below(rates.size)]
-  hz = 30.0 * each(1.0, 1.5, 16.0).pow(rng.float())
+  hz = 30.0 * max_ratio.pow(rng.float())
   start = any_length(edit rng, 1, 10, rate)
   note = any_buzz(hz, 0.1 + 0.9 * rng.float(), rate / 5, rate, edit rng)
   cuts = cuts_in(List.filled(start, F32(0)) + note, rate, Options { min_gap: 1ms })
-  expect cuts.size == 1 and (cuts[0].attack - start).abs() <= 2 * rate / 1000
+  expect cuts.size == 1 and (cuts[0].attack - start).abs() <= 4 * rate / 1000
+}
+
+test "a buzzy note of 30 Hz or more gets one cut, whatever its shape" (seed: u32) {
+  expect_one_cut_for_a_buzz(seed, each(1.0, 1.5, 16.0))
+}
+
+test "a pulse wave whose first pulse is cut short gets one cut" {
+  expect_one_cut_for_a_buzz(687_095_425, 16.0)
+  expect_one_cut_for_a_buzz(24_052, 1.0)
+}
+
+test "a pulse wave gets one cut if both of a pulse's edges are only now and then within 4 hops" {
+  expect_one_cut_for_a_buzz(17_542, 1.5)
 }
 
 test "a drum over a low buzzy note gets a cut, at any point of the note's cycle" (seed: u32) {

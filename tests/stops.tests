@@ -41,3 +41,11 @@ test "the hit after a stop gets one cut, at its own attack" (seed: u32) {
     .filter(cut => stop - 30 * frames_per_ms < cut.attack < hit.frame + 30 * frames_per_ms)
   expect cuts.size == 1 and (cuts[0].attack - hit.frame).abs() <= 6 * frames_per_ms
 }
+
+test "a kick that's a low note's cycle after a stop gets a cut" {
+  var rng = random.new(each(0..3))
+  (stop, rest) = (each(95, 100, 110) * frames_per_ms, each(27, 30, 33) * frames_per_ms)
+  hit = Note { drum: :kick, frame: stop + rest, gain: 0.4 }
+  expect cuts_with_a_stop(stop, [hit], edit rng)
+    .any(cut => (cut.attack - hit.frame).abs() <= 2 * frames_per_ms)
+}

@@ -35,11 +35,13 @@ spec fn has_curves(
   additions: [F32],
   weights: [F32],
   trebles: [F32],
+  long_rises: [F32],
 ) -> Bool {
   (every i in 0..rises.size { identical(rises[i], whole.rise(start + i)) })
     and (every i in 0..additions.size { identical(additions[i], whole.addition(start + i)) })
     and (every i in 0..weights.size { identical(weights[i], whole.weight(start + i)) })
-    and every i in 0..trebles.size { identical(trebles[i], whole.treble(start + i)) }
+    and (every i in 0..trebles.size { identical(trebles[i], whole.treble(start + i)) })
+    and every i in 0..long_rises.size { identical(long_rises[i], whole.long_rise(start + i)) }
 }
 
 // This is all that `measure` needs of the hops before `start`.
@@ -57,7 +59,7 @@ spec fn is_ready(
 }
 
 spec fn Detector.knows_its_curves(self) -> Bool {
-  has_curves(@whole, @first_hop, @rises, @additions, @weights, @trebles)
+  has_curves(@whole, @first_hop, @rises, @additions, @weights, @trebles, @long_rises)
 }
 
 spec fn Detector.has_measured(self) -> Bool {
