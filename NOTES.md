@@ -1,9 +1,6 @@
 # Notes
 
 ## Open questions
-- SPEC.md doesn't say what silence is. Here it's sound that never goes above a level that the caller can set, which is -60 dBFS by default. Should a hit that's only just above it get a cut, as rule 5 says? One can need to be about 8 dB above it, or more if it's in one of several channels, since a band has to reach that level too. Without that, dither gets cuts.
-- SPEC.md doesn't say whether the two ends of a recording count as cuts. Here they don't, so the first and the last slice can be shorter than the minimum gap. Otherwise a hit near either end would be lost.
-- SPEC.md doesn't say whether a tail that's ringing when the recording starts is a hit. Here it is, since it looks like a hit that was trimmed tightly. But if the recording starts between beats, the grid can take it for a beat, which goes against rule 6. Of 1,200 such loops of one or two bars, 27 had a hit over 8 ms off the grid, and 2 of those over 20 ms, against none with no tail. Fitting again without the first cut helped straight loops and hurt swung ones, so that isn't done.
 - Should a swung loop that starts with a rest be taken to start on a beat? If its main hits are swung sixteenths, the grid's steps are put on those. The start is then between steps, so it gets no `loop_beats`, as about 4 in 10 random swung loops of that kind don't. Allowing for swing would also take more untrimmed takes for loops.
 
 ## Rules that must always hold
@@ -11,13 +8,15 @@
 2. Raising the sensitivity only adds cuts. The ones that I have never move or go away.
 3. No two cuts are closer than the minimum gap.
 4. Silence gets no cuts.
-5. Each hit gets one cut, at a quiet point just before its attack.
-6. A loop that's played in time gets a grid that its hits fall on.
+5. Each hit gets one cut, at a quiet point just before its attack, within README.md's limits.
+6. A loop that's played in time gets a grid that its hits fall on, within README.md's limits.
 7. No call crashes or hangs my program, so long as its arguments are ones that it allows.
 8. When it gives my loop's length in beats, beat 0 is at my loop's first frame.
 9. A clap or a held note gets one cut, and each hit of a roll still gets its own, within README.md's limits.
 
 ## Other rules
+- Silence is sound that never goes above a level that the caller sets. A hit that's only just above it may be missed.
+- The recording's two ends aren't cuts, so the first and the last slice can be shorter than the minimum gap.
 - Rises that are less than about 24 ms apart are one hit, whatever the minimum gap, so a tight flam stays in one slice.
 - Up to four bursts of about one volume, each at most 12 ms after the one before, are one hit, whose attack is at the first burst. So a hand clap gets one cut.
 - While a noisy hit rings and fades, a rise that's very faint beside that ring isn't a hit.
@@ -25,7 +24,8 @@
 - A roll that's faster than README.md's limits may lose cuts.
 - Of two hits within the minimum gap, the stronger gets the cut. The earlier wins a tie.
 - Strength is how much sound a hit adds to what was already playing, and less if it barely stands out. It's relative to the recording's strongest hit, which appears at sensitivity 1.
-- Sound that's already playing when the recording starts counts as a hit at its start. A constant offset doesn't.
+- Sound that's already playing when the recording starts, such as a ringing tail, counts as a hit at its start, and may pull an untrimmed take's grid. A constant offset doesn't count.
+- A hit that chokes a note, and is over 36 dB quieter than it, may be missed.
 - The click of a sound that stops dead isn't a hit, if 4 ms follow that are silent or 36 dB quieter than the sound was. The next hit then gets the cut, however soon it comes, unless it's taken for a buzzy note's cycle. If other sound goes on louder than that, the click counts as a hit.
 - A rise in a recording's last 10 ms isn't a hit, unless it's at least twice as loud as what came before.
 - Channels are measured separately, so a hit counts even if it's in only one, or they're out of phase.

@@ -92,7 +92,7 @@ A caller's mistake panics: `between` with frames that are out of order or beyond
 To prove that your own use can't panic, put `claim never panics` on the function that calls the package. A `must not panic` in your program is refused, since it doesn't get through the guards that rest on the package's claims.
 
 ## What's only tested
-- That the hits are the ones that were played, how near `attack` is to the true one, how quiet a cut is, and that the hits fall on the grid. The tests use two synthesized kits. One is dry and exact, and the other has rooms, distortion, loose timing and tails that carry over the loop's start (tests/). **No real recordings have been tried.**
+- That the hits are the ones that were played, that a clap or a held note gets one cut and a roll one for each hit, how near `attack` is to the true one, how quiet a cut is, and that the hits fall on the grid. The tests use two synthesized kits. One is dry and exact, and the other has rooms, distortion, loose timing and tails that carry over the loop's start (tests/). **No real recordings have been tried.**
 - The strengths, where each cut appears on the slider, and that the stronger of two close hits gets the cut.
 - That `position_of` gives the nearest step, which recordings get `loop_beats`, and that it and `confidence` are right.
 - That the tempo search gives exactly the answer of scoring every guess (plain/plain_pulse.tests).
@@ -101,16 +101,18 @@ To prove that your own use can't panic, put `claim never panics` on the function
 ## Where it can be wrong
 - A hit that's less than about 8 dB above the silence level can be missed, or 17 dB if it's in one of eight channels. Lower `silence` for a quiet recording.
 - A soft hit under a louder one's tail can be missed. If its attack is slow, as a shaker's or a pure bass note's is, the cut can land several milliseconds into it.
+- A hit that chokes a note can be missed if it's over 36 dB quieter than that note.
 - Within about 50 ms of another hit, one that's less than four times as loud can get the lower strength, and so lose the cut if the gap is too long for both.
 - A roll's hits can be missed if they're less than about 37 ms apart, or 55 ms for a drum that rings as a snare does, whatever the minimum gap. The other way round, a buzzy note below 30 Hz can get a cut for each cycle.
 - A hit within about 35 ms of another, or of the end of a buzzy note, can be taken for such a cycle unless it's about twice as loud in some band. So a roll that fast may get only its first cut. A roll over a buzzy note that has about as much treble can lose cuts too.
 - A buzzy note below 40 Hz can get a faint cut where it comes out from under a louder hit or a hiss. One that starts softly can have its cut up to a cycle late, or a second one there if it lasts only a cycle or two.
 - A clap can get a second cut if its bursts differ by over 3 dB. Under another hit's loud tail, it can get one too, or have its cut at a later burst.
 - A room that rings for over half a second hides some soft hits, and a hall can hide a loud one. Heavy clipping can put a cut several milliseconds late.
-- A tail that's ringing when the recording starts gets a cut, and so does steady noise above the silence level. A hit in the next 24 ms shares that cut, so its `attack` can be that much early. If the recording starts between beats, the tail can also pull a short loop's grid off its hits.
+- A tail that's ringing when the recording starts gets a cut, and so does steady noise above the silence level. A hit in the next 24 ms shares that cut, so its `attack` can be that much early. The tail can also pull a short untrimmed take's grid off its hits.
 - Later on, such noise gets a few faint cuts, high on the slider. So, rarely, do the overlapping tails of a kick roll.
 - The grid has one tempo, and doesn't follow a drummer who speeds up. It can be at half, double, 2/3 or 4/3 of the true tempo, mostly if the loop isn't trimmed, has only one bar or isn't in 4/4, and a narrower range mends that. A syncopated recording that starts between beats, or with a rest, can get its beat on the wrong step if it isn't whole bars at the suggested tempo. `confidence` says how well the hits fit the steps, and doesn't detect either mistake.
 - Whole bars that were cut on an off-beat are taken to start on a beat.
 - A loop that starts with a rest gets no `loop_beats` if the steps that fit its hits miss its start, as they can if its main hits are swung sixteenths, or are few and loose.
 - The tempo is chosen from eight seconds of hits, so it's arbitrary if they're further apart than that. After a break of many bars, the grid can miss a loose drummer's hits.
 - A loose take whose ends are within about 20 ms of beats, or of steps that are whole bars apart, can be taken for a loop, and get a grid that's that far off.
+- The detector's times are counted in hops of a whole number of frames, so those stated here shrink at rates from 1,001 to 1,999 Hz, by up to half. They shrink less at higher rates that aren't whole kHz, and by 0.2% at 44,100 Hz. The minimum gap doesn't.
