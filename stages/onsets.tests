@@ -1,4 +1,3 @@
-import arrays
 import random
 import ../plain/plain_onsets
 
@@ -115,7 +114,9 @@ test "trains of even bursts have the plain version's onsets, in pieces of any si
       fade = F32(if left > 0 { 0.4 + 0.3 * rng.float() } else { 0.96 })
       for edit power in row { power += volume * F32(0.5 + rng.float()) }
       for _ in 0..spacing {
-        rows.push(arrays.map(row, power => power * F32(0.5 + rng.float())))
+        var noisy = row
+        for edit power in noisy { power *= F32(0.5 + rng.float()) }
+        rows.push(noisy)
         for edit power in row { power *= fade }
       }
     }
