@@ -19,7 +19,7 @@
 - The recording's two ends aren't cuts, so the first and the last slice can be shorter than the minimum gap.
 - Rises that are less than about 24 ms apart are one hit, whatever the minimum gap, so a tight flam stays in one slice.
 - Up to four bursts of about one volume, each at most 12 ms after the one before, are one hit, whose attack is at the first burst. So a hand clap gets one cut.
-- While a noisy hit rings and fades, a rise that's very faint beside that ring isn't a hit.
+- While a noise rings, a rise that's very faint beside it isn't a hit, unless the treble rises too.
 - A buzzy note of 30 Hz or more gets one cut.
 - A roll that's faster than README.md's limits may lose cuts.
 - Of two hits within the minimum gap, the stronger gets the cut. The earlier wins a tie.

@@ -181,7 +181,7 @@ fn Curves.came_before(self, hop: Size) -> Bool {
 fn Curves.is_wavering(self, hop: Size, excess: F32) -> Bool {
   treble = @trebles[hop]
   is_faint = excess < treble / 8.0 and @additions[hop] < 1.5 * treble
-  is_faint and treble < 0.95 * @loudest(hop - 25, hop - lag)
+  is_faint and treble < @loudest(hop - 25, hop - lag)
 }
 
 // A sound starts at the foot of its rise, unless that's a burst of a clap or a buzzy note.

@@ -26,9 +26,7 @@ const ring_gain: F32 = 1.9
 // of a buzzy note's cycles isn't.
 const clap_margin: F32 = 1.15
 
-// The treble is fading if it's below this share of what it remembers. While it is, these are the
-// most excess and added sound that count as wavering, as shares of its level.
-const fading_share: F32 = 0.95
+// The most excess and added sound that count as wavering, as shares of the treble's level.
 const waver_excess: F32 = 0.125
 const waver_addition: F32 = 1.5
 
@@ -100,15 +98,13 @@ fn Stretch.start_of_clap(self, foot: Size, peak: Size) -> Size? {
 }
 
 // As noise rings, its narrow low bands can rise by chance. Such a rise is faint beside the treble,
-// which goes on fading.
+// which stays below what it remembers.
 pub fn Stretch.is_wavering(self, hop: Size, excess: F32, addition: F32) -> Bool {
   claim never panics
   claim terminates
 
   level = @treble(hop)
-  excess < waver_excess * level
-    and addition < waver_addition * level
-    and level < fading_share * @remembered(hop)
+  excess < waver_excess * level and addition < waver_addition * level and level < @remembered(hop)
 }
 
 // Whether the rise from `foot` to `peak` is only a cycle of a low buzzy note.

@@ -32,7 +32,8 @@ test "two bars of off-beats are off the beat" {
 }
 
 test "two bars of off-beats are off the beat when the last rings on over the start" {
-  var rng = random.new(1)
+  // With the second seed, a low band wavers in the first hit's ring.
+  var rng = random.new(each(1, 97))
   hits = off_beats.map(start => Burst { start, gain: 0.3, decay: 180ms, length: 1s })
   var samples = noise.render(hits, 176_400 + rate, rate, edit rng)
   for i, sample in samples.split_off(176_400) { samples[i] += sample }
