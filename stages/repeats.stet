@@ -62,15 +62,22 @@ pub fn Stretch.start_of(self, foot: Size, peak: Size, min_rise: F32) -> Size {
   claim result <= max(foot, peak)
 
   if @start_of_clap(foot, peak) is some(start) { return start }
-  if not @is_buzzing(foot, foot) { return foot }
 
   // A buzzy note can begin before its first full burst, and a hit can land just after any other.
-  earliest = if @begins_a_cycle(foot) { max(foot - note_lead, 0) } else { foot }
-  for hop in earliest..min(peak + 1, @long_rises.size) {
+  // Most hits' long rises begin at their foot, so there's no need to look for either.
+  earliest = @first_long_rise(max(foot - note_lead, 0), peak, min_rise) else foot
+  if earliest == foot or @begins_a_cycle(foot) { return earliest }
+  if @ends_a_cycle(foot) { @first_long_rise(foot, peak, min_rise) else foot } else { foot }
+}
+
+fn Stretch.first_long_rise(self, first: Size, last: Size, min_rise: F32) -> Size? {
+  claim if result is some(hop) { hop <= last }
+
+  for hop in first..min(last + 1, @long_rises.size) {
     if @long_rises[hop] >= min_rise { return hop }
   }
 
-  foot
+  none
 }
 
 // If the rise from `foot` to `peak` is a clap's later burst, this returns where its first began.
@@ -117,11 +124,7 @@ pub fn Stretch.is_cycle(self, foot: Size, peak: Size, rise: F32, threshold: F32)
     return true
   }
 
-  (@long_rises.get(peak) else 0.0) <= threshold and @is_buzzing(foot, peak)
-}
-
-fn Stretch.is_buzzing(self, foot: Size, peak: Size) -> Bool {
-  @begins_a_cycle(foot) or (@ends_a_cycle(peak) and not @follows_a_stop(peak))
+  (@long_rises.get(peak) else 0.0) <= threshold and (@begins_a_cycle(foot) or @ends_a_cycle(peak))
 }
 
 // Whether the rise at `foot` is in a burst that dies away, and comes again within a cycle.
@@ -137,7 +140,7 @@ fn Stretch.ends_a_cycle(self, hop: Size) -> Bool {
   floor = @treble(hop) / cycle_gain
   start = @first_burst(hop - lag, hop + 1, floor) else return false
   forgotten = max(floor, forgotten_margin * @remembered(hop))
-  @has_earlier_burst(start, hop - lag - treble_memory, forgotten)
+  @has_earlier_burst(start, hop - lag - treble_memory, forgotten) and not @follows_a_stop(hop)
 }
 
 // The click of a sound that stops can look like the cycle before the next hit. This goes by the
