@@ -67,7 +67,7 @@ bench/ takes in a made-up sample library, of 1,000 loops and ten five-minute tak
 | One core (`STET_CORES=1`), which takes the least CPU time | 1.5 s |
 | Four cores, with only AVX2 | 1.8 s |
 
-Checking and analyzing 8 seconds of 48 kHz stereo takes about 1 ms, and an hour takes 0.5 s. A loop's grid takes about 0.1 ms, and moving its slider about a microsecond. Analysis needs about 50 KB to work in, and beyond that only the hits take memory.
+Checking and analyzing 8 seconds of 48 kHz stereo takes about 1 ms, and an hour takes 0.5 s. A loop's grid takes about 0.1 ms, and moving its slider about a microsecond. Analysis needs about 60 KB to work in, and beyond that only the hits take memory.
 
 ## What's proved
 These hold for every recording, options and sensitivity (proved.stet, and the claims in slicer.stet and stages/). They assume that Stet's own libraries work, and that memory doesn't run out.
@@ -115,4 +115,4 @@ To prove that your own use can't panic, put `claim never panics` on the function
 - A loop that starts with a rest gets no `loop_beats` if the steps that fit its hits miss its start, as they can if its main hits are swung sixteenths, or are few and loose.
 - The tempo is chosen from eight seconds of hits, so it's arbitrary if they're further apart than that. After a break of many bars, the grid can miss a loose drummer's hits.
 - A loose take whose ends are within about 20 ms of beats, or of steps that are whole bars apart, can be taken for a loop, and get a grid that's that far off.
-- The detector's times are counted in hops of a whole number of frames, so those stated here shrink at rates from 1,001 to 1,999 Hz, by up to half. They shrink less at higher rates that aren't whole kHz, and by 0.2% at 44,100 Hz. The minimum gap doesn't.
+- The detector's times are counted in hops of a whole number of frames, so those stated here shrink at rates from 1,001 to 1,999 Hz, by up to half. They shrink less at higher rates that aren't whole kHz, and by 0.2% at 44,100 Hz. The minimum gap is exact at any rate.
