@@ -1,7 +1,7 @@
 # Notes
 
 ## Open questions
-- Should a swung loop that starts with a rest be taken to start on a beat? If its main hits are swung sixteenths, the grid's steps are put on those. The start is then between steps, so it gets no `loop_beats`, as about 4 in 10 random swung loops of that kind don't. Allowing for swing would also take more untrimmed takes for loops.
+- Should a slice whose attack is outside it be played? It's refused, since that attack couldn't be heard. A user can make one by trimming a slice past its attack. With a minimum gap of 10 ms or less, `slices` can also give one, where the next cut backs up past the attack. A loop's own pattern holds that sliver without its `cut`, so it still gives back the recording.
 
 ## Rules that must always hold
 1. Playing the slices in order gives back my recording, sample for sample.
@@ -13,6 +13,9 @@
 7. No call crashes or hangs my program, so long as its arguments are ones that it allows.
 8. When it gives my loop's length in beats, beat 0 is at my loop's first frame.
 9. A clap or a held note gets one cut, and each hit of a roll still gets its own, within README.md's limits.
+10. Every note is heard. Its attack is on exactly the frame that I asked for, at its gain, and is never faded or covered.
+11. A loop's own pattern, rendered at the loop's own length, gives back my recording, sample for sample.
+12. No rendered sample is louder than my recording's loudest.
 
 ## Other rules
 - Silence is sound that never goes above a level that the caller sets. A hit that's only just above it may be missed.
@@ -35,3 +38,13 @@
 - If both ends of the recording are on beats, it gets `loop_beats` and the tempo comes from its length, unless that would put over a quarter of the hits' strength off the grid. Swung sixteenths aren't counted in that.
 - `frame_of` takes any beat and step. A frame that would be beyond ±2^62 is given as that limit.
 - A swung sixteenth is reported as a late one, by its offset.
+- A swung loop that starts with a rest may get no `loop_beats`.
+
+## Other rules of rendering
+- A length or a time that's halfway between two frames goes to the later one. A note that rounds to the loop's end lands on frame 0.
+- A run-up begins at its slice's `start`. Of the slice's `cut`, only the `attack` is used.
+- If a slice runs out before halfway to the next attack, the next one loses only as much of its start as would overlap it.
+- The rule for sound that carries straight on goes by the frames that are played. So it also covers slices that were cut short, and a lone note that follows itself.
+- A length under one beat, a gain that isn't from 0 to 1, and a slice whose attack is outside it are refused like any other bad edit.
+- A refusal gives one reason, with every note that's at fault for it, in the pattern's order. It's the first that applies of: the length, the output's size, times, gains, slices, attacks and shared frames.
+- A note with a gain of 0 still takes its turn, so it silences the one before it.

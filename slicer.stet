@@ -10,6 +10,7 @@ must not panic
 
 import ./plain/hit_model
 import ./stages/grid
+import ./stages/patterns
 import ./stages/placement
 import ./stages/pulse
 import ./stages/ranking
@@ -26,6 +27,11 @@ pub type Tempo = pulse.Tempo
 pub type TempoRange = pulse.TempoRange
 pub type Grid = grid.Grid
 pub type Position = grid.Position
+pub type Segment = patterns.Segment
+pub type Note = patterns.Note
+pub type Pattern = patterns.Pattern
+pub type Refusal = patterns.Refusal
+pub type Reason = patterns.Reason
 
 pub type Gap = Duration where it > 0s
 pub type Amplitude = F32 where it > 0.0
@@ -41,9 +47,6 @@ pub data Options {
 pub type Analysis { pub readonly frames: Size, sample_rate: SampleRate, all_cuts: List<Cut> }
   claim ranking.are_apart(@all_cuts, 1)
   claim every cut in @all_cuts { cut.frame < @frames and cut.min_sensitivity >= 1 }
-
-// The frames from `start` up to `end`. Only a lead-in, before the first cut, has no `cut`.
-pub data Segment { start: Size, end: Size, cut: Cut? }
 
 pub fn analyze(recording: Recording, options: Options = Options {}) -> Analysis {
   claim terminates
