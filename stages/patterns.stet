@@ -1,0 +1,105 @@
+// Patterns of slices, as users edit them. One is checked here once, and turned from beats into
+// frames, so that playing it can't fail.
+
+import ./pulse { Tempo }
+import ./ranking { Cut }
+import ./recording { Recording }
+
+const max_samples = 500_000_000
+
+// The frames from `start` up to `end`. Of an analysis's slices, only a lead-in, before the first
+// cut, has no `cut`.
+pub data Segment { start: Size, end: Size, cut: Cut? }
+
+// Returns the frame of the recording that lands on a note's time.
+pub fn Segment.attack(self) -> Size { @cut?.attack else @start }
+
+fn Segment.holds_its_attack(self) -> Bool { @start <= @attack() < @end }
+
+// `time` is in beats from the pattern's start, and `gain` is from 0 to 1.
+pub data Note { slice: Segment, time: F64, gain: F32 = 1.0 }
+
+// The notes may be in any order. No field has a range, so that a bad edit is refused when it's
+// rendered, and doesn't panic when it's made.
+pub data Pattern { beats: Int, notes: List<Note> }
+
+pub table Reason | description: Str {
+  bad_length     | "a pattern needs at least one beat"
+  too_long       | "the output would have over 500 million samples"
+  bad_time       | "a time isn't at least 0 and less than the pattern's length"
+  bad_gain       | "a gain isn't from 0 to 1"
+  bad_slice      | "a slice is empty, or doesn't lie within the recording"
+  bad_attack     | "a slice's attack is outside it"
+  same_frame     | "notes land on the same frame"
+}
+
+// `notes` has the index in the pattern of each note that's at fault for this reason.
+pub data Refusal { reason: Reason, notes: List<Size> = [] }
+
+Refusal is Shown {
+  fn text(self) -> Text {
+    if @notes.is_empty() { @reason.description } else { "{@reason.description}: notes {@notes}" }
+  }
+}
+
+pub type Gain = F32 where 0.0 <= it <= 1.0
+
+// How many frames a rendered loop has.
+pub type Length = Int where 1 <= it <= max_samples
+
+// A note that has been checked. It plays the recording from `start` up to `end`, so that `attack`
+// lands on the output's `frame`.
+pub data Cue { frame: Size, start: Size, attack: Size, end: Size, gain: Gain }
+  where start <= attack < end
+
+// Returns how many frames the pattern lasts at a tempo.
+pub fn length_of(pattern: Pattern, recording: Recording, tempo: Tempo) -> Length fails Refusal {
+  if pattern.beats < 1 { fail Refusal { reason: :bad_length } }
+
+  exact = F64(pattern.beats) * F64(60 * recording.sample_rate) / tempo
+  exact.round().to_int(0, max_samples / recording.channels) else fail Refusal { reason: :too_long }
+}
+
+// Returns a cue for each note, in the order that they're played.
+pub fn cues_of(pattern: Pattern, recording: Recording, length: Length) -> List<Cue> fails Refusal {
+  Pattern { beats, notes } = pattern
+  check(notes, :bad_time, note => 0.0 <= note.time < F64(beats))
+  check(notes, :bad_gain, note => 0.0 <= note.gain <= 1.0)
+  check(notes, :bad_slice, note => note.slice.start < note.slice.end <= recording.frames)
+  check(notes, :bad_attack, note => note.slice.holds_its_attack())
+
+  var cues = notes.map(note => cue_for(note, frame_of(note.time, beats, length)))
+  cues.sort_by(cue => cue.frame)
+  crowded = shared_frames(cues)
+  check(notes, :same_frame, note => not crowded.has(frame_of(note.time, beats, length)))
+  cues
+}
+
+// Refuses the notes that aren't good, if there are any.
+fn check(notes: [Note], reason: Reason, is_good: pure fn(Note) -> Bool) fails Refusal {
+  if notes.all(is_good) { return }
+
+  indexes: List<Size> = List.filled_by(notes.size, i => i)
+  fail Refusal { reason, notes: indexes.filter(i => not is_good(notes[i])) }
+}
+
+// The beats divide the loop evenly, and its end is its start.
+fn frame_of(time: F64, beats: Int, length: Length) -> Size {
+  nearest = (time * F64(length) / F64(beats)).round().to_int(0, length) else never
+  nearest % length
+}
+
+fn cue_for(note: Note, frame: Size) -> Cue {
+  Note { slice, gain, .. } = note
+  Cue { frame, start: slice.start, attack: slice.attack(), end: slice.end, gain }
+}
+
+// The cues are in order.
+fn shared_frames(cues: [Cue]) -> Set<Size> {
+  var frames = Set<Size>()
+  for i in 1..cues.size {
+    if cues[i - 1].frame == cues[i].frame { frames.add(cues[i].frame) }
+  }
+
+  frames
+}
