@@ -12,6 +12,7 @@ import ./plain/hit_model
 import ./stages/grid
 import ./stages/patterns
 import ./stages/placement
+import ./stages/playback
 import ./stages/pulse
 import ./stages/ranking
 import ./stages/recording as sound
@@ -142,4 +143,10 @@ pub fn Analysis.suggest_grid(self, range: TempoRange = TempoRange {}) -> Grid? {
   claim if result is some(found) { range.slowest <= found.tempo <= range.fastest }
 
   grid.suggest(@all_cuts, @frames, @sample_rate, range)
+}
+
+// Plays a pattern of the recording's slices, and returns a loop with its channels and rate.
+pub fn render(recording: Recording, pattern: Pattern, tempo: Tempo) -> List<F32> fails Refusal {
+  length = patterns.length_of(pattern, recording, tempo)
+  playback.play(recording, patterns.cues_of(pattern, recording, length), length)
 }
