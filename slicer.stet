@@ -35,6 +35,7 @@ pub type Refusal = patterns.Refusal
 pub type Reason = patterns.Reason
 
 pub type Gap = Duration where it > 0s
+pub type Fade = Duration where it >= 0s
 pub type Amplitude = F32 where it > 0.0
 
 pub data Options {
@@ -145,8 +146,11 @@ pub fn Analysis.suggest_grid(self, range: TempoRange = TempoRange {}) -> Grid? {
   grid.suggest(@all_cuts, @frames, @sample_rate, range)
 }
 
-// Plays a pattern of the recording's slices, and returns a loop with its channels and rate.
-pub fn render(recording: Recording, pattern: Pattern, tempo: Tempo) -> List<F32> fails Refusal {
+// Plays a pattern of the recording's slices, and returns a loop with its channels and rate. What's
+// played of each slice fades in and out over `fade`, unless the sound carries straight on.
+pub fn render(recording: Recording, pattern: Pattern, tempo: Tempo, fade: Fade = 5ms) -> List<F32>
+    fails Refusal {
   length = patterns.length_of(pattern, recording, tempo)
-  playback.play(recording, patterns.cues_of(pattern, recording, length), length)
+  cues = patterns.cues_of(pattern, recording, length)
+  playback.play(recording, cues, length, recording.frames_in(fade))
 }

@@ -1,17 +1,21 @@
 // Patterns of slices that are made by hand. A beat is 500 frames at tempo 120.
 
-import slicer { Note, Pattern, Recording, Refusal }
+import slicer { Fade, Note, Pattern, Recording, Refusal }
 import ./ramp { a, at, b, c }
 
 fn recording() -> Recording { Recording.new(ramp.samples, 1, ramp.rate) }
 
-fn two_beats(notes: List<Note>) -> List<F32> {
-  slicer.render(recording(), Pattern { beats: 2, notes }, 120.0)
+fn two_beats(notes: List<Note>, fade: Fade = 0s) -> List<F32> {
+  slicer.render(recording(), Pattern { beats: 2, notes }, 120.0, fade)
 }
 
 // Expects these values from `start` on.
 fn expect_at(output: [F32], start: Size, values: [F64]) {
   for i, value in values { expect F64(output[start + i]).is_near(value, 1.0e-6) }
+}
+
+fn expect_each(output: [F32], frames: [Size], values: [F64]) {
+  for i, frame in frames { expect_at(output, frame, [values[i]]) }
 }
 
 fn is_silent(samples: [F32]) -> Bool { samples.all(sample => sample == 0.0) }
@@ -39,6 +43,60 @@ test "a slice that runs out before halfway leaves the rest to the next one" {
 
 test "a note plays at its gain" {
   expect_at(two_beats([Note { slice: b, time: 1.0, gain: 0.5 }]), 500, [0.154, 0.1545])
+}
+
+test "what's played of a slice fades in and out, over 5 ms by default" {
+  pattern = Pattern { beats: 2, notes: [at(b, 1.5), at(c, 0.0), at(a, 1.0)] }
+  output = slicer.render(recording(), pattern, 120.0)
+  expect output.size == 1000
+
+  expect_at(output, 998, [0.0, 0.3005])
+  expect_each(output, [0, 392, 393, 396], [0.602, 0.994, 0.796, 0.1996])
+  expect is_silent(output[397..501])
+  expect_each(output, [501, 736, 737, 741], [0.001, 0.236, 0.1896, 0.0])
+  expect_each(output, [742, 743, 747, 750, 992, 997], [0.0, 0.0602, 0.305, 0.308, 0.55, 0.0])
+}
+
+test "there's no fade where the sound carries straight on" {
+  output = two_beats([at(a, 0.0), at(b, 0.616)], 5ms)
+  expect output[..595] == ramp.samples[..595] and is_silent(output[599..])
+  expect_at(output, 595, [0.476])
+}
+
+test "both sides of a join fade if their gains differ" {
+  output = two_beats([at(a, 0.0), Note { slice: b, time: 0.616, gain: 0.5 }], 5ms)
+  expect_each(output, [295, 299, 300, 308], [0.236, 0.0, 0.0, 0.154])
+}
+
+test "both sides of a join fade if there's a gap of one frame" {
+  expect_at(two_beats([at(a, 0.0), at(b, 0.618)], 5ms), 298, [0.0596, 0.0, 0.0, 0.0, 0.0602])
+}
+
+test "the recording's first frame follows its last" {
+  expect_at(two_beats([at(c, 0.0), at(a, 0.796)], 5ms), 396, [0.998, 0.999, 0.0, 0.001])
+}
+
+test "fades stop short of close attacks" {
+  output = two_beats([at(c, 0.2), at(b, 0.212)], 5ms)
+  expect_at(output, 98, [0.0, 0.3005, 0.602, 0.3015, 0.0, 0.0, 0.102, 0.204667, 0.308, 0.309])
+}
+
+test "a fade is rounded up to whole frames, and may be of any length" {
+  expect_at(two_beats([at(b, 1.0)], 1001us), 492, [0.0, 0.1505, 0.302])
+  output = two_beats([at(b, 1.0)], Duration.from_ms(Int.max_value()))
+  expect_at(output, 499, [0.307 * 7.0 / 8.0, 0.308, 0.309 * 290.0 / 291.0])
+}
+
+test "a lone slice plays until it starts again, in every channel" {
+  pattern = Pattern { beats: 1, notes: [at(c, 0.5)] }
+  output = slicer.render(recording(), pattern, 240.0)
+  expect output.size == 250
+  expect_each(output, [0, 122, 123, 125, 249], [0.727, 0.0, 0.0, 0.602, 0.726])
+  expect_at(slicer.render(recording(), pattern, 240.0, fade: 0s), 122, [0.849, 0.6])
+
+  stereo = ramp.samples.flat_map(sample => [sample, -sample])
+  expect slicer.render(Recording.new(stereo, 2, ramp.rate), pattern, 240.0)
+    == output.flat_map(sample => [sample, -sample])
 }
 
 test "a bad pattern is refused" {
