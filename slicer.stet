@@ -146,6 +146,12 @@ pub fn Analysis.suggest_grid(self, range: TempoRange = TempoRange {}) -> Grid? {
   grid.suggest(@all_cuts, @frames, @sample_rate, range)
 }
 
+// Returns the recording's own pattern, if it's `beats` long. That has a note for each slice, in
+// order, at its attack's exact time. `render` refuses it if `beats` is less than 1.
+pub fn Analysis.pattern(self, sensitivity: Sensitivity, beats: Int) -> Pattern {
+  patterns.as_recorded(@slices(sensitivity), @frames, beats)
+}
+
 // Plays a pattern of the recording's slices, and returns a loop with its channels and rate. What's
 // played of each slice fades in and out over `fade`, unless the sound carries straight on.
 pub fn render(recording: Recording, pattern: Pattern, tempo: Tempo, fade: Fade = 5ms) -> List<F32>

@@ -52,6 +52,18 @@ pub type Length = Int where 1 <= it <= max_samples
 pub data Cue { frame: Size, start: Size, attack: Size, end: Size, gain: Gain }
   where start <= attack < end
 
+// Returns a note for each slice of a recording of `frames` frames, at the time that it was played.
+pub fn as_recorded(slices: [Segment], frames: Size, beats: Int) -> Pattern {
+  Pattern { beats, notes: slices.map(slice => note_for(slice, frames, beats)) }
+}
+
+// With a very short minimum gap, a cut can back up past another's attack. The sliver between the
+// two has no hit in it, so it's played as a lead-in is.
+fn note_for(found: Segment, frames: Size, beats: Int) -> Note {
+  slice = if found.holds_its_attack() { found } else { Segment { ..found, cut: none } }
+  Note { slice, time: F64(slice.attack()) * F64(beats) / F64(frames) }
+}
+
 // Returns how many frames the pattern lasts at a tempo.
 pub fn length_of(pattern: Pattern, recording: Recording, tempo: Tempo) -> Length fails Refusal {
   if pattern.beats < 1 { fail Refusal { reason: :bad_length } }

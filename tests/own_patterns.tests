@@ -1,0 +1,98 @@
+// A loop's own pattern, at its own tempo and at others.
+
+import math { tau }
+import random
+import slicer { Analysis, Options, Pattern, Recording, Sensitivity }
+import ./grooves
+import ./noise
+
+const rate = 44_100
+
+// Two bars of swung sixteenths at 120 bpm, which start with a rest.
+fn swung_ticks() -> List<F32> {
+  var rng = random.new(1)
+  noise.render(List.filled_by(16, i => noise.tick(6615 + i * 11_025)), 176_400, rate, edit rng)
+}
+
+fn at_its_own_length(recording: Recording, pattern: Pattern) -> List<F32> {
+  tempo = F64(60 * pattern.beats * recording.sample_rate) / F64(recording.frames)
+  slicer.render(recording, pattern, tempo)
+}
+
+test "a loop's own pattern has a note for each slice, and keeps its swing" {
+  samples = swung_ticks()
+  analysis = slicer.analyze(Recording.new(samples, 1, rate))
+  expect (try analysis.suggest_grid()).loop_beats is none
+
+  Pattern { beats, notes } = analysis.pattern(100, beats: 8)
+  expect beats == 8 and notes.size == 17
+  expect notes.map(note => note.slice) == analysis.slices(100)
+  expect notes[0].slice.cut is none and notes[0].time == 0.0
+  for i, note in notes[1..] { expect note.time.is_near(0.3 + 0.5 * F64(i), 0.002) }
+}
+
+test "at its own tempo, it gives back the recording" {
+  samples = swung_ticks()
+  recording = Recording.new(samples, 1, rate)
+  pattern = slicer.analyze(recording).pattern(each(0, 50, 100), beats: 8)
+  expect slicer.render(recording, pattern, 120.0) == samples
+}
+
+test "at another tempo, its hits move and keep their sound" {
+  samples = swung_ticks()
+  recording = Recording.new(samples, 1, rate)
+  pattern = slicer.analyze(recording).pattern(100, beats: 8)
+  (tempo, frames, fifths) = each((100.0, 211_680, 6), (150.0, 141_120, 4))
+  output = slicer.render(recording, pattern, tempo)
+  expect output.size == frames
+  for attack in pattern.notes.map(note => note.slice.attack()) {
+    expect output[(attack * fifths + 2) / 5..][..rate / 20] == samples[attack..][..rate / 20]
+  }
+}
+
+test "a pattern with no notes is silent" {
+  samples = swung_ticks()
+  output = slicer.render(Recording.new(samples, 1, rate), Pattern { beats: 4, notes: [] }, 133.0)
+  expect output == List.filled(79_579, F32(0))
+}
+
+test "an empty recording's pattern has no notes" {
+  recording = Recording.new([], 2, 1000)
+  pattern = slicer.analyze(recording).pattern(100, beats: 1)
+  expect pattern.notes.is_empty()
+  expect slicer.render(recording, pattern, 120.0) == List.filled(1000, F32(0))
+}
+
+test "a slice that ends before its attack doesn't spoil the pattern" {
+  // A note stops dead, a soft one follows, and a loud hit's cut backs up past that one's.
+  var rng = random.new(1)
+  samples = List.filled_by(9000, i => {
+    hiss = rng.float() * 2.0 - 1.0
+    F32(match i {
+      0..=4969 => 0.5 * (tau * 55.0 * F64(i) / F64(rate)).sin()
+      4970..=5717 => 0.0005 * hiss
+      5718..=5981 => 0.05 * (tau * 100.0 * F64(i - 5718) / F64(rate)).sin()
+      else => 0.5 * hiss
+    })
+  })
+
+  recording = Recording.new(samples, 1, rate)
+  analysis = slicer.analyze(recording, Options { min_gap: 1ms })
+  expect analysis.slices(100).any(slice => slice.attack() >= slice.end)
+  expect at_its_own_length(recording, analysis.pattern(100, beats: 1)) == samples
+}
+
+test "any piece of a groove comes back, as any number of beats" (
+  seed: u32,
+  sensitivity: Sensitivity,
+) {
+  var rng = random.new(seed)
+  (channels, sample_rate) = (rng.between(1, 3), rng.between(1000, 8000))
+  bar = grooves.all[rng.below(grooves.all.size)].play(sample_rate)
+  piece = bar[rng.below(bar.size / 4)..bar.size - rng.below(bar.size / 4)]
+  samples = List.filled_by(piece.size * channels, i => piece[i / channels] / F32(1 + i % channels))
+
+  recording = Recording.new(samples, channels, sample_rate)
+  pattern = slicer.analyze(recording).pattern(sensitivity, beats: rng.between(1, 11))
+  expect at_its_own_length(recording, pattern) == samples
+}
