@@ -1,0 +1,31 @@
+// Times the rendering of an eight-second stereo loop, beside a plain copy of its samples.
+
+import slicer { Note, Pattern }
+import extra/timing
+import ../demo/kit
+
+const rate = 48_000
+const tempo = 120.0
+
+fn main() {
+  bars = kit.Pattern { ..kit.rock(tempo), repeats: 4 }
+  samples = bars.play(rate).flat_map(sample => [sample, -0.5 * sample])
+  recording = slicer.Recording.new(samples, 2, rate)
+  own = slicer.analyze(recording).pattern(100, beats: 16)
+
+  // No two neighbors have the same gain, so every join fades.
+  var edited = copy own
+  for i, edit note in edited.notes {
+    note.gain = if i % 2 == 0 { 0.9 } else { 0.6 }
+  }
+
+  tempos = timing.inputs([tempo])
+  report = timing.run((edit bench) => {
+    bench.time("copy", tempos, _ => copy samples)
+    bench.time("own pattern", tempos, bpm => slicer.render(recording, own, bpm))
+    bench.time("edited", tempos, bpm => slicer.render(recording, edited, bpm))
+    bench.time("50 ms fades", tempos, bpm => slicer.render(recording, edited, bpm, 50ms))
+  })
+
+  Console.print(report.comparison_text("copy"))
+}
