@@ -13,19 +13,12 @@ data Voice { onset: Int, start: Size, end: Size, gain: Gain, fade_in: Size, fade
 // Returns `length` frames. The cues are in order, and each has a frame of its own.
 pub fn play(recording: Recording, cues: [Cue], length: Length, fade: Int) -> List<F32> {
   joins = List.filled_by(cues.size, index => join_after(cues, index, length, recording.frames))
-  var output = List.filled(length * recording.channels, F32(0))
-  for index in 0..cues.size {
-    voice = voice_of(
-      cues[index],
-      joins[if index > 0 { index - 1 } else { cues.size - 1 }],
-      joins[index],
-      fade,
-    )
-    write(voice, recording, length, edit output)
-    fade_ends(voice, recording.channels, length, edit output)
-  }
+  voices = List.filled_by(cues.size, index => {
+    previous = if index > 0 { index - 1 } else { cues.size - 1 }
+    voice_of(cues[index], joins[previous], joins[index], fade)
+  })
 
-  output
+  write(wrapped(voices, length), recording, length)
 }
 
 // The first cue follows the last, a loop later.
@@ -58,31 +51,60 @@ fn voice_of(cue: Cue, before: Join, after: Join, fade: Int) -> Voice {
   }
 }
 
-// A voice that crosses an end of the loop is written in two pieces.
-fn write(voice: Voice, recording: Recording, length: Length, edit output: [F32]) {
-  for lap in -1..2 {
-    onset = voice.onset + lap * length
-    (from, to) = (max(onset, 0), min(onset + voice.end - voice.start, length))
-    if from >= to { continue }
+// Adds the voices that can reach into the loop from the laps before and after it.
+fn wrapped(voices: [Voice], length: Length) -> List<Voice> {
+  if voices.is_empty() { return [] }
 
-    sound = recording.between(voice.start + from - onset, voice.start + to - onset)
-    scale(sound, voice.gain, edit output[from * recording.channels..to * recording.channels])
+  (first, last) = (voices[0], voices[voices.size - 1])
+  [Voice { ..last, onset: last.onset - length }]
+    + voices
+    + [Voice { ..first, onset: first.onset + length }]
+}
+
+// The output is written in order, since clearing it first would take half as long again.
+fn write(voices: [Voice], recording: Recording, length: Length) -> List<F32> {
+  var output = List<F32>()
+  output.reserve_exact(length * recording.channels)
+  for voice in voices { append(voice, recording, length, edit output) }
+  output.grow_to(length * recording.channels, 0.0)
+  output
+}
+
+// Adds the part of a voice that's within the loop, after any silence that comes before it.
+fn append(voice: Voice, recording: Recording, length: Length, edit output: List<F32>) {
+  (from, to) = (max(voice.onset, 0), min(voice.onset + voice.end - voice.start, length))
+  if from >= to { return }
+
+  (start, end) = (voice.start + from - voice.onset, voice.start + to - voice.onset)
+  output.grow_to(from * recording.channels, 0.0)
+  output.extend(recording.between(start, end))
+  shape(voice, start, end, recording.channels, edit output[from * recording.channels..])
+}
+
+// Applies a voice's gain and fades to a copy of the recording from `start` up to `end`.
+simd fn shape(voice: Voice, start: Size, end: Size, channels: ChannelCount, edit sound: [F32]) {
+  if voice.gain != 1.0 {
+    for edit sample in sound { sample *= voice.gain }
+  }
+
+  for frame in start..min(voice.start + voice.fade_in, end) {
+    fade_frame(
+      frame - voice.start,
+      voice.fade_in,
+      edit sound[(frame - start) * channels..][..channels],
+    )
+  }
+
+  for frame in max(voice.end - voice.fade_out, start)..end {
+    fade_frame(
+      voice.end - 1 - frame,
+      voice.fade_out,
+      edit sound[(frame - start) * channels..][..channels],
+    )
   }
 }
 
-simd fn scale(sound: [F32], gain: Gain, edit output: [F32]) {
-  require sound.size == output.size
-
-  for i, sample in sound { output[i] = sample * gain }
-}
-
-fn fade_ends(voice: Voice, channels: ChannelCount, length: Length, edit output: [F32]) {
-  last = voice.onset + voice.end - voice.start - 1
-  for (edge, direction, frames) in [(voice.onset, 1, voice.fade_in), (last, -1, voice.fade_out)] {
-    for step in 0..frames {
-      frame = (edge + direction * step).floor_mod(length)
-      level = F32(step) / F32(frames)
-      for edit sample in output[frame * channels..(frame + 1) * channels] { sample *= level }
-    }
-  }
+inline fn fade_frame(step: Size, steps: Size, edit frame: [F32]) {
+  level = F32(step) / F32(steps)
+  for edit sample in frame { sample *= level }
 }
