@@ -71,40 +71,31 @@ fn write(voices: [Voice], recording: Recording, length: Length) -> List<F32> {
 }
 
 // Adds the part of a voice that's within the loop, after any silence that comes before it.
-fn append(voice: Voice, recording: Recording, length: Length, edit output: List<F32>) {
+simd fn append(voice: Voice, recording: Recording, length: Length, edit output: List<F32>) {
   (from, to) = (max(voice.onset, 0), min(voice.onset + voice.end - voice.start, length))
   if from >= to { return }
 
   (start, end) = (voice.start + from - voice.onset, voice.start + to - voice.onset)
   output.grow_to(from * recording.channels, 0.0)
-  output.extend(recording.between(start, end))
-  shape(voice, start, end, recording.channels, edit output[from * recording.channels..])
+  for sample in recording.between(start, end) { output.push(sample * voice.gain) }
+  fade_ends(voice, start, end, recording.channels, edit output[from * recording.channels..])
 }
 
-// Applies a voice's gain and fades to a copy of the recording from `start` up to `end`.
-simd fn shape(voice: Voice, start: Size, end: Size, channels: ChannelCount, edit sound: [F32]) {
-  if voice.gain != 1.0 {
-    for edit sample in sound { sample *= voice.gain }
-  }
-
+// `sound` has the voice's frames from the recording's `start` up to `end`.
+fn fade_ends(voice: Voice, start: Size, end: Size, channels: ChannelCount, edit sound: [F32]) {
   for frame in start..min(voice.start + voice.fade_in, end) {
-    fade_frame(
-      frame - voice.start,
-      voice.fade_in,
-      edit sound[(frame - start) * channels..][..channels],
-    )
+    level = level_at(frame - voice.start, voice.fade_in)
+    scale_frame(frame - start, level, channels, edit sound)
   }
 
   for frame in max(voice.end - voice.fade_out, start)..end {
-    fade_frame(
-      voice.end - 1 - frame,
-      voice.fade_out,
-      edit sound[(frame - start) * channels..][..channels],
-    )
+    level = level_at(voice.end - 1 - frame, voice.fade_out)
+    scale_frame(frame - start, level, channels, edit sound)
   }
 }
 
-inline fn fade_frame(step: Size, steps: Size, edit frame: [F32]) {
-  level = F32(step) / F32(steps)
-  for edit sample in frame { sample *= level }
+fn level_at(step: Size, steps: Size) -> Gain { F32(step) / F32(steps) }
+
+fn scale_frame(frame: Size, level: Gain, channels: ChannelCount, edit sound: [F32]) {
+  for edit sample in sound[frame * channels..(frame + 1) * channels] { sample *= level }
 }
