@@ -149,6 +149,8 @@ pub fn Analysis.suggest_grid(self, range: TempoRange = TempoRange {}) -> Grid? {
 // Returns the recording's own pattern, if it's `beats` long. That has a note for each slice, in
 // order, at its attack's exact time. `render` refuses it if `beats` is less than 1.
 pub fn Analysis.pattern(self, sensitivity: Sensitivity, beats: Int) -> Pattern {
+  claim terminates
+
   patterns.as_recorded(@slices(sensitivity), @frames, beats)
 }
 
@@ -156,6 +158,8 @@ pub fn Analysis.pattern(self, sensitivity: Sensitivity, beats: Int) -> Pattern {
 // played of each slice fades in and out over `fade`, unless the sound carries straight on.
 pub fn render(recording: Recording, pattern: Pattern, tempo: Tempo, fade: Fade = 5ms) -> List<F32>
     fails Refusal {
+  claim terminates
+
   length = patterns.length_of(pattern, recording, tempo)
   cues = patterns.cues_of(pattern, recording, length)
   playback.play(recording, cues, length, recording.frames_in(fade))

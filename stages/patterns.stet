@@ -5,7 +5,7 @@ import ./pulse { Tempo }
 import ./ranking { Cut }
 import ./recording { Recording }
 
-const max_samples = 500_000_000
+pub const max_samples = 500_000_000
 
 // The frames from `start` up to `end`. Of an analysis's slices, only a lead-in, before the first
 // cut, has no `cut`.
@@ -52,6 +52,13 @@ pub type Length = Int where 1 <= it <= max_samples
 pub data Cue { frame: Size, start: Size, attack: Size, end: Size, gain: Gain }
   where start <= attack < end
 
+// The cues are in order, each on a frame of its own, and they lie within the recording.
+pub spec fn are_playable(cues: [Cue], length: Int, recorded: Int) -> Bool {
+  (every cue in cues { cue.frame < length and cue.end <= recorded }) and every j in 0..cues.size {
+    every i in 0..j { cues[i].frame < cues[j].frame }
+  }
+}
+
 // Returns a note for each slice of a recording of `frames` frames, at the time that it was played.
 pub fn as_recorded(slices: [Segment], frames: Size, beats: Int) -> Pattern {
   Pattern { beats, notes: slices.map(slice => note_for(slice, frames, beats)) }
@@ -74,40 +81,63 @@ pub fn length_of(pattern: Pattern, recording: Recording, tempo: Tempo) -> Length
 
 // Returns a cue for each note, in the order that they're played.
 pub fn cues_of(pattern: Pattern, recording: Recording, length: Length) -> List<Cue> fails Refusal {
-  Pattern { beats, notes } = pattern
-  check(notes, :bad_time, note => 0.0 <= note.time < F64(beats))
-  check(notes, :bad_gain, note => 0.0 <= note.gain <= 1.0)
-  check(notes, :bad_slice, note => note.slice.start < note.slice.end <= recording.frames)
-  check(notes, :bad_attack, note => note.slice.holds_its_attack())
+  claim if succeeds { are_playable(result, length, recording.frames) }
 
-  var cues = notes.map(note => cue_for(note, frame_of(note.time, beats, length)))
+  Pattern { beats, notes } = pattern
+  check(:bad_time, notes.map(note => 0.0 <= note.time < F64(beats)))
+  check(:bad_gain, notes.map(note => 0.0 <= note.gain <= 1.0))
+  check(:bad_slice, notes.map(note => note.slice.start < note.slice.end <= recording.frames))
+  check(:bad_attack, notes.map(note => note.slice.holds_its_attack()))
+
+  frames = notes.map(note => frame_of(note.time, beats, length))
+  var cues = List.filled_by(notes.size, i => cue_for(notes[i], frames[i]))
   cues.sort_by(cue => cue.frame)
   crowded = shared_frames(cues)
-  check(notes, :same_frame, note => not crowded.has(frame_of(note.time, beats, length)))
+  check(:same_frame, frames.map(frame => not crowded.has(frame)))
   cues
 }
 
-// Refuses the notes that aren't good, if there are any.
-fn check(notes: [Note], reason: Reason, is_good: pure fn(Note) -> Bool) fails Refusal {
-  if notes.all(is_good) { return }
+// Takes a verdict for each note, and refuses those that aren't good, if there are any.
+fn check(reason: Reason, is_good: [Bool]) fails Refusal {
+  claim succeeds == every i in 0..is_good.size { is_good[i] }
 
-  indexes: List<Size> = List.filled_by(notes.size, i => i)
-  fail Refusal { reason, notes: indexes.filter(i => not is_good(notes[i])) }
+  if not is_good.has(false) { return }
+
+  indexes: List<Size> = List.filled_by(is_good.size, i => i)
+  fail Refusal { reason, notes: indexes.filter(i => not is_good[i]) }
 }
 
 // The beats divide the loop evenly, and its end is its start.
 fn frame_of(time: F64, beats: Int, length: Length) -> Size {
-  nearest = (time * F64(length) / F64(beats)).round().to_int(0, length) else never
+  proved require beats >= 1 and 0.0 <= time < F64(beats)
+
+  claim result < length
+
+  exact = time * F64(length) / F64(beats)
+  prove 0.0 <= exact <= 1.0e9
+  prove exact.round().to_int(low: 0) is not none
+  nearest = exact.round().to_int(low: 0) else never
   nearest % length
 }
 
 fn cue_for(note: Note, frame: Size) -> Cue {
+  proved require note.slice.holds_its_attack() and 0.0 <= note.gain <= 1.0
+
   Note { slice, gain, .. } = note
   Cue { frame, start: slice.start, attack: slice.attack(), end: slice.end, gain }
 }
 
-// The cues are in order.
 fn shared_frames(cues: [Cue]) -> Set<Size> {
+  proved require every j in 0..cues.size {
+    every i in 0..j { cues[i].frame <= cues[j].frame }
+  }
+
+  claim every j in 0..cues.size {
+    every i in 0..j {
+      if cues[i].frame == cues[j].frame { result.has(cues[j].frame) }
+    }
+  }
+
   var frames = Set<Size>()
   for i in 1..cues.size {
     if cues[i - 1].frame == cues[i].frame { frames.add(cues[i].frame) }

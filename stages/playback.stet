@@ -1,6 +1,6 @@
 // Plays cues as a loop, one slice at a time. All times here are in frames.
 
-import ./patterns { Cue, Gain, Length }
+import ./patterns { Cue, Gain, Length, max_samples }
 import ./recording { ChannelCount, Recording }
 
 // How one note gives way to the next. The first plays `tail` frames from its attack on, and the
@@ -9,9 +9,24 @@ data Join { tail: Size, run_up: Size, is_seamless: Bool }
 
 // What's played of a cue: the recording from `start` up to `end`, at the output's frame `onset`.
 data Voice { onset: Int, start: Size, end: Size, gain: Gain, fade_in: Size, fade_out: Size }
+  where -2 * max_samples <= onset <= 2 * max_samples and start + fade_in < end - fade_out
+
+// The voices are in order, one at a time, and they lie within the recording.
+spec fn take_turns(voices: [Voice], recorded: Int) -> Bool {
+  (every voice in voices { voice.end <= recorded })
+    and every i in 1..voices.size { voices[i - 1].finish() <= voices[i].onset }
+}
+
+// Returns the output's frame after its last.
+fn Voice.finish(self) -> Int { @onset + @end - @start }
 
 // Returns `length` frames. The cues are in order, and each has a frame of its own.
 pub fn play(recording: Recording, cues: [Cue], length: Length, fade: Int) -> List<F32> {
+  proved require length * recording.channels <= max_samples
+  proved require fade >= 0 and patterns.are_playable(cues, length, recording.frames)
+
+  claim result.size == length * recording.channels
+
   joins = List.filled_by(cues.size, index => join_after(cues, index, length, recording.frames))
   voices = List.filled_by(cues.size, index => {
     previous = if index > 0 { index - 1 } else { cues.size - 1 }
@@ -23,6 +38,8 @@ pub fn play(recording: Recording, cues: [Cue], length: Length, fade: Int) -> Lis
 
 // The first cue follows the last, a loop later.
 fn join_after(cues: [Cue], index: Size, length: Length, recorded: Size) -> Join {
+  proved require index < cues.size and patterns.are_playable(cues, length, recorded)
+
   first = cues[index]
   (second, lap) = if index + 1 < cues.size { (cues[index + 1], 0) } else { (cues[0], length) }
   join(first, second, second.frame + lap - first.frame, recorded)
@@ -30,6 +47,8 @@ fn join_after(cues: [Cue], index: Size, length: Length, recorded: Size) -> Join 
 
 // `distance` is between the two attacks, and `recorded` is the recording's length.
 fn join(first: Cue, second: Cue, distance: Size, recorded: Size) -> Join {
+  proved require distance >= 1
+
   (whole_tail, whole_run_up) = (first.end - first.attack, second.attack - second.start)
   tail = min(whole_tail, max(distance - whole_run_up, distance.ceil_div(2)))
   run_up = min(whole_run_up, distance - tail)
@@ -41,6 +60,9 @@ fn join(first: Cue, second: Cue, distance: Size, recorded: Size) -> Join {
 
 // Neither fade touches the attack's own frame.
 fn voice_of(cue: Cue, before: Join, after: Join, fade: Int) -> Voice {
+  proved require fade >= 0 and cue.frame <= max_samples and before.run_up <= max_samples
+  proved require before.run_up <= cue.attack and 1 <= after.tail <= cue.end - cue.attack
+
   Voice {
     onset: cue.frame - before.run_up,
     start: cue.attack - before.run_up,
@@ -53,6 +75,8 @@ fn voice_of(cue: Cue, before: Join, after: Join, fade: Int) -> Voice {
 
 // Adds the voices that can reach into the loop from the laps before and after it.
 fn wrapped(voices: [Voice], length: Length) -> List<Voice> {
+  proved require every voice in voices { -length <= voice.onset < length }
+
   if voices.is_empty() { return [] }
 
   (first, last) = (voices[0], voices[voices.size - 1])
@@ -63,16 +87,37 @@ fn wrapped(voices: [Voice], length: Length) -> List<Voice> {
 
 // The output is written in order, since clearing it first would take half as long again.
 fn write(voices: [Voice], recording: Recording, length: Length) -> List<F32> {
+  proved require length * recording.channels <= max_samples
+  proved require take_turns(voices, recording.frames)
+
+  claim result.size == length * recording.channels
+
   var output = List<F32>()
   output.reserve_exact(length * recording.channels)
-  for voice in voices { append(voice, recording, length, edit output) }
+  for index, voice in voices {
+    invariant output.size
+      <= if index == 0 {
+        0
+      } else {
+        voices[index - 1].finish().clamp(0, length) * recording.channels
+      }
+
+    append(voice, recording, length, edit output)
+  }
+
   output.grow_to(length * recording.channels, 0.0)
   output
 }
 
 // Adds the part of a voice that's within the loop, after any silence that comes before it.
 simd fn append(voice: Voice, recording: Recording, length: Length, edit output: List<F32>) {
-  (from, to) = (max(voice.onset, 0), min(voice.onset + voice.end - voice.start, length))
+  proved require voice.end <= recording.frames
+  proved require length * recording.channels <= max_samples
+  proved require output.size <= voice.onset.clamp(0, length) * recording.channels
+
+  claim output.size <= voice.finish().clamp(0, length) * recording.channels
+
+  (from, to) = (max(voice.onset, 0), min(voice.finish(), length))
   if from >= to { return }
 
   (start, end) = (voice.start + from - voice.onset, voice.start + to - voice.onset)
@@ -83,6 +128,8 @@ simd fn append(voice: Voice, recording: Recording, length: Length, edit output: 
 
 // `sound` has the voice's frames from the recording's `start` up to `end`.
 fn fade_ends(voice: Voice, start: Size, end: Size, channels: ChannelCount, edit sound: [F32]) {
+  proved require voice.start <= start <= end <= voice.end and sound.size == (end - start) * channels
+
   for frame in start..min(voice.start + voice.fade_in, end) {
     level = level_at(frame - voice.start, voice.fade_in)
     scale_frame(frame - start, level, channels, edit sound)
@@ -94,8 +141,14 @@ fn fade_ends(voice: Voice, start: Size, end: Size, channels: ChannelCount, edit 
   }
 }
 
-fn level_at(step: Size, steps: Size) -> Gain { F32(step) / F32(steps) }
+fn level_at(step: Size, steps: Size) -> Gain {
+  proved require step < steps
+
+  F32(step) / F32(steps)
+}
 
 fn scale_frame(frame: Size, level: Gain, channels: ChannelCount, edit sound: [F32]) {
+  proved require (frame + 1) * channels <= sound.size
+
   for edit sample in sound[frame * channels..(frame + 1) * channels] { sample *= level }
 }
