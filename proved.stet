@@ -2,7 +2,7 @@
 // its proofs, and users can't import it.
 
 import ./plain/hit_model
-import ./slicer { Analysis, Options, Recording, Sensitivity }
+import ./slicer { Analysis, Fade, Options, Pattern, Recording, Sensitivity, Tempo }
 
 // Playing the slices in order gives back every sample.
 pub fn play_slices(recording: Recording, options: Options, sensitivity: Sensitivity) -> List<F32> {
@@ -117,3 +117,36 @@ pub fn every_hit_gets_a_cut(recording: Recording, options: Options) -> List<slic
 pub proof fn a_loop_starts_on_beat_0(grid: slicer.Grid) {
   claim grid.loop_beats is none or grid.frame_of(0) == 0
 }
+
+// The output is as long as its beats, to the nearest frame. Each note's attack is on the frame
+// that's nearest to its time, in every channel, with nothing but its gain applied.
+pub fn every_note_is_heard(
+  recording: Recording,
+  pattern: Pattern,
+  tempo: Tempo,
+  fade: Fade,
+) -> List<F32> {
+  spec channels = recording.channels
+  spec length = nearest(F64(pattern.beats) * F64(60 * recording.sample_rate) / tempo)
+
+  claim if succeeds {
+    1 <= length and result.size == length * channels <= 500_000_000
+  }
+
+  claim if succeeds {
+    every note in pattern.notes {
+      frame = nearest(note.time * F64(length) / F64(pattern.beats)) % length
+      attack = note.slice.cut?.attack else note.slice.start
+      every channel in 0..channels {
+        identical(
+          result[frame * channels + channel],
+          recording.samples[attack * channels + channel] * note.gain,
+        )
+      }
+    }
+  }
+
+  slicer.render(recording, pattern, tempo, fade)
+}
+
+spec fn nearest(frames: F64) -> Int { frames.round().to_int(low: 0) else 0 }

@@ -59,6 +59,19 @@ pub spec fn are_playable(cues: [Cue], length: Int, recorded: Int) -> Bool {
   }
 }
 
+// The frame that's nearest to a time, when the beats divide `length` frames evenly.
+pub spec fn landing(time: F64, beats: F64, length: Length) -> Int {
+  ((time * F64(length) / beats).round().to_int(low: 0) else 0) % length
+}
+
+pub spec fn is_cue_of(cue: Cue, note: Note, beats: F64, length: Length) -> Bool {
+  cue.frame == landing(note.time, beats, length)
+    and cue.start == note.slice.start
+    and cue.attack == note.slice.attack()
+    and cue.end == note.slice.end
+    and identical(cue.gain, note.gain)
+}
+
 // Returns a note for each slice of a recording of `frames` frames, at the time that it was played.
 pub fn as_recorded(slices: [Segment], frames: Size, beats: Int) -> Pattern {
   Pattern { beats, notes: slices.map(slice => note_for(slice, frames, beats)) }
@@ -82,6 +95,11 @@ pub fn length_of(pattern: Pattern, recording: Recording, tempo: Tempo) -> Length
 // Returns a cue for each note, in the order that they're played.
 pub fn cues_of(pattern: Pattern, recording: Recording, length: Length) -> List<Cue> fails Refusal {
   claim if succeeds { are_playable(result, length, recording.frames) }
+  claim if succeeds {
+    every note in pattern.notes {
+      any cue in result { is_cue_of(cue, note, F64(pattern.beats), length) }
+    }
+  }
 
   Pattern { beats, notes } = pattern
   check(:bad_time, notes.map(note => 0.0 <= note.time < F64(beats)))
@@ -111,7 +129,7 @@ fn check(reason: Reason, is_good: [Bool]) fails Refusal {
 fn frame_of(time: F64, beats: Int, length: Length) -> Size {
   proved require beats >= 1 and 0.0 <= time < F64(beats)
 
-  claim result < length
+  claim result < length and result == landing(time, F64(beats), length)
 
   exact = time * F64(length) / F64(beats)
   prove 0.0 <= exact <= 1.0e9

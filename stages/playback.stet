@@ -1,5 +1,7 @@
 // Plays cues as a loop, one slice at a time. All times here are in frames.
 
+part proofs/playback
+
 import ./patterns { Cue, Gain, Length, max_samples }
 import ./recording { ChannelCount, Recording }
 
@@ -20,12 +22,52 @@ spec fn take_turns(voices: [Voice], recorded: Int) -> Bool {
 // Returns the output's frame after its last.
 fn Voice.finish(self) -> Int { @onset + @end - @start }
 
+// The output's frames from `from` up to `to` are the recording's, `delay` frames later, at a gain.
+pub spec fn plays(
+  output: [F32],
+  from: Int,
+  to: Int,
+  recording: Recording,
+  delay: Int,
+  gain: F32,
+) -> Bool {
+  channels = recording.channels
+  has_copy(output, from * channels, to * channels, recording.samples, delay * channels, gain)
+}
+
+// The same, in samples.
+pub spec fn has_copy(
+  output: [F32],
+  from: Int,
+  to: Int,
+  sound: [F32],
+  delay: Int,
+  gain: F32,
+) -> Bool {
+  every i in from..to {
+    0 <= i < output.size
+      and 0 <= i - delay < sound.size
+      and identical(output[i], sound[i - delay] * gain)
+  }
+}
+
+pub spec fn has_attack(output: [F32], cue: Cue, recording: Recording) -> Bool {
+  plays(output, cue.frame, cue.frame + 1, recording, cue.frame - cue.attack, cue.gain)
+}
+
+// The output has all of the voice that's between its fades and within the loop.
+spec fn has_voice(output: [F32], voice: Voice, recording: Recording, length: Int) -> Bool {
+  (from, to) = (max(voice.onset + voice.fade_in, 0), min(voice.finish() - voice.fade_out, length))
+  plays(output, from, to, recording, voice.onset - voice.start, voice.gain)
+}
+
 // Returns `length` frames. The cues are in order, and each has a frame of its own.
 pub fn play(recording: Recording, cues: [Cue], length: Length, fade: Int) -> List<F32> {
   proved require length * recording.channels <= max_samples
   proved require fade >= 0 and patterns.are_playable(cues, length, recording.frames)
 
   claim result.size == length * recording.channels
+  claim every cue in cues { has_attack(result, cue, recording) }
 
   joins = List.filled_by(cues.size, index => join_after(cues, index, length, recording.frames))
   voices = List.filled_by(cues.size, index => {
@@ -33,7 +75,14 @@ pub fn play(recording: Recording, cues: [Cue], length: Length, fade: Int) -> Lis
     voice_of(cues[index], joins[previous], joins[index], fade)
   })
 
-  write(wrapped(voices, length), recording, length)
+  laps = wrapped(voices, length)
+  output = write(laps, recording, length)
+  prove every i in 0..cues.size { has_attack(output, cues[i], recording) } by {
+    prove identical(laps[i + 1], voices[i])
+    attack_is_heard(cues[i], voices[i], recording, length, output)
+  }
+
+  output
 }
 
 // The first cue follows the last, a loop later.
@@ -91,6 +140,7 @@ fn write(voices: [Voice], recording: Recording, length: Length) -> List<F32> {
   proved require take_turns(voices, recording.frames)
 
   claim result.size == length * recording.channels
+  claim every voice in voices { has_voice(result, voice, recording, length) }
 
   var output = List<F32>()
   output.reserve_exact(length * recording.channels)
@@ -101,6 +151,8 @@ fn write(voices: [Voice], recording: Recording, length: Length) -> List<F32> {
       } else {
         voices[index - 1].finish().clamp(0, length) * recording.channels
       }
+
+    invariant every i in 0..index { has_voice(output, voices[i], recording, length) }
 
     append(voice, recording, length, edit output)
   }
@@ -116,6 +168,9 @@ simd fn append(voice: Voice, recording: Recording, length: Length, edit output: 
   proved require output.size <= voice.onset.clamp(0, length) * recording.channels
 
   claim output.size <= voice.finish().clamp(0, length) * recording.channels
+  claim output.size >= old output.size
+    and every i in 0..old output.size { identical(output[i], (old output)[i]) }
+  claim has_voice(output, voice, recording, length)
 
   (from, to) = (max(voice.onset, 0), min(voice.finish(), length))
   if from >= to { return }
@@ -129,6 +184,13 @@ simd fn append(voice: Voice, recording: Recording, length: Length, edit output: 
 // `sound` has the voice's frames from the recording's `start` up to `end`.
 fn fade_ends(voice: Voice, start: Size, end: Size, channels: ChannelCount, edit sound: [F32]) {
   proved require voice.start <= start <= end <= voice.end and sound.size == (end - start) * channels
+
+  spec steady_from = (voice.start + voice.fade_in - start) * channels
+  spec steady_to = (voice.end - voice.fade_out - start) * channels
+
+  claim every i in 0..sound.size {
+    if steady_from <= i < steady_to { identical(sound[i], (old sound)[i]) }
+  }
 
   for frame in start..min(voice.start + voice.fade_in, end) {
     level = level_at(frame - voice.start, voice.fade_in)
@@ -149,6 +211,11 @@ fn level_at(step: Size, steps: Size) -> Gain {
 
 fn scale_frame(frame: Size, level: Gain, channels: ChannelCount, edit sound: [F32]) {
   proved require (frame + 1) * channels <= sound.size
+
+  claim every i in 0..sound.size {
+    is_inside = frame * channels <= i < (frame + 1) * channels
+    identical(sound[i], if is_inside { (old sound)[i] * level } else { (old sound)[i] })
+  }
 
   for edit sample in sound[frame * channels..(frame + 1) * channels] { sample *= level }
 }
