@@ -149,4 +149,21 @@ pub fn every_note_is_heard(
   slicer.render(recording, pattern, tempo, fade)
 }
 
+pub fn nothing_gets_louder(
+  recording: Recording,
+  pattern: Pattern,
+  tempo: Tempo,
+  fade: Fade,
+) -> List<F32> {
+  claim if succeeds {
+    every peak: F32 {
+      if peak >= 0.0 and recording.samples.all(sample => sample.abs() <= peak) {
+        result.all(sample => sample.abs() <= peak)
+      }
+    }
+  }
+
+  slicer.render(recording, pattern, tempo, fade)
+}
+
 spec fn nearest(frames: F64) -> Int { frames.round().to_int(low: 0) else 0 }

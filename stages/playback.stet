@@ -61,6 +61,10 @@ spec fn has_voice(output: [F32], voice: Voice, recording: Recording, length: Int
   plays(output, from, to, recording, voice.onset - voice.start, voice.gain)
 }
 
+pub spec fn are_within(samples: [F32], peak: F32) -> Bool {
+  peak >= 0.0 and every sample in samples { sample.abs() <= peak and sample.abs() <= 1.0e9 }
+}
+
 // Returns `length` frames. The cues are in order, and each has a frame of its own.
 pub fn play(recording: Recording, cues: [Cue], length: Length, fade: Int) -> List<F32> {
   proved require length * recording.channels <= max_samples
@@ -68,6 +72,9 @@ pub fn play(recording: Recording, cues: [Cue], length: Length, fade: Int) -> Lis
 
   claim result.size == length * recording.channels
   claim every cue in cues { has_attack(result, cue, recording) }
+  claim every peak: F32 {
+    if are_within(recording.samples, peak) { are_within(result, peak) }
+  }
 
   joins = List.filled_by(cues.size, index => join_after(cues, index, length, recording.frames))
   voices = List.filled_by(cues.size, index => {
@@ -141,6 +148,9 @@ fn write(voices: [Voice], recording: Recording, length: Length) -> List<F32> {
 
   claim result.size == length * recording.channels
   claim every voice in voices { has_voice(result, voice, recording, length) }
+  claim every peak: F32 {
+    if are_within(recording.samples, peak) { are_within(result, peak) }
+  }
 
   var output = List<F32>()
   output.reserve_exact(length * recording.channels)
@@ -153,6 +163,9 @@ fn write(voices: [Voice], recording: Recording, length: Length) -> List<F32> {
       }
 
     invariant every i in 0..index { has_voice(output, voices[i], recording, length) }
+    invariant every peak: F32 {
+      if are_within(recording.samples, peak) { are_within(output, peak) }
+    }
 
     append(voice, recording, length, edit output)
   }
@@ -171,12 +184,18 @@ simd fn append(voice: Voice, recording: Recording, length: Length, edit output: 
   claim output.size >= old output.size
     and every i in 0..old output.size { identical(output[i], (old output)[i]) }
   claim has_voice(output, voice, recording, length)
+  claim every peak: F32 {
+    if are_within(recording.samples, peak) and are_within(old output, peak) {
+      are_within(output, peak)
+    }
+  }
 
   (from, to) = (max(voice.onset, 0), min(voice.finish(), length))
   if from >= to { return }
 
   (start, end) = (voice.start + from - voice.onset, voice.start + to - voice.onset)
   output.grow_to(from * recording.channels, 0.0)
+  proof never_amplifies(voice.gain)
   for sample in recording.between(start, end) { output.push(sample * voice.gain) }
   fade_ends(voice, start, end, recording.channels, edit output[from * recording.channels..])
 }
@@ -190,6 +209,10 @@ fn fade_ends(voice: Voice, start: Size, end: Size, channels: ChannelCount, edit 
 
   claim every i in 0..sound.size {
     if steady_from <= i < steady_to { identical(sound[i], (old sound)[i]) }
+  }
+
+  claim every peak: F32 {
+    if are_within(old sound, peak) { are_within(sound, peak) }
   }
 
   for frame in start..min(voice.start + voice.fade_in, end) {
@@ -217,5 +240,10 @@ fn scale_frame(frame: Size, level: Gain, channels: ChannelCount, edit sound: [F3
     identical(sound[i], if is_inside { (old sound)[i] * level } else { (old sound)[i] })
   }
 
+  claim every peak: F32 {
+    if are_within(old sound, peak) { are_within(sound, peak) }
+  }
+
+  proof never_amplifies(level)
   for edit sample in sound[frame * channels..(frame + 1) * channels] { sample *= level }
 }

@@ -15,3 +15,18 @@ proof fn attack_is_heard(
 
   claim has_attack(output, cue, recording)
 }
+
+// Not even rounding makes a sample louder.
+proof fn never_amplifies(gain: Gain) {
+  claim every sample: F32 {
+    if sample.abs() <= 1.0e9 { (sample * gain).abs() <= sample.abs() }
+  } by {
+    if sample >= 0.0 {
+      prove sample * gain <= sample * 1.0
+      prove 0.0 <= sample * gain <= sample
+    } else {
+      prove sample * gain >= sample * 1.0
+      prove sample <= sample * gain <= 0.0
+    }
+  }
+}
