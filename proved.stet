@@ -2,7 +2,8 @@
 // its proofs, and users can't import it.
 
 import ./plain/hit_model
-import ./slicer { Analysis, Fade, Options, Pattern, Recording, Sensitivity, Tempo }
+import ./slicer { Analysis, Fade, Options, Pattern, Recording, Refusal, Sensitivity, Tempo }
+import ./stages/patterns
 
 // Playing the slices in order gives back every sample.
 pub fn play_slices(recording: Recording, options: Options, sensitivity: Sensitivity) -> List<F32> {
@@ -161,6 +162,31 @@ pub fn nothing_gets_louder(
         result.all(sample => sample.abs() <= peak)
       }
     }
+  }
+
+  slicer.render(recording, pattern, tempo, fade)
+}
+
+// A pattern is refused exactly if it's bad, for a reason that's true of it.
+pub fn only_bad_patterns_are_refused(
+  recording: Recording,
+  pattern: Pattern,
+  tempo: Tempo,
+  fade: Fade,
+) -> List<F32> {
+  spec frames = (F64(pattern.beats) * F64(60 * recording.sample_rate) / tempo).round()
+  spec allowed = frames.to_int(0, 500_000_000 / recording.channels)
+
+  claim if pattern.beats < 1 {
+    fails Refusal { reason: :bad_length, .. }
+  } else if allowed is some(length) {
+    if fails Refusal(refusal) {
+      patterns.is_fair(refusal, pattern, recording.frames, length)
+    } else {
+      patterns.is_faultless(pattern, recording.frames, length)
+    }
+  } else {
+    fails Refusal { reason: :too_long, .. }
   }
 
   slicer.render(recording, pattern, tempo, fade)

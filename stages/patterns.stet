@@ -72,6 +72,41 @@ pub spec fn is_cue_of(cue: Cue, note: Note, beats: F64, length: Length) -> Bool 
     and identical(cue.gain, note.gain)
 }
 
+pub spec fn is_at_fault(
+  pattern: Pattern,
+  index: Int,
+  reason: Reason,
+  recorded: Int,
+  length: Length,
+) -> Bool {
+  Note { slice, time, gain } = pattern.notes.get(index) else return false
+  beats = F64(pattern.beats)
+  match reason {
+    :bad_length | :too_long => false
+    :bad_time => not (0.0 <= time < beats)
+    :bad_gain => not (0.0 <= gain <= 1.0)
+    :bad_slice => slice.end <= slice.start or slice.end > recorded
+    :bad_attack => slice.attack() < slice.start or slice.attack() >= slice.end
+    :same_frame => any other in 0..pattern.notes.size {
+      other != index
+        and landing(pattern.notes[other].time, beats, length) == landing(time, beats, length)
+    }
+  }
+}
+
+pub spec fn is_faultless(pattern: Pattern, recorded: Int, length: Length) -> Bool {
+  every reason: Reason {
+    every i in 0..pattern.notes.size { not is_at_fault(pattern, i, reason, recorded, length) }
+  }
+}
+
+// The refusal names at least one note, and exactly those that are at fault for its reason.
+pub spec fn is_fair(refusal: Refusal, pattern: Pattern, recorded: Int, length: Length) -> Bool {
+  refusal.notes.size > 0 and every i: Size {
+    refusal.notes.has(i) == is_at_fault(pattern, i, refusal.reason, recorded, length)
+  }
+}
+
 // Returns a note for each slice of a recording of `frames` frames, at the time that it was played.
 pub fn as_recorded(slices: [Segment], frames: Size, beats: Int) -> Pattern {
   Pattern { beats, notes: slices.map(slice => note_for(slice, frames, beats)) }
@@ -94,6 +129,8 @@ pub fn length_of(pattern: Pattern, recording: Recording, tempo: Tempo) -> Length
 
 // Returns a cue for each note, in the order that they're played.
 pub fn cues_of(pattern: Pattern, recording: Recording, length: Length) -> List<Cue> fails Refusal {
+  claim if succeeds { is_faultless(pattern, recording.frames, length) }
+  claim if fails Refusal(refusal) { is_fair(refusal, pattern, recording.frames, length) }
   claim if succeeds { are_playable(result, length, recording.frames) }
   claim if succeeds {
     every note in pattern.notes {
@@ -108,16 +145,19 @@ pub fn cues_of(pattern: Pattern, recording: Recording, length: Length) -> List<C
   check(:bad_attack, notes.map(note => note.slice.holds_its_attack()))
 
   frames = notes.map(note => frame_of(note.time, beats, length))
-  var cues = List.filled_by(notes.size, i => cue_for(notes[i], frames[i]))
-  cues.sort_by(cue => cue.frame)
-  crowded = shared_frames(cues)
-  check(:same_frame, frames.map(frame => not crowded.has(frame)))
-  cues
+  order = List.filled_by(notes.size, i => i).sorted_by(i => frames[i])
+  check(:same_frame, are_alone(frames, order))
+  order.map(i => cue_for(notes[i], frames[i]))
 }
 
 // Takes a verdict for each note, and refuses those that aren't good, if there are any.
 fn check(reason: Reason, is_good: [Bool]) fails Refusal {
   claim succeeds == every i in 0..is_good.size { is_good[i] }
+  claim if fails Refusal(refusal) {
+    refusal.reason == reason and refusal.notes.size > 0 and every i: Size {
+      refusal.notes.has(i) == (i < is_good.size and not is_good[i])
+    }
+  }
 
   if not is_good.has(false) { return }
 
@@ -145,21 +185,31 @@ fn cue_for(note: Note, frame: Size) -> Cue {
   Cue { frame, start: slice.start, attack: slice.attack(), end: slice.end, gain }
 }
 
-fn shared_frames(cues: [Cue]) -> Set<Size> {
-  proved require every j in 0..cues.size {
-    every i in 0..j { cues[i].frame <= cues[j].frame }
-  }
-
-  claim every j in 0..cues.size {
+// Returns whether each frame differs from all the others. `order` has their indexes, by frame.
+fn are_alone(frames: [Size], order: [Int]) -> List<Bool> {
+  proved require order.size == frames.size and every i in order { 0 <= i < frames.size }
+  proved require every i in 0..frames.size { order.has(i) }
+  proved require every j in 0..order.size {
     every i in 0..j {
-      if cues[i].frame == cues[j].frame { result.has(cues[j].frame) }
+      order[i] != order[j] and frames[order[i]] <= frames[order[j]]
     }
   }
 
-  var frames = Set<Size>()
-  for i in 1..cues.size {
-    if cues[i - 1].frame == cues[i].frame { frames.add(cues[i].frame) }
+  claim result.size == frames.size
+  claim every i in 0..frames.size {
+    result[i] == every other in 0..frames.size { other == i or frames[other] != frames[i] }
   }
 
-  frames
+  var is_alone = List.filled(frames.size, true)
+  for rank, index in order {
+    invariant every k in 0..rank {
+      is_alone[order[k]]
+        == every other in 0..order.size { other == k or frames[order[other]] != frames[order[k]] }
+    }
+
+    is_alone[index] = (rank == 0 or frames[order[rank - 1]] < frames[index])
+      and (rank + 1 == order.size or frames[index] < frames[order[rank + 1]])
+  }
+
+  is_alone
 }
