@@ -150,6 +150,31 @@ pub fn every_note_is_heard(
   slicer.render(recording, pattern, tempo, fade)
 }
 
+// A loop's own pattern gives back every sample, at any tempo that keeps its length.
+pub fn play_own_pattern(
+  recording: Recording,
+  options: Options,
+  sensitivity: Sensitivity,
+  beats: Int,
+  tempo: Tempo,
+  fade: Fade,
+) -> List<F32> {
+  spec length = nearest(F64(beats) * F64(60 * recording.sample_rate) / tempo)
+
+  claim if beats >= 1
+      and length == recording.frames
+      and 1 <= recording.samples.size <= 500_000_000 {
+    succeeds and identical(result, recording.samples)
+  }
+
+  pattern = slicer.analyze(recording, options).pattern(sensitivity, beats)
+  prove if beats >= 1 and 1 <= recording.frames <= 500_000_000 {
+    patterns.is_unedited(pattern, recording.frames)
+  }
+
+  slicer.render(recording, pattern, tempo, fade)
+}
+
 pub fn nothing_gets_louder(
   recording: Recording,
   pattern: Pattern,

@@ -1,6 +1,8 @@
 // Patterns of slices, as users edit them. One is checked here once, and turned from beats into
 // frames, so that playing it can't fail.
 
+part proofs/patterns
+
 import ./pulse { Tempo }
 import ./ranking { Cut }
 import ./recording { Recording }
@@ -107,6 +109,32 @@ pub spec fn is_fair(refusal: Refusal, pattern: Pattern, recorded: Int, length: L
   }
 }
 
+// The notes' slices cover the recording in order, and each lands where it was, at full gain.
+pub spec fn is_unedited(pattern: Pattern, length: Length) -> Bool {
+  (notes, beats) = (pattern.notes, F64(pattern.beats))
+  notes.size > 0
+    and notes[0].slice.start == 0
+    and notes[notes.size - 1].slice.end == length
+    and (every i in 1..notes.size { notes[i].slice.start == notes[i - 1].slice.end })
+    and every note in notes { is_in_place(note, beats, length) }
+}
+
+pub spec fn is_in_place(note: Note, beats: F64, length: Length) -> Bool {
+  note.slice.start <= note.slice.attack() < note.slice.end <= length
+    and identical(note.gain, F32(1))
+    and 0.0 <= note.time < beats
+    and landing(note.time, beats, length) == note.slice.attack()
+}
+
+// The same, of cues.
+pub spec fn are_unedited(cues: [Cue], length: Int) -> Bool {
+  cues.size > 0
+    and cues[0].start == 0
+    and cues[cues.size - 1].end == length
+    and (every i in 1..cues.size { cues[i].start == cues[i - 1].end })
+    and every cue in cues { cue.frame == cue.attack and identical(cue.gain, F32(1)) }
+}
+
 // Returns a note for each slice of a recording of `frames` frames, at the time that it was played.
 pub fn as_recorded(slices: [Segment], frames: Size, beats: Int) -> Pattern {
   Pattern { beats, notes: slices.map(slice => note_for(slice, frames, beats)) }
@@ -115,7 +143,13 @@ pub fn as_recorded(slices: [Segment], frames: Size, beats: Int) -> Pattern {
 // With a very short minimum gap, a cut can back up past another's attack. The sliver between the
 // two has no hit in it, so it's played as a lead-in is.
 fn note_for(found: Segment, frames: Size, beats: Int) -> Note {
+  claim result.slice.start == found.start and result.slice.end == found.end
+  claim if beats >= 1 and found.start < found.end <= frames <= max_samples {
+    is_in_place(result, F64(beats), frames)
+  }
+
   slice = if found.holds_its_attack() { found } else { Segment { ..found, cut: none } }
+  proof time_leads_back(slice.attack(), frames, beats)
   Note { slice, time: F64(slice.attack()) * F64(beats) / F64(frames) }
 }
 
@@ -131,6 +165,10 @@ pub fn length_of(pattern: Pattern, recording: Recording, tempo: Tempo) -> Length
 pub fn cues_of(pattern: Pattern, recording: Recording, length: Length) -> List<Cue> fails Refusal {
   claim if succeeds { is_faultless(pattern, recording.frames, length) }
   claim if fails Refusal(refusal) { is_fair(refusal, pattern, recording.frames, length) }
+  claim if length == recording.frames and is_unedited(pattern, length) {
+    succeeds and are_unedited(result, length)
+  }
+
   claim if succeeds { are_playable(result, length, recording.frames) }
   claim if succeeds {
     every note in pattern.notes {
@@ -138,6 +176,7 @@ pub fn cues_of(pattern: Pattern, recording: Recording, length: Length) -> List<C
     }
   }
 
+  proof unedited_is_in_order(pattern, length)
   Pattern { beats, notes } = pattern
   check(:bad_time, notes.map(note => 0.0 <= note.time < F64(beats)))
   check(:bad_gain, notes.map(note => 0.0 <= note.gain <= 1.0))
@@ -147,6 +186,16 @@ pub fn cues_of(pattern: Pattern, recording: Recording, length: Length) -> List<C
   frames = notes.map(note => frame_of(note.time, beats, length))
   order = List.filled_by(notes.size, i => i).sorted_by(i => frames[i])
   check(:same_frame, are_alone(frames, order))
+  prove if is_unedited(pattern, length) {
+    every i in 0..order.size { order[i] == i }
+  } by {
+    prove every j in 0..order.size {
+      every i in 0..j { frames[i] < frames[j] }
+    }
+
+    rising_indexes(order)
+  }
+
   order.map(i => cue_for(notes[i], frames[i]))
 }
 

@@ -76,6 +76,10 @@ pub fn play(recording: Recording, cues: [Cue], length: Length, fade: Int) -> Lis
     if are_within(recording.samples, peak) { are_within(result, peak) }
   }
 
+  claim if length == recording.frames and patterns.are_unedited(cues, length) {
+    identical(result, recording.samples)
+  }
+
   joins = List.filled_by(cues.size, index => join_after(cues, index, length, recording.frames))
   voices = List.filled_by(cues.size, index => {
     previous = if index > 0 { index - 1 } else { cues.size - 1 }
@@ -87,6 +91,20 @@ pub fn play(recording: Recording, cues: [Cue], length: Length, fade: Int) -> Lis
   prove every i in 0..cues.size { has_attack(output, cues[i], recording) } by {
     prove identical(laps[i + 1], voices[i])
     attack_is_heard(cues[i], voices[i], recording, length, output)
+  }
+
+  prove if length == recording.frames and patterns.are_unedited(cues, length) {
+    identical(output, recording.samples)
+  } by {
+    prove every i in 0..cues.size {
+      joins[i].is_seamless and joins[i].tail == cues[i].end - cues[i].attack
+    }
+
+    prove every i in 0..cues.size {
+      voices[i].start == cues[i].start and voices[i].end == cues[i].end and is_untouched(voices[i])
+    }
+
+    copies_up_to(voices.size - 1, voices, recording, output)
   }
 
   output

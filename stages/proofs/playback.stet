@@ -30,3 +30,39 @@ proof fn never_amplifies(gain: Gain) {
     }
   }
 }
+
+spec fn is_untouched(voice: Voice) -> Bool {
+  voice.onset == voice.start
+    and voice.fade_in == 0
+    and voice.fade_out == 0
+    and identical(voice.gain, F32(1))
+}
+
+// Untouched voices that follow each other from frame 0 give back the recording.
+proof fn copies_up_to(last: Size, voices: [Voice], recording: Recording, output: [F32]) {
+  require last < voices.size, voices[0].start == 0, output.size == recording.samples.size
+  require every i in 1..voices.size { voices[i].start == voices[i - 1].end }
+  require every voice in voices {
+    is_untouched(voice)
+      and voice.end <= recording.frames
+      and has_voice(output, voice, recording, recording.frames)
+  }
+
+  claim every i in 0..output.size {
+    if i < voices[last].end * recording.channels { identical(output[i], recording.samples[i]) }
+  }
+
+  if last > 0 { copies_up_to(last - 1, voices, recording, output) }
+  prove plays(output, voices[last].start, voices[last].end, recording, 0, 1.0)
+  prove every sample in recording.samples { identical(sample * 1.0, sample) } by {
+    prove -1.0e9 <= sample <= 1.0e9
+  }
+
+  prove every i in 0..output.size {
+    if voices[last].start * recording.channels <= i < voices[last].end * recording.channels {
+      identical(output[i], recording.samples[i])
+    }
+  }
+
+  prove voices[last].start == if last > 0 { voices[last - 1].end } else { 0 }
+}
