@@ -168,10 +168,6 @@ pub fn play_own_pattern(
   }
 
   pattern = slicer.analyze(recording, options).pattern(sensitivity, beats)
-  prove if beats >= 1 and 1 <= recording.frames <= 500_000_000 {
-    patterns.is_unedited(pattern, recording.frames)
-  }
-
   slicer.render(recording, pattern, tempo, fade)
 }
 

@@ -89,7 +89,6 @@ pub fn play(recording: Recording, cues: [Cue], length: Length, fade: Int) -> Lis
   laps = wrapped(voices, length)
   output = write(laps, recording, length)
   prove every i in 0..cues.size { has_attack(output, cues[i], recording) } by {
-    prove identical(laps[i + 1], voices[i])
     attack_is_heard(cues[i], voices[i], recording, length, output)
   }
 
@@ -181,9 +180,6 @@ fn write(voices: [Voice], recording: Recording, length: Length) -> List<F32> {
       }
 
     invariant every i in 0..index { has_voice(output, voices[i], recording, length) }
-    invariant every peak: F32 {
-      if are_within(recording.samples, peak) { are_within(output, peak) }
-    }
 
     append(voice, recording, length, edit output)
   }

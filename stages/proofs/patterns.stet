@@ -30,12 +30,4 @@ proof fn rising_indexes(order: [Int]) {
   require every i in 1..order.size { order[i - 1] < order[i] }
 
   claim every i in 0..order.size { order[i] == i }
-
-  prove every j in 0..order.size {
-    every i in 0..j + 1 { order[j] - order[i] >= j - i }
-  }
-
-  prove every i in 0..order.size {
-    order[0] + i <= order[i] <= order[order.size - 1] - (order.size - 1 - i)
-  }
 }

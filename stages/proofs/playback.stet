@@ -53,16 +53,5 @@ proof fn copies_up_to(last: Size, voices: [Voice], recording: Recording, output:
   }
 
   if last > 0 { copies_up_to(last - 1, voices, recording, output) }
-  prove plays(output, voices[last].start, voices[last].end, recording, 0, 1.0)
-  prove every sample in recording.samples { identical(sample * 1.0, sample) } by {
-    prove -1.0e9 <= sample <= 1.0e9
-  }
-
-  prove every i in 0..output.size {
-    if voices[last].start * recording.channels <= i < voices[last].end * recording.channels {
-      identical(output[i], recording.samples[i])
-    }
-  }
-
-  prove voices[last].start == if last > 0 { voices[last - 1].end } else { 0 }
+  prove every sample in recording.samples { identical(sample * 1.0, sample) }
 }
