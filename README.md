@@ -1,29 +1,23 @@
 # slicer
-Finds each hit in a drum recording, cuts at a quiet point just before its attack, and suggests a beat grid. It's a package for Stet programs, and it uses no files, clock or network. It does use idle cores, and its answers are the same on any number of them.
+Finds each hit in a drum recording, cuts at a quiet point just before its attack, and suggests a beat grid. It can then play the slices in a new order or at a new tempo. It's a package for Stet programs, and it uses no files, clock or network. It does use idle cores, and its answers are the same on any number of them.
 
-Add it with `stet add PATH/TO/THIS/FOLDER audio/slicer`. This plays a loop's hits in reverse order:
+Add it with `stet add PATH/TO/THIS/FOLDER audio/slicer`. This swaps two of a loop's hits, and changes its tempo to 100 bpm:
 
 ```stet
 import audio/slicer
 
-// The samples are interleaved stereo, from -1 to 1.
-fn reverse_hits(samples: [F32]) -> List<F32> {
+// The samples are interleaved stereo, from -1 to 1, and they last `beats` beats.
+fn swap_hits(samples: [F32], beats: Int) -> List<F32> {
   recording = slicer.Recording.new(samples, channels: 2, sample_rate: 44_100)
-  analysis = slicer.analyze(recording, slicer.Options { min_gap: 40ms })
+  var pattern = slicer.analyze(recording).pattern(sensitivity: 85, beats: beats)
 
-  if analysis.suggest_grid() is some(grid) {
-    for cut in analysis.cuts(85) {
-      at = grid.position_of(cut.attack)
-      Console.print("beat {at.beat}, step {at.step}: strength {cut.strength.to_fixed(2)}")
-    }
+  // Note 0 may be a lead-in, and the rest are hits. The notes keep their times, and so the swing.
+  if pattern.notes.size >= 3 {
+    pattern.notes.edit_two(1, 2, (a, b) => swap(edit a.slice, edit b.slice))
   }
 
-  var output = List<F32>()
-  for slice in reverse analysis.slices(85) {
-    output.extend(recording.between(slice.start, slice.end))
-  }
-
-  output
+  // A bad edit fails with a slicer.Refusal.
+  slicer.render(recording, pattern, tempo: 100.0)
 }
 ```
 
@@ -36,8 +30,30 @@ fn reverse_hits(samples: [F32]) -> List<F32> {
 | `recording.between(start, end)` | A slice's samples, without a copy. |
 | `analysis.suggest_grid(range)` | The `tempo`, `steps_per_beat` (4 or 3), a `confidence`, and `loop_beats` if the recording is a whole number of beats. Beat 0 is then at frame 0, and otherwise it's the first hit's beat. There's no grid with fewer than three hits. The range is 70 to 180 bpm unless you pass one, such as `TempoRange { slowest: 80.0, fastest: 100.0 }`. |
 | `grid.position_of(frame)`, `grid.frame_of(beat, step)` | The nearest beat and step, with how many frames late the frame is, and the other way round. |
+| `analysis.pattern(sensitivity, beats)` | The loop's own pattern, with a note for each slice at its attack's exact time. `beats` is the recording's length, which is a grid's `loop_beats` or your own count. |
+| `render(recording, pattern, tempo, fade)` | Plays a pattern at 20 to 999 bpm, and returns samples with the recording's channels and rate. The fade is 5 ms unless you pass one, and `0s` turns it off. |
 
 Positions are in frames, so they also apply to your own 16-bit or 24-bit copy of the sound.
+
+## Patterns
+A `Pattern` has a length in whole `beats`, and `notes` in any order. A `Note` has a `slice`, a `time` in beats and a `gain` from 0 to 1, which is 1 by default. It holds the slice itself, so the slider never changes a pattern.
+- The output is as long as the beats, to the nearest frame, and they divide it evenly. It's a loop, so what falls off one end wraps round to the other.
+- `slice.attack()`, which is the start of a slice with no cut, lands on the frame nearest to its note's time. The run-up plays before that. Slices keep their pitch and speed.
+- One slice sounds at a time, until it runs out or the next starts. It's never cut short before halfway between their attacks: the next one loses its start instead.
+- What's played of a slice fades in and out, but never on the attack's own frame. So a slice whose attack is at its start, such as a lead-in, has no fade-in.
+- There's no fade where the sound carries straight on, with no gap, at the same gain and with the recording's next frame.
+
+A bad pattern fails with a `Refusal`. That has a `reason`, and the indexes of the `notes` that are at fault for it.
+
+| Reason | What's wrong |
+|-|-|
+| `:bad_length` | The pattern has less than one beat. |
+| `:too_long` | The output would have over 500 million samples, counting every channel. |
+| `:bad_time` | A time isn't at least 0 and less than the pattern's length. |
+| `:bad_gain` | A gain isn't from 0 to 1. |
+| `:bad_slice` | A slice is empty, or doesn't lie within the recording. |
+| `:bad_attack` | A slice's attack is outside it, and so couldn't be heard. |
+| `:same_frame` | Notes land on the same frame at this tempo. |
 
 ## The demo
 
@@ -55,6 +71,8 @@ Each stage is a module in stages/.
 
 **scan** takes the recording through the first three stages, a quarter of a second at a time. One core filters a block while another looks for hits in the block before.
 
+To render, **patterns** checks a pattern and turns its beats into frames. **playback** settles each join between two notes, and copies their sound in order.
+
 ## Speed and memory
 bench/ takes in a made-up sample library, of 1,000 loops and ten five-minute takes. It checks and analyzes each recording, places its cuts on a grid, and slices it at 20 sensitivities. It prints the time of each step, and a checksum of the answers.
 
@@ -69,9 +87,11 @@ bench/ takes in a made-up sample library, of 1,000 loops and ten five-minute tak
 
 Checking and analyzing 8 seconds of 48 kHz stereo takes about 1 ms, and an hour takes 0.5 s. A loop's grid takes about 0.1 ms, and moving its slider about a microsecond. Analysis needs about 60 KB to work in, and beyond that only the hits take memory.
 
+bench/render.stet times rendering beside a plain copy. 8 seconds of 48 kHz stereo take about 0.25 ms on one core. That's up to 1.2 times the copy if every join fades, or 2.4 times with fades of 50 ms. The largest output is 2 GB, and takes 1 to 4 s with a million notes. Beyond the output, only the notes take memory.
+
 ## What's proved
-These hold for every recording, options and sensitivity (proved.stet, and the claims in slicer.stet and stages/). They assume that Stet's own libraries work, and that memory doesn't run out.
-- No call panics, apart from the caller's mistakes that are checked at run time (below). Checking, analyzing, slicing and suggesting a grid always end.
+These hold for every recording, options, sensitivity, pattern, tempo and fade (proved.stet, and the claims in slicer.stet and stages/). They assume that Stet's own libraries work, and that memory doesn't run out.
+- No call panics, apart from the caller's mistakes that are checked at run time (below). Checking, analyzing, slicing, suggesting a grid, making a loop's pattern and rendering always end.
 - `Recording.new` accepts every valid recording, and refuses every other. A sample that it blames is the first bad one.
 - Playing the slices in order gives back every sample exactly. The slices start at frame 0 and at the cuts, and none is empty. A slice's `cut` is the one at its start, and is none only if there's no cut there.
 - `cuts(s)` is exactly the cuts whose `min_sensitivity` is at most `s`, and there are none at 0. So raising the sensitivity keeps every cut that was there, unchanged.
@@ -80,6 +100,10 @@ These hold for every recording, options and sensitivity (proved.stet, and the cl
 - A cut is at its `attack`, or at most 10 ms before it.
 - There's a grid exactly if there are three cuts or more at sensitivity 100, and its tempo is in the range that was asked for. A position's `offset`, added to the `frame_of` its beat and step, gives back the frame.
 - Whenever a grid has `loop_beats`, its beat 0 is at frame 0.
+- A rendered loop is as long as its beats, and each note's attack is on the frame nearest to its time, in every channel, with nothing but its gain applied. Both frames are worked out in 64-bit floats and then rounded, so what's within a millionth of a frame of halfway may go to either side.
+- A loop's own pattern, at any tempo that keeps its length, gives back every sample exactly, if there are at most 500 million.
+- No rendered sample is louder than the recording's loudest.
+- A pattern is refused exactly if one of the reasons above is true of it, and the one that's given is true. If that reason is about notes, exactly those at fault are named.
 
 One more is proved **provided that the filters never give a NaN**, which is only tested.
 - The tuned filters, onsets and placement find exactly the hits that their plain descriptions do (plain/hit_model.stet), to the bit, at any rate and in blocks of any size. At sensitivity 100, each of those hits has a cut, or there's another cut within the minimum gap of it. There are no other cuts.
@@ -87,7 +111,7 @@ One more is proved **provided that the filters never give a NaN**, which is only
 That proof stops at the descriptions, and doesn't say that their hits are the ones that you hear. They also share the filters' coefficients, the length of a hop, the threshold's sum and all of stages/repeats.stet with the tuned code.
 
 ## What's checked at run time
-A caller's mistake panics: `between` with frames that are out of order or beyond the recording, or a value outside its type. That's a sensitivity outside 0 to 100, a negative frame, a gap or a silence level that isn't positive, or a tempo range that's backward or outside 20 to 999 bpm. Convert a user's input with a call such as `Sensitivity.of`.
+A caller's mistake panics: `between` with frames that are out of order or beyond the recording, or a value outside its type. That's a sensitivity outside 0 to 100, a negative frame, a gap or a silence level that isn't positive, a negative fade, a tempo outside 20 to 999 bpm, or a tempo range that's backward. Convert a user's input with a call such as `Sensitivity.of` or `Tempo.of`.
 
 To prove that your own use can't panic, put `claim never panics` on the function that calls the package. A `must not panic` in your program is refused, since it doesn't get through the guards that rest on the package's claims.
 
@@ -95,6 +119,7 @@ To prove that your own use can't panic, put `claim never panics` on the function
 - That the hits are the ones that were played, that a clap or a held note gets one cut and a roll one for each hit, how near `attack` is to the true one, how quiet a cut is, and that the hits fall on the grid. The tests use two synthesized kits. One is dry and exact, and the other has rooms, distortion, loose timing and tails that carry over the loop's start (tests/). **No real recordings have been tried.**
 - The strengths, where each cut appears on the slider, and that the stronger of two close hits gets the cut.
 - That `position_of` gives the nearest step, which recordings get `loop_beats`, and that it and `confidence` are right.
+- What's rendered between the attacks of an edited pattern, or at a new tempo: where each slice starts and stops, the wrapping, the silence and the fades. They're compared with a plain version (plain/plain_render.tests).
 - That the tempo search gives exactly the answer of scoring every guess (plain/plain_pulse.tests).
 - That each filter passes its own band, and never gives a NaN. The tests check that the filters are stable at every allowed rate, and try the most extreme samples.
 
@@ -107,12 +132,13 @@ To prove that your own use can't panic, put `claim never panics` on the function
 - A hit within about 35 ms of another, or of the end of a buzzy note, can be taken for such a cycle unless it's about twice as loud in some band. So a roll that fast may get only its first cut. A roll over a buzzy note that has about as much treble can lose cuts too.
 - A buzzy note below 40 Hz can get a faint cut where it comes out from under a louder hit or a hiss. One that starts softly can have its cut up to a cycle late, or a second one there if it lasts only a cycle or two.
 - A clap can get a second cut if its bursts differ by over 3 dB. Under another hit's loud tail, it can get one too, or have its cut at a later burst.
+- With a minimum gap of 10 ms or less, a cut can back up past another's attack, and leave a sliver that ends before its own. `render` refuses that slice unless its `cut` is set to none, as it is in a loop's own pattern.
 - A room that rings for over half a second hides some soft hits, and a hall can hide a loud one. Heavy clipping can put a cut several milliseconds late.
 - A tail that's ringing when the recording starts gets a cut, and so does steady noise above the silence level. A hit in the next 24 ms shares that cut, so its `attack` can be that much early. The tail can also pull a short untrimmed take's grid off its hits.
 - Later on, such noise gets a few faint cuts, high on the slider. So, rarely, do the overlapping tails of a kick roll.
 - The grid has one tempo, and doesn't follow a drummer who speeds up. It can be at half, double, 2/3 or 4/3 of the true tempo, mostly if the loop isn't trimmed, has only one bar or isn't in 4/4, and a narrower range mends that. A syncopated recording that starts between beats, or with a rest, can get its beat on the wrong step if it isn't whole bars at the suggested tempo. `confidence` says how well the hits fit the steps, and doesn't detect either mistake.
 - Whole bars that were cut on an off-beat are taken to start on a beat.
-- A loop that starts with a rest gets no `loop_beats` if the steps that fit its hits miss its start, as they can if its main hits are swung sixteenths, or are few and loose.
+- A loop that starts with a rest gets no `loop_beats` if the steps that fit its hits miss its start, as they can if its main hits are swung sixteenths, or are few and loose. Give `pattern` your own count of its beats.
 - The tempo is chosen from eight seconds of hits, so it's arbitrary if they're further apart than that. After a break of many bars, the grid can miss a loose drummer's hits.
 - A loose take whose ends are within about 20 ms of beats, or of steps that are whole bars apart, can be taken for a loop, and get a grid that's that far off.
 - The detector's times are counted in hops of a whole number of frames, so those stated here shrink at rates from 1,001 to 1,999 Hz, by up to half. They shrink less at higher rates that aren't whole kHz, and by 0.2% at 44,100 Hz. The minimum gap is exact at any rate.

@@ -1,4 +1,5 @@
 // Finds the hits in a drum recording, cuts just before their attacks, and suggests a beat grid.
+// `render` then plays the slices in a new order or at a new tempo.
 //
 // Call `analyze` once for a recording. Its `cuts` and `slices` are then cheap enough to call
 // whenever the sensitivity slider moves.
