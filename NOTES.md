@@ -1,7 +1,7 @@
 # Notes
 
 ## Open questions
-- Should a slice whose attack is outside it be played? It's refused, since that attack couldn't be heard. A user can make one by trimming a slice past its attack. With a minimum gap of 10 ms or less, `slices` can also give one, where the next cut backs up past the attack. A loop's own pattern holds that sliver without its `cut`, so it still gives back the recording.
+- May a raised note be louder than the recording's loudest sample? A gain of up to 4 can take it there, but rule 12 forbids that, and the ticket that raised the limit doesn't name the rule. So such a pattern is refused as `:too_loud`. Limiting the note, or turning the whole loop down, would change a gain that the user gave. A ghost note 20 dB under the kick can have the full 4, but the loudest hit can't be raised at all, even in a quiet recording. If that's too strict, rule 12 has to change, say to allow anything up to full scale.
 
 ## Rules that must always hold
 1. Playing the slices in order gives back my recording, sample for sample.
@@ -16,6 +16,8 @@
 10. Every note is heard. Its attack is on exactly the frame that I asked for, at its gain, and is never faded or covered.
 11. A loop's own pattern, rendered at the loop's own length, gives back my recording, sample for sample.
 12. No rendered sample is louder than my recording's loudest.
+13. A note that I turn up has its attack on the frame that I asked for, at exactly the gain that I gave it.
+14. A pattern with no gain above 1 renders exactly as it did before notes could be turned up, and as fast.
 
 ## Other rules
 - Silence is sound that never goes above a level that the caller sets. A hit that's only just above it may be missed.
@@ -45,6 +47,7 @@
 - A run-up begins at its slice's `start`. Of the slice's `cut`, only the `attack` is used.
 - If a slice runs out before halfway to the next attack, the next one loses only as much of its start as would overlap it.
 - The rule for sound that carries straight on goes by the frames that are played. So it also covers slices that were cut short, and a lone note that follows itself.
-- A length under one beat, a gain that isn't from 0 to 1, and a slice whose attack is outside it are refused like any other bad edit.
-- A refusal gives one reason, with every note that's at fault for it, in the pattern's order. It's the first that applies of: the length, the output's size, times, gains, slices, attacks and shared frames.
+- A length under one beat, a gain that isn't from 0 to 4, and a slice whose attack is outside it are refused like any other bad edit. A loop's own pattern holds such a sliver without its `cut`.
+- A raised note is too loud only if a sample that's really played, after its fades, would be louder than the recording's loudest in any channel. One that's exactly as loud is allowed. So the same note can be allowed at one tempo or fade, and refused at another.
+- A refusal gives one reason, with every note that's at fault for it, in the pattern's order. It's the first that applies of: the length, the output's size, times, gains, slices, attacks, shared frames and loudness.
 - A note with a gain of 0 still takes its turn, so it silences the one before it.
