@@ -36,12 +36,21 @@ pub type Recording {
   pub readonly channels: ChannelCount,
   pub readonly sample_rate: SampleRate,
   pub readonly frames: Size,
+  // The magnitude of the loudest sample, in any channel.
+  pub readonly peak: F32,
 } where samples.size == frames * channels
-  claim are_in_range(@samples)
+  claim are_in_range(@samples) and is_peak(@samples, @peak)
 
 // No sample is NaN, or beyond a billion times full scale.
 pub spec fn are_in_range(samples: [F32]) -> Bool {
   every sample in samples { -1.0e9 <= sample <= 1.0e9 }
+}
+
+// No sample is louder than `peak`, and one is that loud unless it's 0.
+pub spec fn is_peak(samples: [F32], peak: F32) -> Bool {
+  0.0 <= peak <= 1.0e9
+    and (every sample in samples { sample.abs() <= peak })
+    and (peak == 0.0 or any sample in samples { sample.abs() == peak })
 }
 
 spec fn is_first_bad(samples: [F32], index: Int) -> Bool {
@@ -71,32 +80,31 @@ pub fn Recording.new(samples: [F32], channels: Int, sample_rate: Int) -> Recordi
   rate = SampleRate.of(sample_rate) else fail :bad_sample_rate(sample_rate)
   count = ChannelCount.of(channels) else fail :bad_channel_count(channels)
   if samples.size % count != 0 { fail :partial_frame }
-  if find_bad_sample(samples) is some(index) { fail :bad_sample(index) }
 
-  Recording { samples, channels: count, sample_rate: rate, frames: samples.size / count }
+  peak = checked_peak(samples)
+  Recording { samples, channels: count, sample_rate: rate, frames: samples.size / count, peak }
 }
 
-// This spends its time waiting for memory, so it reads pieces on every core.
-fn find_bad_sample(samples: [F32], piece_size: Size = 1 << 16) -> Int? {
+// Returns the loudest sample's magnitude, or fails at the first bad sample. This spends its time
+// waiting for memory, so it does both in one pass, and reads pieces on every core.
+fn checked_peak(samples: [F32], piece_size: Size = 1 << 16) -> F32 fails Problem {
   require piece_size > 0
 
-  claim (result is none) == are_in_range(samples)
-  claim if result is some(index) { is_first_bad(samples, index) }
-
-  is_clean = if samples.size <= piece_size {
-    are_good(samples)
-  } else {
-    pieces = samples.size.ceil_div(piece_size)
-    verdicts = parallel.filled_by(pieces, i => are_good(samples.chunk_up_to(i, piece_size)))
-
-    prove if not verdicts.has(false) {
-      every i in 0..pieces + 1 { is_good_from(samples, 0, i * piece_size) }
-    }
-
-    not verdicts.has(false)
+  claim succeeds == are_in_range(samples)
+  claim if succeeds { is_peak(samples, result) }
+  claim if fails Problem(problem) {
+    problem is :bad_sample(index) and is_first_bad(samples, index)
   }
 
-  if is_clean { none } else { samples.find_where(sample => not is_good(sample)) }
+  peak = if samples.size <= piece_size {
+    loudest(samples)
+  } else {
+    pieces = samples.size.ceil_div(piece_size)
+    loudest(parallel.filled_by(pieces, i => loudest(samples.chunk_up_to(i, piece_size))))
+  }
+
+  if is_good(peak) { return peak }
+  fail :bad_sample(samples.find_where(sample => not is_good(sample)) else never)
 }
 
 // A core reads faster from several places at once, and when it asks ahead.
@@ -104,47 +112,31 @@ const streams = 4
 const lanes = 16
 const prefetch_distance = 256
 
-simd fn are_good(samples: [F32]) -> Bool {
-  claim result == samples.all(is_good)
-
+// Returns the largest of the samples' magnitudes.
+simd fn loudest(samples: [F32]) -> F32 {
   length = samples.size / (streams * lanes) * lanes
-  var bad = [u32(0); lanes]
+  var peaks = [F32(0); lanes]
   for offset in 0..length by lanes {
-    invariant if samples.all(is_good) { are_zero(bad) }
-
-    // While no flag is set, each stream has been good so far.
-    invariant if are_zero(bad) {
-      every s in 0..streams { is_good_from(samples, s * length, offset) }
-    }
-
     for stream in 0..streams {
-      invariant if are_zero(bad) {
-        every s in 0..streams {
-          is_good_from(samples, s * length, offset + if s < stream { lanes } else { 0 })
-        }
-      }
-
       at = stream * length + offset
       samples.prefetch(at + prefetch_distance)
-      for k in 0..lanes {
-        bad[k] = if is_good(samples[at + k]) { bad[k] } else { 1 }
-      }
+      for k in 0..lanes { peaks[k] = louder(samples[at + k], peaks[k]) }
     }
   }
 
-  var any_bad: u32 = 0
-  for k in 0..lanes { any_bad |= bad[k] }
-  any_bad == 0 and samples[streams * length..].all(is_good)
+  var peak: F32 = 0.0
+  for k in 0..lanes { peak = louder(peaks[k], peak) }
+  for sample in samples[streams * length..] { peak = louder(sample, peak) }
+  peak
 }
 
-spec fn are_zero(flags: [u32; lanes]) -> Bool {
-  every k in 0..lanes { flags[k] == 0 }
+fn louder(sample: F32, peak: F32) -> F32 {
+  if magnitude(sample) > peak { magnitude(sample) } else { peak }
 }
 
-spec fn is_good_from(samples: [F32], start: Int, count: Int) -> Bool {
-  every i in 0..samples.size {
-    if start <= i < start + count { is_good(samples[i]) }
-  }
+// A bad sample counts as infinitely loud, so that a comparison can't lose a NaN.
+fn magnitude(sample: F32) -> F32 {
+  if is_good(sample) { sample.abs() } else { F32.infinity() }
 }
 
 // A NaN fails every comparison, so it isn't good.

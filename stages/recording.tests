@@ -28,11 +28,25 @@ test "the first bad sample is found in any piece, stream and lane" {
   for index in 0..300 {
     var samples = List.filled(300, F32(1.0e9))
     samples[index] = F32.nan()
-    expect find_bad_sample(samples[..index], piece_size) is none
-    expect find_bad_sample(samples, piece_size) == index
+    expect checked_peak(samples[..index], piece_size) succeeds
+    expect checked_peak(samples, piece_size) fails :bad_sample(index)
 
     samples[299] = -2.0e9
-    expect find_bad_sample(samples, piece_size) == index
+    expect checked_peak(samples, piece_size) fails :bad_sample(index)
+  }
+}
+
+test "a recording's peak is its loudest sample's magnitude, in any channel" {
+  expect Recording.new([0.1, -0.7, 0.3, 0.4], 2, 44_100).peak == 0.7
+  expect Recording.new([], 2, 44_100).peak == 0.0
+}
+
+test "the peak is found in any piece, stream and lane" {
+  piece_size = each(7, 128, 150, 300)
+  for index in 0..300 {
+    var samples = List.filled(300, F32(0.25))
+    samples[index] = -0.5
+    expect checked_peak(samples, piece_size) == 0.5
   }
 }
 
