@@ -156,7 +156,8 @@ pub fn Analysis.pattern(self, sensitivity: Sensitivity, beats: Int) -> Pattern {
 }
 
 // Plays a pattern of the recording's slices, and returns a loop with its channels and rate. What's
-// played of each slice fades in and out over `fade`, unless the sound carries straight on.
+// played of each slice fades in and out over `fade`, unless the sound carries straight on. It's
+// never louder than the recording's `peak`, since a note that's raised past that is refused.
 pub fn render(recording: Recording, pattern: Pattern, tempo: Tempo, fade: Fade = 5ms) -> List<F32>
     fails Refusal {
   claim terminates

@@ -1,5 +1,5 @@
 // Patterns of slices, as users edit them. One is checked here once, and turned from beats into
-// frames, so that playing it can't fail.
+// frames, so that playing it can only fail if a raised note turns out too loud.
 
 part proofs/patterns
 
@@ -18,7 +18,7 @@ pub fn Segment.attack(self) -> Size { @cut?.attack else @start }
 
 fn Segment.holds_its_attack(self) -> Bool { @start <= @attack() < @end }
 
-// `time` is in beats from the pattern's start, and `gain` is from 0 to 1.
+// `time` is in beats from the pattern's start, and `gain` is from 0 to 4.
 pub data Note { slice: Segment, time: F64, gain: F32 = 1.0 }
 
 // The notes may be in any order. No field has a range, so that a bad edit is refused when it's
@@ -29,10 +29,11 @@ pub table Reason | description: Str {
   bad_length     | "a pattern needs at least one beat"
   too_long       | "the output would have over 500 million samples"
   bad_time       | "a time isn't at least 0 and less than the pattern's length"
-  bad_gain       | "a gain isn't from 0 to 1"
+  bad_gain       | "a gain isn't from 0 to 4"
   bad_slice      | "a slice is empty, or doesn't lie within the recording"
   bad_attack     | "a slice's attack is outside it"
   same_frame     | "notes land on the same frame"
+  too_loud       | "a raised note would be louder than the recording's loudest sample"
 }
 
 // `notes` has the index in the pattern of each note that's at fault for this reason.
@@ -44,21 +45,24 @@ Refusal is Shown {
   }
 }
 
-pub type Gain = F32 where 0.0 <= it <= 1.0
+pub type Gain = F32 where 0.0 <= it <= 4.0
 
 // How many frames a rendered loop has.
 pub type Length = Int where 1 <= it <= max_samples
 
 // A note that has been checked. It plays the recording from `start` up to `end`, so that `attack`
-// lands on the output's `frame`.
-pub data Cue { frame: Size, start: Size, attack: Size, end: Size, gain: Gain }
+// lands on the output's `frame`. `note` is its index in the pattern.
+pub data Cue { note: Size, frame: Size, start: Size, attack: Size, end: Size, gain: Gain }
   where start <= attack < end
 
 // The cues are in order, each on a frame of its own, and they lie within the recording.
 pub spec fn are_playable(cues: [Cue], length: Int, recorded: Int) -> Bool {
-  (every cue in cues { cue.frame < length and cue.end <= recorded }) and every j in 0..cues.size {
-    every i in 0..j { cues[i].frame < cues[j].frame }
-  }
+  (every cue in cues {
+    cue.note < cues.size and cue.frame < length and cue.end <= recorded
+  })
+    and every j in 0..cues.size {
+      every i in 0..j { cues[i].frame < cues[j].frame }
+    }
 }
 
 // The frame that's nearest to a time, when the beats divide `length` frames evenly.
@@ -74,6 +78,7 @@ pub spec fn is_cue_of(cue: Cue, note: Note, beats: F64, length: Length) -> Bool 
     and identical(cue.gain, note.gain)
 }
 
+// Whether a note is too loud only shows as it's played, so that's left to playback.
 pub spec fn is_at_fault(
   pattern: Pattern,
   index: Int,
@@ -84,9 +89,9 @@ pub spec fn is_at_fault(
   Note { slice, time, gain } = pattern.notes.get(index) else return false
   beats = F64(pattern.beats)
   match reason {
-    :bad_length | :too_long => false
+    :bad_length | :too_long | :too_loud => false
     :bad_time => not (0.0 <= time < beats)
-    :bad_gain => not (0.0 <= gain <= 1.0)
+    :bad_gain => not (0.0 <= gain <= 4.0)
     :bad_slice => slice.end <= slice.start or slice.end > recorded
     :bad_attack => slice.attack() < slice.start or slice.attack() >= slice.end
     :same_frame => any other in 0..pattern.notes.size {
@@ -179,7 +184,7 @@ pub fn cues_of(pattern: Pattern, recording: Recording, length: Length) -> List<C
   proof unedited_is_in_order(pattern, length)
   Pattern { beats, notes } = pattern
   check(:bad_time, notes.map(note => 0.0 <= note.time < F64(beats)))
-  check(:bad_gain, notes.map(note => 0.0 <= note.gain <= 1.0))
+  check(:bad_gain, notes.map(note => 0.0 <= note.gain <= 4.0))
   check(:bad_slice, notes.map(note => note.slice.start < note.slice.end <= recording.frames))
   check(:bad_attack, notes.map(note => note.slice.holds_its_attack()))
 
@@ -196,11 +201,11 @@ pub fn cues_of(pattern: Pattern, recording: Recording, length: Length) -> List<C
     rising_indexes(order)
   }
 
-  order.map(i => cue_for(notes[i], frames[i]))
+  order.map(i => cue_for(notes[i], i, frames[i]))
 }
 
 // Takes a verdict for each note, and refuses those that aren't good, if there are any.
-fn check(reason: Reason, is_good: [Bool]) fails Refusal {
+pub fn check(reason: Reason, is_good: [Bool]) fails Refusal {
   claim succeeds == every i in 0..is_good.size { is_good[i] }
   claim if fails Refusal(refusal) {
     refusal.reason == reason and refusal.notes.size > 0 and every i: Size {
@@ -227,11 +232,11 @@ fn frame_of(time: F64, beats: Int, length: Length) -> Size {
   nearest % length
 }
 
-fn cue_for(note: Note, frame: Size) -> Cue {
-  proved require note.slice.holds_its_attack() and 0.0 <= note.gain <= 1.0
+fn cue_for(note: Note, index: Size, frame: Size) -> Cue {
+  proved require note.slice.holds_its_attack() and 0.0 <= note.gain <= 4.0
 
   Note { slice, gain, .. } = note
-  Cue { frame, start: slice.start, attack: slice.attack(), end: slice.end, gain }
+  Cue { note: index, frame, start: slice.start, attack: slice.attack(), end: slice.end, gain }
 }
 
 // Returns whether each frame differs from all the others. `order` has their indexes, by frame.

@@ -35,9 +35,9 @@ test "an output can have 500 million samples, and no more" {
 
 test "notes are put in order, each on its nearest frame" {
   expect cues_for([at(b, 1.5009), at(c, 1.9999), Note { slice: a, time: 0.125, gain: 0.5 }]) == [
-    Cue { frame: 0, start: 600, attack: 602, end: 1000, gain: 1.0 },
-    Cue { frame: 63, start: 0, attack: 0, end: 300, gain: 0.5 },
-    Cue { frame: 750, start: 300, attack: 308, end: 600, gain: 1.0 },
+    Cue { note: 1, frame: 0, start: 600, attack: 602, end: 1000, gain: 1.0 },
+    Cue { note: 2, frame: 63, start: 0, attack: 0, end: 300, gain: 0.5 },
+    Cue { note: 0, frame: 750, start: 300, attack: 308, end: 600, gain: 1.0 },
   ]
 }
 
@@ -50,8 +50,13 @@ test "a time outside the pattern is refused" {
   expect refusal_of([at(b, 1.0), at(a, time)]) == Refusal { reason: :bad_time, notes: [1] }
 }
 
-test "a gain outside 0 to 1 is refused" {
-  note = Note { slice: a, time: 0.0, gain: each(F32.nan(), -0.1, 1.1) }
+test "a gain outside 0 to 4 is refused" {
+  note = Note {
+    slice: a,
+    time: 0.0,
+    gain: each(F32.nan(), -0.1, F32(4).nextafter(5.0), F32.infinity()),
+  }
+
   expect refusal_of([note]) == Refusal { reason: :bad_gain, notes: [0] }
 }
 

@@ -2,16 +2,26 @@
 
 part proofs/playback
 
-import ./patterns { Cue, Gain, Length, max_samples }
+import ./patterns { Cue, Gain, Length, Refusal, max_samples }
 import ./recording { ChannelCount, Recording }
+
+// How much of a sample a fade leaves.
+type Level = F32 where 0.0 <= it <= 1.0
 
 // How one note gives way to the next. The first plays `tail` frames from its attack on, and the
 // second plays `run_up` frames before its own. It's seamless if the sound carries straight on.
 data Join { tail: Size, run_up: Size, is_seamless: Bool }
 
 // What's played of a cue: the recording from `start` up to `end`, at the output's frame `onset`.
-data Voice { onset: Int, start: Size, end: Size, gain: Gain, fade_in: Size, fade_out: Size }
-  where -2 * max_samples <= onset <= 2 * max_samples and start + fade_in < end - fade_out
+data Voice {
+  note: Size,
+  onset: Int,
+  start: Size,
+  end: Size,
+  gain: Gain,
+  fade_in: Size,
+  fade_out: Size,
+} where -2 * max_samples <= onset <= 2 * max_samples and start + fade_in < end - fade_out
 
 // The voices are in order, one at a time, and they lie within the recording.
 spec fn take_turns(voices: [Voice], recorded: Int) -> Bool {
@@ -65,19 +75,21 @@ pub spec fn are_within(samples: [F32], peak: F32) -> Bool {
   peak >= 0.0 and every sample in samples { sample.abs() <= peak and sample.abs() <= 1.0e9 }
 }
 
-// Returns `length` frames. The cues are in order, and each has a frame of its own.
-pub fn play(recording: Recording, cues: [Cue], length: Length, fade: Int) -> List<F32> {
+// Returns `length` frames. The cues are in order, and each has a frame of its own. It refuses
+// the notes that would play a sample that's louder than the recording's peak.
+pub fn play(recording: Recording, cues: [Cue], length: Length, fade: Int) -> List<F32>
+    fails Refusal {
   proved require length * recording.channels <= max_samples
   proved require fade >= 0 and patterns.are_playable(cues, length, recording.frames)
 
-  claim result.size == length * recording.channels
-  claim every cue in cues { has_attack(result, cue, recording) }
-  claim every peak: F32 {
-    if are_within(recording.samples, peak) { are_within(result, peak) }
+  claim if succeeds { result.size == length * recording.channels }
+  claim if succeeds {
+    every cue in cues { has_attack(result, cue, recording) }
   }
 
+  claim if succeeds { are_within(result, recording.peak) }
   claim if length == recording.frames and patterns.are_unedited(cues, length) {
-    identical(result, recording.samples)
+    succeeds and identical(result, recording.samples)
   }
 
   joins = List.filled_by(cues.size, index => join_after(cues, index, length, recording.frames))
@@ -87,7 +99,9 @@ pub fn play(recording: Recording, cues: [Cue], length: Length, fade: Int) -> Lis
   })
 
   laps = wrapped(voices, length)
-  output = write(laps, recording, length)
+  var fits = List.filled(cues.size, true)
+  output = write(laps, recording, length, edit fits)
+  patterns.check(:too_loud, fits)
   prove every i in 0..cues.size { has_attack(output, cues[i], recording) } by {
     attack_is_heard(cues[i], voices[i], recording, length, output)
   }
@@ -137,6 +151,7 @@ fn voice_of(cue: Cue, before: Join, after: Join, fade: Int) -> Voice {
   proved require before.run_up <= cue.attack and 1 <= after.tail <= cue.end - cue.attack
 
   Voice {
+    note: cue.note,
     onset: cue.frame - before.run_up,
     start: cue.attack - before.run_up,
     end: cue.attack + after.tail,
@@ -158,16 +173,16 @@ fn wrapped(voices: [Voice], length: Length) -> List<Voice> {
     + [Voice { ..first, onset: first.onset + length }]
 }
 
-// The output is written in order, since clearing it first would take half as long again.
-fn write(voices: [Voice], recording: Recording, length: Length) -> List<F32> {
+// The output is written in order, since clearing it first would take half as long again. A note
+// that turns out too loud has its place in `fits` set to false.
+fn write(voices: [Voice], recording: Recording, length: Length, edit fits: [Bool]) -> List<F32> {
   proved require length * recording.channels <= max_samples
   proved require take_turns(voices, recording.frames)
+  proved require every voice in voices { voice.note < fits.size }
 
   claim result.size == length * recording.channels
   claim every voice in voices { has_voice(result, voice, recording, length) }
-  claim every peak: F32 {
-    if are_within(recording.samples, peak) { are_within(result, peak) }
-  }
+  claim if not fits.has(false) { are_within(result, recording.peak) }
 
   var output = List<F32>()
   output.reserve_exact(length * recording.channels)
@@ -181,15 +196,16 @@ fn write(voices: [Voice], recording: Recording, length: Length) -> List<F32> {
 
     invariant every i in 0..index { has_voice(output, voices[i], recording, length) }
 
-    append(voice, recording, length, edit output)
+    if not append(voice, recording, length, edit output) { fits[voice.note] = false }
   }
 
   output.grow_to(length * recording.channels, 0.0)
   output
 }
 
-// Adds the part of a voice that's within the loop, after any silence that comes before it.
-simd fn append(voice: Voice, recording: Recording, length: Length, edit output: List<F32>) {
+// Adds the part of a voice that's within the loop, after any silence that comes before it. Returns
+// false if it's louder than the recording's peak, which only a raised voice can be.
+simd fn append(voice: Voice, recording: Recording, length: Length, edit output: List<F32>) -> Bool {
   proved require voice.end <= recording.frames
   proved require length * recording.channels <= max_samples
   proved require output.size <= voice.onset.clamp(0, length) * recording.channels
@@ -198,20 +214,18 @@ simd fn append(voice: Voice, recording: Recording, length: Length, edit output: 
   claim output.size >= old output.size
     and every i in 0..old output.size { identical(output[i], (old output)[i]) }
   claim has_voice(output, voice, recording, length)
-  claim every peak: F32 {
-    if are_within(recording.samples, peak) and are_within(old output, peak) {
-      are_within(output, peak)
-    }
-  }
+  claim if result and are_within(old output, recording.peak) { are_within(output, recording.peak) }
 
   (from, to) = (max(voice.onset, 0), min(voice.finish(), length))
-  if from >= to { return }
+  if from >= to { return true }
 
   (start, end) = (voice.start + from - voice.onset, voice.start + to - voice.onset)
   output.grow_to(from * recording.channels, 0.0)
   proof never_amplifies(voice.gain)
   for sample in recording.between(start, end) { output.push(sample * voice.gain) }
   fade_ends(voice, start, end, recording.channels, edit output[from * recording.channels..])
+  voice.gain <= 1.0
+    or output[from * recording.channels..].all(sample => sample.abs() <= recording.peak)
 }
 
 // `sound` has the voice's frames from the recording's `start` up to `end`.
@@ -240,13 +254,13 @@ fn fade_ends(voice: Voice, start: Size, end: Size, channels: ChannelCount, edit 
   }
 }
 
-fn level_at(step: Size, steps: Size) -> Gain {
+fn level_at(step: Size, steps: Size) -> Level {
   proved require step < steps
 
   F32(step) / F32(steps)
 }
 
-fn scale_frame(frame: Size, level: Gain, channels: ChannelCount, edit sound: [F32]) {
+fn scale_frame(frame: Size, level: Level, channels: ChannelCount, edit sound: [F32]) {
   proved require (frame + 1) * channels <= sound.size
 
   claim every i in 0..sound.size {

@@ -50,6 +50,26 @@ test "at another tempo, its hits move and keep their sound" {
   }
 }
 
+test "its soft hits can be turned up, and the loud ones stay as they were" {
+  var rng = random.new(1)
+  ticks = List.filled_by(8, i => {
+    noise.Burst { ..noise.tick(2205 + i * 11_025), gain: if i % 2 == 0 { 0.5 } else { 0.05 } }
+  })
+
+  samples = noise.render(ticks, 88_200, rate, edit rng)
+  recording = Recording.new(samples, 1, rate)
+  var pattern = slicer.analyze(recording).pattern(100, beats: 4)
+  expect pattern.notes.size == 9 and pattern.notes[0].slice.cut is none
+
+  for soft in 2..=8 by 2 { pattern.notes[soft].gain = 4.0 }
+  output = slicer.render(recording, pattern, 120.0)
+  for i, note in pattern.notes[1..] {
+    (attack, gain) = (note.slice.attack(), if i % 2 == 0 { F32(1) } else { F32(4) })
+    expect output[attack..][..rate / 20]
+      == samples[attack..][..rate / 20].map(sample => sample * gain)
+  }
+}
+
 test "a pattern with no notes is silent" {
   samples = swung_ticks()
   output = slicer.render(Recording.new(samples, 1, rate), Pattern { beats: 4, notes: [] }, 133.0)

@@ -1,7 +1,7 @@
 // Patterns of slices that are made by hand. A beat is 500 frames at tempo 120.
 
 import slicer { Fade, Note, Pattern, Recording, Refusal }
-import ./ramp { a, at, b, c }
+import ./ramp { a, at, at_gain, b, c, d }
 
 fn recording() -> Recording { Recording.new(ramp.samples, 1, ramp.rate) }
 
@@ -115,4 +115,68 @@ test "a bad pattern is refused" {
     reason: :too_long,
     notes: [],
   }
+}
+
+test "a note can be turned up" {
+  output = two_beats([at_gain(a, 0.0, 3.0)], 5ms)
+  expect_each(output, [100, 294, 295, 298], [0.3, 0.882, 0.708, 0.1788])
+  expect is_silent(output[299..])
+}
+
+test "a gain can be exactly 4, in every channel" {
+  note = at_gain(d, 1.0, 4.0)
+  output = two_beats([note], 5ms)
+  expect_each(output, [496, 497, 499, 500], [0.0, 0.101, 0.309, 0.416])
+  expect_each(output, [590, 591, 595], [0.776, 0.624, 0.0])
+  expect_each(two_beats([note], 0s), [496, 595], [0.4, 0.796])
+
+  stereo = ramp.samples.flat_map(sample => [sample, -sample])
+  expect slicer.render(
+    Recording.new(stereo, 2, ramp.rate),
+    Pattern { beats: 2, notes: [note] },
+    120.0,
+  ) == output.flat_map(sample => [sample, -sample])
+}
+
+test "two notes with the same raised gain carry straight on" {
+  output = two_beats([at_gain(a, 0.0, 1.5), at_gain(b, 0.616, 1.5)], 5ms)
+  expect output[..595] == ramp.samples[..595].map(sample => sample * 1.5)
+  expect_at(output, 595, [0.714])
+  expect is_silent(output[599..])
+}
+
+test "both sides of a join fade if only one is raised" {
+  output = two_beats([at_gain(a, 0.0, 2.0), at(b, 0.616)], 5ms)
+  expect_each(output, [294, 295, 299, 300, 301, 308], [0.588, 0.472, 0.0, 0.0, 0.0602, 0.308])
+}
+
+test "a gain that isn't from 0 to 4 is refused" {
+  notes: List<Note> = [at(a, 0.0), at_gain(d, 1.0, each(4.001, -0.5, F32.nan()))]
+  expect two_beats(notes, 5ms) fails Refusal { reason: :bad_gain, notes: [1] }
+  expect "{Refusal { reason: :bad_gain, notes: [1] }}" == "a gain isn't from 0 to 4: notes [1]"
+}
+
+test "the notes that would be louder than the recording are refused, in the pattern's order" {
+  // C is heard on both sides of the loop's end, and is only named once.
+  notes: List<Note> = [at_gain(c, 1.9, 2.0), at_gain(d, 1.5, 4.0), at_gain(b, 0.8, 2.0)]
+  expect two_beats(notes, 5ms) fails Refusal { reason: :too_loud, notes: [0, 2] }
+}
+
+test "a raised note can be exactly as loud as the recording's loudest, in any channel" {
+  quiet = Recording.new([0.0, 0.125, -0.5, 0.0], 2, ramp.rate)
+  slice = ramp.slice(0, 0, 1)
+  expect slicer.render(quiet, Pattern { beats: 1, notes: [at_gain(slice, 0.0, 4.0)] }, 120.0)[..2]
+    == [0.0, 0.5]
+
+  loudest = Pattern { beats: 1, notes: [at_gain(ramp.slice(1, 1, 2), 0.0, F32(1).nextafter(2.0))] }
+  expect slicer.render(quiet, loudest, 120.0) fails Refusal { reason: :too_loud, notes: [0] }
+}
+
+test "what's faded or cut off doesn't make a note too loud" {
+  // A's last frame would be 1.0166, and B's would be 1.198.
+  expect two_beats([at_gain(a, 0.0, 3.4)], 0s) fails Refusal { reason: :too_loud, notes: [0] }
+  expect_at(two_beats([at_gain(a, 0.0, 3.4)], 10ms), 289, [0.9826])
+
+  expect two_beats([at_gain(b, 0.0, 2.0)]) fails Refusal { reason: :too_loud, notes: [0] }
+  expect_at(two_beats([at_gain(b, 0.0, 2.0), at(a, 0.2)]), 99, [0.814, 0.0])
 }
