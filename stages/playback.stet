@@ -221,11 +221,30 @@ simd fn append(voice: Voice, recording: Recording, length: Length, edit output: 
 
   (start, end) = (voice.start + from - voice.onset, voice.start + to - voice.onset)
   output.grow_to(from * recording.channels, 0.0)
-  proof never_amplifies(voice.gain)
-  for sample in recording.between(start, end) { output.push(sample * voice.gain) }
-  fade_ends(voice, start, end, recording.channels, edit output[from * recording.channels..])
-  voice.gain <= 1.0
-    or output[from * recording.channels..].all(sample => sample.abs() <= recording.peak)
+  fit_unfaded = push_scaled(recording.between(start, end), voice.gain, recording.peak, edit output)
+  edit sound = output[from * recording.channels..]
+  fade_ends(voice, start, end, recording.channels, edit sound)
+
+  // What was too loud may have been faded since.
+  fit_unfaded or sound.all(sample => sample.abs() <= recording.peak)
+}
+
+// Adds samples at a gain, and returns whether they're still within `peak`. Raised ones are tested
+// as they're copied, since reading them again would take half as long again.
+inline fn push_scaled(samples: [F32], gain: Gain, peak: F32, edit output: List<F32>) -> Bool {
+  if gain <= 1.0 {
+    proof never_amplifies(gain)
+    for sample in samples { output.push(sample * gain) }
+    return true
+  }
+
+  var is_over: u32 = 0
+  for sample in samples {
+    output.push(sample * gain)
+    is_over |= if (sample * gain).abs() <= peak { 0 } else { 1 }
+  }
+
+  is_over == 0
 }
 
 // `sound` has the voice's frames from the recording's `start` up to `end`.

@@ -17,7 +17,7 @@ proof fn attack_is_heard(
 }
 
 // Not even rounding makes a sample louder.
-proof fn never_amplifies(gain: Gain) {
+proof fn never_amplifies(gain: Level) {
   claim every sample: F32 {
     if sample.abs() <= 1.0e9 { (sample * gain).abs() <= sample.abs() }
   } by {
