@@ -188,7 +188,8 @@ pub fn nothing_gets_louder(
   slicer.render(recording, pattern, tempo, fade)
 }
 
-// A pattern is refused exactly if it's bad, for a reason that's true of it.
+// A pattern is refused if it's bad, for a reason that's true of it. A good one is only refused for
+// raised notes that would take some of their slices' samples past the recording's peak.
 pub fn only_bad_patterns_are_refused(
   recording: Recording,
   pattern: Pattern,
@@ -202,7 +203,12 @@ pub fn only_bad_patterns_are_refused(
     fails Refusal { reason: :bad_length, .. }
   } else if allowed is some(length) {
     if fails Refusal(refusal) {
-      patterns.is_fair(refusal, pattern, recording.frames, length)
+      if refusal.reason == :too_loud {
+        patterns.is_faultless(pattern, recording.frames, length)
+          and names_only_loud_notes(refusal, pattern, recording)
+      } else {
+        patterns.is_fair(refusal, pattern, recording.frames, length)
+      }
     } else {
       patterns.is_faultless(pattern, recording.frames, length)
     }
@@ -211,6 +217,13 @@ pub fn only_bad_patterns_are_refused(
   }
 
   slicer.render(recording, pattern, tempo, fade)
+}
+
+spec fn names_only_loud_notes(refusal: Refusal, pattern: Pattern, recording: Recording) -> Bool {
+  refusal.notes.size > 0 and every index in refusal.notes {
+    pattern.notes.get(index) is some(note)
+      and patterns.overshoots(recording, note.slice.start, note.slice.end, note.gain)
+  }
 }
 
 spec fn nearest(frames: F64) -> Int { frames.round().to_int(low: 0) else 0 }

@@ -114,6 +114,14 @@ pub spec fn is_fair(refusal: Refusal, pattern: Pattern, recorded: Int, length: L
   }
 }
 
+// The gain is above 1, and takes a sample of these frames past the recording's peak.
+pub spec fn overshoots(recording: Recording, start: Int, end: Int, gain: F32) -> Bool {
+  gain > 1.0 and any i in 0..recording.samples.size {
+    start * recording.channels <= i < end * recording.channels
+      and (recording.samples[i] * gain).abs() > recording.peak
+  }
+}
+
 // The notes' slices cover the recording in order, and each lands where it was, at full gain.
 pub spec fn is_unedited(pattern: Pattern, length: Length) -> Bool {
   (notes, beats) = (pattern.notes, F64(pattern.beats))
@@ -178,6 +186,13 @@ pub fn cues_of(pattern: Pattern, recording: Recording, length: Length) -> List<C
   claim if succeeds {
     every note in pattern.notes {
       any cue in result { is_cue_of(cue, note, F64(pattern.beats), length) }
+    }
+  }
+
+  claim if succeeds {
+    every cue in result {
+      cue.note < pattern.notes.size
+        and is_cue_of(cue, pattern.notes[cue.note], F64(pattern.beats), length)
     }
   }
 

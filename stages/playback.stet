@@ -2,7 +2,7 @@
 
 part proofs/playback
 
-import ./patterns { Cue, Gain, Length, Refusal, max_samples }
+import ./patterns { Cue, Gain, Length, Refusal, max_samples, overshoots }
 import ./recording { ChannelCount, Recording }
 
 // How much of a sample a fade leaves.
@@ -75,6 +75,22 @@ pub spec fn are_within(samples: [F32], peak: F32) -> Bool {
   peak >= 0.0 and every sample in samples { sample.abs() <= peak and sample.abs() <= 1.0e9 }
 }
 
+// The voice plays part of the cue, with its attack unfaded and on its frame.
+spec fn is_voice_of(voice: Voice, cue: Cue) -> Bool {
+  voice.note == cue.note
+    and identical(voice.gain, cue.gain)
+    and voice.onset - voice.start == cue.frame - cue.attack
+    and cue.start <= voice.start
+    and voice.start + voice.fade_in <= cue.attack < voice.end - voice.fade_out
+    and voice.end <= cue.end
+}
+
+spec fn is_to_blame(note: Int, voices: [Voice], recording: Recording) -> Bool {
+  any voice in voices {
+    voice.note == note and overshoots(recording, voice.start, voice.end, voice.gain)
+  }
+}
+
 // Returns `length` frames. The cues are in order, and each has a frame of its own. It refuses
 // the notes that would play a sample that's louder than the recording's peak.
 pub fn play(recording: Recording, cues: [Cue], length: Length, fade: Int) -> List<F32>
@@ -88,19 +104,39 @@ pub fn play(recording: Recording, cues: [Cue], length: Length, fade: Int) -> Lis
   }
 
   claim if succeeds { are_within(result, recording.peak) }
+  claim if fails Refusal(refusal) {
+    refusal.reason == :too_loud and refusal.notes.size > 0 and every note in refusal.notes {
+      any cue in cues {
+        cue.note == note and overshoots(recording, cue.start, cue.end, cue.gain)
+      }
+    }
+  }
+
   claim if length == recording.frames and patterns.are_unedited(cues, length) {
     succeeds and identical(result, recording.samples)
   }
 
-  joins = List.filled_by(cues.size, index => join_after(cues, index, length, recording.frames))
-  voices = List.filled_by(cues.size, index => {
-    previous = if index > 0 { index - 1 } else { cues.size - 1 }
-    voice_of(cues[index], joins[previous], joins[index], fade)
-  })
-
-  laps = wrapped(voices, length)
+  voices = voices_of(cues, length, recording.frames, fade)
   var fits = List.filled(cues.size, true)
+  laps = wrapped(voices, length)
+  prove every voice in laps {
+    any cue in cues {
+      cue.note == voice.note
+        and identical(cue.gain, voice.gain)
+        and cue.start <= voice.start
+        and voice.end <= cue.end
+    }
+  }
+
   output = write(laps, recording, length, edit fits)
+  prove every voice in laps {
+    if overshoots(recording, voice.start, voice.end, voice.gain) {
+      any cue in cues {
+        cue.note == voice.note and overshoots(recording, cue.start, cue.end, cue.gain)
+      }
+    }
+  }
+
   patterns.check(:too_loud, fits)
   prove every i in 0..cues.size { has_attack(output, cues[i], recording) } by {
     attack_is_heard(cues[i], voices[i], recording, length, output)
@@ -109,18 +145,37 @@ pub fn play(recording: Recording, cues: [Cue], length: Length, fade: Int) -> Lis
   prove if length == recording.frames and patterns.are_unedited(cues, length) {
     identical(output, recording.samples)
   } by {
-    prove every i in 0..cues.size {
-      joins[i].is_seamless and joins[i].tail == cues[i].end - cues[i].attack
-    }
-
-    prove every i in 0..cues.size {
-      voices[i].start == cues[i].start and voices[i].end == cues[i].end and is_untouched(voices[i])
-    }
-
     copies_up_to(voices.size - 1, voices, recording, output)
   }
 
   output
+}
+
+// Returns what's played of each cue.
+fn voices_of(cues: [Cue], length: Length, recorded: Size, fade: Int) -> List<Voice> {
+  proved require fade >= 0 and patterns.are_playable(cues, length, recorded)
+
+  claim result.size == cues.size and take_turns(result, recorded)
+  claim every voice in result { -length <= voice.onset < length }
+  claim if cues.size > 0 { result[cues.size - 1].finish() <= result[0].onset + length }
+  claim every i in 0..cues.size { is_voice_of(result[i], cues[i]) }
+  claim if length == recorded and patterns.are_unedited(cues, length) {
+    every i in 0..cues.size {
+      result[i].start == cues[i].start and result[i].end == cues[i].end and is_untouched(result[i])
+    }
+  }
+
+  joins = List.filled_by(cues.size, index => join_after(cues, index, length, recorded))
+  prove if length == recorded and patterns.are_unedited(cues, length) {
+    every i in 0..cues.size {
+      joins[i].is_seamless and joins[i].tail == cues[i].end - cues[i].attack
+    }
+  }
+
+  List.filled_by(cues.size, index => {
+    previous = if index > 0 { index - 1 } else { cues.size - 1 }
+    voice_of(cues[index], joins[previous], joins[index], fade)
+  })
 }
 
 // The first cue follows the last, a loop later.
@@ -179,10 +234,12 @@ fn write(voices: [Voice], recording: Recording, length: Length, edit fits: [Bool
   proved require length * recording.channels <= max_samples
   proved require take_turns(voices, recording.frames)
   proved require every voice in voices { voice.note < fits.size }
+  proved require not fits.has(false)
 
   claim result.size == length * recording.channels
   claim every voice in voices { has_voice(result, voice, recording, length) }
   claim if not fits.has(false) { are_within(result, recording.peak) }
+  claim every note in 0..fits.size { fits[note] or is_to_blame(note, voices, recording) }
 
   var output = List<F32>()
   output.reserve_exact(length * recording.channels)
@@ -195,6 +252,9 @@ fn write(voices: [Voice], recording: Recording, length: Length, edit fits: [Bool
       }
 
     invariant every i in 0..index { has_voice(output, voices[i], recording, length) }
+
+    invariant if not fits.has(false) { are_within(output, recording.peak) }
+    invariant every note in 0..fits.size { fits[note] or is_to_blame(note, voices, recording) }
 
     if not append(voice, recording, length, edit output) { fits[voice.note] = false }
   }
@@ -215,23 +275,32 @@ simd fn append(voice: Voice, recording: Recording, length: Length, edit output: 
     and every i in 0..old output.size { identical(output[i], (old output)[i]) }
   claim has_voice(output, voice, recording, length)
   claim if result and are_within(old output, recording.peak) { are_within(output, recording.peak) }
+  claim result or overshoots(recording, voice.start, voice.end, voice.gain)
 
   (from, to) = (max(voice.onset, 0), min(voice.finish(), length))
   if from >= to { return true }
 
   (start, end) = (voice.start + from - voice.onset, voice.start + to - voice.onset)
   output.grow_to(from * recording.channels, 0.0)
-  fit_unfaded = push_scaled(recording.between(start, end), voice.gain, recording.peak, edit output)
+  fits_unfaded = push_scaled(recording.between(start, end), voice.gain, recording.peak, edit output)
   edit sound = output[from * recording.channels..]
   fade_ends(voice, start, end, recording.channels, edit sound)
 
   // What was too loud may have been faded since.
-  fit_unfaded or sound.all(sample => sample.abs() <= recording.peak)
+  fits_unfaded or sound.all(sample => sample.abs() <= recording.peak)
 }
 
 // Adds samples at a gain, and returns whether they're still within `peak`. Raised ones are tested
 // as they're copied, since reading them again would take half as long again.
 inline fn push_scaled(samples: [F32], gain: Gain, peak: F32, edit output: List<F32>) -> Bool {
+  proved require peak <= 1.0e9 and are_within(samples, peak)
+
+  claim output.size == old output.size + samples.size
+  claim every i in 0..old output.size { identical(output[i], (old output)[i]) }
+  claim has_copy(output, old output.size, output.size, samples, old output.size, gain)
+  claim if result and are_within(old output, peak) { are_within(output, peak) }
+  claim result or (gain > 1.0 and any sample in samples { (sample * gain).abs() > peak })
+
   if gain <= 1.0 {
     proof never_amplifies(gain)
     for sample in samples { output.push(sample * gain) }

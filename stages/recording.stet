@@ -100,7 +100,17 @@ fn checked_peak(samples: [F32], piece_size: Size = 1 << 16) -> F32 fails Problem
     loudest(samples)
   } else {
     pieces = samples.size.ceil_div(piece_size)
-    loudest(parallel.filled_by(pieces, i => loudest(samples.chunk_up_to(i, piece_size))))
+    peaks = parallel.filled_by(pieces, i => loudest(samples.chunk_up_to(i, piece_size)))
+    highest = loudest(peaks)
+    prove every i in 0..pieces { peaks[i] <= highest }
+    prove every j in 0..samples.size { magnitude(samples[j]) <= highest } by {
+      i = j / piece_size
+      prove i < pieces
+      prove identical(samples.chunk_up_to(i, piece_size)[j % piece_size], samples[j])
+      prove magnitude(samples[j]) <= peaks[i]
+    }
+
+    highest
   }
 
   if is_good(peak) { return peak }
@@ -114,10 +124,21 @@ const prefetch_distance = 256
 
 // Returns the largest of the samples' magnitudes.
 simd fn loudest(samples: [F32]) -> F32 {
+  claim is_magnitude_in(samples, result)
+  claim every sample in samples { magnitude(sample) <= result }
+
   length = samples.size / (streams * lanes) * lanes
   var peaks = [F32(0); lanes]
   for offset in 0..length by lanes {
+    invariant every k in 0..lanes { is_magnitude_in(samples, peaks[k]) }
+    invariant every s in 0..streams { is_covered(samples, s * length, offset, peaks) }
+
     for stream in 0..streams {
+      invariant every k in 0..lanes { is_magnitude_in(samples, peaks[k]) }
+      invariant every s in 0..streams {
+        is_covered(samples, s * length, offset + if s < stream { lanes } else { 0 }, peaks)
+      }
+
       at = stream * length + offset
       samples.prefetch(at + prefetch_distance)
       for k in 0..lanes { peaks[k] = louder(samples[at + k], peaks[k]) }
@@ -126,8 +147,28 @@ simd fn loudest(samples: [F32]) -> F32 {
 
   var peak: F32 = 0.0
   for k in 0..lanes { peak = louder(peaks[k], peak) }
-  for sample in samples[streams * length..] { peak = louder(sample, peak) }
+  prove every k in 0..lanes { peaks[k] <= peak }
+  for at in streams * length..samples.size {
+    invariant is_magnitude_in(samples, peak)
+    invariant every i in 0..at { magnitude(samples[i]) <= peak }
+
+    peak = louder(samples[at], peak)
+  }
+
   peak
+}
+
+spec fn is_magnitude_in(samples: [F32], size: F32) -> Bool {
+  size >= 0.0 and (size == 0.0 or any sample in samples { magnitude(sample) == size })
+}
+
+// None of `count` samples from `start` on is louder than all of the peaks.
+spec fn is_covered(samples: [F32], start: Int, count: Int, peaks: [F32; lanes]) -> Bool {
+  every i in 0..samples.size {
+    if start <= i < start + count {
+      any k in 0..lanes { magnitude(samples[i]) <= peaks[k] }
+    }
+  }
 }
 
 fn louder(sample: F32, peak: F32) -> F32 {

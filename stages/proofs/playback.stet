@@ -9,9 +9,7 @@ proof fn attack_is_heard(
   length: Length,
   output: [F32],
 ) {
-  require has_voice(output, voice, recording, length), identical(voice.gain, cue.gain)
-  require voice.onset - voice.start == cue.frame - cue.attack, cue.frame < length
-  require voice.start + voice.fade_in <= cue.attack < voice.end - voice.fade_out
+  require has_voice(output, voice, recording, length), is_voice_of(voice, cue), cue.frame < length
 
   claim has_attack(output, cue, recording)
 }
