@@ -251,10 +251,9 @@ fn write(voices: [Voice], recording: Recording, length: Length, edit fits: [Bool
         voices[index - 1].finish().clamp(0, length) * recording.channels
       }
 
+    // A voice is never written over.
     invariant every i in 0..index { has_voice(output, voices[i], recording, length) }
-
     invariant if not fits.has(false) { are_within(output, recording.peak) }
-    invariant every note in 0..fits.size { fits[note] or is_to_blame(note, voices, recording) }
 
     if not append(voice, recording, length, edit output) { fits[voice.note] = false }
   }

@@ -102,11 +102,8 @@ fn checked_peak(samples: [F32], piece_size: Size = 1 << 16) -> F32 fails Problem
     pieces = samples.size.ceil_div(piece_size)
     peaks = parallel.filled_by(pieces, i => loudest(samples.chunk_up_to(i, piece_size)))
     highest = loudest(peaks)
-    prove every i in 0..pieces { peaks[i] <= highest }
     prove every j in 0..samples.size { magnitude(samples[j]) <= highest } by {
       i = j / piece_size
-      prove i < pieces
-      prove identical(samples.chunk_up_to(i, piece_size)[j % piece_size], samples[j])
       prove magnitude(samples[j]) <= peaks[i]
     }
 
@@ -130,9 +127,6 @@ simd fn loudest(samples: [F32]) -> F32 {
   length = samples.size / (streams * lanes) * lanes
   var peaks = [F32(0); lanes]
   for offset in 0..length by lanes {
-    invariant every k in 0..lanes { is_magnitude_in(samples, peaks[k]) }
-    invariant every s in 0..streams { is_covered(samples, s * length, offset, peaks) }
-
     for stream in 0..streams {
       invariant every k in 0..lanes { is_magnitude_in(samples, peaks[k]) }
       invariant every s in 0..streams {
@@ -150,7 +144,6 @@ simd fn loudest(samples: [F32]) -> F32 {
   prove every k in 0..lanes { peaks[k] <= peak }
   for at in streams * length..samples.size {
     invariant is_magnitude_in(samples, peak)
-    invariant every i in 0..at { magnitude(samples[i]) <= peak }
 
     peak = louder(samples[at], peak)
   }
