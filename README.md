@@ -23,7 +23,7 @@ fn swap_hits(samples: [F32], beats: Int) -> List<F32> {
 
 | Call | What it does |
 |-|-|
-| `Recording.new(samples, channels, sample_rate)` | Borrows the samples. It fails on a partial frame, a sample that's NaN or beyond ±1e9, or a rate outside 1 to 384 kHz. |
+| `Recording.new(samples, channels, sample_rate)` | Borrows the samples, and finds their `peak`, which is the loudest one's magnitude. It fails on a partial frame, a sample that's NaN or beyond ±1e9, or a rate outside 1 to 384 kHz. |
 | `analyze(recording, options)` | Finds and ranks every cut. The options are `min_gap` (30 ms) and `silence` (0.001, or -60 dBFS). |
 | `analysis.cuts(sensitivity)` | The cuts at a slider position, from 0 (none) to 100 (all). 85 is a good start. Each has its `frame`, its hit's `attack`, a `strength` up to 1, and the `min_sensitivity` at which it appears. |
 | `analysis.slices(sensitivity)` | The slices, each with a `start`, an `end` and its `cut`. Whatever comes before the first cut is a slice with no cut. |
@@ -36,12 +36,13 @@ fn swap_hits(samples: [F32], beats: Int) -> List<F32> {
 Positions are in frames, so they also apply to your own 16-bit or 24-bit copy of the sound.
 
 ## Patterns
-A `Pattern` has a length in whole `beats`, and `notes` in any order. A `Note` has a `slice`, a `time` in beats and a `gain` from 0 to 1, which is 1 by default. It holds the slice itself, so the slider never changes a pattern.
+A `Pattern` has a length in whole `beats`, and `notes` in any order. A `Note` has a `slice`, a `time` in beats and a `gain` from 0 to 4, which is 1 by default. It holds the slice itself, so the slider never changes a pattern.
 - The output is as long as the beats, to the nearest frame, and they divide it evenly. It's a loop, so what falls off one end wraps round to the other.
 - `slice.attack()`, which is the start of a slice with no cut, lands on the frame nearest to its note's time. The run-up plays before that. Slices keep their pitch and speed.
 - One slice sounds at a time, until it runs out or the next starts. It's never cut short before halfway between their attacks: the next one loses its start instead.
 - What's played of a slice fades in and out, but never on the attack's own frame. So a slice whose attack is at its start, such as a lead-in, has no fade-in.
 - There's no fade where the sound carries straight on, with no gap, at the same gain and with the recording's next frame.
+- A gain of 4 is about 12 dB up, which brings out a ghost note. But the output is never louder than the recording's `peak`, so a note that's raised past that is refused, and never clipped or turned down. Only what's played counts, after its fades.
 
 A bad pattern fails with a `Refusal`. That has a `reason`, and the indexes of the `notes` that are at fault for it.
 
@@ -50,10 +51,11 @@ A bad pattern fails with a `Refusal`. That has a `reason`, and the indexes of th
 | `:bad_length` | The pattern has less than one beat. |
 | `:too_long` | The output would have over 500 million samples, counting every channel. |
 | `:bad_time` | A time isn't at least 0 and less than the pattern's length. |
-| `:bad_gain` | A gain isn't from 0 to 1. |
+| `:bad_gain` | A gain isn't from 0 to 4. |
 | `:bad_slice` | A slice is empty, or doesn't lie within the recording. |
 | `:bad_attack` | A slice's attack is outside it, and so couldn't be heard. |
 | `:same_frame` | Notes land on the same frame at this tempo. |
+| `:too_loud` | A raised note would play a sample that's louder than the recording's loudest. |
 
 ## The demo
 
@@ -71,7 +73,7 @@ Each stage is a module in stages/.
 
 **scan** takes the recording through the first three stages, a quarter of a second at a time. One core filters a block while another looks for hits in the block before.
 
-To render, **patterns** checks a pattern and turns its beats into frames. **playback** settles each join between two notes, and copies their sound in order.
+To render, **patterns** checks a pattern and turns its beats into frames. **playback** settles each join between two notes, and copies their sound in order. It tests a raised note's loudness as it's copied.
 
 ## Speed and memory
 bench/ takes in a made-up sample library, of 1,000 loops and ten five-minute takes. It checks and analyzes each recording, places its cuts on a grid, and slices it at 20 sensitivities. It prints the time of each step, and a checksum of the answers.
@@ -87,12 +89,12 @@ bench/ takes in a made-up sample library, of 1,000 loops and ten five-minute tak
 
 Checking and analyzing 8 seconds of 48 kHz stereo takes about 1 ms, and an hour takes 0.5 s. A loop's grid takes about 0.1 ms, and moving its slider about a microsecond. Analysis needs about 60 KB to work in, and beyond that only the hits take memory.
 
-bench/render.stet times rendering beside a plain copy. 8 seconds of 48 kHz stereo take about 0.25 ms on one core. That's up to 1.2 times the copy if every join fades, or 2.4 times with fades of 50 ms. The largest output is 2 GB, and takes 1 to 4 s with a million notes. Beyond the output, only the notes take memory.
+bench/render.stet times rendering beside a plain copy. 8 seconds of 48 kHz stereo take about 0.25 ms on one core. That's up to 1.2 times the copy if every join fades, 1.4 times if every note is turned up too, or 2.4 times with fades of 50 ms. The largest output is 2 GB, and takes 1 to 4 s with a million notes. Beyond the output, only the notes take memory.
 
 ## What's proved
 These hold for every recording, options, sensitivity, pattern, tempo and fade (proved.stet, and the claims in slicer.stet and stages/). They assume that Stet's own libraries work, and that memory doesn't run out.
 - No call panics, apart from the caller's mistakes that are checked at run time (below). Checking, analyzing, slicing, suggesting a grid, making a loop's pattern and rendering always end.
-- `Recording.new` accepts every valid recording, and refuses every other. A sample that it blames is the first bad one.
+- `Recording.new` accepts every valid recording, and refuses every other. A sample that it blames is the first bad one, and `peak` is exactly the loudest sample's magnitude.
 - Playing the slices in order gives back every sample exactly. The slices start at frame 0 and at the cuts, and none is empty. A slice's `cut` is the one at its start, and is none only if there's no cut there.
 - `cuts(s)` is exactly the cuts whose `min_sensitivity` is at most `s`, and there are none at 0. So raising the sensitivity keeps every cut that was there, unchanged.
 - No two cuts are closer than the minimum gap.
@@ -100,10 +102,11 @@ These hold for every recording, options, sensitivity, pattern, tempo and fade (p
 - A cut is at its `attack`, or at most 10 ms before it.
 - There's a grid exactly if there are three cuts or more at sensitivity 100, and its tempo is in the range that was asked for. A position's `offset`, added to the `frame_of` its beat and step, gives back the frame.
 - Whenever a grid has `loop_beats`, its beat 0 is at frame 0.
-- A rendered loop is as long as its beats, and each note's attack is on the frame nearest to its time, in every channel, with nothing but its gain applied. Both frames are worked out in 64-bit floats and then rounded, so what's within a millionth of a frame of halfway may go to either side.
+- A rendered loop is as long as its beats, and each note's attack is on the frame nearest to its time, in every channel, with nothing but its gain applied, whether that turns it down or up. Both frames are worked out in 64-bit floats and then rounded, so what's within a millionth of a frame of halfway may go to either side.
 - A loop's own pattern, at any tempo that keeps its length, gives back every sample exactly, if there are at most 500 million.
-- No rendered sample is louder than the recording's loudest.
-- A pattern is refused exactly if one of the reasons above is true of it, and the one that's given is true. If that reason is about notes, exactly those at fault are named.
+- No rendered sample is louder than the recording's loudest. For a raised note, that's because the rule is checked on every call.
+- Apart from `:too_loud`, a pattern is refused exactly if one of the reasons above is true of it, and the one that's given is true. If that reason is about notes, exactly those at fault are named.
+- `:too_loud` is only given if nothing else is wrong. It names at least one note, and only those whose gain is above 1 and takes some sample of their slice past the peak.
 
 One more is proved **provided that the filters never give a NaN**, which is only tested.
 - The tuned filters, onsets and placement find exactly the hits that their plain descriptions do (plain/hit_model.stet), to the bit, at any rate and in blocks of any size. At sensitivity 100, each of those hits has a cut, or there's another cut within the minimum gap of it. There are no other cuts.
@@ -120,6 +123,7 @@ To prove that your own use can't panic, put `claim never panics` on the function
 - The strengths, where each cut appears on the slider, and that the stronger of two close hits gets the cut.
 - That `position_of` gives the nearest step, which recordings get `loop_beats`, and that it and `confidence` are right.
 - What's rendered between the attacks of an edited pattern, or at a new tempo: where each slice starts and stops, the wrapping, the silence and the fades. They're compared with a plain version (plain/plain_render.tests).
+- That `:too_loud` names every note that's too loud, and none whose loud part is cut off or faded enough. That's compared with the same plain version.
 - That the tempo search gives exactly the answer of scoring every guess (plain/plain_pulse.tests).
 - That each filter passes its own band, and never gives a NaN. The tests check that the filters are stable at every allowed rate, and try the most extreme samples.
 
