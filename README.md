@@ -102,16 +102,16 @@ These hold for every recording, options, sensitivity, pattern, tempo and fade (p
 - A cut is at its `attack`, or at most 10 ms before it.
 - There's a grid exactly if there are three cuts or more at sensitivity 100, and its tempo is in the range that was asked for. A position's `offset`, added to the `frame_of` its beat and step, gives back the frame.
 - Whenever a grid has `loop_beats`, its beat 0 is at frame 0.
-- A rendered loop is as long as its beats, and each note's attack is on the frame nearest to its time, in every channel, with nothing but its gain applied, whether that turns it down or up. Both frames are worked out in 64-bit floats and then rounded, so what's within a millionth of a frame of halfway may go to either side.
-- A loop's own pattern, at any tempo that keeps its length, gives back every sample exactly, if there are at most 500 million.
+- A rendered loop is as long as its beats, to the nearest frame. Each note's attack is on the frame nearest to its time, in every channel, at exactly its gain. A length or a time that's almost exactly halfway between two frames may go to either.
+- A loop's own pattern, at any tempo that keeps its length, gives back every sample exactly, if there are at most 500 million. The grid's `tempo` isn't proved to keep that length, and may not if it's at an end of your range, even with `loop_beats`.
 - No rendered sample is louder than the recording's loudest. For a raised note, that's because the rule is checked on every call.
-- Apart from `:too_loud`, a pattern is refused exactly if one of the reasons above is true of it, and the one that's given is true. If that reason is about notes, exactly those at fault are named.
-- `:too_loud` is only given if nothing else is wrong. It names at least one note, and only those whose gain is above 1 and takes some sample of their slice past the peak.
+- Leaving `:too_loud` aside, every pattern with a fault from the table above is refused, and no other is. The reason that's given is true of it, and exactly the notes at fault for that reason are named.
+- `:too_loud` is only given if nothing else is wrong. It names at least one note. Each has a gain above 1 that takes some sample of its slice past the peak. That this sample would really be played is only tested.
 
 One more is proved **provided that the filters never give a NaN**, which is only tested.
-- The tuned filters, onsets and placement find exactly the hits that their plain descriptions do (plain/hit_model.stet), to the bit, at any rate and in blocks of any size. At sensitivity 100, each of those hits has a cut, or there's another cut within the minimum gap of it. There are no other cuts.
+- The fast detector finds exactly the hits that a slow, plain model of it does (plain/hit_model.stet). At sensitivity 100, each of those hits has a cut, or there's another cut within the minimum gap of it. There are no other cuts.
 
-That proof stops at the descriptions, and doesn't say that their hits are the ones that you hear. They also share the filters' coefficients, the length of a hop, the threshold's sum and all of stages/repeats.stet with the tuned code.
+Nothing proves that the model's hits are the ones that you hear. Nor would that proof catch a mistake in the code that the two share: the filters' coefficients, the length of the detector's time step (a hop), the sum in its threshold, and the rules for claps and buzzy notes (stages/repeats.stet).
 
 ## What's checked at run time
 A caller's mistake panics: `between` with frames that are out of order or beyond the recording, or a value outside its type. That's a sensitivity outside 0 to 100, a negative frame, a gap or a silence level that isn't positive, a negative fade, a tempo outside 20 to 999 bpm, or a tempo range that's backward. Convert a user's input with a call such as `Sensitivity.of` or `Tempo.of`.
@@ -121,7 +121,8 @@ To prove that your own use can't panic, put `claim never panics` on the function
 ## What's only tested
 - That the hits are the ones that were played, that a clap or a held note gets one cut and a roll one for each hit, how near `attack` is to the true one, how quiet a cut is, and that the hits fall on the grid. The tests use two synthesized kits. One is dry and exact, and the other has rooms, distortion, loose timing and tails that carry over the loop's start (tests/). **No real recordings have been tried.**
 - The strengths, where each cut appears on the slider, and that the stronger of two close hits gets the cut.
-- That `position_of` gives the nearest step, which recordings get `loop_beats`, and that it and `confidence` are right.
+- That a grid's `tempo` is the one that was played, that its steps are spaced at that tempo, and that `position_of` gives the nearest step.
+- Which recordings get `loop_beats`, and that it and `confidence` are right.
 - What's rendered between the attacks of an edited pattern, or at a new tempo: where each slice starts and stops, the wrapping, the silence and the fades. They're compared with a plain version (plain/plain_render.tests).
 - That `:too_loud` names every note that's too loud, and none whose loud part is cut off or faded enough. That's compared with the same plain version.
 - That the tempo search gives exactly the answer of scoring every guess (plain/plain_pulse.tests).
