@@ -30,6 +30,7 @@
 - Of two hits within the minimum gap, the stronger gets the cut. The earlier wins a tie.
 - Strength is how much sound a hit adds to what was already playing, and less if it barely stands out. It's relative to the recording's strongest hit, which appears at sensitivity 1.
 - Sound that's already playing when the recording starts, such as a ringing tail, counts as a hit at its start, and may pull an untrimmed take's grid. A constant offset doesn't count.
+- Each hit's strength is within 0.1 of what it would be with a frame of silence put in front, within README.md's limits. That doesn't cover a recording with an offset.
 - A hit that chokes a note, and is over 36 dB quieter than it, may be missed.
 - The click of a sound that stops dead isn't a hit, if 4 ms follow that are silent or 36 dB quieter than the sound was. The next hit then gets the cut, however soon it comes, unless it's taken for a buzzy note's cycle. If other sound goes on louder than that, the click counts as a hit.
 - A rise in a recording's last 10 ms isn't a hit, unless it's at least twice as loud as what came before.

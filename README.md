@@ -65,7 +65,7 @@ A bad pattern fails with a `Refusal`. That has a `reason`, and the indexes of th
 
 ## How it works
 Each stage is a module in stages/.
-1. **bands** filters the sound into eight bands, with a SIMD lane for each band of two channels, and measures their power each millisecond.
+1. **bands** filters the sound into eight bands, with a SIMD lane for each band of two channels, and measures their power each millisecond. Its filters start from each channel's constant offset, which **offsets** finds, so they add no click to frame 0.
 2. **onsets** compares each band with its recent peak, and the total rise with a moving threshold. Those windows use SIMD too. A hit's strength is the sound that it adds. It asks **repeats** whether a rise is only a later part of a clap or a buzzy note, which shows in the shape of the treble.
 3. **placement** backs each cut up, by at most 10 ms, to a point that's quiet in every channel.
 4. **ranking** enforces the minimum gap once, strongest hit first, so the slider only picks from a fixed list.
@@ -111,7 +111,7 @@ These hold for every recording, options, sensitivity, pattern, tempo and fade (p
 One more is proved **provided that the filters never give a NaN**, which is only tested.
 - The fast detector finds exactly the hits that a slow, plain model of it does (plain/hit_model.stet). At sensitivity 100, each of those hits has a cut, or there's another cut within the minimum gap of it. There are no other cuts.
 
-Nothing proves that the model's hits are the ones that you hear. Nor would that proof catch a mistake in the code that the two share: the filters' coefficients, the length of the detector's time step (a hop), the sum in its threshold, and the rules for claps and buzzy notes (stages/repeats.stet).
+Nothing proves that the model's hits are the ones that you hear. Nor would that proof catch a mistake in the code that the two share: the filters' coefficients, the offset that they start from, the length of the detector's time step (a hop), the sum in its threshold, and the rules for claps and buzzy notes (stages/repeats.stet).
 
 ## What's checked at run time
 A caller's mistake panics: `between` with frames that are out of order or beyond the recording, or a value outside its type. That's a sensitivity outside 0 to 100, a negative frame, a gap or a silence level that isn't positive, a negative fade, a tempo outside 20 to 999 bpm, or a tempo range that's backward. Convert a user's input with a call such as `Sensitivity.of` or `Tempo.of`.
@@ -141,6 +141,7 @@ To prove that your own use can't panic, put `claim never panics` on the function
 - A room that rings for over half a second hides some soft hits, and a hall can hide a loud one. Heavy clipping can put a cut several milliseconds late.
 - A tail that's ringing when the recording starts gets a cut, and so does steady noise above the silence level. A hit in the next 24 ms shares that cut, so its `attack` can be that much early. The tail can also pull a short untrimmed take's grid off its hits.
 - Later on, such noise gets a few faint cuts, high on the slider. So, rarely, do the overlapping tails of a kick roll.
+- A recording that's sounding at both ends may not show its offset, which then adds to the strength of a hit on frame 0. The other way round, a low note on its frame 0 can be taken to start from an offset, if a louder hit follows within 70 ms.
 - The grid has one tempo, and doesn't follow a drummer who speeds up. It can be at half, double, 2/3 or 4/3 of the true tempo, mostly if the loop isn't trimmed, has only one bar or isn't in 4/4, and a narrower range mends that. A syncopated recording that starts between beats, or with a rest, can get its beat on the wrong step if it isn't whole bars at the suggested tempo. `confidence` says how well the hits fit the steps, and doesn't detect either mistake.
 - Whole bars that were cut on an off-beat are taken to start on a beat.
 - A loop that starts with a rest gets no `loop_beats` if the steps that fit its hits miss its start, as they can if its main hits are swung sixteenths, or are few and loose. Give `pattern` your own count of its beats.

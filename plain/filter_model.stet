@@ -2,6 +2,7 @@
 // to give these numbers, to the bit.
 
 import ../stages/bands { Bands, Filters, band_count, bias }
+import ../stages/offsets { offset_of }
 import ../stages/recording { Recording }
 
 pub type Band = Int where 0 <= it < band_count
@@ -11,12 +12,15 @@ pub spec data Filtered { recording: Recording, filters: Filters }
 // One band of one channel. Its filter is at rest before frame 0.
 pub spec data Lane { recording: Recording, filters: Filters, channel: Int, band: Band }
 
+// Before frame 0, a channel is at its offset.
 spec fn sample(recording: Recording, channel: Int, frame: Int) -> F32 {
+  if frame < 0 and 0 <= channel < recording.channels { return offset_of(recording, channel) }
+
   recording.samples.get(frame * recording.channels + channel) else 0.0
 }
 
 pub spec fn change(recording: Recording, channel: Int, frame: Int) -> F32 {
-  sample(recording, channel, frame) - sample(recording, channel, max(frame - 2, 0)) + bias
+  sample(recording, channel, frame) - sample(recording, channel, frame - 2) + bias
 }
 
 // The output of the first pass.

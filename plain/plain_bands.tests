@@ -1,6 +1,7 @@
 // The plain version of stages/bands, which the tests compare it with.
 
 import ../stages/bands { Bands, Filters, band_count, bias }
+import ../stages/offsets { offset_of }
 import ../stages/recording { Recording }
 
 // Filters one band of one channel at a time, in the same order of operations as the vector code.
@@ -10,8 +11,9 @@ pub fn powers(recording: Recording) -> List<Bands> {
   var rows = List.filled(recording.frames.ceil_div(hop), [F32(0); band_count])
   for channel in 0..recording.channels {
     input = List.filled_by(recording.frames, i => recording.between(i, i + 1)[channel])
+    offset = offset_of(recording, channel)
     for band in 0..band_count {
-      changes = List.filled_by(input.size, i => input[i] - input[max(i - 2, 0)])
+      changes = List.filled_by(input.size, i => input[i] - (input.get(i - 2) else offset))
       once = resonate(changes.map(x => (x + bias) * filters.gain[band]), filters, band)
       again = List.filled_by(once.size, i => once[i] - (once.get(i - 2) else 0.0) + bias)
       twice = resonate(again, filters, band)

@@ -7,6 +7,7 @@ part proofs/bands
 
 import math { tau }
 import ../plain/filter_model as model { Filtered, Lane }
+import ./offsets { offset_of }
 import ./recording { Recording, SampleRate, max_sample_rate }
 
 pub const band_count = 8
@@ -279,13 +280,19 @@ inline fn load_changes<n>(
     return
   }
 
-  // The input is taken to have always been at its first value, so that an offset isn't a click.
-  // Nothing that follows its last frame gets to the end of the line.
+  // Before its first frame, the input is taken to have always been at its offset. Nothing that
+  // follows its last frame gets to the end of the line.
+  var offsets = [F32(0); n]
+  if start < 2 {
+    for c in 0..n { offsets[c] = offset_of(recording, channel + c) }
+  }
+
   for i in 0..min(count, recording.frames - start) {
     (now, before) = ((start + i) * channels + channel, max(start + i - 2, 0) * channels + channel)
     prove before <= now and now + n <= samples.size
     for k in 0..n * n {
-      changes[i * n * n + k] = samples[now + k % n] - samples[before + k % n] + bias
+      earlier = if start + i < 2 { offsets[k % n] } else { samples[before + k % n] }
+      changes[i * n * n + k] = samples[now + k % n] - earlier + bias
     }
   }
 }
