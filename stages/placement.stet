@@ -54,6 +54,13 @@ pub fn place(recording: Recording, onset: Onset, silence: F32) -> Hit? {
     result is some(hit) and hit.attack == start
   }
 
+  // However short a sound is, it's a hit if it comes out of silence within 4 ms of the onset, on
+  // either side, and gets to twice that level.
+  claim if has_sound(recording, start - 4 * size, start + 4 * size, 2.0 * silence)
+      and not has_sound(recording, start - 28 * size, start - 4 * size, silence) {
+    result is not none
+  }
+
   hop = bands.hop_size(recording.sample_rate)
   attack = try find_attack(recording, onset.hop * hop, hop, silence)
   Hit { frame: quiet_point(recording, attack, hop), attack, rise: onset.rise }

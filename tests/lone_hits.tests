@@ -2,7 +2,9 @@
 // the detector's hops fall across it differently for each frame that it could start on.
 
 import math { tau }
+import random
 import slicer { Analysis, Recording }
+import ./blips
 
 fn analyze(samples: [F32], rate: Int) -> Analysis {
   slicer.analyze(Recording.new(samples, 1, rate))
@@ -42,4 +44,30 @@ test "a loud click, a soft beep and a note that stops dead get one cut, wherever
     cuts = analyze(in_silence(sound, [start], 44_100), 44_100).cuts(100)
     expect cuts.size == 1 and (cuts[0].attack - start).abs() <= 88
   }
+}
+
+// Returns the amplitude that's this many dB over the default level of silence.
+fn over_silence(decibels: F64) -> F64 { 0.001 * 10.0.pow(decibels / 20.0) }
+
+fn expect_one_cut(sound: [F32], start: Size, rate: Int) {
+  cuts = analyze(in_silence(sound, [start], start + sound.size + rate / 20), rate).cuts(100)
+  expect cuts.size == 1 and start - rate / 1000 <= cuts[0].attack < start + sound.size
+}
+
+test "any blip that's 25 dB over silence gets one cut, wherever it starts" (seed: u32) {
+  var rng = random.new(seed)
+  rate = [44_100, 48_000][rng.below(2)]
+  blip = blips.any_blip(over_silence(25.0 + 35.0 * rng.float().powi(3)), rate, edit rng)
+
+  // An onset is likeliest to be late if its sound starts near the end of a hop.
+  hop = rate / 1000
+  for start in [0, rng.below(50 * hop), rng.between(1, 50) * hop - rng.between(1, 5)] {
+    expect_one_cut(blip, start, rate)
+  }
+}
+
+test "a click of one sample gets one cut on any frame, at the levels that the README gives" {
+  (rate, decibels) =
+    each((8000, 25.0), (44_100, 25.0), (48_000, 25.0), (96_000, 31.0), (192_000, 37.0))
+  for start in 0..2 * rate / 1000 { expect_one_cut([F32(over_silence(decibels))], start, rate) }
 }
