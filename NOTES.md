@@ -18,6 +18,7 @@
 12. No rendered sample is louder than my recording's loudest.
 13. A note that I turn up has its attack on the frame that I asked for, at exactly the gain that I gave it.
 14. A pattern with no gain above 1 renders exactly as it did before notes could be turned up, and as fast.
+15. A clear hit that's alone in silence gets one cut, whichever frame it starts on.
 
 ## Other rules
 - Silence is sound that never goes above a level that the caller sets. A hit that's only just above it may be missed.

@@ -100,6 +100,7 @@ These hold for every recording, options, sensitivity, pattern, tempo and fade (p
 - No two cuts are closer than the minimum gap.
 - A recording with no sample above the silence level has no cuts. In any other, such a sample follows each cut within 34 ms.
 - A cut is at its `attack`, or at most 10 ms before it.
+- A sound that follows 32 ms of silence, and gets to three times the silence level, is never taken for the click of a stop, however short it is. That's if the detector notices it within 4 ms, which is only tested, and the level is from 1e-20 to 1e9.
 - There's a grid exactly if there are three cuts or more at sensitivity 100, and its tempo is in the range that was asked for. A position's `offset`, added to the `frame_of` its beat and step, gives back the frame.
 - Whenever a grid has `loop_beats`, its beat 0 is at frame 0.
 - A rendered loop is as long as its beats, to the nearest frame. Each note's attack is on the frame nearest to its time, in every channel, at exactly its gain. A length or a time that's almost exactly halfway between two frames may go to either.
@@ -129,8 +130,9 @@ To prove that your own use can't panic, put `claim never panics` on the function
 - That each filter passes its own band, and never gives a NaN. The tests check that the filters are stable at every allowed rate, and try the most extreme samples.
 
 ## Where it can be wrong
-- A hit that's less than about 8 dB above the silence level can be missed, or 17 dB if it's in one of eight channels. Lower `silence` for a quiet recording.
+- A hit that's less than about 8 dB above the silence level can be missed, or 17 dB if it's in one of eight channels. A very short one needs more, and the most if it's a single sample: its peak has to be 25 dB above at rates up to 48,000 Hz, and 6 dB more each time that the rate doubles. Lower `silence` for a quiet recording.
 - A soft hit under a louder one's tail can be missed. If its attack is slow, as a shaker's or a pure bass note's is, the cut can land several milliseconds into it.
+- A sound that takes over 24 ms to swell can get a second, weaker cut on its way up.
 - A hit that chokes a note can be missed if it's over 36 dB quieter than that note.
 - Within about 50 ms of another hit, one that's less than four times as loud can get the lower strength, and so lose the cut if the gap is too long for both.
 - A roll's hits can be missed if they're less than about 37 ms apart, or 55 ms for a drum that rings as a snare does, whatever the minimum gap. The other way round, a buzzy note below 30 Hz can get a cut for each cycle.

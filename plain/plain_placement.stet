@@ -11,6 +11,7 @@ const backup_halving = 4
 const max_click = 10
 const rest_length = 4
 const rest_depth: F32 = 64.0
+const max_delay = 4
 
 // Returns none if the onset is in silence, or is only the click of a sound that stops.
 pub fn place(recording: Recording, onset: Onset, silence: F32) -> Hit? {
@@ -25,15 +26,20 @@ pub fn place(recording: Recording, onset: Onset, silence: F32) -> Hit? {
   Hit { frame: quiet_point(recording, attack, hop), attack, rise: onset.rise }
 }
 
-// If the onset at `start` is the click of a sound that stops, the hit is what ends the rest.
+// A rest may follow a short hit, which began at most `max_delay` hops before `start`. Otherwise the
+// onset is the click of a sound that stops, and the hit is what ends the rest.
 pub fn find_attack(recording: Recording, start: Size, hop: HopSize, silence: F32) -> Size? {
   require silence > 0.0
   proved require start < recording.frames
 
   faint = max(silence, peak(recording, start - rest_length * hop, start) / rest_depth)
   rest = first_rest(recording, start, hop, faint) else return start
-  before = peak(recording, start - attack_length * hop, start)
-  if peak(recording, start, start + rest * hop) > 2.0 * before { return start }
+  for delay in 0..max_delay + 1 {
+    attack = max(start - delay * hop, 0)
+    before = peak(recording, attack - attack_length * hop, attack)
+    level = peak(recording, attack, start + rest * hop)
+    if level > faint and level > 2.0 * before { return attack }
+  }
 
   for i in rest..attack_length {
     if is_audible(recording, start + i * hop, start + (i + 1) * hop, faint) {

@@ -1,5 +1,7 @@
 // Looks at the samples around an onset, to confirm that it's a hit and to find where to cut.
 
+part proofs/placement
+
 import ../plain/plain_placement as plain
 import ./bands { HopSize }
 import ./onsets { Onset, attack_length, larger }
@@ -20,6 +22,9 @@ const max_click = 10
 const rest_length = 4
 const rest_depth: F32 = 64.0
 
+// An onset can be this many hops after its sound began, since power is smoothed over that long.
+const max_delay = 4
+
 // The cut is at most 10 ms before the attack, and there's sound within 24 ms after the attack.
 pub spec fn is_well_placed(recording: Recording, frame: Int, attack: Int, silence: F32) -> Bool {
   frame <= attack < recording.frames
@@ -32,6 +37,14 @@ spec fn has_sound(recording: Recording, start: Int, end: Int, silence: F32) -> B
     start * recording.channels <= i < end * recording.channels
       and recording.samples[i].abs() > silence
   }
+}
+
+// A sound comes out of silence within 4 hops of `start`, on either side, and gets to three times
+// its level. That level has a range so that rounding can't matter.
+spec fn ends_a_silence(recording: Recording, start: Int, hop: Int, silence: F32) -> Bool {
+  1.0e-20 <= silence <= 1.0e9
+    and has_sound(recording, start - 4 * hop, start + 4 * hop, 3.0 * silence)
+    and not has_sound(recording, start - 28 * hop, start - 4 * hop, silence)
 }
 
 // Returns none if the onset is in silence, or is only the click of a sound that stops.
@@ -54,12 +67,8 @@ pub fn place(recording: Recording, onset: Onset, silence: F32) -> Hit? {
     result is some(hit) and hit.attack == start
   }
 
-  // However short a sound is, it's a hit if it comes out of silence within 4 ms of the onset, on
-  // either side, and gets to twice that level.
-  claim if has_sound(recording, start - 4 * size, start + 4 * size, 2.0 * silence)
-      and not has_sound(recording, start - 28 * size, start - 4 * size, silence) {
-    result is not none
-  }
+  // So is any sound that comes out of silence, however short it is.
+  claim if ends_a_silence(recording, start, size, silence) { result is not none }
 
   hop = bands.hop_size(recording.sample_rate)
   attack = try find_attack(recording, onset.hop * hop, hop, silence)
@@ -78,12 +87,35 @@ fn find_attack(recording: Recording, start: Size, hop: HopSize, silence: F32) ->
       and has_sound(recording, attack, attack + attack_length * hop, silence)
   }
 
+  claim if ends_a_silence(recording, start, hop, silence) { result is not none }
+
+  spec floor = max(silence, plain.peak(recording, start - 4 * hop, start) / 64.0)
+  claim if every i in 0..=10 {
+    has_sound(recording, start + i * hop, start + (i + 4) * hop, floor)
+  } {
+    result == start
+  }
+
   faint = max(silence, peak(recording, start - rest_length * hop, start) / rest_depth)
 
   // Nearly every hit keeps sounding, and the first few samples of each stretch show that.
   rest = first_rest(recording, start, hop, faint) else return start
-  before = peak(recording, start - attack_length * hop, start)
-  if peak(recording, start, start + rest * hop) > 2.0 * before { return start }
+
+  // A short hit ends in a rest too, but it's far louder than what came before it. That mustn't
+  // include its own start, which may be before its onset.
+  proof a_lone_sound_stands_out(recording, start, hop, rest, silence, faint)
+  for delay in 0..max_delay + 1 {
+    invariant delay <= max_delay or not ends_a_silence(recording, start, hop, silence)
+
+    attack = max(start - delay * hop, 0)
+    before = peak(recording, attack - attack_length * hop, attack)
+    level = peak(recording, attack, start + rest * hop)
+    if level > faint and level > 2.0 * before {
+      prove has_sound(recording, attack, start + rest * hop, silence)
+      prove start + rest * hop <= attack + attack_length * hop
+      return attack
+    }
+  }
 
   for i in rest..attack_length {
     if is_audible(recording, start + i * hop, start + (i + 1) * hop, faint) {

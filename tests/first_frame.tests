@@ -57,7 +57,7 @@ fn spread(mono: [F32], channels: Int) -> List<F32> {
   List.filled_by(mono.size * channels, i => mono[i / channels] * F32(-0.7).powi(i % channels))
 }
 
-test "a frame of silence in front changes no strength by over 0.1" (seed: u32) {
+fn expect_the_same_strengths_a_frame_later(seed: u32) {
   var rng = random.new(seed)
   channels = rng.between(1, 3)
   mono = any_hit(edit rng) + ping(0.5) + any_hit(edit rng)
@@ -73,7 +73,15 @@ test "a frame of silence in front changes no strength by over 0.1" (seed: u32) {
   }
 }
 
-// This is the other side of the test above, since an offset doesn't start at 0 either.
+test "a frame of silence in front changes no strength by over 0.1" (seed: u32) {
+  expect_the_same_strengths_a_frame_later(seed)
+}
+
+test "nor does it if a short hit then starts on one of a hop's last frames" {
+  expect_the_same_strengths_a_frame_later(383_999)
+}
+
+// This is the other side of the tests above, since an offset doesn't start at 0 either.
 test "an offset isn't a hit, however soon one follows" (seed: u32) {
   var rng = random.new(seed)
   (channels, start) = (rng.between(1, 3), rng.between(rate / 200, rate / 10))

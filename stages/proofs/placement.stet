@@ -1,0 +1,51 @@
+// Why a sound that comes out of silence isn't taken for the click of one that stops.
+
+part of placement
+
+proof fn a_lone_sound_stands_out(
+  recording: Recording,
+  start: Size,
+  hop: HopSize,
+  rest: Size,
+  silence: F32,
+  faint: F32,
+) {
+  spec lead_up = peak(recording, start - rest_length * hop, start)
+
+  require start < recording.frames, rest <= max_click, silence > 0.0
+  require identical(faint, max(silence, lead_up / rest_depth))
+  require not has_sound(recording, start + rest * hop, start + (rest + rest_length) * hop, faint)
+
+  spec attack = max(start - max_delay * hop, 0)
+  spec before = peak(recording, attack - attack_length * hop, attack)
+  spec level = peak(recording, attack, start + rest * hop)
+
+  claim if ends_a_silence(recording, start, hop, silence) { level > faint and level > 2.0 * before }
+
+  if ends_a_silence(recording, start, hop, silence) {
+    prove 0.0 <= before <= silence
+    thrice_is_over_twice(before, silence)
+    prove 0.0 <= lead_up <= 1.0e9
+    a_rest_is_quieter(lead_up, silence, faint)
+    prove faint == silence or lead_up > faint
+    prove has_sound(recording, start - 4 * hop, start + 4 * hop, max(faint, 3.0 * silence))
+    prove has_sound(recording, attack, start + rest * hop, max(faint, 3.0 * silence))
+    prove level > faint and level > 3.0 * silence
+  }
+}
+
+proof fn a_rest_is_quieter(level: F32, silence: F32, faint: F32) {
+  require 0.0 <= level <= 1.0e9, 1.0e-20 <= silence <= 1.0e9
+  require identical(faint, max(silence, level / rest_depth))
+
+  claim faint == silence or level > faint
+
+  prove 0.0 <= level / rest_depth <= 1.0e9
+  prove if level / rest_depth >= 1.0e-20 { level > level / rest_depth }
+}
+
+proof fn thrice_is_over_twice(before: F32, silence: F32) {
+  require 0.0 <= before <= silence, 1.0e-20 <= silence <= 1.0e9
+
+  claim 3.0 * silence > 2.0 * before and 3.0 * silence > silence
+}
