@@ -168,3 +168,59 @@ test "the grid doesn't depend on the order of the attacks" {
   expect suggest(cuts.reversed(), 200_000, rate, TempoRange {})
     == suggest(cuts, 200_000, rate, TempoRange {})
 }
+
+const at_120 = TempoRange { slowest: 120.0, fastest: 120.0 }
+
+// Returns a beat's hits at 120 bpm: an accent, and one that many frames later for each of `delays`.
+fn beat_with(beat: Size, delays: [Int], strength: F32) -> List<Cut> {
+  [cut_at(24_000 * beat, 1.0)] + delays.map(delay => cut_at(24_000 * beat + delay, strength))
+}
+
+test "the steps are those that more of the strength was played on" (seed: u32) {
+  var rng = random.new(seed), cuts = List<Cut>(), on_triplets = 0.0, on_sixteenths = 0.0, beats = 0
+  swing = [0, rng.below(1700)][rng.below(2)]
+  sixteenths: List<List<Int>> = [
+    [],
+    [12_000],
+    [18_000 + swing],
+    [6000 + swing, 12_000, 18_000 + swing],
+  ]
+  triplets: List<List<Int>> = [[16_000], [8000, 16_000]]
+  for _ in 0..rng.between(1, 5) {
+    is_triplets = rng.below(2) == 0
+    delays = if is_triplets { triplets[rng.below(2)] } else { sixteenths[rng.below(4)] }
+    strength = 0.1 + 0.5 * rng.float()
+    for _ in 0..4 * rng.between(1, 8) {
+      cuts.append(beat_with(beats, delays, F32(strength)))
+      beats += 1
+      if is_triplets {
+        on_triplets += F64(delays.size) * strength
+      } else {
+        on_sixteenths += F64(delays.size) * strength
+      }
+    }
+  }
+
+  grid = try suggest(cuts, 24_000 * beats + each(0, 5000), rate, at_120)
+  expect grid.steps_per_beat == if on_triplets > on_sixteenths { 3 } else { 4 }
+}
+
+test "a tie gets sixteenths, whichever comes first" {
+  (first, second) = each((12_000, 16_000), (16_000, 12_000))
+  cuts = List.filled_by(64, beat => beat_with(beat, [if beat < 32 { first } else { second }], 0.3))
+  grid = try suggest(cuts.flat_map(beat => copy beat), 64 * 24_000, rate, at_120)
+  expect grid.steps_per_beat == 4
+}
+
+// The heaviest swing puts a beat's second sixteenth just where its second triplet would be.
+test "a hit a third of the way through a beat is a swung sixteenth, if others are sixteenths" {
+  (others, steps) = each(([12_000], 4), ([20_000], 4), ([16_000], 3))
+  for (delays, expected) in [(others[..], steps), (others[..0], 3)] {
+    cuts = List.filled_by(
+      16,
+      beat => beat_with(beat, delays, 0.15) + [cut_at(24_000 * beat + 8000, 0.6)],
+    )
+    grid = try suggest(cuts.flat_map(beat => copy beat), 16 * 24_000, rate, TempoRange {})
+    expect grid.tempo == 120.0 and grid.steps_per_beat == expected
+  }
+}
