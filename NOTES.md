@@ -37,6 +37,8 @@
 - A rise in a recording's last 10 ms isn't a hit, unless it's at least twice as loud as what came before.
 - Channels are measured separately, so a hit counts even if it's in only one, or they're out of phase.
 - The grid is fitted to all the cuts, and doesn't change with the sensitivity.
+- The steps are whichever of 3 and 4 suit more of the whole recording's hits, by strength. Swung sixteenths count as sixteenths, and a tie gets 4.
+- A hit that's a third of the way through a beat, or a little past two thirds, could be a triplet or come from swing. It's a triplet if a hit within two beats is right on two thirds. Otherwise only a sixteenth of its strength counts for triplets.
 - With no `loop_beats`, beat 0 is the beat that the first hit belongs to. The grid doesn't look for bar lines.
 - If the recording is a multiple of four beats long at the suggested tempo, and starts on one of the grid's steps, then its start is a beat, even if a tail is ringing there. Its ends get the same leeway as any loop's, which is 5 ms, or more if the playing is loose.
 - If both ends of the recording are on beats, it gets `loop_beats` and the tempo comes from its length, unless that would put over a quarter of the hits' strength off the grid. Swung sixteenths aren't counted in that.

@@ -69,7 +69,7 @@ Each stage is a module in stages/.
 2. **onsets** compares each band with its recent peak, and the total rise with a moving threshold. Those windows use SIMD too. A hit's strength is the sound that it adds. It asks **repeats** whether a rise is only a later part of a clap or a buzzy note, which shows in the shape of the treble.
 3. **placement** backs each cut up, by at most 10 ms, to a point that's quiet in every channel.
 4. **ranking** enforces the minimum gap once, strongest hit first, so the slider only picks from a fixed list.
-5. **pulse** searches for the tempo, passing over guesses that an upper limit shows can't win, and **grid** fits it to all the hits.
+5. **pulse** searches for the tempo, passing over guesses that an upper limit shows can't win, and **grid** fits it to all the hits, which choose its steps too.
 
 **scan** takes the recording through the first three stages, a quarter of a second at a time. One core filters a block while another looks for hits in the block before.
 
@@ -145,6 +145,7 @@ To prove that your own use can't panic, put `claim never panics` on the function
 - Later on, such noise gets a few faint cuts, high on the slider. So, rarely, do the overlapping tails of a kick roll.
 - A recording that's sounding at both ends may not show its offset, which then adds to the strength of a hit on frame 0. The other way round, a low note on its frame 0 can be taken to start from an offset, if a louder hit follows within 70 ms.
 - The grid has one tempo, and doesn't follow a drummer who speeds up. It can be at half, double, 2/3 or 4/3 of the true tempo, mostly if the loop isn't trimmed, has only one bar or isn't in 4/4, and a narrower range mends that. A syncopated recording that starts between beats, or with a rest, can get its beat on the wrong step if it isn't whole bars at the suggested tempo. `confidence` says how well the hits fit the steps, and doesn't detect either mistake.
+- A take with the heaviest swing, of about a third of a step, can get triplets if it isn't whole bars and its beat is put on a swung sixteenth. Loose triplets that never play the third of a beat's steps can be taken for swung sixteenths.
 - Whole bars that were cut on an off-beat are taken to start on a beat.
 - A loop that starts with a rest gets no `loop_beats` if the steps that fit its hits miss its start, as they can if its main hits are swung sixteenths, or are few and loose. Give `pattern` your own count of its beats.
 - The tempo is chosen from eight seconds of hits, so it's arbitrary if they're further apart than that. After a break of many bars, the grid can miss a loose drummer's hits.

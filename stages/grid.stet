@@ -1,6 +1,6 @@
 // Suggests a beat grid. It takes the rough pulse of one passage, and fits it to all of the hits.
 
-import ./pulse { Period, Pulse, Stroke, TempoRange, Time }
+import ./pulse { Feel, Period, Pulse, Stroke, TempoRange, Time }
 import ./ranking { Cut }
 import ./recording { SampleRate }
 
@@ -14,6 +14,16 @@ const fit_tolerance = 0.08
 const loop_tolerance = 0.005
 
 const beats_per_bar = 4
+
+// Heavy swing puts a beat's second sixteenth on its second triplet. And if a swung one is taken for
+// the beat, a straight one comes just after the third. So only hits between these phases are surely
+// triplets. The others count for `doubtful_share`, unless there's a sure one within half a bar.
+const first_sure_phase = 0.5
+const last_sure_phase = 0.68
+const doubtful_share = 0.0625
+
+// In beats. A start that's this near to a sixth of a beat is on it.
+const sixth_tolerance = 0.02
 
 // A grid at one steady tempo. Beat 0 is at frame 0 if there's a `loop_beats`, and otherwise it's
 // the one that the first hit belongs to.
@@ -70,6 +80,8 @@ pub fn suggest(cuts: [Cut], frames: Size, sample_rate: SampleRate, range: TempoR
   strokes.sort_by(stroke => stroke.time)
 
   var fitted = refine(pulse.find(strokes, length, range), strokes, length, range)
+  fitted = settle_feel(fitted, strokes, length, range)
+
   var loop_beats: Int? = none
   if whole_beats(fitted, strokes, length) is some(beats) {
     // A loop's length gives its tempo far more exactly than its hits do.
@@ -124,6 +136,55 @@ fn refine(rough: Pulse, strokes: [Stroke], length: F64, range: TempoRange) -> Pu
   }
 
   fitted
+}
+
+// The search chose a feel for one passage, and this changes it if all of the strokes disagree.
+fn settle_feel(fitted: Pulse, strokes: [Stroke], length: F64, range: TempoRange) -> Pulse {
+  proved require length >= 0.0
+
+  feel = best_feel(fitted, strokes)
+  if feel == fitted.feel { return fitted }
+
+  // With the beat on the wrong step, triplets and the heaviest swing pass for each other. They
+  // don't from the start of a bar.
+  from_start = Pulse { ..fitted, origin: 0.0 }
+  if is_whole_bars_from_a_sixth(fitted, length) and best_feel(from_start, strokes) == fitted.feel {
+    return fitted
+  }
+
+  refine(Pulse { ..fitted, feel }, strokes, length, range)
+}
+
+fn is_whole_bars_from_a_sixth(fitted: Pulse, length: F64) -> Bool {
+  (sixths, bars) = (6.0 * beats_at(fitted, 0.0), length / fitted.period / F64(beats_per_bar))
+  (sixths - sixths.round()).abs() / 6.0 <= sixth_tolerance
+    and (bars - bars.round()).abs() * F64(beats_per_bar) <= fit_tolerance
+}
+
+// Returns the feel that suits more of the strokes' weight. Those on beats suit both, so don't
+// count.
+fn best_feel(fitted: Pulse, strokes: [Stroke]) -> Feel {
+  var on_sixteenths = 0.0, triplets = List<(F64, F64)>(), sure = List<F64>()
+  for stroke in strokes {
+    beats = beats_at(fitted, stroke.time)
+    phase = beats - beats.floor()
+    feel = pulse.feel_at(phase) else continue
+    match feel {
+      :sixteenths => on_sixteenths += stroke.weight
+      :triplets => {
+        triplets.push((beats, stroke.weight))
+        if first_sure_phase <= phase <= last_sure_phase { sure.push(beats) }
+      }
+    }
+  }
+
+  half_bar = F64(beats_per_bar / 2)
+  on_triplets = triplets.sum(((beats, weight)) => {
+    next = sure.get(sure.partition_point(other => other < beats - half_bar))
+    if next is some(other) and other < beats + half_bar { weight } else { doubtful_share * weight }
+  })
+
+  if on_triplets > on_sixteenths { :triplets } else { :sixteenths }
 }
 
 // Pairs the strokes that are on a beat or a straight eighth with their beat numbers. The steps

@@ -224,3 +224,17 @@ test "a hit a third of the way through a beat is a swung sixteenth, if others ar
     expect grid.tempo == 120.0 and grid.steps_per_beat == expected
   }
 }
+
+test "a swung loop keeps its sixteenths if a swung one is taken for the beat" {
+  (swing, extra) = each((1200, 0), (1500, 0), (1500, 5000), (2000, 0))
+  cuts = List.filled_by(16, beat => 24_000 * beat).flat_map(start => {
+    [
+      cut_at(start + 6000 + swing, 1.0),
+      cut_at(start + 18_000 + swing, 0.27),
+      cut_at(start + 24_000, 0.3),
+    ]
+  })
+
+  grid = try suggest(cuts[..cuts.size - 1], 16 * 24_000 + extra, rate, at_120)
+  expect grid.steps_per_beat == 4
+}

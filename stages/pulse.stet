@@ -251,19 +251,35 @@ fn scores(strokes: [Stroke], origin: F64, period: F64) -> ByFeel {
   [totals[0] * emphasis, totals[1] * emphasis]
 }
 
-// Each step is given as its earliest and latest phase, and its worth. Swing delays the odd
-// sixteenths by up to a twelfth of a beat.
-fn credit(feel: Feel, phase: F64) -> F64 {
-  between: List<(F64, F64, F64)> = match feel {
-    :sixteenths => [(0.25, 0.31, 0.5), (0.5, 0.5, 0.75), (0.75, 0.81, 0.5)]
-    :triplets => [(1.0 / 3.0, 1.0 / 3.0, 0.5), (2.0 / 3.0, 2.0 / 3.0, 0.6)]
-  }
+// A step between two beats, with its earliest and latest phase.
+data Step { feel: Feel, early: F64, late: F64, worth: F64 }
 
-  var most = 0.0
-  for (early, late, worth) in between + [(0.0, 0.0, 1.0), (1.0, 1.0, 1.0)] {
-    distance = (phase - phase.clamp(early, late)).abs()
-    most = max(most, worth * (1.0 - (distance / tolerance).powi(2)))
+// Swing delays the odd sixteenths by up to a twelfth of a beat.
+const steps_between = [
+  Step { feel: :sixteenths, early: 0.25, late: 0.31, worth: 0.5 },
+  Step { feel: :sixteenths, early: 0.5, late: 0.5, worth: 0.75 },
+  Step { feel: :sixteenths, early: 0.75, late: 0.81, worth: 0.5 },
+  Step { feel: :triplets, early: 1.0 / 3.0, late: 1.0 / 3.0, worth: 0.5 },
+  Step { feel: :triplets, early: 2.0 / 3.0, late: 2.0 / 3.0, worth: 0.6 },
+]
+
+fn Step.distance(self, phase: F64) -> F64 { max(max(@early - phase, phase - @late), 0.0) }
+
+fn credit(feel: Feel, phase: F64) -> F64 {
+  var most = max(nearness(min(phase, 1.0 - phase)), 0.0)
+  for step in steps_between {
+    if step.feel == feel {
+      most = max(most, step.worth * nearness(step.distance(phase)))
+    }
   }
 
   most
+}
+
+fn nearness(distance: F64) -> F64 { 1.0 - (distance / tolerance).powi(2) }
+
+// Returns the feel that has the nearest step to a phase. It's none on a beat, or far from any step.
+pub fn feel_at(phase: F64) -> Feel? {
+  nearest = try steps_between.min_by(step => step.distance(phase))
+  if nearest.distance(phase) < tolerance { nearest.feel } else { none }
 }
