@@ -238,3 +238,24 @@ test "a swung loop keeps its sixteenths if a swung one is taken for the beat" {
   grid = try suggest(cuts[..cuts.size - 1], 16 * 24_000 + extra, rate, at_120)
   expect grid.steps_per_beat == 4
 }
+
+test "an exact loop gets a length, and has every hit within 10 ms of a step" (
+  seed: u32,
+  any_range: TempoRange,
+) {
+  var rng = random.new(seed)
+  range = each(TempoRange {}, any_range)
+  between = range.slowest + (range.fastest - range.slowest) * rng.float()
+  step = 15.0 * F64(rate) / [range.slowest, range.fastest, between, between][rng.below(4)]
+  var steps = List.filled_by(16 << rng.below(4), i => i)
+  rng.shuffle(edit steps)
+
+  // Each is played within 3 ms of its step, and is found up to 1 ms early or 4 ms late.
+  hits = steps[..rng.between(3, steps.size / 2)].sorted()
+    .map(i => max(nearest_int(F64(i) * step) + rng.between(-143, 143), 0))
+  cuts =
+    hits.map(frame => cut_at(max(frame + rng.between(-47, 192), 0), F32(1.0 - rng.float()).powi(3)))
+  grid = try suggest(cuts, nearest_int(F64(steps.size) * step), rate, range)
+  expect grid.loop_beats is not none
+  for frame in hits { expect grid.position_of(frame).offset.abs() <= 480 }
+}

@@ -1,8 +1,9 @@
 // Loops of 1, 2, 4 or 8 bars whose hits are all on sixteenths. A syncopated one suggests other
 // tempos more strongly than its own.
 
+import random
 import slicer { Analysis, Recording }
-import ../demo/kit { Pattern }
+import ../demo/kit { Drum, Pattern }
 
 const rate = 44_100
 
@@ -23,4 +24,19 @@ test "a syncopated bar of kicks gets its own tempo" {
   positions = analysis.cuts(100).map(cut => grid.position_of(cut.attack))
   expect positions.map(at => 4 * at.beat + at.step)
     == List.filled_by(16, step => step).filter(step => track[step] == 'x')
+}
+
+// The attacks of a sub and a shaker are found late, most of all under another drum's tail.
+test "any bar of sixteenths gets a length, and has every hit on a step" (seed: u32) {
+  var rng = random.new(seed)
+  kits: List<List<Drum>> = [[:kick], [:kick, :snare, :hat], [:sub, :shaker, :tom]]
+  marks = ["x", "x", "o", ".", ".", ".", ".", ".", ".", "."]
+  tracks =
+    kits[rng.below(3)].map(drum => (drum, List.filled_by(16, _ => marks[rng.below(10)]).join("")))
+  pattern = Pattern { tracks, tempo: 70.0 + 110.0 * rng.float() }
+  grid = analyze(pattern.play(rate)).suggest_grid() else return
+  expect grid.loop_beats is not none
+  for note in pattern.notes(rate) {
+    expect grid.position_of(note.frame).offset.abs() <= rate / 100
+  }
 }
