@@ -19,6 +19,7 @@
 13. A note that I turn up has its attack on the frame that I asked for, at exactly the gain that I gave it.
 14. A pattern with no gain above 1 renders exactly as it did before notes could be turned up, and as fast.
 15. A clear hit that's alone in silence gets one cut, whichever frame it starts on.
+16. The grid of an exact, trimmed loop has its length in beats, and every hit within 10 ms of a step. That's 1, 2, 4 or 8 bars of 4/4 at a tempo in my range, with every hit within 3 ms of its sixteenths, counted from frame 0.
 
 ## Other rules
 - Silence is sound that never goes above a level that the caller sets. A hit that's only just above it may be missed.
@@ -42,6 +43,8 @@
 - With no `loop_beats`, beat 0 is the beat that the first hit belongs to. The grid doesn't look for bar lines.
 - If the recording is a multiple of four beats long at the suggested tempo, and starts on one of the grid's steps, then its start is a beat, even if a tail is ringing there. Its ends get the same leeway as any loop's, which is 5 ms, or more if the playing is loose.
 - If both ends of the recording are on beats, it gets `loop_beats` and the tempo comes from its length, unless that would put over a quarter of the hits' strength off the grid. Swung sixteenths aren't counted in that.
+- An exact loop keeps the tempo that its accents suggest if that gives it a length and has its hits on steps. Otherwise it gets the nearest tempo at which it's 1, 2, 4 or 8 bars that does. With fewer than three cuts it still has no grid.
+- A loop may count as exact with up to a tenth of its strength off the steps.
 - `frame_of` takes any beat and step. A frame that would be beyond ±2^62 is given as that limit.
 - A swung sixteenth is reported as a late one, by its offset.
 - A swung loop that starts with a rest may get no `loop_beats`.

@@ -15,6 +15,20 @@ const loop_tolerance = 0.005
 
 const beats_per_bar = 4
 
+// An exact loop is this many bars, and is played within 3 ms of their sixteenths. An attack is
+// mostly found from 1 ms early to 5 ms late, so these are how many seconds off it can be in all.
+const exact_bars = [1, 2, 4, 8]
+const max_early = 0.004
+const max_late = 0.008
+
+// This share of the strength may be further off, since a faint hit can be found later than that,
+// and a faint cut may be no hit at all.
+const stray_share = 0.1
+
+// This many hits aren't all within this many seconds of their steps by chance.
+const min_machine_hits = 8
+const machine_tolerance = 0.001
+
 // Heavy swing puts a beat's second sixteenth on its second triplet. And if a swung one is taken for
 // the beat, a straight one comes just after the third. So only hits between these phases are surely
 // triplets. The others count for `doubtful_share`, unless there's a sure one within half a bar.
@@ -87,6 +101,11 @@ pub fn suggest(cuts: [Cut], frames: Size, sample_rate: SampleRate, range: TempoR
     // A loop's length gives its tempo far more exactly than its hits do.
     looped = Pulse { ..fitted, origin: 0.0, period: within(length / F64(beats), range) }
     if keeps_the_hits(looped, fitted, strokes) { (fitted, loop_beats) = (looped, beats) }
+  }
+
+  // The search goes by where the accents fall, so a syncopated loop can lead it far astray.
+  if better_loop(fitted, loop_beats is not none, strokes, length, range) is some(exact) {
+    (fitted, loop_beats) = (exact.pulse, exact.beats)
   }
 
   steps_per_beat = fitted.feel.steps_per_beat
@@ -244,6 +263,62 @@ fn whole_beats(fitted: Pulse, strokes: [Stroke], length: F64) -> Int? {
 fn keeps_the_hits(looped: Pulse, fitted: Pulse, strokes: [Stroke]) -> Bool {
   straight = anchors(fitted, strokes).map(((_, stroke)) => stroke)
   confidence(looped, straight) >= 0.75 * confidence(fitted, straight)
+}
+
+data ExactLoop { pulse: Pulse, beats: Int, missed: F64 }
+
+// Returns the best way to take the recording as an exact loop, if there's one that beats `fitted`.
+// Of those that miss equally little, it's the one with the nearest tempo.
+fn better_loop(
+  fitted: Pulse,
+  is_loop: Bool,
+  strokes: [Stroke],
+  length: F64,
+  range: TempoRange,
+) -> ExactLoop? {
+  proved require 0.0 <= length <= 1.0e14
+
+  // Attacks that keep machine time weren't found late, so their take's ends get no extra leeway.
+  latest = if is_machine_time(fitted, strokes) { loop_tolerance } else { max_late }
+  loops = exact_bars.filter_map(bars => {
+    beats = bars * beats_per_bar
+    looped = Pulse { origin: 0.0, period: within(length / F64(beats), range), feel: :sixteenths }
+    if (looped.period * F64(beats) - length).abs() > loop_tolerance { return none }
+
+    missed = missed_weight(looped, strokes, latest)
+    if missed > stray_share * strokes.sum(stroke => stroke.weight) { return none }
+    if missed > 0.0 and best_feel(looped, strokes) is :triplets { return none }
+    ExactLoop { pulse: looped, beats, missed }
+  })
+
+  best = try loops.min_by(exact => {
+    (exact.missed, max(exact.pulse.period / fitted.period, fitted.period / exact.pulse.period))
+  })
+
+  // A loop has to be clearly worse to lose, or one stray cut could double a swung one's tempo.
+  to_beat = missed_weight(fitted, strokes, latest)
+  wins = if is_loop { best.missed < to_beat / 2.0 } else { best.missed <= to_beat }
+  if wins { best } else { none }
+}
+
+fn is_machine_time(fitted: Pulse, strokes: [Stroke]) -> Bool {
+  strokes.size >= min_machine_hits
+    and strokes.all(stroke => lateness(fitted, stroke).abs() <= machine_tolerance)
+}
+
+fn missed_weight(fitted: Pulse, strokes: [Stroke], latest: F64) -> F64 {
+  strokes.sum(stroke => if -max_early <= lateness(fitted, stroke) <= latest {
+    0.0
+  } else {
+    stroke.weight
+  })
+}
+
+// Returns how many seconds after its nearest step a stroke is.
+fn lateness(fitted: Pulse, stroke: Stroke) -> F64 {
+  step = fitted.period / F64(fitted.feel.steps_per_beat)
+  steps = (stroke.time - fitted.origin) / step
+  (steps - steps.round()) * step
 }
 
 fn confidence(fitted: Pulse, strokes: [Stroke]) -> F64 {

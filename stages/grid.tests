@@ -259,3 +259,14 @@ test "an exact loop gets a length, and has every hit within 10 ms of a step" (
   expect grid.loop_beats is not none
   for frame in hits { expect grid.position_of(frame).offset.abs() <= 480 }
 }
+
+test "a stray cut doesn't cost an exact loop its length, or double a swung loop's tempo" {
+  kicks = [0, 3, 6, 10, 13].map(step => cut_at(7200 * step, 1.0))
+  exact = try suggest(kicks + [cut_at(98_000, 0.05)], 16 * 7200, rate, TempoRange {})
+  expect exact.tempo == 100.0 and exact.loop_beats == 4
+
+  // The stray cut is on a sixteenth of 160 bpm, and the two ghost notes aren't.
+  faint = [cut_at(11_000, 0.1), cut_at(47_000, 0.1), cut_at(76_500, 0.05)]
+  swung = try suggest(backbeat(80.0, 8, 0) + faint, 8 * 36_000, rate, TempoRange {})
+  expect swung.tempo == 80.0 and swung.loop_beats == 8
+}
