@@ -89,14 +89,31 @@ pub fn Meter.measure(edit self, edit rows: [Bands]) {
       line_of<2>(sound, 2 * i).is_saved(if i < pair { end } else { start }, bank)
     }
 
-    add_channels(edit @pairs, pair, @recording, 2 * pair, start, @filters, edit rows)
+    offsets = offsets_for<2>(@recording, 2 * pair, start)
+    add_channels(edit @pairs, pair, @recording, 2 * pair, offsets, start, @filters, edit rows)
   }
 
   if channels % 2 == 1 {
-    add_channels(edit @single, 0, @recording, channels - 1, start, @filters, edit rows)
+    offsets = offsets_for<1>(@recording, channels - 1, start)
+    add_channels(edit @single, 0, @recording, channels - 1, offsets, start, @filters, edit rows)
   }
 
   @hops += rows.size
+}
+
+// Returns the offsets of n channels, which only the hops from frame 0 on need. If `add_channels`
+// found them itself, or took them as an array, it would get no version for AVX-512.
+fn offsets_for<n>(recording: Recording, channel: Size, start: Size) -> [F32; n] {
+  proved require channel + n <= recording.channels
+
+  claim start > 0 or are_offsets(recording, channel, result)
+
+  var offsets = [F32(0); n]
+  if start == 0 {
+    for c in 0..n { offsets[c] = offset_of(recording, channel + c) }
+  }
+
+  offsets
 }
 
 pub fn Filters.new(sample_rate: SampleRate) -> Filters {
@@ -134,6 +151,7 @@ simd fn add_channels<n>(
   index: Size,
   recording: Recording,
   channel: Size,
+  offsets: [F32],
   start: Size,
   filters: Filters,
   edit rows: [Bands],
@@ -144,6 +162,8 @@ simd fn add_channels<n>(
   spec is_last = end >= recording.frames
 
   proved require channel + n <= recording.channels
+  proved require offsets.size == n
+  proved require start > 0 or are_offsets(recording, channel, offsets)
   proved require rows.size > 0 and end - sound.hop() < recording.frames
   proved require if start > 0 { index < banks.size and line.is_saved(start, banks[index]) }
   proved require start > 0 or is_last or index == banks.size
@@ -187,7 +207,7 @@ simd fn add_channels<n>(
       min(hop, recording.frames + steps_to_z1 - next_frame)
     }
 
-    load_changes<n>(recording, channel, next_frame, count, edit changes)
+    load_changes<n>(recording, channel, offsets, next_frame, count, edit changes)
     spec first = next_frame
     next_frame += count
 
@@ -250,11 +270,14 @@ const prefetch_distance = 1024
 inline fn load_changes<n>(
   recording: Recording,
   channel: Size,
+  offsets: [F32],
   start: Size,
   count: HopSize,
   edit changes: [F32; max_hop_size * n * n],
 ) {
   proved require channel + n <= recording.channels
+  proved require offsets.size == n
+  proved require start >= 2 or are_offsets(recording, channel, offsets)
 
   claim has_changes<n>(recording, channel, start, min(count, recording.frames - start), changes)
 
@@ -282,11 +305,6 @@ inline fn load_changes<n>(
 
   // Before its first frame, the input is taken to have always been at its offset. Nothing that
   // follows its last frame gets to the end of the line.
-  var offsets = [F32(0); n]
-  if start < 2 {
-    for c in 0..n { offsets[c] = offset_of(recording, channel + c) }
-  }
-
   for i in 0..min(count, recording.frames - start) {
     (now, before) = ((start + i) * channels + channel, max(start + i - 2, 0) * channels + channel)
     prove before <= now and now + n <= samples.size

@@ -78,3 +78,8 @@ spec fn has_changes<n>(
 spec fn line_of<n>(sound: Filtered, channel: Int) -> Line<n> {
   Line<n> { recording: sound.recording, filters: sound.filters, channel }
 }
+
+spec fn are_offsets(recording: Recording, channel: Size, offsets: [F32]) -> Bool {
+  channel + offsets.size <= recording.channels
+    and every c, offset in offsets { identical(offset, offset_of(recording, channel + c)) }
+}
