@@ -20,6 +20,7 @@
 14. A pattern with no gain above 1 renders exactly as it did before notes could be turned up, and as fast.
 15. A clear hit that's alone in silence gets one cut, whichever frame it starts on.
 16. The grid of an exact, trimmed loop has its length in beats, and every hit within 10 ms of a step. That's 1, 2, 4 or 8 bars of 4/4 at a tempo in my range, with every hit within 3 ms of its sixteenths, counted from frame 0.
+17. A note that stops dead gets one cut, and a swung loop keeps its tempo and its steps, within README.md's limits.
 
 ## Other rules
 - Silence is sound that never goes above a level that the caller sets. A hit that's only just above it may be missed.
@@ -27,6 +28,7 @@
 - Rises that are less than about 24 ms apart are one hit, whatever the minimum gap, so a tight flam stays in one slice.
 - Up to four bursts of about one volume, each at most 12 ms after the one before, are one hit, whose attack is at the first burst. So a hand clap gets one cut.
 - While a noise rings, a rise that's very faint beside it isn't a hit, unless the treble rises too.
+- A hit that only lifts the last one's ring is as strong as what it adds to the treble's level, so it comes late on the slider.
 - A buzzy note of 30 Hz or more gets one cut.
 - A roll that's faster than README.md's limits may lose cuts.
 - Of two hits within the minimum gap, the stronger gets the cut. The earlier wins a tie.

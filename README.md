@@ -66,7 +66,7 @@ A bad pattern fails with a `Refusal`. That has a `reason`, and the indexes of th
 ## How it works
 Each stage is a module in stages/.
 1. **bands** filters the sound into eight bands, with a SIMD lane for each band of two channels, and measures their power each millisecond. Its filters start from each channel's constant offset, which **offsets** finds, so they add no click to frame 0.
-2. **onsets** compares each band with its recent peak, and the total rise with a moving threshold. Those windows use SIMD too. A hit's strength is the sound that it adds. It asks **repeats** whether a rise is only a later part of a clap or a buzzy note, which shows in the shape of the treble.
+2. **onsets** compares each band with its recent peak, and the total rise with a moving threshold. Those windows use SIMD too. A hit's strength is the sound that it adds. It asks **repeats** whether a rise is only a later part of a clap or a buzzy note, which shows in the shape of the treble. Where the treble jumps only a little, it asks **rings** whether a hit has lifted the last one's ring.
 3. **placement** backs each cut up, by at most 10 ms, to a point that's quiet in every channel.
 4. **ranking** enforces the minimum gap once, strongest hit first, so the slider only picks from a fixed list.
 5. **pulse** searches for the tempo, passing over guesses that an upper limit shows can't win, and **grid** fits it to all the hits, which choose its steps too.
@@ -112,7 +112,7 @@ These hold for every recording, options, sensitivity, pattern, tempo and fade (p
 One more is proved **provided that the filters never give a NaN**, which is only tested.
 - The fast detector finds exactly the hits that a slow, plain model of it does (plain/hit_model.stet). At sensitivity 100, each of those hits has a cut, or there's another cut within the minimum gap of it. There are no other cuts.
 
-Nothing proves that the model's hits are the ones that you hear. Nor would that proof catch a mistake in the code that the two share: the filters' coefficients, the offset that they start from, the length of the detector's time step (a hop), the sum in its threshold, and the rules for claps and buzzy notes (stages/repeats.stet).
+Nothing proves that the model's hits are the ones that you hear. Nor would that proof catch a mistake in the code that the two share: the filters' coefficients, the offset that they start from, the length of the detector's time step (a hop), the sum in its threshold, and the rules for claps, buzzy notes and rings (stages/repeats.stet and stages/rings.stet).
 
 ## What's checked at run time
 A caller's mistake panics: `between` with frames that are out of order or beyond the recording, or a value outside its type. That's a sensitivity outside 0 to 100, a negative frame, a gap or a silence level that isn't positive, a negative fade, a tempo outside 20 to 999 bpm, or a tempo range that's backward. Convert a user's input with a call such as `Sensitivity.of` or `Tempo.of`.
@@ -136,13 +136,15 @@ To prove that your own use can't panic, put `claim never panics` on the function
 - A hit that chokes a note can be missed if it's over 36 dB quieter than that note.
 - Within about 50 ms of another hit, one that's less than four times as loud can get the lower strength, and so lose the cut if the gap is too long for both.
 - A roll's hits can be missed if they're less than about 37 ms apart, or 55 ms for a drum that rings as a snare does, whatever the minimum gap. The other way round, a buzzy note below 30 Hz can get a cut for each cycle.
+- At 44,100 Hz and up, a cymbal's hit gets its own cut if it's at least 100 ms after the last, and lifts the ring by 3 dB or more. Noise wavers, so right at both limits about one in 1,000 is still missed, or one in 20 if the ring dies away by a factor of e in only 80 ms. It needs more of a lift if another hit, a choke or the recording's end is within 92 ms of it.
+- From 8,000 Hz up, a roll of ticks that are 40 ms apart loses at most one cut in 40.
 - A hit within about 35 ms of another, or of the end of a buzzy note, can be taken for such a cycle unless it's about twice as loud in some band. So a roll that fast may get only its first cut. A roll over a buzzy note that has about as much treble can lose cuts too.
 - A buzzy note below 40 Hz can get a faint cut where it comes out from under a louder hit or a hiss. One that starts softly can have its cut up to a cycle late, or a second one there if it lasts only a cycle or two.
 - A clap can get a second cut if its bursts differ by over 3 dB. Under another hit's loud tail, it can get one too, or have its cut at a later burst.
 - With a minimum gap of 10 ms or less, a cut can back up past another's attack, and leave a sliver that ends before its own. `render` refuses that slice unless its `cut` is set to none, as it is in a loop's own pattern.
 - A room that rings for over half a second hides some soft hits, and a hall can hide a loud one. Heavy clipping can put a cut several milliseconds late.
 - A tail that's ringing when the recording starts gets a cut, and so does steady noise above the silence level. A hit in the next 24 ms shares that cut, so its `attack` can be that much early. The tail can also pull a short untrimmed take's grid off its hits.
-- Later on, such noise gets a few faint cuts, high on the slider. So, rarely, do the overlapping tails of a kick roll.
+- Later on, such noise gets a few faint cuts, high on the slider. So, rarely, do the overlapping tails of a kick roll, a note with a deep tremolo, and detuned sawtooths as their edges line up.
 - A recording that's sounding at both ends may not show its offset, which then adds to the strength of a hit on frame 0. The other way round, a low note on its frame 0 can be taken to start from an offset, if a louder hit follows within 70 ms.
 - The grid has one tempo, and doesn't follow a drummer who speeds up. It can be at half, double, 2/3 or 4/3 of the true tempo. Unless the loop is exact, it can be at other ratios too, and leave hits off the grid. That's mostly if the loop isn't trimmed, has only one bar or isn't in 4/4, and a narrower range mends it. A hit that gets no cut can be off any grid. A syncopated recording that starts between beats, or with a rest, can get its beat on the wrong step if it isn't whole bars at the suggested tempo. `confidence` says how well the hits fit the steps, and doesn't detect either mistake.
 - A take with the heaviest swing, of about a third of a step, can get triplets if it isn't whole bars and its beat is put on a swung sixteenth. Loose triplets that never play the third of a beat's steps can be taken for swung sixteenths.

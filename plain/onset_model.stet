@@ -4,6 +4,7 @@
 import ../stages/bands { Bands, band_count }
 import ../stages/onsets { Onset, sum }
 import ../stages/repeats { Stretch }
+import ../stages/rings
 import ./filter_model { Band }
 
 const lag = 8
@@ -14,6 +15,7 @@ const reach = 40
 const foot_share: F32 = 0.08
 const attack_length = 24
 const history = 118
+const look_ahead = 92
 const max_boost: F32 = 4.0
 
 // There's a row for each hop. What's outside the recording counts as silence.
@@ -129,14 +131,36 @@ pub spec fn Powers.threshold(self, hop: Size) -> F32 {
   sum(@weights_around(hop)) / F32(2 * reach + 1)
 }
 
-// How far a rise is above its threshold. A note's cycles and a noise's wavering don't count.
+// The treble's mean level over the 12 hops before `end`.
+spec fn Powers.treble_before(self, end: Int) -> F32 {
+  (@treble(end - 9) + @treble(end - 5) + @treble(end - 1)) * (1.0 / 3.0)
+}
+
+// The treble is 1 dB louder after `hop` than before it, and above silence.
+pub spec fn Powers.jumps(self, hop: Int) -> Bool {
+  (louder, audible) = (1.06 * @treble_before(hop), 2.0 * @silent_level())
+  12 <= hop <= @rows.size - 12
+    and @treble_before(hop + 12) > if louder > audible { louder } else { audible }
+}
+
+// The strength of a hit that lifts the last one's ring.
+pub spec fn Powers.lift(self, hop: Size) -> F32 {
+  opaque
+
+  claim @jumps(hop) or not (result > 0.0)
+
+  if @jumps(hop) { rings.lift(@stretch_around(hop), min(hop, history)) } else { 0.0 }
+}
+
+// How far a rise is above its threshold. A lift, a note's cycles and a noise's wavering don't
+// count.
 pub spec fn Powers.excess(self, hop: Size) -> F32 {
   opaque
 
   claim @rise(hop) > 0.0 or not (result > 0.0)
 
   excess = @rise(hop) - @threshold(hop)
-  if not (@rise(hop) > 0.0 and excess > 0.0) { return 0.0 }
+  if @lift(hop) > 0.0 or not (@rise(hop) > 0.0 and excess > 0.0) { return 0.0 }
 
   (stretch, from) = (@stretch_around(hop), max(hop - history, 0))
   (foot, peak) = (@foot(hop, hop) - from, hop - from)
@@ -166,7 +190,7 @@ pub spec fn Powers.treble(self, hop: Int) -> F32 {
 }
 
 pub spec fn Powers.stretch_around(self, hop: Size) -> Stretch {
-  hops = range_list(max(hop - history, 0), min(hop + reach + 1, @rows.size))
+  hops = range_list(max(hop - history, 0), min(hop + look_ahead + 1, @rows.size))
   Stretch {
     trebles: hops.map(near => @treble(near)),
     weights: hops.map(near => @weight(near)),
@@ -184,11 +208,13 @@ pub spec fn Powers.start(self, peak: Size) -> Size {
 }
 
 // Each run of hops before `end` that's above the threshold, as the start of its strongest point.
+// A lift is a run of its own.
 pub spec fn Powers.runs(self, end: Size) -> List<Onset> {
   if end == 0 { return [] }
 
   hop = end - 1
   earlier = @runs(hop)
+  if @lift(hop) > 0.0 { return earlier + [Onset { hop, rise: @lift(hop) }] }
   if not (@excess(hop) > 0.0) { return earlier }
 
   onset = Onset { hop: @start(hop), rise: @strength(hop) }

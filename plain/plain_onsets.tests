@@ -4,6 +4,7 @@
 import math
 import ../stages/bands { Bands, band_count }
 import ../stages/onsets { Onset }
+import ./plain_rings
 
 const smoothing = 4
 const lag = 8
@@ -18,11 +19,11 @@ const max_boost: F32 = 4.0
 // Returns the onsets in order. A band is ignored while it's well below the amplitude `silence`.
 pub fn find(take rows: List<Bands>, silence: F32) -> List<Onset> {
   to_levels(edit rows)
-  curves = measure(rows, (silence / 2.0).sqrt())
+  silent_level = (silence / 2.0).sqrt()
+  curves = measure(rows, silent_level)
 
   var onsets = List<Onset>()
-  for peak in curves.peaks() {
-    onset = Onset { hop: curves.start_of(peak.hop), rise: peak.rise }
+  for onset in curves.runs(silent_level) {
     if edit onsets.last() is some(last) and onset.hop - last.hop < attack_length {
       last = merged(last, onset)
     } else {
@@ -111,15 +112,23 @@ fn total_of(row: Bands) -> F32 {
   ((row[0] + row[4]) + (row[2] + row[6])) + ((row[1] + row[5]) + (row[3] + row[7]))
 }
 
-// Returns the strongest point of each run of hops that's above the threshold.
-fn Curves.peaks(self) -> List<Onset> {
+// Returns each lift of a ring, and the start of the strongest point of each run of hops that's
+// above the threshold.
+fn Curves.runs(self, silent_level: F32) -> List<Onset> {
   var peaks = List<Onset>(), was_above = false
   for hop, rise in @rises {
+    lift = plain_rings.lift(@trebles, @long_rises, hop, silent_level)
+    if lift > 0.0 {
+      peaks.push(Onset { hop, rise: lift })
+      was_above = false
+      continue
+    }
+
     // Most hops have no rise at all, and so need no threshold.
     excess = if rise > 0.0 { rise - @threshold(hop) } else { 0.0 }
     is_above = excess > 0.0 and not @is_cycle(hop) and not @is_wavering(hop, excess)
     if is_above {
-      point = Onset { hop, rise: @additions[hop].clamp(excess, max_boost * excess) }
+      point = Onset { hop: @start_of(hop), rise: @additions[hop].clamp(excess, max_boost * excess) }
       if was_above and edit peaks.last() is some(peak) {
         if point.rise > peak.rise { peak = point }
       } else {

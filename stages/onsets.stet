@@ -8,9 +8,10 @@ import math
 import ../plain/onset_model { Powers, but_last, joined }
 import ./bands { Bands, band_count }
 import ./repeats { Stretch }
+import ./rings { edge, level_before, look_ahead }
 
 // Power is averaged over this long, which steadies noise without blurring an attack.
-const smoothing = 4
+pub const smoothing = 4
 
 // A band is compared with its loudest level over `memory` hops, which end `lag` hops ago. The lag
 // gives an attack time to build. The memory outlasts a cycle of a 40 Hz tone, so that the cycles of
@@ -45,7 +46,10 @@ const history = attack_length + repeats.look_back
 // A hit is as strong as the sound that it adds, up to this many times its excess over the
 // threshold. The excess alone would rank an accent below the ghost note that it's measured against,
 // and the added sound alone would make much of noise that barely gets over.
-const max_boost: F32 = 4.0
+pub const max_boost: F32 = 4.0
+
+// A hit may have lifted a ring where the treble jumps by this factor, which is 1 dB.
+const min_jump: F32 = 1.06
 
 // How strong a hit is, as a sum of its bands' levels.
 pub type Rise = F32 where it > 0.0
@@ -141,7 +145,7 @@ pub fn Detector.add(edit self, powers: [Bands]) -> List<Onset> {
   )
   levels.copy_items(powers.size, 0, lag + memory)
 
-  @judge_until(max(@rises.size - reach, 0))
+  @judge_until(max(@rises.size - look_ahead, 0))
 }
 
 // Returns the rest of the onsets, once the recording has ended.
@@ -349,7 +353,7 @@ inline fn totals_of(a: Bands, b: Bands) -> (F32, F32) {
   (ones[0], ones[4])
 }
 
-// Most hops have no rise at all, and so need no threshold. They're passed over 32 at a time.
+// Most hops have no rise and no jump, and so need no threshold. They're passed over 32 at a time.
 simd fn Detector.judge_until(edit self, end: Size) -> List<Onset> {
   proved require end <= @rises.size
 
@@ -367,12 +371,13 @@ simd fn Detector.judge_until(edit self, end: Size) -> List<Onset> {
     invariant if applies { @has_judged(start, given + onsets) }
 
     stop = min(start + 32, end)
-    var rising = positive_bits(@rises[start..stop])
+    jumping = jump_bits(@trebles, start, stop, @silent_level)
+    var rising = positive_bits(@rises[start..stop]) | jumping
     spec var done = start
     while rising != 0 {
       invariant start <= done <= stop
       invariant every k in 0..64 {
-        has_bit(rising, k) == (done <= start + k < stop and @rises[start + k] > 0.0)
+        has_bit(rising, k) == (done <= start + k < stop and @may_be_hit(start + k))
       }
 
       invariant if applies { @has_judged(done, given + onsets) }
@@ -381,11 +386,7 @@ simd fn Detector.judge_until(edit self, end: Size) -> List<Onset> {
       index = start + masks.first_set_bit(rising)
       prove every i in done..index { not has_bit(rising, i - start) }
       proof pass_over(self, done, index, given + onsets)
-      excess = @excess(index)
-      if excess > 0.0 {
-        @extend_run(index, boosted(excess, @additions[index]), edit onsets, proof_only(given))
-      }
-
+      @judge(index, edit onsets, proof_only(given))
       rising = masks.clear_first_set_bit(rising)
       spec done = index + 1
     }
@@ -398,11 +399,75 @@ simd fn Detector.judge_until(edit self, end: Size) -> List<Onset> {
   onsets
 }
 
+inline fn Detector.judge(
+  edit self,
+  index: Size,
+  edit onsets: List<Onset>,
+  given: ProofOnly<List<Onset>>,
+) {
+  proved require index < @rises.size
+
+  claim if are_before(old onsets, @hops()) { are_before(onsets, @hops()) }
+  claim if (old self).can_judge(index, index + 1)
+      and (old self).has_judged(index, given + old onsets) {
+    @has_judged(index + 1, given + onsets)
+  }
+
+  lift = @lift(index)
+  if lift > 0.0 {
+    @add_run(index, lift, edit onsets, given)
+  } else if @rises[index] > 0.0 {
+    excess = @excess(index)
+    if excess > 0.0 {
+      @extend_run(index, boosted(excess, @additions[index]), edit onsets, given)
+    }
+  }
+}
+
+// Returns the strength of a hit that lifts a ring at this hop, or 0 if there's none.
+inline fn Detector.lift(self, index: Size) -> F32 {
+  proved require index < @rises.size
+
+  claim if @can_judge(index, index + 1) { identical(result, @whole.lift(@first_hop + index)) }
+
+  if not jumps(@trebles, index, @silent_level) { return 0.0 }
+  rings.lift(@stretch_around(index), min(index, history))
+}
+
+// Whether the treble, which is two bands, jumps at `hop` to a level that's above silence.
+inline fn jumps(trebles: [F32], hop: Size, silent_level: F32) -> Bool {
+  edge <= hop <= trebles.size - edge
+    and level_before(trebles, hop + edge)
+      > larger(min_jump * level_before(trebles, hop), 2.0 * silent_level)
+}
+
+inline fn jump_bits(trebles: [F32], start: Size, end: Size, silent_level: F32) -> u64 {
+  require start <= end <= start + 32
+
+  claim every k in 0..64 {
+    has_bit(result, k) == (start + k < end and jumps(trebles, start + k, silent_level))
+  }
+
+  if end == start + 32 and edge <= start and end + edge <= trebles.size {
+    window = trebles[start - edge..start + 32 + edge]
+    return masks.bitmask_x32(k => {
+      level_before(window, k + 2 * edge)
+        > larger(min_jump * level_before(window, k + edge), 2.0 * silent_level)
+    })
+  }
+
+  var bits: u64 = 0
+  for k in 0..end - start { bits |= u64(jumps(trebles, start + k, silent_level)) << k }
+  bits
+}
+
 // Returns how far a hop's rise is above its threshold, or 0 if it's no new sound.
 inline fn Detector.excess(self, index: Size) -> F32 {
   proved require index < @rises.size
 
-  claim if @can_judge(index, index + 1) and @rises[index] > 0.0 {
+  claim if @can_judge(index, index + 1)
+      and @rises[index] > 0.0
+      and not (@whole.lift(@first_hop + index) > 0.0) {
     identical(result, @whole.excess(@first_hop + index))
   }
 
@@ -478,6 +543,26 @@ fn Detector.extend_run(
   @run_end = hop + 1
 }
 
+// Notes a lift as a run of its own, so that it keeps its start whatever rises follow it.
+fn Detector.add_run(
+  edit self,
+  index: Size,
+  rise: Rise,
+  edit onsets: List<Onset>,
+  given: ProofOnly<List<Onset>>,
+) {
+  proved require index < @rises.size
+
+  claim if are_before(old onsets, @hops()) { are_before(onsets, @hops()) }
+  claim if (old self).has_judged(index, given + old onsets)
+      and identical(rise, @whole.lift(@first_hop + index)) {
+    @has_judged(index + 1, given + onsets)
+  }
+
+  @end_run(edit onsets)
+  @run = Onset { hop: @first_hop + index, rise }
+}
+
 fn Detector.end_run(edit self, edit onsets: List<Onset>) {
   onset = @run.take() else return
   if @last is some(last) and onset.hop - last.hop < attack_length {
@@ -513,7 +598,7 @@ fn Detector.stretch_around(self, index: Size) -> Stretch {
     identical(result, @whole.stretch_around(@first_hop + index))
   }
 
-  (start, end) = (max(index - history, 0), min(index + reach + 1, @rises.size))
+  (start, end) = (max(index - history, 0), min(index + look_ahead + 1, @rises.size))
   Stretch {
     trebles: @trebles[start..end],
     weights: @weights[start..end],

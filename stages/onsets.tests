@@ -131,3 +131,24 @@ test "a rise that outlasts what the detector remembers has the plain version's o
   rows = List.filled_by(150, hop => [F32(1.0e-7) * growth.powi(hop); band_count])
   expect find(rows, each(1, 7, 64)) == plain_onsets.find(rows, 0.001)
 }
+
+test "rings that are struck again have the plain version's onsets, in pieces of any size" (
+  seed: u32,
+) {
+  var rng = random.new(seed), rows = List<Bands>(), power = F32(0.1.powi(rng.between(1, 7)))
+
+  // A cymbal is lifted a little and wavers a little, and a roll at a low rate does both a lot.
+  (spacing, lift, wavering) = each((100, 2.0, 1.0), (40, 50.0, 6.0))
+  while rows.size < 350 {
+    power *= F32(lift * (0.7 + 0.6 * rng.float()))
+    for _ in 0..spacing + rng.between(-8, 8) {
+      var row = [power; band_count]
+      for edit band in row[first_treble..] { band *= F32((wavering * (rng.float() - 0.5)).exp()) }
+      rows.push(row)
+      power *= F32(lift.pow(-1.0 / F64(spacing)))
+    }
+  }
+
+  expected = plain_onsets.find(rows, 0.001)
+  for piece_size in [1, rng.between(2, 100), 500] { expect find(rows, piece_size) == expected }
+}

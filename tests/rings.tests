@@ -77,7 +77,9 @@ test "a cymbal's hit gets a cut if it's 100 ms after the last, and lifts the rin
     ring = level * (-gap.float_seconds() / decay.float_seconds()).exp()
   }
 
+  // Noise that hardly fades can get a faint cut anywhere, at the top of the slider.
   cuts = cuts_in(noise.render(hits, start, rate, edit rng), rate)
+    .filter(cut => cut.min_sensitivity <= 90)
   expect_attacks(cuts, hits.map(hit => hit.start), rate)
 }
 

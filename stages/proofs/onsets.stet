@@ -119,21 +119,24 @@ spec fn Detector.can_judge(self, start: Int, end: Int) -> Bool {
   @knows_its_curves()
     and @hops() <= @whole.rows.size
     and (@first_hop == 0 or start >= history)
-    and (@hops() == @whole.rows.size or end <= max(@rises.size - reach, 0))
+    and (@hops() == @whole.rows.size or end <= max(@rises.size - look_ahead, 0))
+    and identical(@silent_level, @whole.silent_level())
 }
 
 // It has been given the first `hops()` of the whole recording's powers, and has returned `given()`.
 pub spec fn Detector.is_on_track(self) -> Bool {
   @has_measured()
     and @has_judged(@judged, @given())
-    and @judged == max(@rises.size - reach, 0)
+    and @judged == max(@rises.size - look_ahead, 0)
     and (@first_hop == 0 or @judged >= history)
 }
 
 proof fn no_rise_makes_no_run(whole: Powers, start: Size, end: Size) {
   require start <= end
 
-  claim if every hop in start..end { not (whole.excess(hop) > 0.0) } {
+  claim if every hop in start..end {
+    not (whole.excess(hop) > 0.0) and not (whole.lift(hop) > 0.0)
+  } {
     identical(whole.runs(end), whole.runs(start))
   }
 
@@ -143,16 +146,39 @@ proof fn no_rise_makes_no_run(whole: Powers, start: Size, end: Size) {
 // The onsets that it should have returned so far.
 pub spec fn Detector.given(self) -> [Onset] { settled(@whole, @first_hop + @judged) }
 
-// Hops with no rise count as judged, without a look at their thresholds.
+spec fn Detector.may_be_hit(self, index: Int) -> Bool {
+  0 <= index < @rises.size and (@rises[index] > 0.0 or jumps(@trebles, index, @silent_level))
+}
+
+// Hops with no rise and no jump count as judged, without a look at their thresholds.
 proof fn pass_over(detector: Detector, start: Int, end: Int, given: [Onset]) {
   require 0 <= start <= end <= detector.rises.size
-  require every i in start..end { not (detector.rises[i] > 0.0) }
+  require every i in start..end { not detector.may_be_hit(i) }
 
-  spec is_known = detector.knows_its_curves()
+  spec is_known = detector.can_judge(start, end)
 
   claim if is_known and detector.has_judged(start, given) { detector.has_judged(end, given) }
 
   (first, last) = (detector.first_hop + start, detector.first_hop + end)
 
+  if is_known {
+    prove every hop in first..last {
+      not (detector.whole.excess(hop) > 0.0) and not (detector.whole.lift(hop) > 0.0)
+    } by {
+      is_no_hit(detector, hop - detector.first_hop)
+    }
+  }
+
   no_rise_makes_no_run(detector.whole, first, last)
+}
+
+proof fn is_no_hit(detector: Detector, index: Size) {
+  require index < detector.rises.size,
+    detector.can_judge(index, index + 1),
+    not detector.may_be_hit(index)
+
+  claim not (detector.whole.excess(detector.first_hop + index) > 0.0)
+  claim not (detector.whole.lift(detector.first_hop + index) > 0.0)
+
+  prove not detector.whole.jumps(detector.first_hop + index)
 }
