@@ -1,7 +1,8 @@
 # Notes
 
 ## Open questions
-- May a raised note be louder than the recording's loudest sample? A gain of up to 4 can take it there, but rule 12 forbids that, and the ticket that raised the limit doesn't name the rule. So such a pattern is refused as `:too_loud`. Limiting the note, or turning the whole loop down, would change a gain that the user gave. A ghost note 20 dB under the kick can have the full 4, but the loudest hit can't be raised at all, even in a quiet recording. If that's too strict, rule 12 has to change, say to allow anything up to full scale.
+- Which wins if a swung loop is also an exact one at a faster tempo in the range? Rules 16 and 17 then clash, and 16 wins, since it's the exact one. In the default range that takes a swing of half a step, at 90 bpm or less. In a range that reaches four times the tempo, a swing of a quarter of a step does it too.
+- Should an exact loop with only one or two hits get a grid? Rule 16 doesn't leave it out, but it's proved that there's no grid with fewer than three cuts, so it gets none.
 
 ## Rules that must always hold
 1. Playing the slices in order gives back my recording, sample for sample.
@@ -15,7 +16,7 @@
 9. A clap or a held note gets one cut, and each hit of a roll still gets its own, within README.md's limits.
 10. Every note is heard. Its attack is on exactly the frame that I asked for, at its gain, and is never faded or covered.
 11. A loop's own pattern, rendered at the loop's own length, gives back my recording, sample for sample.
-12. No rendered sample is louder than my recording's loudest.
+12. No rendered sample is louder than my recording's loudest, even in a note that I turn up.
 13. A note that I turn up has its attack on the frame that I asked for, at exactly the gain that I gave it.
 14. A pattern with no gain above 1 renders exactly as it did before notes could be turned up, and as fast.
 15. A clear hit that's alone in silence gets one cut, whichever frame it starts on.
@@ -45,7 +46,7 @@
 - With no `loop_beats`, beat 0 is the beat that the first hit belongs to. The grid doesn't look for bar lines.
 - If the recording is a multiple of four beats long at the suggested tempo, and starts on one of the grid's steps, then its start is a beat, even if a tail is ringing there. Its ends get the same leeway as any loop's, which is 5 ms, or more if the playing is loose.
 - If both ends of the recording are on beats, it gets `loop_beats` and the tempo comes from its length, unless that would put over a quarter of the hits' strength off the grid. Swung sixteenths aren't counted in that.
-- An exact loop keeps the tempo that its accents suggest if that gives it a length and has its hits on steps. Otherwise it gets the nearest tempo at which it's 1, 2, 4 or 8 bars that does. With fewer than three cuts it still has no grid.
+- An exact loop keeps the tempo that its accents suggest if that gives it a length and has its hits on steps. Otherwise it gets the nearest tempo at which it's 1, 2, 4 or 8 bars that does.
 - A loop may count as exact with up to a tenth of its strength off the steps.
 - `frame_of` takes any beat and step. A frame that would be beyond ±2^62 is given as that limit.
 - A swung sixteenth is reported as a late one, by its offset.

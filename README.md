@@ -43,6 +43,7 @@ A `Pattern` has a length in whole `beats`, and `notes` in any order. A `Note` ha
 - What's played of a slice fades in and out, but never on the attack's own frame. So a slice whose attack is at its start, such as a lead-in, has no fade-in.
 - There's no fade where the sound carries straight on, with no gap, at the same gain and with the recording's next frame.
 - A gain of 4 is about 12 dB up, which brings out a ghost note. But the output is never louder than the recording's `peak`, so a note that's raised past that is refused, and never clipped or turned down. Only what's played counts, after its fades.
+- A slice holds whatever was still ringing. So an earlier hit's tail in a ghost note's slice limits how far it can be raised. And a loop that's slowed down can play such a tail in a run-up, after a gap.
 
 A bad pattern fails with a `Refusal`. That has a `reason`, and the indexes of the `notes` that are at fault for it.
 
@@ -62,6 +63,8 @@ A bad pattern fails with a `Refusal`. That has a `reason`, and the indexes of th
     stet build demo/main.stet -o tmp/demo
     tmp/demo                            # lists the slices of a built-in beat
     tmp/demo loop.wav 85 reversed.wav   # lists a file's slices, and saves them in reverse order
+
+The demo takes a WAV file whose data size is 0 for an empty one, and saves it as empty, even over the original.
 
 ## How it works
 Each stage is a module in stages/.
@@ -100,7 +103,7 @@ These hold for every recording, options, sensitivity, pattern, tempo and fade (p
 - No two cuts are closer than the minimum gap.
 - A recording with no sample above the silence level has no cuts. In any other, such a sample follows each cut within 34 ms.
 - A cut is at its `attack`, or at most 10 ms before it.
-- A sound that follows 32 ms of silence, and gets to three times the silence level, is never taken for the click of a stop, however short it is. That's if the detector notices it within 4 ms, which is only tested, and the level is from 1e-20 to 1e9.
+- A sound that comes out of silence is never taken for the click of a stop, however short it is. That's if it begins, and gets to three times the silence level, within 4 ms of where the detector notices it, and that level is from 1e-20 to 1e9. That the detector notices it is only tested.
 - There's a grid exactly if there are three cuts or more at sensitivity 100, and its tempo is in the range that was asked for. A position's `offset`, added to the `frame_of` its beat and step, gives back the frame.
 - Whenever a grid has `loop_beats`, its beat 0 is at frame 0.
 - A rendered loop is as long as its beats, to the nearest frame. Each note's attack is on the frame nearest to its time, in every channel, at exactly its gain. A length or a time that's almost exactly halfway between two frames may go to either.
@@ -121,9 +124,10 @@ To prove that your own use can't panic, put `claim never panics` on the function
 
 ## What's only tested
 - That the hits are the ones that were played, that a clap or a held note gets one cut and a roll one for each hit, how near `attack` is to the true one, how quiet a cut is, and that the hits fall on the grid. The tests use two synthesized kits. One is dry and exact, and the other has rooms, distortion, loose timing and tails that carry over the loop's start (tests/). **No real recordings have been tried.**
-- The strengths, where each cut appears on the slider, and that the stronger of two close hits gets the cut.
+- That a lone hit gets one cut wherever it starts, that a cymbal gets one for each hit, and that an offset gets none.
+- The strengths, on frame 0 too, where each cut appears on the slider, and that the stronger of two close hits gets the cut.
 - That a grid's `tempo` is the one that was played, that its steps are spaced at that tempo, and that `position_of` gives the nearest step.
-- Which recordings get `loop_beats`, and that it and `confidence` are right.
+- Which recordings get `loop_beats`, and that it and `confidence` are right. That includes the rule for exact loops, and that `steps_per_beat` suits more of the hits.
 - What's rendered between the attacks of an edited pattern, or at a new tempo: where each slice starts and stops, the wrapping, the silence and the fades. They're compared with a plain version (plain/plain_render.tests).
 - That `:too_loud` names every note that's too loud, and none whose loud part is cut off or faded enough. That's compared with the same plain version.
 - That the tempo search gives exactly the answer of scoring every guess (plain/plain_pulse.tests).
@@ -136,18 +140,20 @@ To prove that your own use can't panic, put `claim never panics` on the function
 - A hit that chokes a note can be missed if it's over 36 dB quieter than that note.
 - Within about 50 ms of another hit, one that's less than four times as loud can get the lower strength, and so lose the cut if the gap is too long for both.
 - A roll's hits can be missed if they're less than about 37 ms apart, or 55 ms for a drum that rings as a snare does, whatever the minimum gap. The other way round, a buzzy note below 30 Hz can get a cut for each cycle.
-- At 44,100 Hz and up, a cymbal's hit gets its own cut if it's at least 100 ms after the last, and lifts the ring by 3 dB or more. Noise wavers, so right at both limits about one in 1,000 is still missed, or one in 20 if the ring dies away by a factor of e in only 80 ms. It needs more of a lift if another hit, a choke or the recording's end is within 92 ms of it.
+- At 44,100 Hz and up, a cymbal's hit gets its own cut if it's at least 100 ms after the last, and lifts the ring by 3 dB or more. Noise wavers, so right at both limits about one in 1,000 is still missed, or one in 20 if the ring dies away by a factor of e in only 80 ms. It needs more of a lift if another hit, a choke or the recording's end is within 92 ms of it. About one such hit in 100 has its `attack` over 4 ms off.
 - From 8,000 Hz up, a roll of ticks that are 40 ms apart loses at most one cut in 40.
 - A hit within about 35 ms of another, or of the end of a buzzy note, can be taken for such a cycle unless it's about twice as loud in some band. So a roll that fast may get only its first cut. A roll over a buzzy note that has about as much treble can lose cuts too.
 - A buzzy note below 40 Hz can get a faint cut where it comes out from under a louder hit or a hiss. One that starts softly can have its cut up to a cycle late, or a second one there if it lasts only a cycle or two.
 - A clap can get a second cut if its bursts differ by over 3 dB. Under another hit's loud tail, it can get one too, or have its cut at a later burst.
+- The minimum gap is between cuts, which back up by different amounts. So hits that are slightly further apart than it can lose one.
 - With a minimum gap of 10 ms or less, a cut can back up past another's attack, and leave a sliver that ends before its own. `render` refuses that slice unless its `cut` is set to none, as it is in a loop's own pattern.
 - A room that rings for over half a second hides some soft hits, and a hall can hide a loud one. Heavy clipping can put a cut several milliseconds late.
 - A tail that's ringing when the recording starts gets a cut, and so does steady noise above the silence level. A hit in the next 24 ms shares that cut, so its `attack` can be that much early. The tail can also pull a short untrimmed take's grid off its hits.
 - Later on, such noise gets a few faint cuts, high on the slider. So, rarely, do the overlapping tails of a kick roll, a note with a deep tremolo, and detuned sawtooths as their edges line up.
 - A recording that's sounding at both ends may not show its offset, which then adds to the strength of a hit on frame 0. The other way round, a low note on its frame 0 can be taken to start from an offset, if a louder hit follows within 70 ms.
-- The grid has one tempo, and doesn't follow a drummer who speeds up. It can be at half, double, 2/3 or 4/3 of the true tempo. Unless the loop is exact, it can be at other ratios too, and leave hits off the grid. That's mostly if the loop isn't trimmed, has only one bar or isn't in 4/4, and a narrower range mends it. A hit that gets no cut can be off any grid. A syncopated recording that starts between beats, or with a rest, can get its beat on the wrong step if it isn't whole bars at the suggested tempo. `confidence` says how well the hits fit the steps, and doesn't detect either mistake.
-- A take with the heaviest swing, of about a third of a step, can get triplets if it isn't whole bars and its beat is put on a swung sixteenth. Loose triplets that never play the third of a beat's steps can be taken for swung sixteenths.
+- The grid has one tempo, and doesn't follow a drummer who speeds up. It can be at half, double, 2/3 or 4/3 of the true tempo. Unless the loop is exact, it can be at other ratios too, and leave hits off the grid. That's mostly if the loop isn't trimmed, has only one bar or isn't in 4/4, and a narrower range mends it. A hit that gets no cut can be off any grid. An untrimmed take, or any recording that isn't whole bars at the suggested tempo, can get its beat on the wrong step, even if it starts on a beat. `confidence` says how well the hits fit the steps, and doesn't detect either mistake.
+- A take with the heaviest swing, of about a third of a step, can get triplets if it isn't whole bars and its beat is put on a swung sixteenth. Triplets that never play a beat's last step can be taken for swung sixteenths.
+- A swung loop gets a multiple of its tempo if that's in the range, and has the swung hits on its sixteenths.
 - Whole bars that were cut on an off-beat are taken to start on a beat.
 - A loop that starts with a rest gets no `loop_beats` if the steps that fit its hits miss its start, as they can if its main hits are swung sixteenths, or are few and loose. Give `pattern` your own count of its beats.
 - The tempo is chosen from eight seconds of hits, so it's arbitrary if they're further apart than that. After a break of many bars, the grid can miss a loose drummer's hits.
