@@ -384,14 +384,12 @@ simd fn Detector.judge_until(edit self, end: Size) -> List<Onset> {
       decreases rising
 
       index = start + masks.first_set_bit(rising)
-      prove every i in done..index { not has_bit(rising, i - start) }
       proof pass_over(self, done, index, given + onsets)
       @judge(index, edit onsets, proof_only(given))
       rising = masks.clear_first_set_bit(rising)
       spec done = index + 1
     }
 
-    prove every i in done..stop { not has_bit(rising, i - start) }
     proof pass_over(self, done, stop, given + onsets)
   }
 

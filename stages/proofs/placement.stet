@@ -23,14 +23,9 @@ proof fn a_lone_sound_stands_out(
   claim if ends_a_silence(recording, start, hop, silence) { level > faint and level > 2.0 * before }
 
   if ends_a_silence(recording, start, hop, silence) {
-    prove 0.0 <= before <= silence
     thrice_is_over_twice(before, silence)
-    prove 0.0 <= lead_up <= 1.0e9
     a_rest_is_quieter(lead_up, silence, faint)
-    prove faint == silence or lead_up > faint
-    prove has_sound(recording, start - 4 * hop, start + 4 * hop, max(faint, 3.0 * silence))
     prove has_sound(recording, attack, start + rest * hop, max(faint, 3.0 * silence))
-    prove level > faint and level > 3.0 * silence
   }
 }
 
@@ -39,9 +34,6 @@ proof fn a_rest_is_quieter(level: F32, silence: F32, faint: F32) {
   require identical(faint, max(silence, level / rest_depth))
 
   claim faint == silence or level > faint
-
-  prove 0.0 <= level / rest_depth <= 1.0e9
-  prove if level / rest_depth >= 1.0e-20 { level > level / rest_depth }
 }
 
 proof fn thrice_is_over_twice(before: F32, silence: F32) {
