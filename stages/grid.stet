@@ -157,7 +157,7 @@ fn refine(rough: Pulse, strokes: [Stroke], length: F64, range: TempoRange) -> Pu
   fitted
 }
 
-// The search chose a feel for one passage, and this changes it if all of the strokes disagree.
+// The search chose a feel for one passage, and this changes it if the whole recording disagrees.
 fn settle_feel(fitted: Pulse, strokes: [Stroke], length: F64, range: TempoRange) -> Pulse {
   proved require length >= 0.0
 
@@ -180,8 +180,7 @@ fn is_whole_bars_from_a_sixth(fitted: Pulse, length: F64) -> Bool {
     and (bars - bars.round()).abs() * F64(beats_per_bar) <= fit_tolerance
 }
 
-// Returns the feel that suits more of the strokes' weight. Those on beats suit both, so don't
-// count.
+// Returns the feel that suits more of the strokes' weight. Those on beats suit both.
 fn best_feel(fitted: Pulse, strokes: [Stroke]) -> Feel {
   var on_sixteenths = 0.0, triplets = List<(F64, F64)>(), sure = List<F64>()
   for stroke in strokes {
@@ -307,10 +306,8 @@ fn is_machine_time(fitted: Pulse, strokes: [Stroke]) -> Bool {
 }
 
 fn missed_weight(fitted: Pulse, strokes: [Stroke], latest: F64) -> F64 {
-  strokes.sum(stroke => if -max_early <= lateness(fitted, stroke) <= latest {
-    0.0
-  } else {
-    stroke.weight
+  strokes.sum(stroke => {
+    if -max_early <= lateness(fitted, stroke) <= latest { 0.0 } else { stroke.weight }
   })
 }
 
