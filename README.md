@@ -28,7 +28,7 @@ fn swap_hits(samples: [F32], beats: Int) -> List<F32> {
 | `analysis.cuts(sensitivity)` | The cuts at a slider position, from 0 (none) to 100 (all). 85 is a good start. Each has its `frame`, its hit's `attack`, a `strength` up to 1, and the `min_sensitivity` at which it appears. |
 | `analysis.slices(sensitivity)` | The slices, each with a `start`, an `end` and its `cut`. Whatever comes before the first cut is a slice with no cut. |
 | `recording.between(start, end)` | A slice's samples, without a copy. |
-| `analysis.suggest_grid(range)` | The `tempo`, `steps_per_beat` (4 or 3), a `confidence`, and `loop_beats` if the recording is a whole number of beats. Beat 0 is then at frame 0, and otherwise it's the first hit's beat. There's no grid with fewer than three hits. An exact loop gets `loop_beats`, and has every hit within 10 ms of a step. That's 1, 2, 4 or 8 bars of 4/4 at a tempo in the range, with every hit within 3 ms of its sixteenths. The range is 70 to 180 bpm unless you pass one, such as `TempoRange { slowest: 80.0, fastest: 100.0 }`. |
+| `analysis.suggest_grid(range)` | The `tempo`, `steps_per_beat` (4 or 3), a `confidence`, and `loop_beats` if the recording is a whole number of beats. Beat 0 is then at frame 0, and otherwise it's the first hit's beat. There's no grid with fewer than three hits, even in an exact loop. Any other exact loop gets `loop_beats`, and has every hit within 10 ms of a step. That's 1, 2, 4 or 8 bars of 4/4 at a tempo in the range, with every hit within 3 ms of its sixteenths. The range is 70 to 180 bpm unless you pass one, such as `TempoRange { slowest: 80.0, fastest: 100.0 }`. |
 | `grid.position_of(frame)`, `grid.frame_of(beat, step)` | The nearest beat and step, with how many frames late the frame is, and the other way round. |
 | `analysis.pattern(sensitivity, beats)` | The loop's own pattern, with a note for each slice at its attack's exact time. `beats` is the recording's length, which is a grid's `loop_beats` or your own count. |
 | `render(recording, pattern, tempo, fade)` | Plays a pattern at 20 to 999 bpm, and returns samples with the recording's channels and rate. The fade is 5 ms unless you pass one, and `0s` turns it off. |
@@ -153,7 +153,7 @@ To prove that your own use can't panic, put `claim never panics` on the function
 - A recording that's sounding at both ends may not show its offset, which then adds to the strength of a hit on frame 0. The other way round, a low note on its frame 0 can be taken to start from an offset, if a louder hit follows within 70 ms.
 - The grid has one tempo, and doesn't follow a drummer who speeds up. It can be at half, double, 2/3 or 4/3 of the true tempo. Unless the loop is exact, it can be at other ratios too, and leave hits off the grid. That's mostly if the loop isn't trimmed, has only one bar or isn't in 4/4, and a narrower range mends it. A hit that gets no cut can be off any grid. An untrimmed take, or any recording that isn't whole bars at the suggested tempo, can get its beat on the wrong step, even if it starts on a beat. `confidence` says how well the hits fit the steps, and doesn't detect either mistake.
 - A take with the heaviest swing, of about a third of a step, can get triplets if it isn't whole bars and its beat is put on a swung sixteenth. Triplets that never play a beat's last step can be taken for swung sixteenths.
-- A swung loop gets a multiple of its tempo if that's in the range, and has the swung hits on its sixteenths.
+- A swung loop that's also an exact loop at a faster tempo in the range gets that tempo, and a narrower range gets its own back. In the default range, that takes a swing of half a step, at 90 bpm or less. In a range that reaches four times the tempo, a swing of a quarter of a step does it too.
 - Whole bars that were cut on an off-beat are taken to start on a beat.
 - A loop that starts with a rest gets no `loop_beats` if the steps that fit its hits miss its start, as they can if its main hits are swung sixteenths, or are few and loose. Give `pattern` your own count of its beats.
 - The tempo is chosen from eight seconds of hits, so it's arbitrary if they're further apart than that. After a break of many bars, the grid can miss a loose drummer's hits.
