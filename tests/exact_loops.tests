@@ -2,7 +2,7 @@
 // tempos more strongly than its own.
 
 import random
-import slicer { Analysis, Recording }
+import slicer { Analysis, Recording, TempoRange }
 import ../demo/kit { Drum, Pattern }
 
 const rate = 44_100
@@ -39,4 +39,44 @@ test "any bar of sixteenths gets a length, and has every hit on a step" (seed: u
   for note in pattern.notes(rate) {
     expect grid.position_of(note.frame).offset.abs() <= rate / 100
   }
+}
+
+test "an exact loop of two hits gets no grid, but its own pattern still gives it back" {
+  samples = Pattern { tracks: [(:kick, "x.......x.......")], tempo: 120.0 }.play(rate)
+  analysis = analyze(samples)
+  expect analysis.frames == 88_200 and analysis.cuts(100).size == 2
+  expect analysis.suggest_grid() is none
+
+  pattern = analysis.pattern(100, beats: 4)
+  expect slicer.render(Recording.new(samples, 1, rate), pattern, 120.0) == samples
+}
+
+test "a swung loop that's exact at a faster tempo gets that one, unless the range is narrower" {
+  pattern = Pattern {
+    tracks: [(:kick, "x.......x......."), (:snare, "....x.......x..."), (:hat, "x")],
+    tempo: 80.0,
+    swing: 0.5,
+    repeats: 2,
+  }
+
+  analysis = analyze(pattern.play(rate))
+  expect analysis.frames == 264_600 and analysis.cuts(100).size == 32
+
+  doubled = try analysis.suggest_grid()
+  expect doubled.tempo == 160.0 and doubled.loop_beats == 16 and doubled.steps_per_beat == 4
+  for note in pattern.notes(rate) {
+    expect doubled.position_of(note.frame).offset.abs() <= rate / 100
+  }
+
+  own = try analysis.suggest_grid(TempoRange { slowest: 70.0, fastest: 100.0 })
+  expect own.tempo == 80.0 and own.loop_beats == 8 and own.steps_per_beat == 4
+}
+
+test "a loop that's a little short keeps to the range, and so is rendered a little longer" {
+  samples = Pattern { ..kit.rock(120.0), repeats: 2 }.play(rate)
+  recording = Recording.new(samples[..samples.size - 100], 1, rate)
+  analysis = slicer.analyze(recording)
+  grid = try analysis.suggest_grid(TempoRange { slowest: 120.0, fastest: 120.0 })
+  expect recording.frames == 176_300 and grid.tempo == 120.0 and grid.loop_beats == 8
+  expect slicer.render(recording, analysis.pattern(100, beats: 8), 120.0).size == 176_400
 }

@@ -180,3 +180,37 @@ test "what's faded or cut off doesn't make a note too loud" {
   expect two_beats([at_gain(b, 0.0, 2.0)]) fails Refusal { reason: :too_loud, notes: [0] }
   expect_at(two_beats([at_gain(b, 0.0, 2.0), at(a, 0.2)]), 99, [0.814, 0.0])
 }
+
+test "a raised note can be allowed at one tempo, and refused at another" {
+  pattern = Pattern { beats: 2, notes: [at_gain(b, 0.0, 2.0)] }
+  expect slicer.render(recording(), pattern, 600.0, 0s)
+    == (ramp.samples[308..500] + ramp.samples[300..308]).map(sample => 2.0 * sample)
+  expect slicer.render(recording(), pattern, 597.0, 0s) fails Refusal {
+    reason: :too_loud,
+    notes: [0],
+  }
+}
+
+test "a note with a gain of 0 silences the one before it" {
+  output = two_beats([at(a, 0.0), at_gain(b, 0.2, 0.0)])
+  expect output == ramp.samples[..92] + List.filled(908, F32(0))
+}
+
+test "a refusal gives the first reason that applies" {
+  notes = [
+    at_gain(b, 0.0, 2.0),
+    at(a, 1.0),
+    at(a, 1.0),
+    at(ramp.slice(300, 600, 600), 0.5),
+    at(ramp.slice(900, 900, 1001), 0.75),
+    at_gain(a, 1.5, 5.0),
+    at(a, 2.0),
+  ]
+
+  expect two_beats(notes[..7]) fails Refusal { reason: :bad_time, notes: [6] }
+  expect two_beats(notes[..6]) fails Refusal { reason: :bad_gain, notes: [5] }
+  expect two_beats(notes[..5]) fails Refusal { reason: :bad_slice, notes: [4] }
+  expect two_beats(notes[..4]) fails Refusal { reason: :bad_attack, notes: [3] }
+  expect two_beats(notes[..3]) fails Refusal { reason: :same_frame, notes: [1, 2] }
+  expect two_beats(notes[..1]) fails Refusal { reason: :too_loud, notes: [0] }
+}
