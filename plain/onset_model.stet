@@ -214,12 +214,12 @@ pub spec fn Powers.runs(self, end: Size) -> List<Onset> {
 
   hop = end - 1
   earlier = @runs(hop)
-  if @lift(hop) > 0.0 { return earlier + [Onset { hop, rise: @lift(hop) }] }
+  if @lift(hop) > 0.0 { return earlier + [Onset { hop, strength: @lift(hop) }] }
   if not (@excess(hop) > 0.0) { return earlier }
 
-  onset = Onset { hop: @start(hop), rise: @strength(hop) }
+  onset = Onset { hop: @start(hop), strength: @strength(hop) }
   if hop > 0 and @excess(hop - 1) > 0.0 and earlier.last() is some(highest) {
-    if onset.rise > highest.rise { but_last(earlier) + [onset] } else { earlier }
+    if onset.strength > highest.strength { but_last(earlier) + [onset] } else { earlier }
   } else {
     earlier + [onset]
   }
@@ -230,8 +230,8 @@ pub spec fn joined(runs: [Onset]) -> List<Onset> {
   run = runs.last() else return []
   earlier = joined(runs[..runs.size - 1])
   if earlier.last() is some(last) and run.hop - last.hop < attack_length {
-    both = Onset { hop: last.hop, rise: max(last.rise, run.rise) }
-    but_last(earlier) + [if last.rise < foot_share * run.rise { run } else { both }]
+    both = Onset { hop: last.hop, strength: max(last.strength, run.strength) }
+    but_last(earlier) + [if last.strength < foot_share * run.strength { run } else { both }]
   } else {
     earlier + [run]
   }

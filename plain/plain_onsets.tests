@@ -36,8 +36,8 @@ pub fn find(take rows: List<Bands>, silence: F32) -> List<Onset> {
 
 // Two parts of one hit begin with the first, unless that's too faint to be part of the attack.
 fn merged(first: Onset, second: Onset) -> Onset {
-  if first.rise < foot_share * second.rise { return second }
-  Onset { hop: first.hop, rise: max(first.rise, second.rise) }
+  if first.strength < foot_share * second.strength { return second }
+  Onset { hop: first.hop, strength: max(first.strength, second.strength) }
 }
 
 // Replaces each power with the fourth root of its recent mean. That's close to how loud it sounds,
@@ -119,7 +119,7 @@ fn Curves.runs(self, silent_level: F32) -> List<Onset> {
   for hop, rise in @rises {
     lift = plain_rings.lift(@trebles, @long_rises, hop, silent_level)
     if lift > 0.0 {
-      peaks.push(Onset { hop, rise: lift })
+      peaks.push(Onset { hop, strength: lift })
       was_above = false
       continue
     }
@@ -128,9 +128,13 @@ fn Curves.runs(self, silent_level: F32) -> List<Onset> {
     excess = if rise > 0.0 { rise - @threshold(hop) } else { 0.0 }
     is_above = excess > 0.0 and not @is_cycle(hop) and not @is_wavering(hop, excess)
     if is_above {
-      point = Onset { hop: @start_of(hop), rise: @additions[hop].clamp(excess, max_boost * excess) }
+      point = Onset {
+        hop: @start_of(hop),
+        strength: @additions[hop].clamp(excess, max_boost * excess),
+      }
+
       if was_above and edit peaks.last() is some(peak) {
-        if point.rise > peak.rise { peak = point }
+        if point.strength > peak.strength { peak = point }
       } else {
         peaks.push(point)
       }

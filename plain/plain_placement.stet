@@ -23,7 +23,7 @@ pub fn place(recording: Recording, onset: Onset, silence: F32) -> Hit? {
 
   hop = bands.hop_size(recording.sample_rate)
   attack = try find_attack(recording, onset.hop * hop, hop, silence)
-  Hit { frame: quiet_point(recording, attack, hop), attack, rise: onset.rise }
+  Hit { frame: quiet_point(recording, attack, hop), attack, strength: onset.strength }
 }
 
 // A rest may follow a short hit, which began at most `max_delay` hops before `start`. Otherwise the

@@ -7,8 +7,10 @@ import masks
 import math
 import ../plain/onset_model { Powers, but_last, joined }
 import ./bands { Bands, band_count }
+import ./floats { larger }
 import ./repeats { Stretch }
 import ./rings { edge, level_before, look_ahead }
+import ./strengths { Strength, boosted }
 
 // Power is averaged over this long, which steadies noise without blurring an attack.
 pub const smoothing = 4
@@ -43,18 +45,10 @@ pub const attack_length = 24
 // How far before a hop the detector looks as it judges it.
 const history = attack_length + repeats.look_back
 
-// A hit is as strong as the sound that it adds, up to this many times its excess over the
-// threshold. The excess alone would rank an accent below the ghost note that it's measured against,
-// and the added sound alone would make much of noise that barely gets over.
-pub const max_boost: F32 = 4.0
-
 // A hit may have lifted a ring where the treble jumps by this factor, which is 1 dB.
 const min_jump: F32 = 1.06
 
-// How strong a hit is, as a sum of its bands' levels.
-pub type Rise = F32 where it > 0.0
-
-pub data Onset { hop: Size, rise: Rise }
+pub data Onset { hop: Size, strength: Strength }
 
 // Takes a recording's powers a piece at a time, and keeps only as much of the past as it needs.
 pub type Detector {
@@ -324,11 +318,6 @@ inline fn added_level(before: F32, after: F32) -> F32 {
   larger(high * high - low * low, 0.0).sqrt().sqrt()
 }
 
-// This is one instruction, unlike `max`, which has to look for a NaN.
-pub inline fn larger(a: F32, b: F32) -> F32 {
-  if a > b { a } else { b }
-}
-
 // Folds two rows in half three times, in the two halves of one vector.
 inline fn totals_of(a: Bands, b: Bands) -> (F32, F32) {
   claim identical(result.0, ((a[0] + a[4]) + (a[2] + a[6])) + ((a[1] + a[5]) + (a[3] + a[7])))
@@ -479,10 +468,6 @@ inline fn Detector.excess(self, index: Size) -> F32 {
   if stretch.is_wavering(peak, excess, @additions[index]) { 0.0 } else { excess }
 }
 
-fn boosted(excess: Rise, addition: F32) -> Rise {
-  larger(if addition < max_boost * excess { addition } else { max_boost * excess }, excess)
-}
-
 inline fn positive_bits(numbers: [F32]) -> u64 {
   require numbers.size <= 32
 
@@ -520,7 +505,7 @@ pub simd fn sum(weights: [F32]) -> F32 {
 fn Detector.extend_run(
   edit self,
   index: Size,
-  rise: Rise,
+  strength: Strength,
   edit onsets: List<Onset>,
   given: ProofOnly<List<Onset>>,
 ) {
@@ -530,13 +515,15 @@ fn Detector.extend_run(
   claim if (old self).can_judge(index, index + 1)
       and (old self).has_judged(index, given + old onsets)
       and @whole.excess(@first_hop + index) > 0.0
-      and identical(rise, @whole.strength(@first_hop + index)) {
+      and identical(strength, @whole.strength(@first_hop + index)) {
     @has_judged(index + 1, given + onsets)
   }
 
   hop = @first_hop + index
   if hop != @run_end { @end_run(edit onsets) }
-  if rise > (@run?.rise else 0.0) { @run = Onset { hop: @first_hop + @start_of(index), rise } }
+  if strength > (@run?.strength else 0.0) {
+    @run = Onset { hop: @first_hop + @start_of(index), strength }
+  }
 
   @run_end = hop + 1
 }
@@ -545,7 +532,7 @@ fn Detector.extend_run(
 fn Detector.add_run(
   edit self,
   index: Size,
-  rise: Rise,
+  strength: Strength,
   edit onsets: List<Onset>,
   given: ProofOnly<List<Onset>>,
 ) {
@@ -553,12 +540,12 @@ fn Detector.add_run(
 
   claim if are_before(old onsets, @hops()) { are_before(onsets, @hops()) }
   claim if (old self).has_judged(index, given + old onsets)
-      and identical(rise, @whole.lift(@first_hop + index)) {
+      and identical(strength, @whole.lift(@first_hop + index)) {
     @has_judged(index + 1, given + onsets)
   }
 
   @end_run(edit onsets)
-  @run = Onset { hop: @first_hop + index, rise }
+  @run = Onset { hop: @first_hop + index, strength }
 }
 
 fn Detector.end_run(edit self, edit onsets: List<Onset>) {
@@ -572,8 +559,8 @@ fn Detector.end_run(edit self, edit onsets: List<Onset>) {
 
 // Two parts of one hit begin with the first, unless that's too faint to be part of the attack.
 fn merged(first: Onset, second: Onset) -> Onset {
-  if first.rise < foot_share * second.rise { return second }
-  Onset { hop: first.hop, rise: max(first.rise, second.rise) }
+  if first.strength < foot_share * second.strength { return second }
+  Onset { hop: first.hop, strength: max(first.strength, second.strength) }
 }
 
 // Returns where the sound began that's rising at `peak`.

@@ -4,7 +4,8 @@ part proofs/placement
 
 import ../plain/plain_placement as plain
 import ./bands { HopSize }
-import ./onsets { Onset, attack_length, larger }
+import ./floats { larger }
+import ./onsets { Onset, attack_length }
 import ./ranking { Hit }
 import ./recording { Recording, are_in_range }
 
@@ -72,7 +73,7 @@ pub fn place(recording: Recording, onset: Onset, silence: F32) -> Hit? {
 
   hop = bands.hop_size(recording.sample_rate)
   attack = try find_attack(recording, onset.hop * hop, hop, silence)
-  Hit { frame: quiet_point(recording, attack, hop), attack, rise: onset.rise }
+  Hit { frame: quiet_point(recording, attack, hop), attack, strength: onset.strength }
 }
 
 // A sound that stops dead rises in every band, as a hit does, but a rest follows. Then the hit is

@@ -4,7 +4,7 @@ import ../plain/plain_placement
 
 // At this rate a hop is 8 frames, so the onset is at frame 800.
 const rate = 8000
-const onset = Onset { hop: 100, rise: 1.0 }
+const onset = Onset { hop: 100, strength: 1.0 }
 
 fn cut_in(samples: [F32], channels: Int = 1) -> Size? {
   place(Recording.new(samples, channels, rate), onset, 0.001)?.frame
@@ -74,7 +74,7 @@ test "a hit is placed where the plain version places it" (seed: u32) {
 
   recording = Recording.new(samples, channels, 1000 * hop)
   for at in [0, rng.below(hops), rng.below(hops), hops - 1] {
-    found = Onset { hop: at, rise: 1.0 }
+    found = Onset { hop: at, strength: 1.0 }
     expect place(recording, found, 0.001) == plain_placement.place(recording, found, 0.001)
   }
 }

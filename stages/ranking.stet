@@ -3,13 +3,13 @@
 // Hits that are too close together are settled here, once, before the slider is known. The slider
 // then only picks from one fixed list, so it can't move a cut or take one away as it rises.
 
-import ./onsets { Rise }
+import ./strengths { Strength }
 
 // A position of the slider. There are no cuts at 0, and all of them at 100.
 pub type Sensitivity = Int where 0 <= it <= 100
 
-// A hit that asks for a cut at `frame`. Only the ratios between the rises of hits matter.
-pub data Hit { frame: Size, attack: Size, rise: Rise }
+// A hit that asks for a cut at `frame`.
+pub data Hit { frame: Size, attack: Size, strength: Strength }
 
 pub data Cut {
   // The first frame of the slice that starts here.
@@ -49,7 +49,7 @@ pub fn rank(take hits: List<Hit>, gap: Int) -> List<Cut> {
 
   hits.sort_by(hit => hit.frame)
   is_kept = choose(hits, gap)
-  strongest = hits.max_by(hit => hit.rise) else return []
+  strongest = hits.max_by(hit => hit.strength) else return []
 
   var cuts = List<Cut>()
   for index, hit in hits {
@@ -65,7 +65,7 @@ pub fn rank(take hits: List<Hit>, gap: Int) -> List<Cut> {
       }
     }
 
-    if is_kept[index] { cuts.push(cut_for(hit, strongest.rise)) }
+    if is_kept[index] { cuts.push(cut_for(hit, strongest.strength)) }
   }
 
   cuts
@@ -91,7 +91,7 @@ fn choose(hits: [Hit], gap: Int) -> List<Bool> {
   }
 
   var is_kept = List.filled(hits.size, false), is_crowded = List.filled(hits.size, false)
-  order = List.filled_by(hits.size, i => i).sorted_by(i => -hits[i].rise)
+  order = List.filled_by(hits.size, i => i).sorted_by(i => -hits[i].strength)
   for done, index in order {
     // A hit is crowded exactly when a kept one is within the gap, which may be itself.
     invariant every i in 0..hits.size {
@@ -116,9 +116,9 @@ spec fn are_clear(hits: [Hit], a: Int, b: Int, gap: Int) -> Bool {
   (hits[a].frame - hits[b].frame).abs() >= gap
 }
 
-fn cut_for(hit: Hit, strongest_rise: Rise) -> Cut {
-  // The strongest isn't divided by itself, so that even an infinite rise would have a strength.
-  strength: F32 = if hit.rise < strongest_rise { hit.rise / strongest_rise } else { 1.0 }
+fn cut_for(hit: Hit, strongest: Strength) -> Cut {
+  // The strongest isn't divided by itself, so that even an infinite strength would have a share.
+  strength: F32 = if hit.strength < strongest { hit.strength / strongest } else { 1.0 }
   Cut { frame: hit.frame, attack: hit.attack, strength, min_sensitivity: slider_position(strength) }
 }
 

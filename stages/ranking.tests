@@ -1,9 +1,9 @@
-fn hits_at(frames_and_rises: [(Size, F32)]) -> List<Hit> {
-  frames_and_rises.map(((frame, rise)) => Hit { frame, attack: frame, rise })
+fn hits_at(frames_and_strengths: [(Size, F32)]) -> List<Hit> {
+  frames_and_strengths.map(((frame, strength)) => Hit { frame, attack: frame, strength })
 }
 
-fn kept_frames(frames_and_rises: [(Size, F32)], gap: Int) -> List<Size> {
-  rank(hits_at(frames_and_rises), gap).map(cut => cut.frame)
+fn kept_frames(frames_and_strengths: [(Size, F32)], gap: Int) -> List<Size> {
+  rank(hits_at(frames_and_strengths), gap).map(cut => cut.frame)
 }
 
 test "the stronger of two close hits gets the cut, and the earlier one wins a tie" {
@@ -27,10 +27,11 @@ test "stronger hits appear lower on the slider" {
 
 test "the cuts are those of a plain search" (drawn: List<(u8, u8)>, gap_less_one: u8) {
   gap = Int(gap_less_one) % 40 + 1
-  hits = drawn.map(((frame, rise)) => Hit { frame, attack: frame, rise: F32(rise) + 1.0 })
+  hits =
+    drawn.map(((frame, strength)) => Hit { frame, attack: frame, strength: F32(strength) + 1.0 })
 
   var expected = List<Size>()
-  for hit in hits.sorted_by(hit => (-hit.rise, hit.frame)) {
+  for hit in hits.sorted_by(hit => (-hit.strength, hit.frame)) {
     if expected.all(frame => (frame - hit.frame).abs() >= gap) { expected.push(hit.frame) }
   }
 

@@ -5,8 +5,10 @@
 // Times here are in hops, or in the blocks of `smoothing` hops that a level is measured over. Steps
 // are in the logarithm of a level, so 0.17 is 3 dB.
 
-import ./onsets { lag, larger, max_boost, smoothing }
+import ./floats { larger }
+import ./onsets { lag, smoothing }
 import ./repeats { Stretch }
+import ./strengths { max_boost }
 
 // The line is fitted to this many blocks on each side. The longest is just under the 100 ms between
 // a cymbal's hits, and the next is just under the 37 ms between a roll's.
