@@ -9,7 +9,7 @@ import ../plain/onset_model { Powers, but_last, joined }
 import ./bands { Bands, band_count }
 import ./floats { larger }
 import ./repeats { Stretch }
-import ./rings { edge, level_before, look_ahead }
+import ./rings { look_ahead }
 import ./strengths { Strength, boosted }
 
 // Power is averaged over this long, which steadies noise without blurring an attack.
@@ -44,9 +44,6 @@ pub const attack_length = 24
 
 // How far before a hop the detector looks as it judges it.
 const history = attack_length + repeats.look_back
-
-// A hit may have lifted a ring where the treble jumps by this factor, which is 1 dB.
-const min_jump: F32 = 1.06
 
 pub data Onset { hop: Size, strength: Strength }
 
@@ -360,7 +357,7 @@ simd fn Detector.judge_until(edit self, end: Size) -> List<Onset> {
     invariant if applies { @has_judged(start, given + onsets) }
 
     stop = min(start + 32, end)
-    jumping = jump_bits(@trebles, start, stop, @silent_level)
+    jumping = rings.jump_bits(@trebles, start, stop, @silent_level)
     var rising = positive_bits(@rises[start..stop]) | jumping
     spec var done = start
     while rising != 0 {
@@ -417,35 +414,8 @@ inline fn Detector.lift(self, index: Size) -> F32 {
 
   claim if @can_judge(index, index + 1) { identical(result, @whole.lift(@first_hop + index)) }
 
-  if not jumps(@trebles, index, @silent_level) { return 0.0 }
+  if not rings.jumps(@trebles, index, @silent_level) { return 0.0 }
   rings.lift(@stretch_around(index), min(index, history))
-}
-
-// Whether the treble, which is two bands, jumps at `hop` to a level that's above silence.
-inline fn jumps(trebles: [F32], hop: Size, silent_level: F32) -> Bool {
-  edge <= hop <= trebles.size - edge
-    and level_before(trebles, hop + edge)
-      > larger(min_jump * level_before(trebles, hop), 2.0 * silent_level)
-}
-
-inline fn jump_bits(trebles: [F32], start: Size, end: Size, silent_level: F32) -> u64 {
-  require start <= end <= start + 32
-
-  claim every k in 0..64 {
-    has_bit(result, k) == (start + k < end and jumps(trebles, start + k, silent_level))
-  }
-
-  if end == start + 32 and edge <= start and end + edge <= trebles.size {
-    window = trebles[start - edge..start + 32 + edge]
-    return masks.bitmask_x32(k => {
-      level_before(window, k + 2 * edge)
-        > larger(min_jump * level_before(window, k + edge), 2.0 * silent_level)
-    })
-  }
-
-  var bits: u64 = 0
-  for k in 0..end - start { bits |= u64(jumps(trebles, start + k, silent_level)) << k }
-  bits
 }
 
 // Returns how far a hop's rise is above its threshold, or 0 if it's no new sound.

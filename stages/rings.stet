@@ -5,6 +5,7 @@
 // Times here are in hops, or in the blocks of `smoothing` hops that a level is measured over. Steps
 // are in the logarithm of a level, so 0.17 is 3 dB.
 
+import masks
 import ./floats { larger }
 import ./onsets { lag, smoothing }
 import ./repeats { Stretch }
@@ -19,7 +20,10 @@ const edge_span = 3
 type Span = Int where edge_span <= it <= cymbal_span
 
 pub const look_ahead = cymbal_span * smoothing
-pub const edge = edge_span * smoothing
+const edge = edge_span * smoothing
+
+// A hit may have lifted a ring where the treble jumps by this factor, which is 1 dB.
+const min_jump: F32 = 1.06
 
 // A rise of over this share of the treble's level is a plain hit, which needs no help.
 const plain_rise: F32 = 0.4
@@ -42,15 +46,42 @@ const min_fade: F32 = 0.6
 // A step shows in a shorter span too, by at least this share. A swell doesn't.
 const min_suddenness: F32 = 0.45
 
+// Whether the treble, which is two bands, jumps at `hop` to a level that's above silence. Only such
+// a hop can have a lift.
+pub inline fn jumps(trebles: [F32], hop: Size, silent_level: F32) -> Bool {
+  edge <= hop <= trebles.size - edge
+    and level_before(trebles, hop + edge)
+      > larger(min_jump * level_before(trebles, hop), 2.0 * silent_level)
+}
+
+// Returns a bit for each hop from `start` up to `end`, which is set if the treble jumps there.
+pub inline fn jump_bits(trebles: [F32], start: Size, end: Size, silent_level: F32) -> u64 {
+  require start <= end <= start + 32
+
+  claim every k in 0..64 {
+    has_bit(result, k) == (start + k < end and jumps(trebles, start + k, silent_level))
+  }
+
+  // In a window of a known size, `jumps` needs no test of its bounds, and so it's vectorized.
+  if end == start + 32 and edge <= start and end + edge <= trebles.size {
+    window = trebles[start - edge..start + 32 + edge]
+    return masks.bitmask_x32(k => jumps(window, edge + k, silent_level))
+  }
+
+  var bits: u64 = 0
+  for k in 0..end - start { bits |= u64(jumps(trebles, start + k, silent_level)) << k }
+  bits
+}
+
 // Returns the treble's mean level over the `edge` hops before `end`.
-pub inline fn level_before(trebles: [F32], end: Size) -> F32 {
+inline fn level_before(trebles: [F32], end: Size) -> F32 {
   require edge <= end <= trebles.size
 
   (trebles[end - 1 - 2 * smoothing] + trebles[end - 1 - smoothing] + trebles[end - 1]) * (1.0 / 3.0)
 }
 
-// Returns the strength of a hit that lifts the ring at `hop`, or 0 if there's none. That's what it
-// adds to the treble's level, and less if it barely stands out.
+// Returns the strength of a hit that lifts the ring at a `hop` where the treble jumps, or 0 if
+// there's none. That's what it adds to the treble's level, and less if it barely stands out.
 pub fn lift(stretch: Stretch, hop: Size) -> F32 {
   claim never panics
   claim terminates

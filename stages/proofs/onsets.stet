@@ -147,7 +147,7 @@ proof fn no_rise_makes_no_run(whole: Powers, start: Size, end: Size) {
 pub spec fn Detector.given(self) -> [Onset] { settled(@whole, @first_hop + @judged) }
 
 spec fn Detector.may_be_hit(self, index: Int) -> Bool {
-  0 <= index < @rises.size and (@rises[index] > 0.0 or jumps(@trebles, index, @silent_level))
+  0 <= index < @rises.size and (@rises[index] > 0.0 or rings.jumps(@trebles, index, @silent_level))
 }
 
 // Hops with no rise and no jump count as judged, without a look at their thresholds.
