@@ -7,6 +7,7 @@ import masks
 import math
 import ../plain/onset_model { Powers, but_last, joined }
 import ./bands { Bands, band_count }
+import ./curves { Curves, Reading }
 import ./floats { larger }
 import ./repeats { Stretch }
 import ./rings { look_ahead }
@@ -53,14 +54,8 @@ pub type Detector {
   // The latest powers and levels, oldest first. What's before the recording counts as silence.
   powers: [Bands; smoothing - 1] = [[0; band_count]; smoothing - 1],
   levels: List<Bands> = List.filled(lag + memory, [F32(0); band_count]),
-  // For each hop from `first_hop` on, how far its bands have risen in all, the level of the sound
-  // that's new in it, what it adds to the thresholds around it, its treble's level and its long
-  // rise. The first `judged` of them have been compared with their thresholds.
-  rises: List<F32> = [],
-  additions: List<F32> = [],
-  weights: List<F32> = [],
-  trebles: List<F32> = [],
-  long_rises: List<F32> = [],
+  // The hops from `first_hop` on. The first `judged` have been compared with their thresholds.
+  curves: Curves = Curves.new(),
   first_hop: Size = 0,
   judged: Size = 0,
   // The onset of the latest run of hops that's above the threshold, and the hop after that run.
@@ -71,16 +66,14 @@ pub type Detector {
   // All of the powers that it's going to get, which the claims describe its answers by.
   pub readonly whole: ProofOnly<Powers> = proof_only(Powers { rows: [], silence: 0.0 }),
 }
-  claim @judged <= @rises.size and @hops() <= max_hops
-  claim @additions.size == @rises.size and @weights.size == @rises.size
-  claim @trebles.size == @rises.size and @long_rises.size == @rises.size
+  claim @judged <= @curves.size() and @hops() <= max_hops
   claim (@run?.hop else -1) < @hops() and (@last?.hop else -1) < @hops()
 
 // No list is longer than this, so no recording has more hops.
 const max_hops = 1 << 48
 
 // How many hops it has been given.
-pub spec fn Detector.hops(self) -> Int { @first_hop + @rises.size }
+pub spec fn Detector.hops(self) -> Int { @first_hop + @curves.size() }
 
 pub spec fn are_before(onsets: [Onset], end: Int) -> Bool {
   every onset in onsets { onset.hop < end }
@@ -106,19 +99,9 @@ pub fn Detector.add(edit self, powers: [Bands]) -> List<Onset> {
   }
 
   forgotten = max(@judged - history, 0)
-  @rises.remove_range(0, forgotten)
-  @additions.remove_range(0, forgotten)
-  @weights.remove_range(0, forgotten)
-  @trebles.remove_range(0, forgotten)
-  @long_rises.remove_range(0, forgotten)
+  @curves.slide(forgotten, powers.size)
   (@first_hop, @judged) = (@first_hop + forgotten, @judged - forgotten)
 
-  kept = @rises.size
-  @rises.grow_by(powers.size, 0.0)
-  @additions.grow_by(powers.size, 0.0)
-  @weights.grow_by(powers.size, 0.0)
-  @trebles.grow_by(powers.size, 0.0)
-  @long_rises.grow_by(powers.size, 0.0)
   @levels.grow_to(lag + memory + powers.size, [0; band_count])
   edit levels = @levels[..lag + memory + powers.size]
   measure(
@@ -126,17 +109,13 @@ pub fn Detector.add(edit self, powers: [Bands]) -> List<Onset> {
     @silent_level,
     edit @powers,
     edit levels,
-    edit @rises[kept..],
-    edit @additions[kept..],
-    edit @weights[kept..],
-    edit @trebles[kept..],
-    edit @long_rises[kept..],
+    edit @curves,
     @whole,
-    proof_only(@first_hop + kept),
+    proof_only(@hops() - powers.size),
   )
   levels.copy_items(powers.size, 0, lag + memory)
 
-  @judge_until(max(@rises.size - look_ahead, 0))
+  @judge_until(max(@curves.size() - look_ahead, 0))
 }
 
 // Returns the rest of the onsets, once the recording has ended.
@@ -146,14 +125,14 @@ pub fn Detector.finish(take self) -> List<Onset> {
     identical((old self).given() + result, (old @whole).onsets())
   }
 
-  var onsets = @judge_until(@rises.size)
+  var onsets = @judge_until(@curves.size())
   @end_run(edit onsets)
   if @last is some(last) { onsets.push(last) }
   onsets
 }
 
-// Works out a level, a rise, an addition, a weight, a treble and a long rise for each of `powers`.
-// `levels` begins with earlier ones.
+// Works out the levels and the reading of each of `powers`. `levels` and `curves` begin with
+// earlier ones.
 //
 // A level is the fourth root of the recent mean power. That's close to how loud it sounds, and
 // unlike a logarithm it doesn't make a faint tick after silence into the largest rise of all.
@@ -162,23 +141,21 @@ simd fn measure(
   silent_level: F32,
   edit recent: [Bands; smoothing - 1],
   edit levels: [Bands],
-  edit rises: [F32],
-  edit additions: [F32],
-  edit weights: [F32],
-  edit trebles: [F32],
-  edit long_rises: [F32],
+  edit curves: Curves,
   whole: ProofOnly<Powers>,
   start: ProofOnly<Size>,
 ) {
   require levels.size == lag + memory + powers.size
-  require rises.size == powers.size, additions.size == powers.size, weights.size == powers.size
-  require trebles.size == powers.size, long_rises.size == powers.size
+  require powers.size <= curves.size()
 
-  spec applies =
-    is_piece(whole, start, powers) and is_ready(whole, start, silent_level, old recent, old levels)
+  spec first_hop = start + powers.size - (old curves).size()
+  spec applies = is_piece(whole, start, powers)
+    and is_ready(whole, start, silent_level, old recent, old levels)
+    and has_curves(whole, first_hop, start - first_hop, old curves)
 
+  claim curves.size() == (old curves).size()
   claim if applies {
-    has_curves(whole, start, rises, additions, weights, trebles, long_rises)
+    has_curves(whole, first_hop, curves.size(), curves)
       and has_levels(whole, start, powers.size, levels)
       and has_powers(whole, start + powers.size - recent.size, recent)
   }
@@ -201,19 +178,12 @@ simd fn measure(
 
   // The hops go in groups of `treble_memory`. What each remembers of the treble is then the end of
   // one group of levels and the start of the next, so its loudest level takes three comparisons.
+  kept = curves.size() - powers.size
   extra = memory - treble_memory
   var loudest_from = [[F32(0); band_count]; treble_memory]
   for group in 0..powers.size by treble_memory {
     invariant if applies {
-      has_curves(
-        whole,
-        start,
-        rises.first_items(group),
-        additions.first_items(group),
-        weights.first_items(group),
-        trebles.first_items(group),
-        long_rises.first_items(group),
-      )
+      has_curves(whole, first_hop, min(kept + group, curves.size()), curves)
     }
 
     spec split = start + group - lag
@@ -238,15 +208,7 @@ simd fn measure(
     for hop in group..min(group + treble_memory, powers.size) {
       invariant if applies {
         is_loudest(whole, split, start + hop - lag, running)
-          and has_curves(
-            whole,
-            start,
-            rises[..hop],
-            additions[..hop],
-            weights[..hop],
-            trebles[..hop],
-            long_rises[..hop],
-          )
+          and has_curves(whole, first_hop, kept + hop, curves)
       }
 
       spec end = start + hop - lag
@@ -284,9 +246,14 @@ simd fn measure(
       }
 
       (total_rise, loudness) = totals_of(rise, level)
-      (rises[hop], weights[hop]) = (total_rise, total_rise + loudness_share * loudness)
-      trebles[hop] = level[first_treble] + level[first_treble + 1]
-      (additions[hop], long_rises[hop]) = (0.0, 0.0)
+      var reading = Reading {
+        rise: total_rise,
+        long_rise: 0.0,
+        addition: 0.0,
+        weight: total_rise + loudness_share * loudness,
+        treble: level[first_treble] + level[first_treble + 1],
+      }
+
       if total_rise > 0.0 {
         var added = [F32(0); band_count], long_rise = [F32(0); band_count]
         for k in 0..band_count {
@@ -302,8 +269,10 @@ simd fn measure(
           }
         }
 
-        (additions[hop], long_rises[hop]) = totals_of(added, long_rise)
+        (reading.addition, reading.long_rise) = totals_of(added, long_rise)
       }
+
+      curves.set(kept + hop, reading)
     }
   }
 }
@@ -341,7 +310,7 @@ inline fn totals_of(a: Bands, b: Bands) -> (F32, F32) {
 
 // Most hops have no rise and no jump, and so need no threshold. They're passed over 32 at a time.
 simd fn Detector.judge_until(edit self, end: Size) -> List<Onset> {
-  proved require end <= @rises.size
+  proved require end <= @curves.size()
 
   spec given = (old self).given()
   spec applies = old @judged <= end
@@ -357,8 +326,8 @@ simd fn Detector.judge_until(edit self, end: Size) -> List<Onset> {
     invariant if applies { @has_judged(start, given + onsets) }
 
     stop = min(start + 32, end)
-    jumping = rings.jump_bits(@trebles, start, stop, @silent_level)
-    var rising = positive_bits(@rises[start..stop]) | jumping
+    jumping = rings.jump_bits(@curves.trebles, start, stop, @silent_level)
+    var rising = positive_bits(@curves.rises[start..stop]) | jumping
     spec var done = start
     while rising != 0 {
       invariant start <= done <= stop
@@ -389,7 +358,7 @@ inline fn Detector.judge(
   edit onsets: List<Onset>,
   given: ProofOnly<List<Onset>>,
 ) {
-  proved require index < @rises.size
+  proved require index < @curves.size()
 
   claim if are_before(old onsets, @hops()) { are_before(onsets, @hops()) }
   claim if (old self).can_judge(index, index + 1)
@@ -400,42 +369,42 @@ inline fn Detector.judge(
   lift = @lift(index)
   if lift > 0.0 {
     @add_run(index, lift, edit onsets, given)
-  } else if @rises[index] > 0.0 {
+  } else if @curves.rises[index] > 0.0 {
     excess = @excess(index)
     if excess > 0.0 {
-      @extend_run(index, boosted(excess, @additions[index]), edit onsets, given)
+      @extend_run(index, boosted(excess, @curves.additions[index]), edit onsets, given)
     }
   }
 }
 
 // Returns the strength of a hit that lifts a ring at this hop, or 0 if there's none.
 inline fn Detector.lift(self, index: Size) -> F32 {
-  proved require index < @rises.size
+  proved require index < @curves.size()
 
   claim if @can_judge(index, index + 1) { identical(result, @whole.lift(@first_hop + index)) }
 
-  if not rings.jumps(@trebles, index, @silent_level) { return 0.0 }
+  if not rings.jumps(@curves.trebles, index, @silent_level) { return 0.0 }
   rings.lift(@stretch_around(index), min(index, history))
 }
 
 // Returns how far a hop's rise is above its threshold, or 0 if it's no new sound.
 inline fn Detector.excess(self, index: Size) -> F32 {
-  proved require index < @rises.size
+  proved require index < @curves.size()
 
   claim if @can_judge(index, index + 1)
-      and @rises[index] > 0.0
+      and @curves.rises[index] > 0.0
       and not (@whole.lift(@first_hop + index) > 0.0) {
     identical(result, @whole.excess(@first_hop + index))
   }
 
   threshold = @threshold(index)
-  excess = @rises[index] - threshold
+  excess = @curves.rises[index] - threshold
   if not (excess > 0.0) { return 0.0 }
 
   (stretch, from) = (@stretch_around(index), max(index - history, 0))
   (foot, peak) = (@foot_of(index) - from, index - from)
-  if stretch.is_cycle(foot, peak, @rises[index], threshold) { return 0.0 }
-  if stretch.is_wavering(peak, excess, @additions[index]) { 0.0 } else { excess }
+  if stretch.is_cycle(foot, peak, @curves.rises[index], threshold) { return 0.0 }
+  if stretch.is_wavering(peak, excess, @curves.additions[index]) { 0.0 } else { excess }
 }
 
 inline fn positive_bits(numbers: [F32]) -> u64 {
@@ -454,11 +423,11 @@ inline fn positive_bits(numbers: [F32]) -> u64 {
 
 // What's outside the recording counts as silence.
 inline fn Detector.threshold(self, index: Size) -> F32 {
-  proved require index < @weights.size
+  proved require index < @curves.size()
 
   claim if @can_judge(index, index + 1) { identical(result, @whole.threshold(@first_hop + index)) }
 
-  window = @weights[max(index - reach, 0)..min(index + reach + 1, @weights.size)]
+  window = @curves.weights[max(index - reach, 0)..min(index + reach + 1, @curves.size())]
 
   sum(window) / F32(2 * reach + 1)
 }
@@ -479,7 +448,7 @@ fn Detector.extend_run(
   edit onsets: List<Onset>,
   given: ProofOnly<List<Onset>>,
 ) {
-  proved require index < @rises.size
+  proved require index < @curves.size()
 
   claim if are_before(old onsets, @hops()) { are_before(onsets, @hops()) }
   claim if (old self).can_judge(index, index + 1)
@@ -506,7 +475,7 @@ fn Detector.add_run(
   edit onsets: List<Onset>,
   given: ProofOnly<List<Onset>>,
 ) {
-  proved require index < @rises.size
+  proved require index < @curves.size()
 
   claim if are_before(old onsets, @hops()) { are_before(onsets, @hops()) }
   claim if (old self).has_judged(index, given + old onsets)
@@ -535,35 +504,35 @@ fn merged(first: Onset, second: Onset) -> Onset {
 
 // Returns where the sound began that's rising at `peak`.
 fn Detector.start_of(self, peak: Size) -> Size {
-  proved require peak < @rises.size
+  proved require peak < @curves.size()
 
   claim result <= peak
   claim if @can_judge(peak, peak + 1) { @first_hop + result == @whole.start(@first_hop + peak) }
 
   from = max(peak - history, 0)
-  (foot, min_rise) = (@foot_of(peak), foot_share * @rises[peak])
+  (foot, min_rise) = (@foot_of(peak), foot_share * @curves.rises[peak])
   from + @stretch_around(peak).start_of(foot - from, peak - from, min_rise)
 }
 
 // It begins `history` hops before `index`, or where the recording does.
 fn Detector.stretch_around(self, index: Size) -> Stretch {
-  proved require index < @rises.size
+  proved require index < @curves.size()
 
   claim if @can_judge(index, index + 1) {
     identical(result, @whole.stretch_around(@first_hop + index))
   }
 
-  (start, end) = (max(index - history, 0), min(index + look_ahead + 1, @rises.size))
+  (start, end) = (max(index - history, 0), min(index + look_ahead + 1, @curves.size()))
   Stretch {
-    trebles: @trebles[start..end],
-    weights: @weights[start..end],
-    long_rises: @long_rises[start..end],
+    trebles: @curves.trebles[start..end],
+    weights: @curves.weights[start..end],
+    long_rises: @curves.long_rises[start..end],
   }
 }
 
 // Walks back from a peak to where its rise began.
 fn Detector.foot_of(self, peak: Size) -> Size {
-  require peak < @rises.size
+  require peak < @curves.size()
 
   spec applies = @can_judge(peak, peak + 1)
   spec top = @first_hop + peak
@@ -572,7 +541,8 @@ fn Detector.foot_of(self, peak: Size) -> Size {
   claim if applies { @first_hop + result == @whole.foot(top, top) }
 
   var foot = peak
-  while foot > max(peak - attack_length, 0) and @rises[foot - 1] >= foot_share * @rises[peak] {
+  while foot > max(peak - attack_length, 0)
+      and @curves.rises[foot - 1] >= foot_share * @curves.rises[peak] {
     decreases foot
 
     foot -= 1

@@ -86,8 +86,8 @@ test "the vector windows agree with plain ones" (seed: u32, hops: u8) {
       loudness += plain_level(powers, hop, band)
     }
 
-    expect detector.rises[hop].is_near(rise, 1.0e-5)
-    expect detector.weights[hop].is_near(rise + loudness_share * loudness, 1.0e-5)
+    expect detector.curves.rises[hop].is_near(rise, 1.0e-5)
+    expect detector.curves.weights[hop].is_near(rise + loudness_share * loudness, 1.0e-5)
   }
 }
 

@@ -28,20 +28,17 @@ spec fn is_loudest(whole: Powers, start: Int, end: Int, row: Bands) -> Bool {
   every k in 0..band_count { identical(row[k], whole.loudest(start, end, k)) }
 }
 
-spec fn has_curves(
-  whole: Powers,
-  start: Int,
-  rises: [F32],
-  additions: [F32],
-  weights: [F32],
-  trebles: [F32],
-  long_rises: [F32],
-) -> Bool {
-  (every i in 0..rises.size { identical(rises[i], whole.rise(start + i)) })
-    and (every i in 0..additions.size { identical(additions[i], whole.addition(start + i)) })
-    and (every i in 0..weights.size { identical(weights[i], whole.weight(start + i)) })
-    and (every i in 0..trebles.size { identical(trebles[i], whole.treble(start + i)) })
-    and every i in 0..long_rises.size { identical(long_rises[i], whole.long_rise(start + i)) }
+spec fn is_reading(whole: Powers, hop: Int, reading: Reading) -> Bool {
+  identical(reading.rise, whole.rise(hop))
+    and identical(reading.long_rise, whole.long_rise(hop))
+    and identical(reading.addition, whole.addition(hop))
+    and identical(reading.weight, whole.weight(hop))
+    and identical(reading.treble, whole.treble(hop))
+}
+
+// `curves` begins with the readings of `count` hops, from `start` on.
+spec fn has_curves(whole: Powers, start: Int, count: Int, curves: Curves) -> Bool {
+  count <= curves.size() and every i in 0..count { is_reading(whole, start + i, curves.at(i)) }
 }
 
 // This is all that `measure` needs of the hops before `start`.
@@ -59,7 +56,7 @@ spec fn is_ready(
 }
 
 spec fn Detector.knows_its_curves(self) -> Bool {
-  has_curves(@whole, @first_hop, @rises, @additions, @weights, @trebles, @long_rises)
+  has_curves(@whole, @first_hop, @curves.size(), @curves)
 }
 
 spec fn Detector.has_measured(self) -> Bool {
@@ -119,7 +116,7 @@ spec fn Detector.can_judge(self, start: Int, end: Int) -> Bool {
   @knows_its_curves()
     and @hops() <= @whole.rows.size
     and (@first_hop == 0 or start >= history)
-    and (@hops() == @whole.rows.size or end <= max(@rises.size - look_ahead, 0))
+    and (@hops() == @whole.rows.size or end <= max(@curves.size() - look_ahead, 0))
     and identical(@silent_level, @whole.silent_level())
 }
 
@@ -127,7 +124,7 @@ spec fn Detector.can_judge(self, start: Int, end: Int) -> Bool {
 pub spec fn Detector.is_on_track(self) -> Bool {
   @has_measured()
     and @has_judged(@judged, @given())
-    and @judged == max(@rises.size - look_ahead, 0)
+    and @judged == max(@curves.size() - look_ahead, 0)
     and (@first_hop == 0 or @judged >= history)
 }
 
@@ -147,12 +144,13 @@ proof fn no_rise_makes_no_run(whole: Powers, start: Size, end: Size) {
 pub spec fn Detector.given(self) -> [Onset] { settled(@whole, @first_hop + @judged) }
 
 spec fn Detector.may_be_hit(self, index: Int) -> Bool {
-  0 <= index < @rises.size and (@rises[index] > 0.0 or rings.jumps(@trebles, index, @silent_level))
+  0 <= index < @curves.size()
+    and (@curves.rises[index] > 0.0 or rings.jumps(@curves.trebles, index, @silent_level))
 }
 
 // Hops with no rise and no jump count as judged, without a look at their thresholds.
 proof fn pass_over(detector: Detector, start: Int, end: Int, given: [Onset]) {
-  require 0 <= start <= end <= detector.rises.size
+  require 0 <= start <= end <= detector.curves.size()
   require every i in start..end { not detector.may_be_hit(i) }
 
   spec is_known = detector.can_judge(start, end)
@@ -173,7 +171,7 @@ proof fn pass_over(detector: Detector, start: Int, end: Int, given: [Onset]) {
 }
 
 proof fn is_no_hit(detector: Detector, index: Size) {
-  require index < detector.rises.size,
+  require index < detector.curves.size(),
     detector.can_judge(index, index + 1),
     not detector.may_be_hit(index)
 
