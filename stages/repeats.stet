@@ -1,7 +1,7 @@
 // Recognizes a rise that's only a later part of a sound, by the shape of the treble around it. All
 // times here are in hops, and levels are fourth roots of power, so a factor of 1.19 is 3 dB.
 
-import ./onsets { lag, treble_memory }
+import ./rises { lag, treble_memory }
 
 // The detector's curves for the hops around a rise. What's beyond those counts as silence.
 pub data Stretch { trebles: [F32], weights: [F32], long_rises: [F32] }

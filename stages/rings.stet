@@ -7,8 +7,8 @@
 
 import masks
 import ./floats { larger }
-import ./onsets { lag, smoothing }
 import ./repeats { Stretch }
+import ./rises { lag, smoothing }
 import ./strengths { max_boost }
 
 // The line is fitted to this many blocks on each side. The longest is just under the 100 ms between

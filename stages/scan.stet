@@ -1,5 +1,5 @@
-// Takes a recording through the bands, onsets and placement stages, a block at a time. So only the
-// hits take more memory as it gets longer.
+// Takes a recording through the stages from bands to placement, a block at a time. So only the hits
+// take more memory as it gets longer.
 //
 // The filters take most of the time, and can't be split among cores without changing how they
 // round. So one core only filters, while another looks for hits in the block before.
@@ -13,6 +13,7 @@ import ./onsets { Detector, Onset }
 import ./placement
 import ./ranking { Hit }
 import ./recording { Recording }
+import ./rises
 
 // Returns the hits in the order of their onsets. `block_size` is in hops, and doesn't change them.
 pub fn find_hits(recording: Recording, silence: F32, block_size: Size = 256) -> List<Hit> {
@@ -40,7 +41,7 @@ pub fn find_hits(recording: Recording, silence: F32, block_size: Size = 256) -> 
 
     invariant if applies {
       detector.is_on_track()
-        and onsets.is_piece(whole, detector.hops(), block)
+        and rises.is_piece(whole, detector.hops(), block)
         and identical(hits, model.placed(recording, detector.given(), silence))
     }
 
@@ -64,7 +65,7 @@ fn measure(edit meter: Meter, edit rows: [Bands], whole: ProofOnly<Powers>) {
 
   claim meter.hops == old meter.hops + rows.size
   claim if stay_at_rest(meter.sound().filters) and identical(whole.rows, meter.sound().rows()) {
-    onsets.is_piece(whole, old meter.hops, rows)
+    rises.is_piece(whole, old meter.hops, rows)
   }
 
   meter.measure(edit rows)

@@ -2,91 +2,12 @@
 
 part of onsets
 
-// `powers` are the whole recording's, from hop `start` on.
-pub spec fn is_piece(whole: Powers, start: Int, powers: [Bands]) -> Bool {
-  0 <= start <= whole.rows.size - powers.size and has_powers(whole, start, powers)
-}
-
-spec fn has_powers(whole: Powers, start: Int, rows: [Bands]) -> Bool {
-  every i in 0..rows.size { is_power(whole, start + i, rows[i]) }
-}
-
-spec fn is_power(whole: Powers, hop: Int, row: Bands) -> Bool {
-  every k in 0..band_count { identical(row[k], whole.at(hop, k)) }
-}
-
-// `rows` begins with the levels that hop `start` remembers, and then `count` more.
-spec fn has_levels(whole: Powers, start: Int, count: Int, rows: [Bands]) -> Bool {
-  lag + memory + count <= rows.size and every i in 0..lag + memory + count {
-    every k in 0..band_count {
-      identical(rows[i][k], whole.level(start - lag - memory + i, k))
-    }
-  }
-}
-
-spec fn is_loudest(whole: Powers, start: Int, end: Int, row: Bands) -> Bool {
-  every k in 0..band_count { identical(row[k], whole.loudest(start, end, k)) }
-}
-
-spec fn is_reading(whole: Powers, hop: Int, reading: Reading) -> Bool {
-  identical(reading.rise, whole.rise(hop))
-    and identical(reading.long_rise, whole.long_rise(hop))
-    and identical(reading.addition, whole.addition(hop))
-    and identical(reading.weight, whole.weight(hop))
-    and identical(reading.treble, whole.treble(hop))
-}
-
-// `curves` begins with the readings of `count` hops, from `start` on.
-spec fn has_curves(whole: Powers, start: Int, count: Int, curves: Curves) -> Bool {
-  count <= curves.size() and every i in 0..count { is_reading(whole, start + i, curves.at(i)) }
-}
-
-// This is all that `measure` needs of the hops before `start`.
-spec fn is_ready(
-  whole: Powers,
-  start: Int,
-  silent_level: F32,
-  recent: [Bands; smoothing - 1],
-  levels: [Bands],
-) -> Bool {
-  whole.are_numbers()
-    and identical(silent_level, whole.silent_level())
-    and has_powers(whole, start - recent.size, recent)
-    and has_levels(whole, start, 0, levels)
-}
-
 spec fn Detector.knows_its_curves(self) -> Bool {
-  has_curves(@whole, @first_hop, @curves.size(), @curves)
+  rises.has_curves(@whole, @first_hop, @curves.size(), @curves)
 }
 
 spec fn Detector.has_measured(self) -> Bool {
-  @hops() <= @whole.rows.size
-    and is_ready(@whole, @hops(), @silent_level, @powers, @levels)
-    and @knows_its_curves()
-}
-
-proof fn grow_window(whole: Powers, start: Int, end: Int) {
-  require start <= end
-
-  claim if whole.are_numbers() {
-    every k in 0..band_count {
-      identical(
-        whole.loudest(start, end + 1, k),
-        larger(whole.loudest(start, end, k), whole.level(end, k)),
-      )
-    }
-  }
-}
-
-proof fn split_window(whole: Powers, start: Int, middle: Int, end: Int) {
-  require start <= middle <= end
-
-  claim every k in 0..band_count {
-    identical(
-      whole.loudest(start, end, k),
-      larger(whole.loudest(middle, end, k), whole.loudest(start, middle, k)),
-    )
-  }
+  @hops() <= @whole.rows.size and @gauge.is_ready(@whole, @hops()) and @knows_its_curves()
 }
 
 // The onsets that nothing from hop `end` on can change.
@@ -117,7 +38,7 @@ spec fn Detector.can_judge(self, start: Int, end: Int) -> Bool {
     and @hops() <= @whole.rows.size
     and (@first_hop == 0 or start >= history)
     and (@hops() == @whole.rows.size or end <= max(@curves.size() - look_ahead, 0))
-    and identical(@silent_level, @whole.silent_level())
+    and identical(@gauge.silent_level, @whole.silent_level())
 }
 
 // It has been given the first `hops()` of the whole recording's powers, and has returned `given()`.
@@ -145,7 +66,7 @@ pub spec fn Detector.given(self) -> [Onset] { settled(@whole, @first_hop + @judg
 
 spec fn Detector.may_be_hit(self, index: Int) -> Bool {
   0 <= index < @curves.size()
-    and (@curves.rises[index] > 0.0 or rings.jumps(@curves.trebles, index, @silent_level))
+    and (@curves.rises[index] > 0.0 or rings.jumps(@curves.trebles, index, @gauge.silent_level))
 }
 
 // Hops with no rise and no jump count as judged, without a look at their thresholds.
