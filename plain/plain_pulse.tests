@@ -127,7 +127,7 @@ fn Pulse.score(self, strokes: [Stroke]) -> F64 {
 }
 
 // Each step is given as its earliest and latest phase, and its worth. Swing delays the odd
-// sixteenths by up to a twelfth of a beat.
+// sixteenths by up to 0.06 of a beat.
 fn credit(feel: Feel, phase: F64) -> F64 {
   between: List<(F64, F64, F64)> = match feel {
     :sixteenths => [(0.25, 0.31, 0.5), (0.5, 0.5, 0.75), (0.75, 0.81, 0.5)]

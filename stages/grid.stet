@@ -130,8 +130,8 @@ fn start_of_beat(fitted: Pulse, time: Time) -> F64 {
 
   steps_per_beat = F64(fitted.feel.steps_per_beat)
   prove 3.0 <= steps_per_beat <= 4.0
-  prove beats_at(fitted, time).abs() <= 1.0e16
-  step = (beats_at(fitted, time) * steps_per_beat).round()
+  prove fitted.beats_at(time).abs() <= 1.0e16
+  step = fitted.nearest_step(time)
   prove step.abs() <= 1.0e17
   fitted.origin + (step / steps_per_beat).floor() * fitted.period
 }
@@ -175,7 +175,7 @@ fn settle_feel(fitted: Pulse, strokes: [Stroke], length: F64, range: TempoRange)
 }
 
 fn is_whole_bars_from_a_sixth(fitted: Pulse, length: F64) -> Bool {
-  (sixths, bars) = (6.0 * beats_at(fitted, 0.0), length / fitted.period / F64(beats_per_bar))
+  (sixths, bars) = (6.0 * fitted.beats_at(0.0), length / fitted.period / F64(beats_per_bar))
   (sixths - sixths.round()).abs() / 6.0 <= sixth_tolerance
     and (bars - bars.round()).abs() * F64(beats_per_bar) <= fit_tolerance
 }
@@ -184,7 +184,7 @@ fn is_whole_bars_from_a_sixth(fitted: Pulse, length: F64) -> Bool {
 fn best_feel(fitted: Pulse, strokes: [Stroke]) -> Feel {
   var on_sixteenths = 0.0, triplets = List<(F64, F64)>(), sure = List<F64>()
   for stroke in strokes {
-    beats = beats_at(fitted, stroke.time)
+    beats = fitted.beats_at(stroke.time)
     phase = beats - beats.floor()
     feel = pulse.feel_at(phase) else continue
     match feel {
@@ -210,7 +210,7 @@ fn best_feel(fitted: Pulse, strokes: [Stroke]) -> Feel {
 fn anchors(fitted: Pulse, strokes: [Stroke]) -> List<(F64, Stroke)> {
   divisions = if fitted.feel is :sixteenths { 2.0 } else { 1.0 }
   strokes.filter_map(stroke => {
-    beats = beats_at(fitted, stroke.time)
+    beats = fitted.beats_at(stroke.time)
     beat = (beats * divisions).round() / divisions
     if (beats - beat).abs() <= fit_tolerance { (beat, stroke) } else { none }
   })
@@ -244,14 +244,13 @@ fn whole_beats(fitted: Pulse, strokes: [Stroke], length: F64) -> Int? {
   claim if result is some(beats) { beats >= 1 }
 
   errors =
-    anchors(fitted, strokes).map(((beat, stroke)) => (beats_at(fitted, stroke.time) - beat).abs())
+    anchors(fitted, strokes).map(((beat, stroke)) => (fitted.beats_at(stroke.time) - beat).abs())
   looseness = try errors.sorted().get(errors.size / 2)
   tolerance = min(loop_tolerance / fitted.period + 4.0 * looseness, fit_tolerance)
 
   // The ends are counted in beats from the step that's nearest to the start.
-  steps_per_beat = F64(fitted.feel.steps_per_beat)
-  start = (beats_at(fitted, 0.0) * steps_per_beat).round() / steps_per_beat
-  (first, last) = (beats_at(fitted, 0.0) - start, beats_at(fitted, length) - start)
+  start = fitted.nearest_step(0.0) / F64(fitted.feel.steps_per_beat)
+  (first, last) = (fitted.beats_at(0.0) - start, fitted.beats_at(length) - start)
   if not [first, last].all(end => (end - end.round()).abs() <= tolerance) { return none }
 
   beats = try last.round().to_int(low: 1)
@@ -302,32 +301,22 @@ fn better_loop(
 
 fn is_machine_time(fitted: Pulse, strokes: [Stroke]) -> Bool {
   strokes.size >= min_machine_hits
-    and strokes.all(stroke => lateness(fitted, stroke).abs() <= machine_tolerance)
+    and strokes.all(stroke => fitted.lateness(stroke.time).abs() <= machine_tolerance)
 }
 
 fn missed_weight(fitted: Pulse, strokes: [Stroke], latest: F64) -> F64 {
   strokes.sum(stroke => {
-    if -max_early <= lateness(fitted, stroke) <= latest { 0.0 } else { stroke.weight }
+    if -max_early <= fitted.lateness(stroke.time) <= latest { 0.0 } else { stroke.weight }
   })
-}
-
-// Returns how many seconds after its nearest step a stroke is.
-fn lateness(fitted: Pulse, stroke: Stroke) -> F64 {
-  step = fitted.period / F64(fitted.feel.steps_per_beat)
-  steps = (stroke.time - fitted.origin) / step
-  (steps - steps.round()) * step
 }
 
 fn confidence(fitted: Pulse, strokes: [Stroke]) -> F64 {
   on_grid = strokes.filter(stroke => {
-    steps = beats_at(fitted, stroke.time) * F64(fitted.feel.steps_per_beat)
-    (steps - steps.round()).abs() <= 0.2
+    (fitted.steps_at(stroke.time) - fitted.nearest_step(stroke.time)).abs() <= 0.2
   })
 
   on_grid.sum(stroke => stroke.weight) / strokes.sum(stroke => stroke.weight)
 }
-
-fn beats_at(fitted: Pulse, time: F64) -> F64 { (time - fitted.origin) / fitted.period }
 
 // Returns the nearest period that the caller allows.
 fn within(period: F64, range: TempoRange) -> Period {

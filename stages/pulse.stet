@@ -24,6 +24,20 @@ pub spec fn are_in_order(strokes: [Stroke]) -> Bool {
 // A beat falls at `origin`, and at every whole number of periods before and after it.
 pub data Pulse { origin: Time, period: Period, feel: Feel }
 
+pub fn Pulse.beats_at(self, time: F64) -> F64 { (time - @origin) / @period }
+
+pub fn Pulse.steps_at(self, time: F64) -> F64 { @beats_at(time) * F64(@feel.steps_per_beat) }
+
+// Steps are numbered from the origin.
+pub fn Pulse.nearest_step(self, time: F64) -> F64 { @steps_at(time).round() }
+
+// Returns how many seconds after its nearest step a time is. `steps_at` would round triplets
+// differently, which matters if an attack is right on a limit.
+pub fn Pulse.lateness(self, time: F64) -> F64 {
+  step = @period / F64(@feel.steps_per_beat)
+  ((time - @origin) / step - @nearest_step(time)) * step
+}
+
 pub table Feel | steps_per_beat: Int {
   sixteenths   | 4
   triplets     | 3
@@ -254,7 +268,7 @@ fn scores(strokes: [Stroke], origin: F64, period: F64) -> ByFeel {
 // A step between two beats, with its earliest and latest phase.
 data Step { feel: Feel, early: F64, late: F64, worth: F64 }
 
-// Swing delays the odd sixteenths by up to a twelfth of a beat.
+// Swing delays the odd sixteenths by up to 0.06 of a beat, which is about a quarter of a step.
 const steps_between = [
   Step { feel: :sixteenths, early: 0.25, late: 0.31, worth: 0.5 },
   Step { feel: :sixteenths, early: 0.5, late: 0.5, worth: 0.75 },
