@@ -1,19 +1,17 @@
 // Suggests a beat grid. It takes the rough pulse of one passage, and fits it to all of the hits.
 
-import ./pulse { Feel, Period, Pulse, Stroke, TempoRange, Time }
+import ./feels { best_feel }
+import ./fitting { Playing, anchors, beats_per_bar, confidence, fit_tolerance, within }
+import ./floats { nearest_int }
+import ./pulse { Pulse, Stroke, TempoRange, Time }
 import ./ranking { Cut }
 import ./recording { SampleRate }
 
 // One or two hits fit any tempo.
 const min_hits = 3
 
-// In beats. Hits that are further than this from a step are left out of the fit.
-const fit_tolerance = 0.08
-
 // In seconds. The ends of a loop that's played exactly are on beats if they're this close to them.
 const loop_tolerance = 0.005
-
-const beats_per_bar = 4
 
 // An exact loop is this many bars, and is played within 3 ms of their sixteenths. An attack is
 // mostly found from 1 ms early to 5 ms late, so these are how many seconds off it can be in all.
@@ -28,16 +26,6 @@ const stray_share = 0.1
 // This many hits aren't all within this many seconds of their steps by chance.
 const min_machine_hits = 8
 const machine_tolerance = 0.001
-
-// Heavy swing puts a beat's second sixteenth on its second triplet. And if a swung one is taken for
-// the beat, a straight one comes just after the third. So only hits between these phases are surely
-// triplets. The others count for `doubtful_share`, unless there's a sure one within half a bar.
-const first_sure_phase = 0.5
-const last_sure_phase = 0.68
-const doubtful_share = 0.0625
-
-// In beats. A start that's this near to a sixth of a beat is on it.
-const sixth_tolerance = 0.02
 
 // A grid at one steady tempo. Beat 0 is at frame 0 if there's a `loop_beats`, and otherwise it's
 // the one that the first hit belongs to.
@@ -93,8 +81,9 @@ pub fn suggest(cuts: [Cut], frames: Size, sample_rate: SampleRate, range: TempoR
     cuts.map(cut => Stroke { time: seconds(cut.attack, sample_rate), weight: F64(cut.strength) })
   strokes.sort_by(stroke => stroke.time)
 
-  var fitted = refine(pulse.find(strokes, length, range), strokes, length, range)
-  fitted = settle_feel(fitted, strokes, length, range)
+  playing = Playing { strokes, length, range }
+  rough = pulse.find(strokes, length, range)
+  var fitted = feels.settle(fitting.refine(rough, playing), playing)
 
   var loop_beats: Int? = none
   if whole_beats(fitted, strokes, length) is some(beats) {
@@ -140,101 +129,6 @@ fn seconds(frames: Size, sample_rate: SampleRate) -> F64 {
   claim 0.0 <= result <= 1.0e14
 
   F64(frames) / F64(sample_rate)
-}
-
-// Fits the strokes near the origin first, and then twice as far each time, so that a small error
-// in the period never adds up to a whole step.
-fn refine(rough: Pulse, strokes: [Stroke], length: F64, range: TempoRange) -> Pulse {
-  proved require length >= 0.0
-
-  var fitted = rough
-  for doublings in 2..=max(nearest_int(length).bit_width() + 1, 3) {
-    reach = 2.0.powi(doublings)
-    near = strokes.filter(stroke => (stroke.time - rough.origin).abs() <= reach)
-    fitted = fit_line(fitted, near, range)
-  }
-
-  fitted
-}
-
-// The search chose a feel for one passage, and this changes it if the whole recording disagrees.
-fn settle_feel(fitted: Pulse, strokes: [Stroke], length: F64, range: TempoRange) -> Pulse {
-  proved require length >= 0.0
-
-  feel = best_feel(fitted, strokes)
-  if feel == fitted.feel { return fitted }
-
-  // With the beat on the wrong step, triplets and the heaviest swing pass for each other. They
-  // don't from the start of a bar.
-  from_start = Pulse { ..fitted, origin: 0.0 }
-  if is_whole_bars_from_a_sixth(fitted, length) and best_feel(from_start, strokes) == fitted.feel {
-    return fitted
-  }
-
-  refine(Pulse { ..fitted, feel }, strokes, length, range)
-}
-
-fn is_whole_bars_from_a_sixth(fitted: Pulse, length: F64) -> Bool {
-  (sixths, bars) = (6.0 * fitted.beats_at(0.0), length / fitted.period / F64(beats_per_bar))
-  (sixths - sixths.round()).abs() / 6.0 <= sixth_tolerance
-    and (bars - bars.round()).abs() * F64(beats_per_bar) <= fit_tolerance
-}
-
-// Returns the feel that suits more of the strokes' weight. Those on beats suit both.
-fn best_feel(fitted: Pulse, strokes: [Stroke]) -> Feel {
-  var on_sixteenths = 0.0, triplets = List<(F64, F64)>(), sure = List<F64>()
-  for stroke in strokes {
-    beats = fitted.beats_at(stroke.time)
-    phase = beats - beats.floor()
-    feel = pulse.feel_at(phase) else continue
-    match feel {
-      :sixteenths => on_sixteenths += stroke.weight
-      :triplets => {
-        triplets.push((beats, stroke.weight))
-        if first_sure_phase <= phase <= last_sure_phase { sure.push(beats) }
-      }
-    }
-  }
-
-  half_bar = F64(beats_per_bar / 2)
-  on_triplets = triplets.sum(((beats, weight)) => {
-    next = sure.get(sure.partition_point(other => other < beats - half_bar))
-    if next is some(other) and other < beats + half_bar { weight } else { doubtful_share * weight }
-  })
-
-  if on_triplets > on_sixteenths { :triplets } else { :sixteenths }
-}
-
-// Pairs the strokes that are on a beat or a straight eighth with their beat numbers. The steps
-// between those are left out, since swing moves them.
-fn anchors(fitted: Pulse, strokes: [Stroke]) -> List<(F64, Stroke)> {
-  divisions = if fitted.feel is :sixteenths { 2.0 } else { 1.0 }
-  strokes.filter_map(stroke => {
-    beats = fitted.beats_at(stroke.time)
-    beat = (beats * divisions).round() / divisions
-    if (beats - beat).abs() <= fit_tolerance { (beat, stroke) } else { none }
-  })
-}
-
-// Fits time against beat number, by weighted least squares.
-fn fit_line(guess: Pulse, strokes: [Stroke], range: TempoRange) -> Pulse {
-  points = anchors(guess, strokes)
-  if points.size < 2 or points[0].0 == points[points.size - 1].0 { return guess }
-
-  weight = points.sum(((_, stroke)) => stroke.weight)
-  mean_beat = points.sum(((beat, stroke)) => stroke.weight * beat) / weight
-  mean_time = points.sum(((_, stroke)) => stroke.weight * stroke.time) / weight
-  variance = points.sum(((beat, stroke)) => stroke.weight * (beat - mean_beat).powi(2))
-  covariance =
-    points.sum(((beat, stroke)) => stroke.weight * (beat - mean_beat) * (stroke.time - mean_time))
-
-  // Strokes with no weight don't make a line either.
-  slope = covariance / variance
-  if slope.is_nan() { return guess }
-
-  period = within(slope, range)
-  origin = Time.of(mean_time - mean_beat * period) else return guess
-  Pulse { ..guess, period, origin }
 }
 
 // Returns the number of beats in the recording, if both of its ends are on one, or it's whole bars
@@ -308,27 +202,4 @@ fn missed_weight(fitted: Pulse, strokes: [Stroke], latest: F64) -> F64 {
   strokes.sum(stroke => {
     if -max_early <= fitted.lateness(stroke.time) <= latest { 0.0 } else { stroke.weight }
   })
-}
-
-fn confidence(fitted: Pulse, strokes: [Stroke]) -> F64 {
-  on_grid = strokes.filter(stroke => {
-    (fitted.steps_at(stroke.time) - fitted.nearest_step(stroke.time)).abs() <= 0.2
-  })
-
-  on_grid.sum(stroke => stroke.weight) / strokes.sum(stroke => stroke.weight)
-}
-
-// Returns the nearest period that the caller allows.
-fn within(period: F64, range: TempoRange) -> Period {
-  proved require not period.is_nan()
-
-  period.clamp(60.0 / range.fastest, 60.0 / range.slowest)
-}
-
-fn nearest_int(x: F64) -> Int {
-  proved require not x.is_nan()
-
-  claim result.abs() <= 1 << 62 and (x < 0.0 or result >= 0)
-
-  x.round().to_int_clamped(-(1 << 62), 1 << 62)
 }
