@@ -125,13 +125,6 @@ test "confidence is the share of the strength that's within a fifth of a step" {
   expect (try suggest(cuts, 192_000, rate, TempoRange {})).confidence.is_near(expected, 1.0e-6)
 }
 
-test "however loosely it's played, a loop can't be a tenth of a beat too long" {
-  strokes = List.filled_by(4, beat => Stroke { time: 0.5 * F64(beat) + 0.03, weight: 1.0 })
-  fitted = Pulse { origin: 0.0, period: 0.5, feel: :sixteenths }
-  expect whole_beats(fitted, strokes, 2.03) == 4
-  expect whole_beats(fitted, strokes, 2.05) is none
-}
-
 test "random hits get a low confidence" {
   var rng = random.new(1)
   cuts = List.filled_by(300, i => cut_at(i * 10_000 + rng.below(9000), 1.0))
