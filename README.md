@@ -123,7 +123,7 @@ A caller's mistake panics: `between` with frames that are out of order or beyond
 To prove that your own use can't panic, put `claim never panics` on the function that calls the package. A `must not panic` in your program is refused, since it doesn't get through the guards that rest on the package's claims.
 
 ## What's only tested
-- That the hits are the ones that were played, that a clap or a held note gets one cut and a roll one for each hit, how near `attack` is to the true one, how quiet a cut is, and that the hits fall on the grid. The tests use two synthesized kits. One is dry and exact, and the other has rooms, distortion, loose timing and tails that carry over the loop's start (tests/). **No real recordings have been tried.**
+- That the hits are the ones that were played, that a clap or a held note gets one cut and a roll one for each hit, how near `attack` is to the true one, how quiet a cut is, and that the hits fall on the grid. The tests use two synthesized kits. One is dry and exact, and the other has rooms, distortion, loose timing and tails that carry over the loop's start (sounds/live.tests). **No real recordings have been tried.**
 - That a lone hit gets one cut wherever it starts, that a cymbal gets one for each hit, and that an offset gets none.
 - The strengths, on frame 0 too, where each cut appears on the slider, and that the stronger of two close hits gets the cut.
 - That a grid's `tempo` is the one that was played, that its steps are spaced at that tempo, and that `position_of` gives the nearest step.

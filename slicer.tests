@@ -1,7 +1,7 @@
 import math { tau }
 import random
 import ./demo/kit { Drum, Note, Pattern }
-import ./tests/grooves
+import ./sounds/grooves
 
 const rate = 44_100
 

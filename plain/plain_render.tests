@@ -2,7 +2,7 @@
 
 import random
 import slicer { Note, Pattern, Reason, Recording, Refusal, Segment }
-import ../tests/ramp
+import ../sounds/ramp
 
 // The frame `source` of the recording, played by the note at index `note` on one lap of the loop.
 data Heard { note: Size, lap: Int, source: Int }

@@ -1,4 +1,4 @@
-import ../tests/ramp { a, at, b, c }
+import ../sounds/ramp { a, at, b, c }
 
 fn length_at(beats: Int, tempo: Tempo, channels: Int = 1, rate: Int = ramp.rate) -> Int {
   length_of(Pattern { beats, notes: [] }, Recording.new([], channels, rate), tempo)

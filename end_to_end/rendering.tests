@@ -1,7 +1,7 @@
 // Patterns of slices that are made by hand. A beat is 500 frames at tempo 120.
 
 import slicer { Fade, Note, Pattern, Recording, Refusal }
-import ./ramp { a, at, at_gain, b, c, d }
+import ../sounds/ramp { a, at, at_gain, b, c, d }
 
 fn recording() -> Recording { Recording.new(ramp.samples, 1, ramp.rate) }
 

@@ -4,7 +4,7 @@
 import random
 import slicer { Cut, Options, Recording }
 import ../demo/kit { Drum, Note }
-import ./noise
+import ../sounds/noise
 
 const rates = [44_100, 48_000, 96_000]
 

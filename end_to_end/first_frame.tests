@@ -4,7 +4,7 @@ import math { tau }
 import random
 import slicer { Cut, Recording }
 import ../demo/kit { Drum, Note }
-import ./blips
+import ../sounds/blips
 
 const rate = 44_100
 

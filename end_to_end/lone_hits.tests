@@ -4,7 +4,7 @@
 import math { tau }
 import random
 import slicer { Analysis, Recording }
-import ./blips
+import ../sounds/blips
 
 fn analyze(samples: [F32], rate: Int) -> Analysis {
   slicer.analyze(Recording.new(samples, 1, rate))

@@ -5,7 +5,7 @@ import math { tau }
 import random
 import slicer { Cut, Recording }
 import ../demo/kit { Note, Pattern }
-import ./noise { Burst }
+import ../sounds/noise { Burst }
 
 fn cuts_in(samples: [F32], rate: Int = 44_100) -> List<Cut> {
   slicer.analyze(Recording.new(samples, 1, rate)).cuts(100)

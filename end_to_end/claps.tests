@@ -2,7 +2,7 @@
 
 import random
 import slicer { Cut, Options, Recording }
-import ./noise { Burst }
+import ../sounds/noise { Burst }
 
 const rates = [44_100, 48_000, 96_000]
 

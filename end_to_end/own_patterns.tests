@@ -3,8 +3,8 @@
 import math { tau }
 import random
 import slicer { Analysis, Options, Pattern, Recording, Sensitivity }
-import ./grooves
-import ./noise
+import ../sounds/grooves
+import ../sounds/noise
 
 const rate = 44_100
 

@@ -3,7 +3,7 @@
 
 import random
 import slicer { Analysis, Grid, Recording }
-import ./noise { Burst }
+import ../sounds/noise { Burst }
 
 const rate = 44_100
 

@@ -4,8 +4,8 @@
 
 import slicer { Analysis, Cut, Recording }
 import ../demo/kit { Pattern }
-import ./grooves
-import ./live { Loop, Setting, Stroke }
+import ../sounds/grooves
+import ../sounds/live { Loop, Setting, Stroke }
 
 const rate = 48_000
 const frames_per_ms = rate / 1000
