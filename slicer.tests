@@ -1,13 +1,10 @@
 import math { tau }
 import random
 import ./demo/kit { Drum, Note, Pattern }
+import ./end_to_end/helpers { analysis_of }
 import ./sounds/grooves
 
 const rate = 44_100
-
-fn analyze_mono(samples: [F32], sample_rate: Int = rate) -> Analysis {
-  analyze(Recording.new(samples, 1, sample_rate))
-}
 
 // Expects one cut for each of the frames, from 0 to `max_early` before it.
 fn expect_cuts_before(cuts: [Cut], frames: [Size], max_early: Int) {
@@ -24,7 +21,7 @@ test "each drum by itself gets one cut, within 2 ms before its attack" {
   sample_rate = each(22_050, 44_100, 96_000)
   start = each(0, 1234)
   note = Note { drum: each(Drum.all), frame: start, gain: 0.5 }
-  analysis = analyze_mono(kit.render([note], sample_rate / 2, sample_rate), sample_rate)
+  analysis = analysis_of(kit.render([note], sample_rate / 2, sample_rate), sample_rate)
   expect_cuts_before(analysis.cuts(100), [start], sample_rate / 500)
 }
 
@@ -34,7 +31,7 @@ test "each hit of a beat gets one cut, at a quiet point before its attack" {
   var frames = pattern.notes(rate).map(note => note.frame)
   frames.dedup()
 
-  cuts = analyze_mono(samples).cuts(100)
+  cuts = analysis_of(samples, rate).cuts(100)
   expect_cuts_before(cuts, frames, 11 * rate / 1000)
   for cut in cuts[1..] { expect samples[cut.frame].abs() < 0.005 }
   for index, cut in cuts {
@@ -48,7 +45,7 @@ test "the slider brings in loud hits before soft ones, at any volume" {
   volume = each(1.0, 0.1)
   notes = [0.1, 0.8, 0.02, 0.4].map(gain => gain * volume)
   played = List.filled_by(4, i => Note { drum: :snare, frame: i * 22_000, gain: notes[i] })
-  analysis = analyze_mono(kit.render(played, 88_000, rate))
+  analysis = analysis_of(kit.render(played, 88_000, rate), rate)
 
   expect analysis.cuts(0).is_empty()
   expect analysis.cuts(1).map(cut => cut.attack) == [22_000]
@@ -95,7 +92,7 @@ test "each hit of a roll gets a cut" {
   // These are thirty-second-note triplets at 140 bpm, and thirty-second notes at 150.
   (drum, hits_a_second) = each((Drum.hat, 28), (Drum.snare, 20))
   notes = List.filled_by(16, i => Note { drum, frame: 880 + i * rate / hits_a_second, gain: 0.4 })
-  expect analyze_mono(kit.render(notes, rate, rate)).cuts(100).size == 16
+  expect analysis_of(kit.render(notes, rate, rate), rate).cuts(100).size == 16
 }
 
 test "a hit whose channels are out of phase is found" {
@@ -107,8 +104,8 @@ test "a hit whose channels are out of phase is found" {
 test "a rise in the last 10 ms is only a hit if it's twice as loud as what came before" {
   (gain, attacks) = each((0.2, 1), (1.0, 2))
   notes = [Note { drum: :sub, frame: 0, gain: 0.2 }, Note { drum: :hat, frame: 4400, gain }]
-  expect analyze_mono(kit.render(notes, 4400 + 8 * 44, rate)).cuts(100).size == attacks
-  expect analyze_mono(kit.render(notes, 4400 + 12 * 44, rate)).cuts(100).size == 2
+  expect analysis_of(kit.render(notes, 4400 + 8 * 44, rate), rate).cuts(100).size == attacks
+  expect analysis_of(kit.render(notes, 4400 + 12 * 44, rate), rate).cuts(100).size == 2
 }
 
 test "a hit in just one channel is found" {
@@ -119,21 +116,21 @@ test "a hit in just one channel is found" {
 }
 
 test "sound before the first cut is a lead-in" {
-  analysis = analyze_mono(kit.render([Note { drum: :hat, frame: 880, gain: 0.5 }], 4000, rate))
+  analysis = analysis_of(kit.render([Note { drum: :hat, frame: 880, gain: 0.5 }], 4000, rate), rate)
   cut = analysis.cuts(100)[0]
   expect analysis.slices(100)
     == [Segment { start: 0, end: 879, cut: none }, Segment { start: 879, end: 4000, cut }]
   expect analysis.slices(0) == [Segment { start: 0, end: 4000, cut: none }]
 }
 
-test "an empty recording has no slices" { expect analyze_mono([]).slices(100).is_empty() }
+test "an empty recording has no slices" { expect analysis_of([], rate).slices(100).is_empty() }
 
 test "silence gets no cuts, even with dither or an offset" {
   var rng = random.new(1)
   offset = each(0.0, 0.05)
   dither = each(0.0, 0.0009)
   samples = List.filled_by(rate, _ => F32(offset + dither * (rng.float() * 2.0 - 1.0)))
-  expect analyze_mono(samples).cuts(100).is_empty()
+  expect analysis_of(samples, rate).cuts(100).is_empty()
 }
 
 test "a beat below the level of silence gets cuts only when that level is lowered" {
@@ -149,7 +146,7 @@ test "a held note gets a cut where it starts, and none while it lasts or where i
     if 880 <= i < 30_000 { F32(0.5 * (tau * hz * F64(i - 880) / F64(rate)).sin()) } else { 0.0 }
   })
 
-  expect analyze_mono(samples).cuts(100).map(cut => cut.attack) == [880]
+  expect analysis_of(samples, rate).cuts(100).map(cut => cut.attack) == [880]
 }
 
 // Returns a bass note that's cut off near a peak, at frame 7500.
@@ -162,17 +159,17 @@ fn gated_note() -> List<F32> {
 test "a note that stops dead doesn't take the cut of a hit that soon follows" {
   var samples = kit.render([Note { drum: :snare, frame: 8360, gain: 0.5 }], 12_000, rate)
   for i, sample in gated_note() { samples[i] += sample }
-  expect_cuts_before(analyze_mono(samples).cuts(100), [880, 8360], rate / 500)
+  expect_cuts_before(analysis_of(samples, rate).cuts(100), [880, 8360], rate / 500)
 }
 
 test "a note that stops dead gets no cut there, even if the recording has an offset" {
   samples = gated_note().map(sample => sample + 0.002)
-  expect analyze_mono(samples).cuts(100).map(cut => cut.attack) == [880]
+  expect analysis_of(samples, rate).cuts(100).map(cut => cut.attack) == [880]
 }
 
 test "a loop gets its own tempo, and each cut is on the step that was played" {
   pattern = grooves.all[each(0..grooves.all.size)]
-  analysis = analyze_mono(pattern.play(rate))
+  analysis = analysis_of(pattern.play(rate), rate)
   suggested = try analysis.suggest_grid()
   expect suggested.tempo.is_near(pattern.tempo, 0.01) and suggested.loop_beats == 4
   expect suggested.steps_per_beat == pattern.steps_per_beat
@@ -192,7 +189,7 @@ test "a swung sixteenth is a late one" {
     swing: 0.2,
   }
 
-  analysis = analyze_mono(pattern.play(rate))
+  analysis = analysis_of(pattern.play(rate), rate)
   suggested = try analysis.suggest_grid()
   expect analysis.cuts(100).size == 16
   for step, cut in analysis.cuts(100) {

@@ -1,20 +1,13 @@
 // A drum machine's hand clap is a few quick bursts of noise, of which the last rings on.
 
 import random
-import slicer { Cut, Options, Recording }
 import ../sounds/noise { Burst }
+import ./helpers { cuts_in, expect_attacks, is_for }
 
 const rates = [44_100, 48_000, 96_000]
 
-// The gap is too short to hide a second cut.
-fn cuts_in(samples: [F32], rate: Int) -> List<Cut> {
-  slicer.analyze(Recording.new(samples, 1, rate), Options { min_gap: 1ms }).cuts(100)
-}
-
-fn expect_attacks(cuts: [Cut], starts: [Size], rate: Int) {
-  expect cuts.size == starts.size
-  for i, cut in cuts { expect (cut.attack - starts[i]).abs() <= 2 * rate / 1000 }
-}
+// This is too short to hide a second cut.
+const short_gap = 1ms
 
 // Four bursts that are 12 ms apart at 44,100 Hz.
 fn wide_clap(start: Size) -> List<Burst> {
@@ -27,7 +20,8 @@ fn wide_clap(start: Size) -> List<Burst> {
 test "a clap gets one cut, at its first burst" {
   var rng = random.new(each(0..40))
   samples = noise.render(wide_clap(4410), 26_460, 44_100, edit rng)
-  expect_attacks(cuts_in(samples, 44_100), [4410], 44_100)
+  cuts = cuts_in(samples, 44_100, min_gap: short_gap)
+  expect_attacks(cuts, [4410], 44_100, tolerance: 2ms)
 }
 
 // The bursts are within 2 dB of each other, and from `closest` to 12 ms apart.
@@ -53,15 +47,16 @@ test "up to four bursts of about one volume, at most 12 ms apart, are one hit" (
   rate = rates[rng.below(rates.size)]
   start = rng.below(rate / 50)
   clap = any_clap(start, 0.05 + 0.9 * rng.float(), each(1, 10), rate, edit rng)
-  expect_attacks(cuts_in(noise.render(clap, rate / 5, rate, edit rng), rate), [start], rate)
+  cuts = cuts_in(noise.render(clap, rate / 5, rate, edit rng), rate, min_gap: short_gap)
+  expect_attacks(cuts, [start], rate, tolerance: 2ms)
 }
 
 test "a clap in the ring of another has its attack at its first burst" (seed: u32) {
   var rng = random.new(seed)
   second = rng.between(6000, 8000)
   samples = noise.render(wide_clap(0) + wide_clap(second), second + 4410, 44_100, edit rng)
-  cuts = cuts_in(samples, 44_100)
-  expect cuts.size == 2 and (cuts[1].attack - second).abs() <= 4 * 44
+  cuts = cuts_in(samples, 44_100, min_gap: short_gap)
+  expect cuts.size == 2 and is_for(cuts[1], second, 44_100, tolerance: 4ms)
 }
 
 fn expect_a_ghost_note_and_a_clap(seed: u32) {
@@ -70,7 +65,8 @@ fn expect_a_ghost_note_and_a_clap(seed: u32) {
   start = rng.between(30 * rate / 1000, 70 * rate / 1000)
   ghost = Burst { ..noise.tick(0), gain: 0.1 }
   bursts = [ghost] + any_clap(start, 0.8, 1, rate, edit rng)
-  expect_attacks(cuts_in(noise.render(bursts, rate / 6, rate, edit rng), rate), [0, start], rate)
+  cuts = cuts_in(noise.render(bursts, rate / 6, rate, edit rng), rate, min_gap: short_gap)
+  expect_attacks(cuts, [0, start], rate, tolerance: 2ms)
 }
 
 // This is the other side of the tests above.

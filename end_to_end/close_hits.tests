@@ -2,20 +2,11 @@
 // windows are about that long, so each hit is measured against the one before.
 
 import random
-import slicer { Cut, Options, Recording }
 import ../demo/kit { Drum, Note }
 import ../sounds/noise
+import ./helpers { cuts_in, expect_attacks, is_for }
 
 const rates = [44_100, 48_000, 96_000]
-
-fn cuts_in(samples: [F32], rate: Int, options: Options = Options {}) -> List<Cut> {
-  slicer.analyze(Recording.new(samples, 1, rate), options).cuts(100)
-}
-
-// An attack is noticed within the 4 ms over which power is smoothed.
-fn is_for(cut: Cut, note: Note, rate: Int) -> Bool {
-  (cut.attack - note.frame).abs() <= 4 * rate / 1000
-}
 
 // Returns a number of frames that lasts from `shortest` to `longest` milliseconds.
 fn any_length(edit rng: random.Rng, shortest: Int, longest: Int, rate: Int) -> Int {
@@ -31,12 +22,15 @@ test "each hit of a roll gets a cut, unless they're closer than the README allow
     Note { drum, frame, gain }
   })
 
-  cuts = cuts_in(kit.render(notes, frame + rate / 20, rate, seed), rate, Options { min_gap: 1ms })
-  for note in notes { expect cuts.count(cut => is_for(cut, note, rate)) == 1 }
+  cuts = cuts_in(kit.render(notes, frame + rate / 20, rate, seed), rate, min_gap: 1ms)
+  for note in notes {
+    expect cuts.count(cut => is_for(cut, note.frame, rate, tolerance: 4ms)) == 1
+  }
 
   // The tails of several kicks can drift into phase, which is a real rise, though a faint one.
   for cut in cuts {
-    expect notes.any(note => is_for(cut, note, rate)) or (drum == :kick and cut.strength < 0.1)
+    expect notes.any(note => is_for(cut, note.frame, rate, tolerance: 4ms))
+      or (drum == :kick and cut.strength < 0.1)
   }
 }
 
@@ -70,8 +64,8 @@ fn expect_one_cut_for_a_buzz(seed: u32, max_ratio: F64) {
   hz = 30.0 * max_ratio.pow(rng.float())
   start = any_length(edit rng, 1, 10, rate)
   note = any_buzz(hz, 0.1 + 0.9 * rng.float(), rate / 5, rate, edit rng)
-  cuts = cuts_in(List.filled(start, F32(0)) + note, rate, Options { min_gap: 1ms })
-  expect cuts.size == 1 and (cuts[0].attack - start).abs() <= 4 * rate / 1000
+  cuts = cuts_in(List.filled(start, F32(0)) + note, rate, min_gap: 1ms)
+  expect_attacks(cuts, [start], rate, tolerance: 4ms)
 }
 
 test "a buzzy note of 30 Hz or more gets one cut, whatever its shape" (seed: u32) {
@@ -95,7 +89,7 @@ test "a drum over a low buzzy note gets a cut, at any point of the note's cycle"
   var samples = kit.render([hit], rate / 6, rate, seed)
   note = any_buzz(30.0 + 10.0 * rng.float(), 0.2, samples.size - 1, rate, edit rng)
   for i, sample in note { samples[1 + i] += sample }
-  expect cuts_in(samples, rate).any(cut => is_for(cut, hit, rate))
+  expect cuts_in(samples, rate).any(cut => is_for(cut, hit.frame, rate, tolerance: 4ms))
 }
 
 test "a sawtooth at C1 gets one cut" {
@@ -106,16 +100,14 @@ test "a sawtooth at C1 gets one cut" {
     samples[4410 + i] = F32((cycles - cycles.round()) * (-seconds / 0.5).exp() * fade)
   }
 
-  cuts = cuts_in(samples, 44_100)
-  expect cuts.size == 1 and (cuts[0].attack - 4410).abs() <= 88
+  expect_attacks(cuts_in(samples, 44_100), [4410], 44_100, tolerance: 2ms)
 }
 
 test "sixteen ticks that are 40 ms apart get a cut each" {
   var rng = random.new(each(0..10))
   ticks = List.filled_by(16, i => noise.tick(4410 + i * 1764))
   cuts = cuts_in(noise.render(ticks, 88_200, 44_100, edit rng), 44_100)
-  expect cuts.size == 16
-  for i, cut in cuts { expect (cut.attack - ticks[i].start).abs() <= 4 * 44 }
+  expect_attacks(cuts, ticks.map(tick => tick.start), 44_100, tolerance: 4ms)
 }
 
 test "of two hits on a drum, one that's four times as loud is the stronger" (seed: u32) {
@@ -130,10 +122,10 @@ test "of two hits on a drum, one that's four times as loud is the stronger" (see
 
   // It comes first on the slider, and it's the one that's left if the gap is too long for both.
   for cuts in [
-    cuts_in(samples, rate, Options { min_gap: 1ms }).filter(cut => cut.min_sensitivity == 1),
-    cuts_in(samples, rate, Options { min_gap: 200ms }),
+    cuts_in(samples, rate, min_gap: 1ms).filter(cut => cut.min_sensitivity == 1),
+    cuts_in(samples, rate, min_gap: 200ms),
   ] {
-    expect cuts.size == 1 and is_for(cuts[0], loud, rate)
+    expect cuts.size == 1 and is_for(cuts[0], loud.frame, rate, tolerance: 4ms)
   }
 }
 

@@ -2,12 +2,11 @@
 // tempos more strongly than its own.
 
 import random
-import slicer { Analysis, Recording, TempoRange }
+import slicer { Recording, TempoRange }
 import ../demo/kit { Drum, Pattern }
+import ./helpers { analysis_of }
 
 const rate = 44_100
-
-fn analyze(samples: [F32]) -> Analysis { slicer.analyze(Recording.new(samples, 1, rate)) }
 
 test "a syncopated bar of kicks gets its own tempo" {
   (track, tempo, frames) = each(
@@ -16,7 +15,7 @@ test "a syncopated bar of kicks gets its own tempo" {
     ("x..x..x.x..x..x.", 174.0, 60_828),
   )
 
-  analysis = analyze(Pattern { tracks: [(:kick, track)], tempo }.play(rate))
+  analysis = analysis_of(Pattern { tracks: [(:kick, track)], tempo }.play(rate), rate)
   grid = try analysis.suggest_grid()
   expect analysis.frames == frames
   expect grid.tempo.is_near(tempo, 0.01) and grid.loop_beats == 4 and grid.steps_per_beat == 4
@@ -34,7 +33,7 @@ test "any bar of sixteenths gets a length, and has every hit on a step" (seed: u
   tracks =
     kits[rng.below(3)].map(drum => (drum, List.filled_by(16, _ => marks[rng.below(10)]).join("")))
   pattern = Pattern { tracks, tempo: 70.0 + 110.0 * rng.float() }
-  grid = analyze(pattern.play(rate)).suggest_grid() else return
+  grid = analysis_of(pattern.play(rate), rate).suggest_grid() else return
   expect grid.loop_beats is not none
   for note in pattern.notes(rate) {
     expect grid.position_of(note.frame).offset.abs() <= rate / 100
@@ -43,7 +42,7 @@ test "any bar of sixteenths gets a length, and has every hit on a step" (seed: u
 
 test "an exact loop of two hits gets no grid, but its own pattern still gives it back" {
   samples = Pattern { tracks: [(:kick, "x.......x.......")], tempo: 120.0 }.play(rate)
-  analysis = analyze(samples)
+  analysis = analysis_of(samples, rate)
   expect analysis.frames == 88_200 and analysis.cuts(100).size == 2
   expect analysis.suggest_grid() is none
 
@@ -59,7 +58,7 @@ test "a swung loop that's exact at a faster tempo gets that one, unless the rang
     repeats: 2,
   }
 
-  analysis = analyze(pattern.play(rate))
+  analysis = analysis_of(pattern.play(rate), rate)
   expect analysis.frames == 264_600 and analysis.cuts(100).size == 32
 
   doubled = try analysis.suggest_grid()

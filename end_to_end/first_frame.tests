@@ -2,15 +2,11 @@
 
 import math { tau }
 import random
-import slicer { Cut, Recording }
 import ../demo/kit { Drum, Note }
 import ../sounds/blips
+import ./helpers { cuts_in }
 
 const rate = 44_100
-
-fn cuts_in(samples: [F32], channels: Int = 1) -> List<Cut> {
-  slicer.analyze(Recording.new(samples, channels, rate)).cuts(100)
-}
 
 // It lasts for 200 ms, and is followed by 50 ms of silence.
 fn ping(level: F64) -> List<F32> {
@@ -29,13 +25,13 @@ fn eight_pings(first_level: F64) -> List<F32> {
 }
 
 test "a soft ping on frame 0 is the last to appear on the slider" {
-  cuts = cuts_in(eight_pings(0.15))
+  cuts = cuts_in(eight_pings(0.15), rate)
   expect cuts.size == 8 and 0.45 <= cuts[0].strength <= 0.65
   expect cuts[1..].all(cut => cut.min_sensitivity < cuts[0].min_sensitivity)
 }
 
 test "equal pings from frame 0 on are about equally strong" {
-  cuts = cuts_in(eight_pings(0.5))
+  cuts = cuts_in(eight_pings(0.5), rate)
   expect cuts.size == 8 and cuts.all(cut => cut.strength >= 0.88)
 }
 
@@ -61,8 +57,8 @@ fn expect_the_same_strengths_a_frame_later(seed: u32) {
   var rng = random.new(seed)
   channels = rng.between(1, 3)
   mono = any_hit(edit rng) + ping(0.5) + any_hit(edit rng)
-  cuts = cuts_in(spread(mono, channels), channels)
-  padded = cuts_in(spread([F32(0)] + mono, channels), channels)
+  cuts = cuts_in(spread(mono, channels), rate, channels)
+  padded = cuts_in(spread([F32(0)] + mono, channels), rate, channels)
 
   // A hit that gets no cut has no strength.
   for (these, those) in [(cuts, padded), (padded, cuts)] {
@@ -87,5 +83,7 @@ test "an offset isn't a hit, however soon one follows" (seed: u32) {
   (channels, start) = (rng.between(1, 3), rng.between(rate / 200, rate / 10))
   offset = F32(0.002 * 100.0.pow(rng.float())) * each(F32(1), F32(-1))
   mono = (List.filled(start, F32(0)) + any_hit(edit rng)).map(sample => sample + offset)
-  for cut in cuts_in(spread(mono, channels), channels) { expect cut.attack >= start - rate / 1000 }
+  for cut in cuts_in(spread(mono, channels), rate, channels) {
+    expect cut.attack >= start - rate / 1000
+  }
 }

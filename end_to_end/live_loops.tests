@@ -2,25 +2,19 @@
 // with a room, distortion, loose timing and tails. The seeds are fixed, since these rules are
 // estimates, which a rare stroke can fall outside.
 
-import slicer { Analysis, Cut, Recording }
+import slicer { Analysis, Cut }
 import ../demo/kit { Pattern }
 import ../sounds/grooves
 import ../sounds/live { Loop, Setting, Stroke }
+import ./helpers { analysis_of, expect_attacks, is_for }
 
 const rate = 48_000
 const frames_per_ms = rate / 1000
 
 const club = Setting { room: 0.4, drive: 4.0, looseness: 0.008, has_tail: true }
 
-fn analyze(played: Loop) -> Analysis { slicer.analyze(Recording.new(played.samples, 2, rate)) }
-
 fn peak(played: Loop, start: Size, frames: Size) -> F32 {
   played.samples[2 * start..].first_items(2 * frames).map(sample => sample.abs()).max() else 0.0
-}
-
-// An attack is noticed within the 4 ms over which power is smoothed.
-fn is_for(cut: Cut, stroke: Stroke) -> Bool {
-  (cut.attack - stroke.frame).abs() <= 4 * frames_per_ms
 }
 
 // `max_share` is how loud the sound may be at a cut, as a share of its hit's peak.
@@ -28,7 +22,8 @@ fn expect_a_clean_cut_for_each(played: Loop, cuts: [Cut], max_share: F32) {
   expect cuts.size == played.strokes.size
   for index, cut in cuts {
     stroke = played.strokes[index]
-    expect is_for(cut, stroke) and 0 <= stroke.frame - cut.frame <= 11 * frames_per_ms
+    expect is_for(cut, stroke.frame, rate, tolerance: 4ms)
+      and 0 <= stroke.frame - cut.frame <= 11 * frames_per_ms
     if cut.frame > 0 {
       expect peak(played, cut.frame - 1, 2)
         <= max_share * peak(played, stroke.frame, 20 * frames_per_ms)
@@ -57,14 +52,16 @@ test "each hit gets one quiet cut, and the loop gets its own grid" {
   index = each(0..grooves.all.size)
   pattern = grooves.all[index]
   played = live.record(pattern, setting, rate, seed: index)
-  analysis = analyze(played)
+  analysis = analysis_of(played.samples, rate, channels: 2)
 
   expect_a_clean_cut_for_each(played, analysis.cuts(100), F32(max_share))
   expect_the_played_grid(analysis, pattern, played)
 
   // The README suggests 85 to start with.
   for stroke in played.strokes {
-    if stroke.is_accent { expect analysis.cuts(85).any(cut => is_for(cut, stroke)) }
+    if stroke.is_accent {
+      expect analysis.cuts(85).any(cut => is_for(cut, stroke.frame, rate, tolerance: 4ms))
+    }
   }
 }
 
@@ -72,10 +69,12 @@ test "a hall can hide hits, but its echoes get no cuts, and the grid is still ri
   index = each(0..grooves.all.size)
   pattern = grooves.all[index]
   played = live.record(pattern, Setting { room: 1.5, has_tail: true }, rate, seed: index)
-  analysis = analyze(played)
+  analysis = analysis_of(played.samples, rate, channels: 2)
 
   cuts = analysis.cuts(100)
-  expect cuts.all(cut => played.strokes.any(stroke => is_for(cut, stroke)))
+  expect cuts.all(
+    cut => played.strokes.any(stroke => is_for(cut, stroke.frame, rate, tolerance: 4ms))
+  )
   expect 4 * cuts.size >= 3 * played.strokes.size
   expect_the_played_grid(analysis, pattern, played)
 }
@@ -84,15 +83,11 @@ test "a loop that's clipped nearly square still gets one cut for each hit" {
   index = each(0..grooves.all.size)
   pattern = grooves.all[index]
   played = live.record(pattern, Setting { drive: 20.0 }, rate, seed: index)
-  analysis = analyze(played)
+  analysis = analysis_of(played.samples, rate, channels: 2)
 
   // While a kick holds the clipper at its limit, a hat can't be heard for half a cycle.
-  cuts = analysis.cuts(100)
-  expect cuts.size == played.strokes.size
-  for i, cut in cuts {
-    expect (cut.attack - played.strokes[i].frame).abs() <= 9 * frames_per_ms
-  }
-
+  starts = played.strokes.map(stroke => stroke.frame)
+  expect_attacks(analysis.cuts(100), starts, rate, tolerance: 9ms)
   expect_the_played_grid(analysis, pattern, played)
 }
 
@@ -101,7 +96,7 @@ test "two bars that start in a tail get a cut there, and a grid that their hits 
   pattern = Pattern { ..grooves.all[index], repeats: 2 }
   setting = Setting { room: 0.3, looseness: 0.003, has_tail: true, lead_in: 0.07 }
   played = live.record(pattern, setting, rate, seed: index)
-  analysis = analyze(played)
+  analysis = analysis_of(played.samples, rate, channels: 2)
 
   // A bass drum's tail has no sharp attack, and only shows as the lowest filter begins to ring.
   cuts = analysis.cuts(100)

@@ -3,12 +3,8 @@
 
 import math { tau }
 import random
-import slicer { Analysis, Recording }
 import ../sounds/blips
-
-fn analyze(samples: [F32], rate: Int) -> Analysis {
-  slicer.analyze(Recording.new(samples, 1, rate))
-}
+import ./helpers { analysis_of, cuts_in, expect_attacks }
 
 fn in_silence(sound: [F32], starts: [Size], frames: Size) -> List<F32> {
   var samples = List<F32>()
@@ -28,10 +24,8 @@ fn beep(level: F64, frames: Size, rate: Int) -> List<F32> {
 test "a metronome gets a cut for each beep, whichever frame it starts on" {
   first = each(4800..=4847)
   starts: List<Size> = List.filled_by(8, i => first + i * 24_000)
-  analysis = analyze(in_silence(beep(0.1, 240, 48_000), starts, 192_000), 48_000)
-  cuts = analysis.cuts(100)
-  expect cuts.size == 8
-  for i, cut in cuts { expect (cut.attack - starts[i]).abs() <= 96 }
+  analysis = analysis_of(in_silence(beep(0.1, 240, 48_000), starts, 192_000), 48_000)
+  expect_attacks(analysis.cuts(100), starts, 48_000, tolerance: 2ms)
   expect (try analysis.suggest_grid()).tempo.is_near(120.0, 0.1)
 }
 
@@ -41,8 +35,8 @@ test "a loud click, a soft beep and a note that stops dead get one cut, wherever
   sounds = [square, beep(0.03, 220, 44_100), beep(0.5, 8830, 44_100)]
   sound = sounds[each(0..3)]
   for start in 4410..=4850 {
-    cuts = analyze(in_silence(sound, [start], 44_100), 44_100).cuts(100)
-    expect cuts.size == 1 and (cuts[0].attack - start).abs() <= 88
+    cuts = cuts_in(in_silence(sound, [start], 44_100), 44_100)
+    expect_attacks(cuts, [start], 44_100, tolerance: 2ms)
   }
 }
 
@@ -52,7 +46,7 @@ fn over_silence(decibels: F64) -> F64 { 0.001 * 10.0.pow(decibels / 20.0) }
 fn peak(samples: [F32]) -> F32 { samples.map(sample => sample.abs()).max() else 0.0 }
 
 fn expect_one_cut(sound: [F32], start: Size, rate: Int) {
-  cuts = analyze(in_silence(sound, [start], start + sound.size + rate / 20), rate).cuts(100)
+  cuts = cuts_in(in_silence(sound, [start], start + sound.size + rate / 20), rate)
   expect not cuts.is_empty() and start - rate / 1000 <= cuts[0].attack < start + sound.size
 
   // Only rises within 24 ms are one hit, so a sound that's still swelling then may be two.

@@ -2,8 +2,9 @@
 // where the beat is.
 
 import random
-import slicer { Analysis, Grid, Recording }
+import slicer { Analysis, Grid }
 import ../sounds/noise { Burst }
+import ./helpers { analysis_of }
 
 const rate = 44_100
 
@@ -13,7 +14,7 @@ const off_beats: List<Size> = List.filled_by(8, i => 11_025 + i * 22_050)
 fn analyze_ticks(starts: [Size], frames: Size) -> Analysis {
   var rng = random.new(1)
   samples = noise.render(starts.map(start => noise.tick(start)), frames, rate, edit rng)
-  slicer.analyze(Recording.new(samples, 1, rate))
+  analysis_of(samples, rate)
 }
 
 fn beats_and_steps(analysis: Analysis, grid: Grid) -> List<(Int, Int)> {
@@ -38,7 +39,7 @@ test "two bars of off-beats are off the beat when the last rings on over the sta
   var samples = noise.render(hits, 176_400 + rate, rate, edit rng)
   for i, sample in samples.split_off(176_400) { samples[i] += sample }
 
-  analysis = slicer.analyze(Recording.new(samples, 1, rate))
+  analysis = analysis_of(samples, rate)
   grid = try analysis.suggest_grid()
   expect_two_bars(grid, 120.0)
   expect beats_and_steps(analysis, grid) == [(0, 0)] + List.filled_by(8, beat => (beat, 2))

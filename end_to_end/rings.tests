@@ -3,22 +3,14 @@
 
 import math { tau }
 import random
-import slicer { Cut, Recording }
 import ../demo/kit { Note, Pattern }
 import ../sounds/noise { Burst }
-
-fn cuts_in(samples: [F32], rate: Int = 44_100) -> List<Cut> {
-  slicer.analyze(Recording.new(samples, 1, rate)).cuts(100)
-}
-
-fn expect_attacks(cuts: [Cut], starts: [Size], rate: Int = 44_100) {
-  expect cuts.size == starts.size
-  for i, cut in cuts { expect (cut.attack - starts[i]).abs() <= rate / 100 }
-}
+import ./helpers { cuts_in, expect_attacks }
 
 test "a crash on every sixteenth gets a cut for each" {
   pattern = Pattern { tracks: [(:crash, "x".repeat(16))], tempo: each(80.0, 100.0) }
-  expect_attacks(cuts_in(pattern.play(44_100)), pattern.notes(44_100).map(note => note.frame))
+  cuts = cuts_in(pattern.play(44_100), 44_100)
+  expect_attacks(cuts, pattern.notes(44_100).map(note => note.frame), 44_100, tolerance: 10ms)
 }
 
 test "so does an open hi-hat, whose hits each choke the last" {
@@ -31,13 +23,13 @@ test "so does an open hi-hat, whose hits each choke the last" {
   })
 
   samples = noise.render(hits, 4410 + 16 * 5512, 44_100, edit rng)
-  expect_attacks(cuts_in(samples), hits.map(hit => hit.start))
+  expect_attacks(cuts_in(samples, 44_100), hits.map(hit => hit.start), 44_100, tolerance: 10ms)
 }
 
 test "a crash that's left to ring gets one cut" {
   samples =
     kit.render([Note { drum: :crash, frame: 0, gain: 0.5 }], 4 * 44_100, 44_100, each(0..10))
-  expect_attacks(cuts_in(samples), [0])
+  expect_attacks(cuts_in(samples, 44_100), [0], 44_100, tolerance: 10ms)
 }
 
 test "rolls at a low sample rate lose at most one cut in 40" {
@@ -80,7 +72,7 @@ test "a cymbal's hit gets a cut if it's 100 ms after the last, and lifts the rin
   // Noise that hardly fades can get a faint cut anywhere, at the top of the slider.
   cuts = cuts_in(noise.render(hits, start, rate, edit rng), rate)
     .filter(cut => cut.min_sensitivity <= 90)
-  expect_attacks(cuts, hits.map(hit => hit.start), rate)
+  expect_attacks(cuts, hits.map(hit => hit.start), rate, tolerance: 10ms)
 }
 
 // This and the next are the other side of the tests above.
@@ -91,7 +83,7 @@ test "a note with a tremolo gets one cut" {
     F32((0.5 + 0.1 * (tau * wobble * seconds).sin()) * (tau * hz * seconds).sin())
   })
 
-  expect_attacks(cuts_in(samples), [0])
+  expect_attacks(cuts_in(samples, 44_100), [0], 44_100, tolerance: 10ms)
 }
 
 test "a clap over a ring gets one cut, though it's the last burst that lifts the ring" {
@@ -108,5 +100,6 @@ test "a clap over a ring gets one cut, though it's the last burst that lifts the
     Burst { start: 8000 + i * 490, gain: 0.5, decay, length }
   })
 
-  expect_attacks(cuts_in(noise.render([ring] + clap, 16_000, 44_100, edit rng)), [0, 8000])
+  cuts = cuts_in(noise.render([ring] + clap, 16_000, 44_100, edit rng), 44_100)
+  expect_attacks(cuts, [0, 8000], 44_100, tolerance: 10ms)
 }

@@ -1,11 +1,10 @@
 // Recordings whose busiest bars don't have the steps that the rest do.
 
-import slicer { Analysis, Grid, Recording, TempoRange }
+import slicer { Analysis, Grid, TempoRange }
 import ../demo/kit { Pattern }
+import ./helpers { analysis_of }
 
 const rate = 44_100
-
-fn analyze(samples: [F32]) -> Analysis { slicer.analyze(Recording.new(samples, 1, rate)) }
 
 fn attacks_off(analysis: Analysis, grid: Grid) -> List<Size> {
   analysis.cuts(100)
@@ -20,7 +19,7 @@ test "a shuffle whose hats enter at bar 5 gets triplets" {
     steps_per_beat: 3,
   }
 
-  analysis = analyze(shuffle.play(rate))
+  analysis = analysis_of(shuffle.play(rate), rate)
   for range in [TempoRange {}, TempoRange { slowest: 120.0, fastest: 120.0 }] {
     grid = try analysis.suggest_grid(range)
     expect grid.tempo == 120.0 and grid.loop_beats == 32 and grid.steps_per_beat == 3
@@ -41,7 +40,7 @@ test "rock with two bars of a triplet fill gets sixteenths" {
     fill,
     Pattern { ..kit.rock(120.0), repeats: 2 },
   ]
-  analysis = analyze(parts.flat_map(pattern => pattern.play(rate)))
+  analysis = analysis_of(parts.flat_map(pattern => pattern.play(rate)), rate)
   grid = try analysis.suggest_grid()
   expect grid.tempo == 120.0 and grid.loop_beats == 64 and grid.steps_per_beat == 4
 

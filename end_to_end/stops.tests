@@ -1,8 +1,9 @@
 // Notes that a sampler or a gate cuts off. The click that this leaves looks just like an attack.
 
 import random
-import slicer { Cut, Recording }
+import slicer { Cut }
 import ../demo/kit { Drum, Note }
+import ./helpers { cuts_in, expect_attacks, is_for }
 
 const rate = 48_000
 const frames_per_ms = rate / 1000
@@ -18,7 +19,7 @@ fn cuts_with_a_stop(stop: Size, later: [Note], edit rng: random.Rng) -> List<Cut
   }
 
   for edit sample in samples { sample += F32(offset + hiss * (rng.float() * 2.0 - 1.0)) }
-  slicer.analyze(Recording.new(samples, 1, rate)).cuts(100)
+  cuts_in(samples, rate)
 }
 
 fn any_stop(edit rng: random.Rng) -> Size { rng.between(60 * frames_per_ms, 150 * frames_per_ms) }
@@ -39,7 +40,7 @@ test "the hit after a stop gets one cut, at its own attack" (seed: u32) {
   hit = Note { drum: each(Drum.kick, Drum.snare, Drum.hat), frame: stop + rest, gain: 0.8 }
   cuts = cuts_with_a_stop(stop, [hit], edit rng)
     .filter(cut => stop - 30 * frames_per_ms < cut.attack < hit.frame + 30 * frames_per_ms)
-  expect cuts.size == 1 and (cuts[0].attack - hit.frame).abs() <= 6 * frames_per_ms
+  expect_attacks(cuts, [hit.frame], rate, tolerance: 6ms)
 }
 
 test "a kick that's a low note's cycle after a stop gets a cut" {
@@ -47,5 +48,5 @@ test "a kick that's a low note's cycle after a stop gets a cut" {
   (stop, rest) = (each(95, 100, 110) * frames_per_ms, each(27, 30, 33) * frames_per_ms)
   hit = Note { drum: :kick, frame: stop + rest, gain: 0.4 }
   expect cuts_with_a_stop(stop, [hit], edit rng)
-    .any(cut => (cut.attack - hit.frame).abs() <= 2 * frames_per_ms)
+    .any(cut => is_for(cut, hit.frame, rate, tolerance: 2ms))
 }
