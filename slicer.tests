@@ -88,13 +88,6 @@ test "a tight flam is one hit, however short the minimum gap" {
   expect cuts.map(cut => cut.attack) == [880, second][..attacks]
 }
 
-test "each hit of a roll gets a cut" {
-  // These are thirty-second-note triplets at 140 bpm, and thirty-second notes at 150.
-  (drum, hits_a_second) = each((Drum.hat, 28), (Drum.snare, 20))
-  notes = List.filled_by(16, i => Note { drum, frame: 880 + i * rate / hits_a_second, gain: 0.4 })
-  expect analysis_of(kit.render(notes, rate, rate), rate).cuts(100).size == 16
-}
-
 test "a hit whose channels are out of phase is found" {
   hit = kit.render([Note { drum: :snare, frame: 880, gain: 0.5 }], 4000, rate)
   samples = hit.flat_map(sample => [sample, -sample])

@@ -2,9 +2,7 @@
 
 import random
 import ../sounds/noise { Burst }
-import ./helpers { cuts_in, expect_attacks, is_for }
-
-const rates = [44_100, 48_000, 96_000]
+import ./helpers { any_rate, cuts_in, expect_attacks, is_for }
 
 // This is too short to hide a second cut.
 const short_gap = 1ms
@@ -44,7 +42,7 @@ fn any_clap(start: Size, gain: F64, closest: Int, rate: Int, edit rng: random.Rn
 
 test "up to four bursts of about one volume, at most 12 ms apart, are one hit" (seed: u32) {
   var rng = random.new(seed)
-  rate = rates[rng.below(rates.size)]
+  rate = any_rate(edit rng)
   start = rng.below(rate / 50)
   clap = any_clap(start, 0.05 + 0.9 * rng.float(), each(1, 10), rate, edit rng)
   cuts = cuts_in(noise.render(clap, rate / 5, rate, edit rng), rate, min_gap: short_gap)
@@ -61,7 +59,7 @@ test "a clap in the ring of another has its attack at its first burst" (seed: u3
 
 fn expect_a_ghost_note_and_a_clap(seed: u32) {
   var rng = random.new(seed)
-  rate = rates[rng.below(rates.size)]
+  rate = any_rate(edit rng)
   start = rng.between(30 * rate / 1000, 70 * rate / 1000)
   ghost = Burst { ..noise.tick(0), gain: 0.1 }
   bursts = [ghost] + any_clap(start, 0.8, 1, rate, edit rng)

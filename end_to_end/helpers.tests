@@ -1,9 +1,11 @@
 // What the tests of the whole package share. The options are the package's defaults unless a test
 // gives others, and each test gives its own tolerance.
 
+import random
 import slicer { Analysis, Cut, Gap, Options, Recording }
 
 const default_gap = Options {}.min_gap
+const rates = [44_100, 48_000, 96_000]
 
 pub fn analysis_of(
   samples: [F32],
@@ -34,4 +36,11 @@ pub fn is_for(cut: Cut, start: Int, rate: Int, tolerance: Duration) -> Bool {
 pub fn expect_attacks(cuts: [Cut], starts: [Int], rate: Int, tolerance: Duration) {
   expect cuts.size == starts.size
   for i, cut in cuts { expect is_for(cut, starts[i], rate, tolerance) }
+}
+
+pub fn any_rate(edit rng: random.Rng) -> Int { rates[rng.below(rates.size)] }
+
+// Returns a number of frames that lasts from `shortest` to `longest` milliseconds.
+pub fn any_length(edit rng: random.Rng, shortest: Int, longest: Int, rate: Int) -> Int {
+  rng.between(shortest * rate / 1000, longest * rate / 1000)
 }

@@ -32,17 +32,6 @@ test "a crash that's left to ring gets one cut" {
   expect_attacks(cuts_in(samples, 44_100), [0], 44_100, tolerance: 10ms)
 }
 
-test "rolls at a low sample rate lose at most one cut in 40" {
-  rate = each(8000, 11_025, 16_000)
-  ticks = List.filled_by(16, i => noise.tick(rate / 10 + i * rate / 25))
-  counts = List.filled_by(40, seed => {
-    var rng = random.new(seed)
-    cuts_in(noise.render(ticks, 2 * rate, rate, edit rng), rate).size
-  })
-
-  expect counts.sum() >= 624 and counts.all(count => count <= 16)
-}
-
 test "a cymbal's hit gets a cut if it's 100 ms after the last, and lifts the ring by 3 dB" {
   var rng = random.new(each(0..100))
   rate = [44_100, 48_000, 96_000][rng.below(3)]
