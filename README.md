@@ -113,7 +113,7 @@ These hold for every recording, options, sensitivity, pattern, tempo and fade (p
 - `:too_loud` is only given if nothing else is wrong. It names at least one note. Each has a gain above 1 that takes some sample of its slice past the peak. That this sample would really be played is only tested.
 
 One more is proved **provided that the filters never give a NaN**, which is only tested.
-- The fast detector finds exactly the hits that a slow, plain model of it does (plain/hit_model.stet). At sensitivity 100, each of those hits has a cut, or there's another cut within the minimum gap of it. There are no other cuts.
+- The fast detector finds exactly the hits that a slow, plain model of it does (models/hit_model.stet). At sensitivity 100, each of those hits has a cut, or there's another cut within the minimum gap of it. There are no other cuts.
 
 Nothing proves that the model's hits are the ones that you hear. Nor would that proof catch a mistake in the code that the two share: the filters' coefficients, the offset that they start from, the length of the detector's time step (a hop), the sum in its threshold, and the rules for claps, buzzy notes and rings (stages/repeats.stet and stages/rings.stet).
 

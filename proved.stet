@@ -1,7 +1,7 @@
 // The package's rules, stated with only the calls that its users make. This file is only here for
 // its proofs, and users can't import it.
 
-import ./plain/hit_model
+import ./models/hit_model
 import ./slicer { Analysis, Fade, Options, Pattern, Recording, Refusal, Sensitivity, Tempo }
 import ./stages/patterns
 

@@ -9,7 +9,7 @@ pub module
 // A panic would take down the program that imports this.
 must not panic
 
-import ./plain/hit_model
+import ./models/hit_model
 import ./stages/grid
 import ./stages/patterns
 import ./stages/placement

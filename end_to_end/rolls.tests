@@ -1,5 +1,4 @@
-// Each hit of a roll gets its own cut. buzzy_notes.tests and claps.tests are the other side of
-// this.
+// Each hit of a roll gets its own cut. The tests of buzzy notes and claps are the other side.
 
 import random
 import ../demo/kit { Drum, Note }

@@ -1,5 +1,5 @@
-// The plain version of stages/onsets, which the tests compare it with. It sees all the hops at
-// once.
+// The plain version of stages/rises, stages/onsets and stages/repeats, which the tests compare them
+// with. It sees all the hops at once.
 
 import math
 import ../stages/bands { Bands, band_count }

@@ -6,7 +6,7 @@
 part proofs/bands
 
 import math { tau }
-import ../plain/filter_model as model { Filtered, Lane }
+import ../models/filter_model as model { Filtered, Lane }
 import ./offsets { offset_of }
 import ./recording { Recording, SampleRate, max_sample_rate }
 

@@ -5,7 +5,7 @@ part proofs/onsets
 
 import masks
 import math
-import ../plain/onset_model { Powers, but_last, joined }
+import ../models/onset_model { Powers, but_last, joined }
 import ./bands { Bands }
 import ./curves { Curves }
 import ./repeats { Stretch }

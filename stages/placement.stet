@@ -2,7 +2,7 @@
 
 part proofs/placement
 
-import ../plain/plain_placement as plain
+import ../models/placement_model as model
 import ./bands { HopSize }
 import ./floats { larger }
 import ./onsets { Onset, attack_length }
@@ -53,14 +53,14 @@ pub fn place(recording: Recording, onset: Onset, silence: F32) -> Hit? {
   require silence > 0.0
   proved require onset.hop < bands.hop_count(recording)
 
-  claim same as plain.place
+  claim same as model.place
   claim if result is some(hit) { is_well_placed(recording, hit.frame, hit.attack, silence) }
 
   // An onset is a hit if it's still sounding after 14 ms, above silence and within 36 dB of what
   // came just before. It keeps its attack unless the sound rests for 4 ms within those 14.
   spec size = recording.sample_rate / 1000
   spec start = onset.hop * size
-  spec faint = max(silence, plain.peak(recording, start - 4 * size, start) / 64.0)
+  spec faint = max(silence, model.peak(recording, start - 4 * size, start) / 64.0)
   claim if has_sound(recording, start + 14 * size, start + 24 * size, faint) { result is not none }
   claim if every i in 0..=10 {
     has_sound(recording, start + i * size, start + (i + 4) * size, faint)
@@ -82,7 +82,7 @@ fn find_attack(recording: Recording, start: Size, hop: HopSize, silence: F32) ->
   require silence > 0.0
   proved require start < recording.frames
 
-  claim same as plain.find_attack
+  claim same as model.find_attack
   claim if result is some(attack) {
     attack < recording.frames
       and has_sound(recording, attack, attack + attack_length * hop, silence)
@@ -90,7 +90,7 @@ fn find_attack(recording: Recording, start: Size, hop: HopSize, silence: F32) ->
 
   claim if ends_a_silence(recording, start, hop, silence) { result is not none }
 
-  spec floor = max(silence, plain.peak(recording, start - 4 * hop, start) / 64.0)
+  spec floor = max(silence, model.peak(recording, start - 4 * hop, start) / 64.0)
   claim if every i in 0..=10 {
     has_sound(recording, start + i * hop, start + (i + 4) * hop, floor)
   } {
@@ -132,7 +132,7 @@ fn first_rest(recording: Recording, start: Size, hop: HopSize, faint: F32) -> Si
   require faint > 0.0
   proved require start < recording.frames
 
-  claim same as plain.first_rest
+  claim same as model.first_rest
   claim if result is some(rest) {
     rest <= max_click
       and not has_sound(recording, start + rest * hop, start + (rest + rest_length) * hop, faint)
@@ -157,7 +157,7 @@ fn first_rest(recording: Recording, start: Size, hop: HopSize, faint: F32) -> Si
 simd fn quiet_point(recording: Recording, attack: Size, hop: Size) -> Size {
   require hop >= 1
 
-  claim same as plain.quiet_point
+  claim same as model.quiet_point
   claim attack - max_backup * hop <= result <= attack
 
   block = hop.ceil_div(2)
@@ -166,9 +166,9 @@ simd fn quiet_point(recording: Recording, attack: Size, hop: Size) -> Size {
   var best = attack, best_cost = F32.infinity(), end = attack
   spec var passes = 0
   while end > earliest {
-    invariant best == plain.quiet_point.after(passes).best
-      and end == plain.quiet_point.after(passes).end
-    invariant identical(best_cost, plain.quiet_point.after(passes).best_cost)
+    invariant best == model.quiet_point.after(passes).best
+      and end == model.quiet_point.after(passes).end
+    invariant identical(best_cost, model.quiet_point.after(passes).best_cost)
     decreases end
 
     start = max(end - block, earliest)
@@ -191,14 +191,14 @@ simd fn quiet_point(recording: Recording, attack: Size, hop: Size) -> Size {
 inline fn quietest_join(recording: Recording, first: Size, last: Size) -> Size {
   require first <= last
 
-  claim same as plain.quietest_join
+  claim same as model.quietest_join
   claim first <= result <= last
 
   var best = first, best_level = F32.infinity(), before = frame_level(recording, first - 1)
   for frame in first..=last {
     invariant identical(before, frame_level(recording, frame - 1))
-    invariant best <= frame and best == plain.quietest_join.after(frame - first).best
-    invariant best_level == plain.quietest_join.after(frame - first).best_level
+    invariant best <= frame and best == model.quietest_join.after(frame - first).best
+    invariant best_level == model.quietest_join.after(frame - first).best_level
 
     after = frame_level(recording, frame)
     level = larger(before, after)
@@ -213,7 +213,7 @@ inline fn quietest_join(recording: Recording, first: Size, last: Size) -> Size {
 
 // Returns how far from 0 a cut at `frame` leaves the end of one slice or the start of the next.
 inline fn join_level(recording: Recording, frame: Size) -> F32 {
-  claim same as plain.join_level
+  claim same as model.join_level
 
   larger(frame_level(recording, frame - 1), frame_level(recording, frame))
 }
@@ -231,7 +231,7 @@ inline fn frame_level(recording: Recording, frame: Int) -> F32 {
 fn is_audible(recording: Recording, start: Size, end: Size, silence: F32) -> Bool {
   require start <= end and silence > 0.0
 
-  claim same as plain.is_audible
+  claim same as model.is_audible
   claim result == has_sound(recording, start, end, silence)
 
   samples = recording.between(min(start, recording.frames), min(end, recording.frames))
@@ -242,7 +242,7 @@ fn is_audible(recording: Recording, start: Size, end: Size, silence: F32) -> Boo
 inline fn peak(recording: Recording, start: Int, end: Int) -> F32 {
   require start <= end
 
-  claim same as plain.peak
+  claim same as model.peak
   claim every silence: F32 {
     if silence > 0.0 {
       (result > silence) == has_sound(recording, start, end, silence)

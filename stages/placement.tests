@@ -1,6 +1,6 @@
 import math { tau }
 import random
-import ../plain/plain_placement
+import ../models/placement_model
 
 // At this rate a hop is 8 frames, so the onset is at frame 800.
 const rate = 8000
@@ -75,6 +75,6 @@ test "a hit is placed where the plain version places it" (seed: u32) {
   recording = Recording.new(samples, channels, 1000 * hop)
   for at in [0, rng.below(hops), rng.below(hops), hops - 1] {
     found = Onset { hop: at, strength: 1.0 }
-    expect place(recording, found, 0.001) == plain_placement.place(recording, found, 0.001)
+    expect place(recording, found, 0.001) == placement_model.place(recording, found, 0.001)
   }
 }

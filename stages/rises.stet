@@ -3,7 +3,7 @@
 
 part proofs/rises
 
-import ../plain/onset_model { Powers }
+import ../models/onset_model { Powers }
 import ./bands { Bands, band_count }
 import ./curves { Curves, Reading }
 import ./floats { larger }

@@ -5,9 +5,9 @@
 // round. So one core only filters, while another looks for hits in the block before.
 
 import parallel
-import ../plain/hit_model as model
-import ../plain/filter_model { stay_at_rest }
-import ../plain/onset_model { Powers }
+import ../models/hit_model as model
+import ../models/filter_model { stay_at_rest }
+import ../models/onset_model { Powers }
 import ./bands { Bands, Meter, band_count }
 import ./onsets { Detector, Onset }
 import ./placement

@@ -1,12 +1,12 @@
 import random
 import ../demo/kit
+import ../models/placement_model
 import ../plain/plain_bands
 import ../plain/plain_onsets
-import ../plain/plain_placement
 
 fn plain_hits(recording: Recording, silence: F32) -> List<Hit> {
   found = plain_onsets.find(plain_bands.powers(recording), silence)
-  found.filter_map(onset => plain_placement.place(recording, onset, silence))
+  found.filter_map(onset => placement_model.place(recording, onset, silence))
 }
 
 test "a beat's hits are those that the plain stages find" {

@@ -1,4 +1,4 @@
-// What the stations of the assembly line hold, in terms of plain/filter_model.
+// What the stations of the assembly line hold, in terms of models/filter_model.
 
 part of bands
 

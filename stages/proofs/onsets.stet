@@ -1,4 +1,4 @@
-// What a detector remembers, in terms of plain/onset_model.
+// What a detector remembers, in terms of models/onset_model.
 
 part of onsets
 

@@ -1,4 +1,4 @@
-// What a gauge remembers and measures, in terms of plain/onset_model.
+// What a gauge remembers and measures, in terms of models/onset_model.
 
 part of rises
 

@@ -1,4 +1,5 @@
-// The plain version of stages/placement, which is proved to give the same answers.
+// What stages/placement works out, with plain loops. It's proved to give these answers. Unlike the
+// other models this one can run, so the tests need no second copy of it in plain/.
 
 import ../stages/bands { HopSize }
 import ../stages/onsets { Onset }

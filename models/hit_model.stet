@@ -1,4 +1,4 @@
-// A recording's hits, by the models of the filters and the onsets, and the plain placement.
+// A recording's hits, by the models of the filters, the onsets and the placement.
 
 import ../stages/bands { Filters, hop_count }
 import ../stages/onsets { Onset }
@@ -6,7 +6,7 @@ import ../stages/ranking { Hit }
 import ../stages/recording { Recording }
 import ./filter_model { Filtered }
 import ./onset_model { Powers }
-import ./plain_placement
+import ./placement_model
 
 pub spec fn hits(recording: Recording, silence: F32) -> List<Hit> {
   placed(recording, powers(recording, silence).onsets(), silence)
@@ -32,7 +32,7 @@ pub spec fn placed(recording: Recording, onsets: [Onset], silence: F32) -> List<
 
 spec fn hit_at(recording: Recording, onset: Onset, silence: F32) -> List<Hit> {
   can_place = silence > 0.0 and onset.hop < hop_count(recording)
-  if can_place and plain_placement.place(recording, onset, silence) is some(hit) {
+  if can_place and placement_model.place(recording, onset, silence) is some(hit) {
     [hit]
   } else {
     []

@@ -1,5 +1,5 @@
-// What stages/onsets works out, as formulas that see a whole recording's powers at once. It's
-// proved to give these answers to the bit, whatever pieces it gets the powers in.
+// What stages/rises and stages/onsets work out, as formulas that see a whole recording's powers at
+// once. They're proved to give these answers to the bit, whatever pieces they get the powers in.
 
 import ../stages/bands { Bands, band_count }
 import ../stages/onsets { Onset, sum }
