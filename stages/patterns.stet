@@ -7,7 +7,8 @@ import ./pulse { Tempo }
 import ./ranking { Cut }
 import ./recording { Recording }
 
-pub const max_samples = 500_000_000
+// In samples, counting every channel.
+pub const max_output_size = 500_000_000
 
 // The frames from `start` up to `end`. Of an analysis's slices, only a lead-in, before the first
 // cut, has no `cut`.
@@ -48,7 +49,7 @@ Refusal is Shown {
 pub type Gain = F32 where 0.0 <= it <= 4.0
 
 // How many frames a rendered loop has.
-pub type Length = Int where 1 <= it <= max_samples
+pub type Length = Int where 1 <= it <= max_output_size
 
 // A note that has been checked. It plays the recording from `start` up to `end`, so that `attack`
 // lands on the output's `frame`. `note` is its index in the pattern.
@@ -157,7 +158,7 @@ pub fn as_recorded(slices: [Segment], frames: Size, beats: Int) -> Pattern {
 // two has no hit in it, so it's played as a lead-in is.
 fn note_for(found: Segment, frames: Size, beats: Int) -> Note {
   claim result.slice.start == found.start and result.slice.end == found.end
-  claim if beats >= 1 and found.start < found.end <= frames <= max_samples {
+  claim if beats >= 1 and found.start < found.end <= frames <= max_output_size {
     is_in_place(result, F64(beats), frames)
   }
 
@@ -171,7 +172,8 @@ pub fn length_of(pattern: Pattern, recording: Recording, tempo: Tempo) -> Length
   if pattern.beats < 1 { fail Refusal { reason: :bad_length } }
 
   exact = F64(pattern.beats) * F64(60 * recording.sample_rate) / tempo
-  exact.round().to_int(0, max_samples / recording.channels) else fail Refusal { reason: :too_long }
+  exact.round().to_int(0, max_output_size / recording.channels)
+    else fail Refusal { reason: :too_long }
 }
 
 // Returns a cue for each note, in the order that they're played.

@@ -6,8 +6,9 @@ import ../models/placement_model as model
 import ./bands { HopSize }
 import ./floats { larger }
 import ./onsets { Onset, attack_length }
+import ./peaks { is_peak, peak_of }
 import ./ranking { Hit }
-import ./recording { Recording, are_in_range }
+import ./recording { Recording }
 
 // How many hops a cut may back up. A 50 Hz tone crosses zero once in this time.
 const max_backup = 10
@@ -219,12 +220,12 @@ inline fn join_level(recording: Recording, frame: Size) -> F32 {
 }
 
 inline fn frame_level(recording: Recording, frame: Int) -> F32 {
-  claim is_peak_of(stretch(recording, frame, frame + 1), result)
+  claim is_peak(samples_between(recording, frame, frame + 1), result)
 
   if not (0 <= frame < recording.frames) { return 0.0 }
 
   samples = recording.between(frame, frame + 1)
-  if samples.size > 2 { return largest(samples) }
+  if samples.size > 2 { return peak_of(samples) }
   larger(samples[0].abs(), samples[samples.size - 1].abs())
 }
 
@@ -249,47 +250,10 @@ inline fn peak(recording: Recording, start: Int, end: Int) -> F32 {
     }
   }
 
-  largest(recording.between(start.clamp(0, recording.frames), end.clamp(0, recording.frames)))
+  peak_of(recording.between(start.clamp(0, recording.frames), end.clamp(0, recording.frames)))
 }
 
-simd fn largest(samples: [F32]) -> F32 {
-  proved require are_in_range(samples)
-
-  claim is_peak_of(samples, result)
-
-  if samples.size < 8 {
-    var most: F32 = 0.0
-    for sample in samples { most = larger(sample.abs(), most) }
-    return most
-  }
-
-  // The last eight come first, and may overlap the vectors before them.
-  var lanes = [F32(0); 8], fours = [F32(0); 4]
-  for k in 0..8 { lanes[k] = larger(samples[samples.size - 8 + k].abs(), 0.0) }
-  for at in 0..samples.size - 8 by 8 {
-    invariant every k in 0..8 { is_magnitude_in(samples, lanes[k]) }
-    invariant every i in 0..samples.size {
-      if i < at or i >= samples.size - 8 {
-        any k in 0..8 { samples[i].abs() <= lanes[k] }
-      }
-    }
-
-    for k in 0..8 { lanes[k] = larger(samples[at + k].abs(), lanes[k]) }
-  }
-
-  for k in 0..4 { fours[k] = larger(lanes[k], lanes[k + 4]) }
-  larger(larger(fours[0], fours[2]), larger(fours[1], fours[3]))
-}
-
-spec fn is_magnitude_in(samples: [F32], size: F32) -> Bool {
-  identical(size, F32(0)) or any sample in samples { identical(sample.abs(), size) }
-}
-
-spec fn is_peak_of(samples: [F32], size: F32) -> Bool {
-  is_magnitude_in(samples, size) and every sample in samples { sample.abs() <= size }
-}
-
-spec fn stretch(recording: Recording, start: Int, end: Int) -> [F32] {
+spec fn samples_between(recording: Recording, start: Int, end: Int) -> [F32] {
   require start <= end
 
   recording.between(start.clamp(0, recording.frames), end.clamp(0, recording.frames))

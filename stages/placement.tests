@@ -57,11 +57,6 @@ test "a sound that stops dead isn't a hit, but a lone click is" {
   expect cut_in(List.filled_by(1600, i => if i == 803 { 0.5 } else { 0.0 })) == 800
 }
 
-test "the vector peak agrees with a plain one" (drawn: List<i16>) {
-  samples = drawn.map(n => F32(n))
-  expect largest(samples) == (samples.map(sample => sample.abs()).max() else 0.0)
-}
-
 test "a hit is placed where the plain version places it" (seed: u32) {
   var rng = random.new(seed), level = 0
   (channels, hop, hops) = (rng.between(1, 9), rng.between(1, 12), rng.between(1, 60))

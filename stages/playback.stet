@@ -2,7 +2,7 @@
 
 part proofs/playback
 
-import ./patterns { Cue, Gain, Length, Refusal, max_samples, overshoots }
+import ./patterns { Cue, Gain, Length, Refusal, max_output_size, overshoots }
 import ./recording { ChannelCount, Recording }
 
 // How much of a sample a fade leaves.
@@ -21,7 +21,7 @@ data Voice {
   gain: Gain,
   fade_in: Size,
   fade_out: Size,
-} where -2 * max_samples <= onset <= 2 * max_samples and start + fade_in < end - fade_out
+} where -2 * max_output_size <= onset <= 2 * max_output_size and start + fade_in < end - fade_out
 
 // The voices are in order, one at a time, and they lie within the recording.
 spec fn take_turns(voices: [Voice], recorded: Int) -> Bool {
@@ -95,7 +95,7 @@ spec fn is_to_blame(note: Int, voices: [Voice], recording: Recording) -> Bool {
 // the notes that would play a sample that's louder than the recording's peak.
 pub fn play(recording: Recording, cues: [Cue], length: Length, fade: Int) -> List<F32>
     fails Refusal {
-  proved require length * recording.channels <= max_samples
+  proved require length * recording.channels <= max_output_size
   proved require fade >= 0 and patterns.are_playable(cues, length, recording.frames)
 
   claim if succeeds { result.size == length * recording.channels }
@@ -202,7 +202,7 @@ fn join(first: Cue, second: Cue, distance: Size, recorded: Size) -> Join {
 
 // Neither fade touches the attack's own frame.
 fn voice_of(cue: Cue, before: Join, after: Join, fade: Int) -> Voice {
-  proved require fade >= 0 and cue.frame <= max_samples and before.run_up <= max_samples
+  proved require fade >= 0 and cue.frame <= max_output_size and before.run_up <= max_output_size
   proved require before.run_up <= cue.attack and 1 <= after.tail <= cue.end - cue.attack
 
   Voice {
@@ -231,7 +231,7 @@ fn wrapped(voices: [Voice], length: Length) -> List<Voice> {
 // The output is written in order, since clearing it first would take half as long again. A note
 // that turns out too loud has its place in `fits` set to false.
 fn write(voices: [Voice], recording: Recording, length: Length, edit fits: [Bool]) -> List<F32> {
-  proved require length * recording.channels <= max_samples
+  proved require length * recording.channels <= max_output_size
   proved require take_turns(voices, recording.frames)
   proved require every voice in voices { voice.note < fits.size }
   proved require not fits.has(false)
@@ -266,7 +266,7 @@ fn write(voices: [Voice], recording: Recording, length: Length, edit fits: [Bool
 // false if it's louder than the recording's peak, which only a raised voice can be.
 simd fn append(voice: Voice, recording: Recording, length: Length, edit output: List<F32>) -> Bool {
   proved require voice.end <= recording.frames
-  proved require length * recording.channels <= max_samples
+  proved require length * recording.channels <= max_output_size
   proved require output.size <= voice.onset.clamp(0, length) * recording.channels
 
   claim output.size <= voice.finish().clamp(0, length) * recording.channels

@@ -1,14 +1,12 @@
 // The sound that's analyzed. It's checked here once, so that no later stage can fail.
 
 import parallel
+import ./peaks { are_in_range, is_good, is_peak, peak_or_infinity }
 
 // The analysis steps through the sound a millisecond at a time, which has to hold a frame. Above
 // the upper limit, 32-bit floats are too coarse for the filter of the lowest band.
 const min_sample_rate = 1000
 pub const max_sample_rate = 384_000
-
-// This is 180 dB over full scale. A much larger sample would overflow when its energy is added up.
-const max_sample: F32 = 1.0e9
 
 pub type SampleRate = Int where min_sample_rate <= it <= max_sample_rate
 pub type ChannelCount = Int where 1 <= it <= 1 << 56
@@ -40,18 +38,6 @@ pub type Recording {
   pub readonly peak: F32,
 } where samples.size == frames * channels
   claim are_in_range(@samples) and is_peak(@samples, @peak)
-
-// No sample is NaN, or beyond a billion times full scale.
-pub spec fn are_in_range(samples: [F32]) -> Bool {
-  every sample in samples { -1.0e9 <= sample <= 1.0e9 }
-}
-
-// No sample is louder than `peak`, and one is that loud unless it's 0.
-pub spec fn is_peak(samples: [F32], peak: F32) -> Bool {
-  0.0 <= peak <= 1.0e9
-    and (every sample in samples { sample.abs() <= peak })
-    and (peak == 0.0 or any sample in samples { sample.abs() == peak })
-}
 
 spec fn is_first_bad(samples: [F32], index: Int) -> Bool {
   0 <= index < samples.size
@@ -97,14 +83,17 @@ fn checked_peak(samples: [F32], piece_size: Size = 1 << 16) -> F32 fails Problem
   }
 
   peak = if samples.size <= piece_size {
-    loudest(samples)
+    peak_or_infinity(samples)
   } else {
     pieces = samples.size.ceil_div(piece_size)
-    peaks = parallel.filled_by(pieces, i => loudest(samples.chunk_up_to(i, piece_size)))
-    highest = loudest(peaks)
-    prove every j in 0..samples.size { magnitude(samples[j]) <= highest } by {
+    piece_peaks =
+      parallel.filled_by(pieces, i => peak_or_infinity(samples.chunk_up_to(i, piece_size)))
+    highest = peak_or_infinity(piece_peaks)
+    prove every j in 0..samples.size {
+      if is_good(highest) { samples[j].abs() <= highest }
+    } by {
       i = j / piece_size
-      prove magnitude(samples[j]) <= peaks[i]
+      prove if is_good(piece_peaks[i]) { samples[j].abs() <= piece_peaks[i] }
     }
 
     highest
@@ -112,72 +101,6 @@ fn checked_peak(samples: [F32], piece_size: Size = 1 << 16) -> F32 fails Problem
 
   if is_good(peak) { return peak }
   fail :bad_sample(samples.find_where(sample => not is_good(sample)) else never)
-}
-
-// A core reads faster from several places at once, and when it asks ahead.
-const streams = 4
-const lanes = 16
-const prefetch_distance = 256
-
-// Returns the largest of the samples' magnitudes.
-simd fn loudest(samples: [F32]) -> F32 {
-  claim is_magnitude_in(samples, result)
-  claim every sample in samples { magnitude(sample) <= result }
-
-  length = samples.size / (streams * lanes) * lanes
-  var peaks = [F32(0); lanes]
-  for offset in 0..length by lanes {
-    for stream in 0..streams {
-      invariant every k in 0..lanes { is_magnitude_in(samples, peaks[k]) }
-      invariant every s in 0..streams {
-        is_covered(samples, s * length, offset + if s < stream { lanes } else { 0 }, peaks)
-      }
-
-      at = stream * length + offset
-      samples.prefetch(at + prefetch_distance)
-      for k in 0..lanes { peaks[k] = louder(samples[at + k], peaks[k]) }
-    }
-  }
-
-  var peak: F32 = 0.0
-  for k in 0..lanes { peak = louder(peaks[k], peak) }
-  prove every k in 0..lanes { peaks[k] <= peak }
-  for at in streams * length..samples.size {
-    invariant is_magnitude_in(samples, peak)
-
-    peak = louder(samples[at], peak)
-  }
-
-  peak
-}
-
-spec fn is_magnitude_in(samples: [F32], size: F32) -> Bool {
-  size >= 0.0 and (size == 0.0 or any sample in samples { magnitude(sample) == size })
-}
-
-// None of `count` samples from `start` on is louder than all of the peaks.
-spec fn is_covered(samples: [F32], start: Int, count: Int, peaks: [F32; lanes]) -> Bool {
-  every i in 0..samples.size {
-    if start <= i < start + count {
-      any k in 0..lanes { magnitude(samples[i]) <= peaks[k] }
-    }
-  }
-}
-
-fn louder(sample: F32, peak: F32) -> F32 {
-  if magnitude(sample) > peak { magnitude(sample) } else { peak }
-}
-
-// A bad sample counts as infinitely loud, so that a comparison can't lose a NaN.
-fn magnitude(sample: F32) -> F32 {
-  if is_good(sample) { sample.abs() } else { F32.infinity() }
-}
-
-// A NaN fails every comparison, so it isn't good.
-fn is_good(sample: F32) -> Bool {
-  claim result == (-1.0e9 <= sample <= 1.0e9)
-
-  sample.abs() <= max_sample
 }
 
 // Returns the samples of the frames from `start` up to `end`, without copying them.

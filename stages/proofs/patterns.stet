@@ -6,11 +6,11 @@ part of patterns
 proof fn time_leads_back(frame: Size, frames: Size, beats: Int) {
   spec time = F64(frame) * F64(beats) / F64(frames)
 
-  claim if beats >= 1 and frame < frames <= max_samples {
+  claim if beats >= 1 and frame < frames <= max_output_size {
     0.0 <= time < F64(beats) and landing(time, F64(beats), frames) == frame
   }
 
-  if beats >= 1 and frame < frames <= max_samples {
+  if beats >= 1 and frame < frames <= max_output_size {
     prove (time * F64(frames) / F64(beats) - F64(frame)).abs() <= 0.01
     prove (time * F64(frames) / F64(beats)).round().to_int(low: 0) == frame
   }
