@@ -12,7 +12,7 @@ must not panic
 import ./models/hit_model
 import ./stages/grid
 import ./stages/patterns
-import ./stages/placement
+import ./stages/placement_rules
 import ./stages/playback
 import ./stages/pulse
 import ./stages/ranking
@@ -56,7 +56,7 @@ pub fn analyze(recording: Recording, options: Options = Options {}) -> Analysis 
   claim result.frames == recording.frames
   claim ranking.are_apart(result.all_cuts, recording.frames_in(options.min_gap))
   claim every cut in result.all_cuts {
-    placement.is_well_placed(recording, cut.frame, cut.attack, options.silence)
+    placement_rules.is_well_placed(recording, cut.frame, cut.attack, options.silence)
   }
 
   claim if hit_model.applies(recording, options.silence) {

@@ -35,12 +35,33 @@ pub fn find_attack(recording: Recording, start: Size, hop: HopSize, silence: F32
 
   faint = max(silence, peak(recording, start - rest_length * hop, start) / rest_depth)
   rest = first_rest(recording, start, hop, faint) else return start
+  short_hit(recording, start, hop, rest, faint)
+    else hit_after_stop(recording, start, hop, rest, faint)
+}
+
+pub fn short_hit(recording: Recording, start: Size, hop: HopSize, rest: Size, faint: F32) -> Size? {
+  require faint > 0.0
+  proved require start < recording.frames and rest <= max_click
+
   for delay in 0..max_delay + 1 {
     attack = max(start - delay * hop, 0)
     before = peak(recording, attack - attack_length * hop, attack)
     level = peak(recording, attack, start + rest * hop)
     if level > faint and level > 2.0 * before { return attack }
   }
+
+  none
+}
+
+pub fn hit_after_stop(
+  recording: Recording,
+  start: Size,
+  hop: HopSize,
+  rest: Size,
+  faint: F32,
+) -> Size? {
+  require faint > 0.0
+  proved require start < recording.frames
 
   for i in rest..attack_length {
     if is_audible(recording, start + i * hop, start + (i + 1) * hop, faint) {

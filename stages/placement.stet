@@ -7,6 +7,7 @@ import ./bands { HopSize }
 import ./floats { larger }
 import ./onsets { Onset, attack_length }
 import ./peaks { is_peak, peak_of }
+import ./placement_rules { ends_a_silence, has_sound, is_well_placed, keeps_sounding, sounds_late }
 import ./ranking { Hit }
 import ./recording { Recording }
 
@@ -27,28 +28,6 @@ const rest_depth: F32 = 64.0
 // An onset can be this many hops after its sound began, since power is smoothed over that long.
 const max_delay = 4
 
-// The cut is at most 10 ms before the attack, and there's sound within 24 ms after the attack.
-pub spec fn is_well_placed(recording: Recording, frame: Int, attack: Int, silence: F32) -> Bool {
-  frame <= attack < recording.frames
-    and (attack - frame) * 1000 <= 10 * recording.sample_rate
-    and has_sound(recording, attack, attack + 24 * (recording.sample_rate / 1000), silence)
-}
-
-spec fn has_sound(recording: Recording, start: Int, end: Int, silence: F32) -> Bool {
-  any i in 0..recording.samples.size {
-    start * recording.channels <= i < end * recording.channels
-      and recording.samples[i].abs() > silence
-  }
-}
-
-// A sound comes out of silence within 4 hops of `start`, on either side, and gets to three times
-// its level. That level has a range so that rounding can't matter.
-spec fn ends_a_silence(recording: Recording, start: Int, hop: Int, silence: F32) -> Bool {
-  1.0e-20 <= silence <= 1.0e9
-    and has_sound(recording, start - 4 * hop, start + 4 * hop, 3.0 * silence)
-    and not has_sound(recording, start - 28 * hop, start - 4 * hop, silence)
-}
-
 // Returns none if the onset is in silence, or is only the click of a sound that stops.
 pub fn place(recording: Recording, onset: Onset, silence: F32) -> Hit? {
   require silence > 0.0
@@ -57,28 +36,22 @@ pub fn place(recording: Recording, onset: Onset, silence: F32) -> Hit? {
   claim same as model.place
   claim if result is some(hit) { is_well_placed(recording, hit.frame, hit.attack, silence) }
 
-  // An onset is a hit if it's still sounding after 14 ms, above silence and within 36 dB of what
-  // came just before. It keeps its attack unless the sound rests for 4 ms within those 14.
+  // These are hits, and one that never rests keeps its attack.
   spec size = recording.sample_rate / 1000
   spec start = onset.hop * size
-  spec faint = max(silence, model.peak(recording, start - 4 * size, start) / 64.0)
-  claim if has_sound(recording, start + 14 * size, start + 24 * size, faint) { result is not none }
-  claim if every i in 0..=10 {
-    has_sound(recording, start + i * size, start + (i + 4) * size, faint)
-  } {
+  claim if sounds_late(recording, start, size, silence) { result is not none }
+  claim if ends_a_silence(recording, start, size, silence) { result is not none }
+  claim if keeps_sounding(recording, start, size, silence) {
     result is some(hit) and hit.attack == start
   }
-
-  // So is any sound that comes out of silence, however short it is.
-  claim if ends_a_silence(recording, start, size, silence) { result is not none }
 
   hop = bands.hop_size(recording.sample_rate)
   attack = try find_attack(recording, onset.hop * hop, hop, silence)
   Hit { frame: quiet_point(recording, attack, hop), attack, strength: onset.strength }
 }
 
-// A sound that stops dead rises in every band, as a hit does, but a rest follows. Then the hit is
-// whatever ends that rest, if it's soon enough to have become part of the same onset.
+// A lasting hit begins at its onset. If a rest follows, the onset is either a short hit or the
+// click of a sound that stops dead, which rises in every band as a hit does.
 fn find_attack(recording: Recording, start: Size, hop: HopSize, silence: F32) -> Size? {
   require silence > 0.0
   proved require start < recording.frames
@@ -89,37 +62,70 @@ fn find_attack(recording: Recording, start: Size, hop: HopSize, silence: F32) ->
       and has_sound(recording, attack, attack + attack_length * hop, silence)
   }
 
+  claim if sounds_late(recording, start, hop, silence) { result is not none }
   claim if ends_a_silence(recording, start, hop, silence) { result is not none }
-
-  spec floor = max(silence, model.peak(recording, start - 4 * hop, start) / 64.0)
-  claim if every i in 0..=10 {
-    has_sound(recording, start + i * hop, start + (i + 4) * hop, floor)
-  } {
-    result == start
-  }
+  claim if keeps_sounding(recording, start, hop, silence) { result == start }
 
   faint = max(silence, peak(recording, start - rest_length * hop, start) / rest_depth)
 
-  // Nearly every hit keeps sounding, and the first few samples of each stretch show that.
+  // Nearly every hit keeps sounding, and the first few samples of each window show that.
   rest = first_rest(recording, start, hop, faint) else return start
 
-  // A short hit ends in a rest too, but it's far louder than what came before it. That mustn't
-  // include its own start, which may be before its onset.
   proof a_lone_sound_stands_out(recording, start, hop, rest, silence, faint)
+  short_hit(recording, start, hop, rest, faint)
+    else hit_after_stop(recording, start, hop, rest, faint)
+}
+
+// Returns the attack of a hit that ends `rest` hops after `start`. It's far louder than what came
+// before it. That mustn't include its own start, which may be before its onset.
+fn short_hit(recording: Recording, start: Size, hop: HopSize, rest: Size, faint: F32) -> Size? {
+  require faint > 0.0
+  proved require start < recording.frames and rest <= max_click
+
+  claim same as model.short_hit
+  claim if result is some(attack) {
+    attack <= start and has_sound(recording, attack, attack + attack_length * hop, faint)
+  }
+
+  spec is_clear = stands_out(recording, start, hop, rest, faint)
+  claim if is_clear { result is not none }
+
   for delay in 0..max_delay + 1 {
-    invariant delay <= max_delay or not ends_a_silence(recording, start, hop, silence)
+    invariant delay <= max_delay or not is_clear
 
     attack = max(start - delay * hop, 0)
     before = peak(recording, attack - attack_length * hop, attack)
     level = peak(recording, attack, start + rest * hop)
     if level > faint and level > 2.0 * before {
-      prove has_sound(recording, attack, start + rest * hop, silence)
+      prove has_sound(recording, attack, start + rest * hop, faint)
       prove start + rest * hop <= attack + attack_length * hop
       return attack
     }
   }
 
+  none
+}
+
+// Returns where the rest ends, if that's soon enough to have become part of the same onset.
+fn hit_after_stop(
+  recording: Recording,
+  start: Size,
+  hop: HopSize,
+  rest: Size,
+  faint: F32,
+) -> Size? {
+  require faint > 0.0
+  proved require start < recording.frames
+
+  claim same as model.hit_after_stop
+  claim if result is some(attack) { has_sound(recording, attack, attack + hop, faint) }
+  claim if has_sound(recording, start + rest * hop, start + attack_length * hop, faint) {
+    result is not none
+  }
+
   for i in rest..attack_length {
+    invariant not has_sound(recording, start + rest * hop, start + i * hop, faint)
+
     if is_audible(recording, start + i * hop, start + (i + 1) * hop, faint) {
       return start + i * hop
     }

@@ -11,6 +11,7 @@ import ../models/onset_model { Powers }
 import ./bands { Bands, Meter, band_count }
 import ./onsets { Detector, Onset }
 import ./placement
+import ./placement_rules { is_well_placed }
 import ./ranking { Hit }
 import ./recording { Recording }
 import ./rises
@@ -88,7 +89,5 @@ fn place_all(recording: Recording, found: [Onset], silence: F32, edit hits: List
 }
 
 spec fn are_well_placed(recording: Recording, hits: [Hit], silence: F32) -> Bool {
-  every hit in hits {
-    placement.is_well_placed(recording, hit.frame, hit.attack, silence)
-  }
+  every hit in hits { is_well_placed(recording, hit.frame, hit.attack, silence) }
 }

@@ -2,6 +2,21 @@
 
 part of placement
 
+// From the earliest frame that it could begin on, a short hit is far louder than what came before.
+spec fn stands_out(
+  recording: Recording,
+  start: Size,
+  hop: HopSize,
+  rest: Size,
+  faint: F32,
+) -> Bool {
+  require rest <= max_click
+
+  attack = max(start - max_delay * hop, 0)
+  level = model.peak(recording, attack, start + rest * hop)
+  level > faint and level > 2.0 * model.peak(recording, attack - attack_length * hop, attack)
+}
+
 proof fn a_lone_sound_stands_out(
   recording: Recording,
   start: Size,
@@ -18,9 +33,10 @@ proof fn a_lone_sound_stands_out(
 
   spec attack = max(start - max_delay * hop, 0)
   spec before = peak(recording, attack - attack_length * hop, attack)
-  spec level = peak(recording, attack, start + rest * hop)
 
-  claim if ends_a_silence(recording, start, hop, silence) { level > faint and level > 2.0 * before }
+  claim if ends_a_silence(recording, start, hop, silence) {
+    stands_out(recording, start, hop, rest, faint)
+  }
 
   if ends_a_silence(recording, start, hop, silence) {
     thrice_is_over_twice(before, silence)
