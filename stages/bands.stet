@@ -146,6 +146,10 @@ const steps_to_z1 = 3
 // each on to the next station, so the processor seldom has to wait for a result. The stations are
 // variables, since they don't stay in registers as parts of a record or an array. Three more would
 // gain a little with AVX-512, but would nearly halve the speed with AVX2's fewer registers.
+//
+// A small edit here can silently cost this function its version for AVX-512, and analysis then
+// takes half as long again. So after any edit, run `stet build -v bench/main.stet -o tmp/bench`,
+// and check that the line "a version for AVX-512" still names `add_channels`.
 simd fn add_channels<n>(
   edit banks: List<Bank<n>>,
   index: Size,
