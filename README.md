@@ -1,39 +1,88 @@
 # slicer
-Finds each hit in a drum recording, cuts at a quiet point just before its attack, and suggests a beat grid. It can then play the slices in a new order or at a new tempo. It's a package for Stet programs, and it uses no files, clock or network. It does use idle cores, and its answers are the same on any number of them.
+slicer is a package for Stet programs whose users drop in a drum loop and rearrange its hits. It finds each hit, cuts at a quiet point just before its attack, and suggests a beat grid. It can then play the slices in a new order or at a new tempo.
 
-Add it with `stet add PATH/TO/THIS/FOLDER audio/slicer`. This swaps two of a loop's hits, and changes its tempo to 100 bpm:
+It works on samples that you pass in, and uses no files, clock or network. It does use idle cores, and its answers are the same on any number of them.
+
+It's [proved](#whats-proved) that the slices give back every sample, that raising the sensitivity only adds cuts, that cuts keep a minimum gap, and that silence gets none. That the cuts and the grid match what was played is [only tested](#whats-only-tested), on synthesized sound, and has [limits](#where-it-can-be-wrong).
+
+## An example
+This program makes a bar of four drums, slices it, finds its grid and rearranges it. To run it from this folder, use `stet run demo/example.stet`.
 
 ```stet
-import audio/slicer
+import math { tau }
+import slicer
 
-// The samples are interleaved stereo, from -1 to 1, and they last `beats` beats.
-fn swap_hits(samples: [F32], beats: Int) -> List<F32> {
-  recording = slicer.Recording.new(samples, channels: 2, sample_rate: 44_100)
-  var pattern = slicer.analyze(recording).pattern(sensitivity: 85, beats: beats)
+const rate = 44_100
 
-  // Note 0 may be a lead-in, and the rest are hits. The notes keep their times, and so the swing.
+fn main() {
+  // This is one bar at 120 bpm, in mono. Your own samples go from -1 to 1, and are interleaved.
+  samples = drum(60.0) + drum(200.0) + drum(90.0) + drum(400.0)
+  recording = slicer.Recording.new(samples, channels: 1, sample_rate: rate)
+  analysis = slicer.analyze(recording)
+  for slice in analysis.slices(sensitivity: 85) {
+    Console.print("a slice from frame {slice.start} to {slice.end}")
+  }
+
+  grid = analysis.suggest_grid() else return Console.print("too few hits for a grid")
+  beats = grid.loop_beats else return Console.print("not a whole number of beats")
+  Console.print("{beats} beats at {grid.tempo} bpm, with {grid.steps_per_beat} steps a beat")
+
+  // Swap the second and third slices, and slow the loop down. The notes keep their beats.
+  var pattern = analysis.pattern(sensitivity: 85, beats: beats)
   if pattern.notes.size >= 3 {
     pattern.notes.edit_two(1, 2, (a, b) => swap(edit a.slice, edit b.slice))
   }
 
-  // A bad edit fails with a slicer.Refusal.
-  slicer.render(recording, pattern, tempo: 100.0)
+  output = slicer.render(recording, pattern, tempo: 100.0)
+  starts = pattern.notes.map(note => note.slice.start)
+  Console.print("{output.size} samples at 100 bpm, from the slices at {starts}")
+}
+
+// Returns half a second of a tone that dies away.
+fn drum(hz: F64) -> List<F32> {
+  List.filled_by(rate / 2, frame => {
+    seconds = F64(frame) / F64(rate)
+    F32(0.8 * (tau * hz * seconds).cos() * (-seconds / 0.05).exp())
+  })
 }
 ```
+
+It prints:
+
+```text
+a slice from frame 0 to 21867
+a slice from frame 21867 to 44045
+a slice from frame 44045 to 66028
+a slice from frame 66028 to 88200
+4 beats at 120 bpm, with 4 steps a beat
+105840 samples at 100 bpm, from the slices at [0, 44045, 21867, 66028]
+```
+
+To use the package in your own project, run `stet add PATH/TO/THIS/FOLDER audio/slicer` there, and write `import audio/slicer` in place of `import slicer`.
+
+## The calls
+A frame is one sample of each channel. Positions are in frames, so they also apply to your own 16-bit or 24-bit copy of the sound.
 
 | Call | What it does |
 |-|-|
 | `Recording.new(samples, channels, sample_rate)` | Borrows the samples, and finds their `peak`, which is the loudest one's magnitude. It fails on a partial frame, a sample that's NaN or beyond ±1e9, or a rate outside 1 to 384 kHz. |
 | `analyze(recording, options)` | Finds and ranks every cut. The options are `min_gap` (30 ms) and `silence` (0.001, or -60 dBFS). |
-| `analysis.cuts(sensitivity)` | The cuts at a slider position, from 0 (none) to 100 (all). 85 is a good start. Each has its `frame`, its hit's `attack`, a `strength` up to 1, and the `min_sensitivity` at which it appears. |
-| `analysis.slices(sensitivity)` | The slices, each with a `start`, an `end` and its `cut`. Whatever comes before the first cut is a slice with no cut. |
-| `recording.between(start, end)` | A slice's samples, without a copy. |
-| `analysis.suggest_grid(range)` | The `tempo`, `steps_per_beat` (4 or 3), a `confidence`, and `loop_beats` if the recording is a whole number of beats. Beat 0 is then at frame 0, and otherwise it's the first hit's beat. There's no grid with fewer than three hits, even in an exact loop. Any other exact loop gets `loop_beats`, and has every hit within 10 ms of a step. That's 1, 2, 4 or 8 bars of 4/4 at a tempo in the range, with every hit within 3 ms of its sixteenths. The range is 70 to 180 bpm unless you pass one, such as `TempoRange { slowest: 80.0, fastest: 100.0 }`. |
-| `grid.position_of(frame)`, `grid.frame_of(beat, step)` | The nearest beat and step, with how many frames late the frame is, and the other way round. |
-| `analysis.pattern(sensitivity, beats)` | The loop's own pattern, with a note for each slice at its attack's exact time. `beats` is the recording's length, which is a grid's `loop_beats` or your own count. |
+| `analysis.cuts(sensitivity)` | Returns the cuts at a slider position, from 0 (none) to 100 (all). 85 is a good start. Each has its `frame`, its hit's `attack`, a `strength` up to 1, and the `min_sensitivity` at which it appears. |
+| `analysis.slices(sensitivity)` | Returns the slices, each with a `start`, an `end` and its `cut`. Whatever comes before the first cut is a lead-in, which is a slice with no cut. |
+| `recording.between(start, end)` | Returns a slice's samples, without a copy. |
+| `analysis.suggest_grid(range)` | Returns a grid that's fitted to all of the cuts. The range is 70 to 180 bpm unless you pass one, such as `TempoRange { slowest: 80.0, fastest: 100.0 }`. |
+| `grid.position_of(frame)` | Returns the nearest `beat` and `step`, and an `offset` that says how many frames late the frame is. |
+| `grid.frame_of(beat, step)` | Returns the frame where a step falls. |
+| `analysis.pattern(sensitivity, beats)` | Returns the loop's own pattern, with a note for each slice at its attack's exact time. `beats` is the recording's length, which is a grid's `loop_beats` or your own count. |
 | `render(recording, pattern, tempo, fade)` | Plays a pattern at 20 to 999 bpm, and returns samples with the recording's channels and rate. The fade is 5 ms unless you pass one, and `0s` turns it off. |
 
-Positions are in frames, so they also apply to your own 16-bit or 24-bit copy of the sound.
+## Grids
+A `Grid` has a `tempo`, `steps_per_beat` (4 or 3) and a `confidence`. If the recording is a whole number of beats, it has `loop_beats` too, and beat 0 is at frame 0. Otherwise beat 0 is the first hit's beat.
+
+An exact loop is 1, 2, 4 or 8 bars of 4/4 at a tempo in the range, with every hit within 3 ms of its sixteenths.
+- An exact loop's grid has `loop_beats`, and has every hit within 10 ms of a step.
+- Fewer than three hits get no grid, even in an exact loop.
+- A swung loop that's also exact at a faster tempo in the range gets that tempo. A narrower range gets its own back.
 
 ## Patterns
 A `Pattern` has a length in whole `beats`, and `notes` in any order. A `Note` has a `slice`, a `time` in beats and a `gain` from 0 to 4, which is 1 by default. It holds the slice itself, so the slider never changes a pattern.
@@ -59,6 +108,7 @@ A bad pattern fails with a `Refusal`. That has a `reason`, and the indexes of th
 | `:too_loud` | A raised note would play a sample that's louder than the recording's loudest. |
 
 ## The demo
+The demo is a command that slices a WAV file.
 
     stet build demo/main.stet -o tmp/demo
     tmp/demo                            # lists the slices of a built-in beat
@@ -69,12 +119,13 @@ The demo takes a WAV file whose data size is 0 for an empty one, and saves it as
 ## How it works
 Each stage is a module in stages/.
 1. **bands** filters the sound into eight bands, with a SIMD lane for each band of two channels, and measures their power each millisecond. Its filters start from each channel's constant offset, which **offsets** finds, so they add no click to frame 0.
-2. **onsets** compares each band with its recent peak, and the total rise with a moving threshold. Those windows use SIMD too. A hit's strength is the sound that it adds. It asks **repeats** whether a rise is only a later part of a clap or a buzzy note, which shows in the shape of the treble. Where the treble jumps only a little, it asks **rings** whether a hit has lifted the last one's ring.
-3. **placement** backs each cut up, by at most 10 ms, to a point that's quiet in every channel.
-4. **ranking** enforces the minimum gap once, strongest hit first, so the slider only picks from a fixed list.
-5. **pulse** searches for the tempo, passing over guesses that an upper limit shows can't win, and **grid** fits it to all the hits, which choose its steps too.
+2. **rises** compares each band with its recent peak, and keeps each millisecond's reading in **curves**. Its windows use SIMD too.
+3. **onsets** compares the total rise with a moving threshold. A hit's strength is the sound that it adds. It asks **repeats** whether a rise is only a later part of a clap or a buzzy note, which shows in the shape of the treble. It asks **rings** whether a hit has only lifted the last one's ring.
+4. **placement** backs each cut up, by at most 10 ms, to a point that's quiet in every channel.
+5. **ranking** enforces the minimum gap once, strongest hit first, so the slider only picks from a fixed list.
+6. **pulse** searches for the tempo, passing over guesses that an upper limit shows can't win. **grid** then has **fitting** fit it to all the hits, **feels** choose its steps, and **loops** decide whether the recording is a loop.
 
-**scan** takes the recording through the first three stages, a quarter of a second at a time. One core filters a block while another looks for hits in the block before.
+**scan** takes the recording through the first four stages, a quarter of a second at a time. One core filters a block while another looks for hits in the block before.
 
 To render, **patterns** checks a pattern and turns its beats into frames. **playback** settles each join between two notes, and copies their sound in order. It tests a raised note's loudness as it's copied.
 

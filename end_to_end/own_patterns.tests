@@ -3,6 +3,7 @@
 import math { tau }
 import random
 import slicer { Analysis, Options, Pattern, Recording, Sensitivity }
+import ../demo/kit
 import ../sounds/grooves
 import ../sounds/noise
 
@@ -47,6 +48,23 @@ test "at another tempo, its hits move and keep their sound" {
   expect output.size == frames
   for attack in pattern.notes.map(note => note.slice.attack()) {
     expect output[(attack * fifths + 2) / 5..][..rate / 20] == samples[attack..][..rate / 20]
+  }
+}
+
+test "two of its hits can be swapped as the tempo changes" {
+  bar = kit.Pattern { tracks: [(:kick, "x.x."), (:snare, ".x.x")], tempo: 120.0, steps_per_beat: 1 }
+  samples = bar.play(rate).flat_map(sample => [sample, -sample])
+  recording = Recording.new(samples, 2, rate)
+  analysis = slicer.analyze(recording)
+  var pattern = analysis.pattern(85, beats: 4)
+  pattern.notes.edit_two(1, 2, (a, b) => swap(edit a.slice, edit b.slice))
+  output = slicer.render(recording, pattern, 100.0)
+  expect output.size == samples.size * 6 / 5
+
+  attacks = analysis.cuts(85).map(cut => cut.attack)
+  for place, hit in [0, 2, 1, 3] {
+    frame = (attacks[place] * 6 + 2) / 5
+    expect output[2 * frame..][..20_000] == samples[2 * attacks[hit]..][..20_000]
   }
 }
 
