@@ -185,28 +185,55 @@ To prove that your own use can't panic, put `claim never panics` on the function
 - That each filter passes its own band, and never gives a NaN. The tests check that the filters are stable at every allowed rate, and try the most extreme samples.
 
 ## Where it can be wrong
+The commonest come first, as far as synthesized sound can show.
+
+### A hit gets no cut
+- A soft hit under a louder one's tail can be missed.
+- A room that rings for over half a second hides some soft hits, and a hall can hide a loud one.
 - A hit that's less than about 8 dB above the silence level can be missed, or 17 dB if it's in one of eight channels. A very short one needs more, and the most if it's a single sample: its peak has to be 25 dB above at rates up to 48,000 Hz, and 6 dB more each time that the rate doubles. Lower `silence` for a quiet recording.
-- A soft hit under a louder one's tail can be missed. If its attack is slow, as a shaker's or a pure bass note's is, the cut can land several milliseconds into it.
-- A sound that takes over 24 ms to swell can get a second, weaker cut on its way up.
-- A hit that chokes a note can be missed if it's over 36 dB quieter than that note.
-- Within about 50 ms of another hit, one that's less than four times as loud can get the lower strength, and so lose the cut if the gap is too long for both.
-- A roll's hits can be missed if they're less than about 37 ms apart, or 55 ms for a drum that rings as a snare does, whatever the minimum gap. The other way round, a buzzy note below 30 Hz can get a cut for each cycle.
-- At 44,100 Hz and up, a cymbal's hit gets its own cut if it's at least 100 ms after the last, and lifts the ring by 3 dB or more. Noise wavers, so right at both limits about one in 1,000 is still missed, or one in 20 if the ring dies away by a factor of e in only 80 ms. It needs more of a lift if another hit, a choke or the recording's end is within 92 ms of it. About one such hit in 100 has its `attack` over 4 ms off.
-- From 8,000 Hz up, a roll of ticks that are 40 ms apart loses at most one cut in 40.
-- A hit within about 35 ms of another, or of the end of a buzzy note, can be taken for such a cycle unless it's about twice as loud in some band. So a roll that fast may get only its first cut. A roll over a buzzy note that has about as much treble can lose cuts too.
-- A buzzy note below 40 Hz can get a faint cut where it comes out from under a louder hit or a hiss. One that starts softly can have its cut up to a cycle late, or a second one there if it lasts only a cycle or two.
-- A clap can get a second cut if its bursts differ by over 3 dB. Under another hit's loud tail, it can get one too, or have its cut at a later burst.
+- A roll's hits can be missed if they're less than about 37 ms apart, or 55 ms for a drum that rings as a snare does, whatever the minimum gap. From 8,000 Hz up, a roll of ticks that are 40 ms apart loses at most one cut in 40.
+- A hit within about 35 ms of another, or of the end of a buzzy note, can be taken for a buzzy note's cycle unless it's about twice as loud in some band. So a roll that fast may get only its first cut. A roll over a buzzy note that has about as much treble can lose cuts too.
+- At 44,100 Hz and up, a cymbal's hit gets its own cut if it's at least 100 ms after the last, and lifts the ring by 3 dB or more. Noise wavers, so right at both limits about one in 1,000 is still missed, or one in 20 if the ring dies away by a factor of e in only 80 ms. It needs more of a lift if another hit, a choke or the recording's end is within 92 ms of it.
 - The minimum gap is between cuts, which back up by different amounts. So hits that are slightly further apart than it can lose one.
-- With a minimum gap of 10 ms or less, a cut can back up past another's attack, and leave a sliver that ends before its own. `render` refuses that slice unless its `cut` is set to none, as it is in a loop's own pattern.
-- A room that rings for over half a second hides some soft hits, and a hall can hide a loud one. Heavy clipping can put a cut several milliseconds late.
-- A tail that's ringing when the recording starts gets a cut, and so does steady noise above the silence level. A hit in the next 24 ms shares that cut, so its `attack` can be that much early. The tail can also pull a short untrimmed take's grid off its hits.
-- Later on, such noise gets a few faint cuts, high on the slider. So, rarely, do the overlapping tails of a kick roll, a note with a deep tremolo, and detuned sawtooths as their edges line up.
-- A recording that's sounding at both ends may not show its offset, which then adds to the strength of a hit on frame 0. The other way round, a low note on its frame 0 can be taken to start from an offset, if a louder hit follows within 70 ms.
-- The grid has one tempo, and doesn't follow a drummer who speeds up. It can be at half, double, 2/3 or 4/3 of the true tempo. Unless the loop is exact, it can be at other ratios too, and leave hits off the grid. That's mostly if the loop isn't trimmed, has only one bar or isn't in 4/4, and a narrower range mends it. A hit that gets no cut can be off any grid. An untrimmed take, or any recording that isn't whole bars at the suggested tempo, can get its beat on the wrong step, even if it starts on a beat. `confidence` says how well the hits fit the steps, and doesn't detect either mistake.
-- A take with the heaviest swing, of about a third of a step, can get triplets if it isn't whole bars and its beat is put on a swung sixteenth. Triplets that never play a beat's last step can be taken for swung sixteenths.
-- A swung loop that's also an exact loop at a faster tempo in the range gets that tempo, and a narrower range gets its own back. In the default range, that takes a swing of half a step, at 90 bpm or less. In a range that reaches four times the tempo, a swing of a quarter of a step does it too.
+- A hit that chokes a note can be missed if it's over 36 dB quieter than that note.
+
+### The tempo is wrong, or hits are off the grid
+- The grid can be at half, double, 2/3 or 4/3 of the true tempo. Unless the loop is exact, it can be at other ratios too, and leave hits off the grid. That's mostly if the loop isn't trimmed, has only one bar or isn't in 4/4, and a narrower range mends it. `confidence` says how well the hits fit the steps, and doesn't detect a wrong tempo.
+- The grid has one tempo, and doesn't follow a drummer who speeds up.
+- A hit that gets no cut can be off any grid.
+- A tail that's ringing at the start can pull a short untrimmed take's grid off its hits.
+- A swung loop gets a multiple of its tempo if that's in the range, and has the swung hits on its sixteenths. In the default range, that takes a swing of half a step, at 90 bpm or less. In a range that reaches four times the tempo, a swing of a quarter of a step does it too.
+- The tempo is chosen from eight seconds of hits, so it's arbitrary if they're further apart than that. After a break of many bars, the grid can miss a loose drummer's hits.
+
+### There's a cut with no hit
+- A tail that's ringing when the recording starts gets a cut, and so does steady noise above the silence level.
+- Later on, such noise gets a few faint cuts, high on the slider. So, rarely, do the overlapping tails of a kick roll.
+- Detuned sawtooths can get such cuts as their edges line up, and so can a note with a deep tremolo. About one in 20 does: of 300 draws of each, 17 and 13 did. The share depends on the sound, and was up to one in 5 in another trial of sawtooths.
+- A sound that takes over 24 ms to swell can get a second, weaker cut on its way up.
+- A clap can get a second cut if its bursts differ by over 3 dB, or if it's under another hit's loud tail.
+- A buzzy note below 30 Hz can get a cut for each cycle. One below 40 Hz can get a faint cut where it comes out from under a louder hit or a hiss.
+
+### The beat, the steps or the loop's length is wrong
+- An untrimmed take, or any recording that isn't whole bars at the suggested tempo, can get its beat on the wrong step, even if it starts on a beat. `confidence` doesn't detect that.
 - Whole bars that were cut on an off-beat are taken to start on a beat.
 - A loop that starts with a rest gets no `loop_beats` if the steps that fit its hits miss its start, as they can if its main hits are swung sixteenths, or are few and loose. Give `pattern` your own count of its beats.
-- The tempo is chosen from eight seconds of hits, so it's arbitrary if they're further apart than that. After a break of many bars, the grid can miss a loose drummer's hits.
 - A loose take whose ends are within about 20 ms of beats, or of steps that are whole bars apart, can be taken for a loop, and get a grid that's that far off.
+- A take with the heaviest swing, of about a third of a step, can get triplets if it isn't whole bars and its beat is put on a swung sixteenth. Triplets that never play a beat's last step can be taken for swung sixteenths.
+
+### A cut or its attack is late or early
+- If a soft hit under a louder one's tail has a slow attack, as a shaker or a pure bass note does, the cut can land several milliseconds into it.
+- Heavy clipping can put a cut several milliseconds late.
+- If a tail or noise gets a cut at the recording's start, a hit in the next 24 ms shares that cut, so its `attack` can be that much early.
+- Of the cymbal hits that only lift the last one's ring, about one in 100 has its `attack` over 4 ms off.
+- Under another hit's loud tail, a clap can have its cut at a later burst.
+- A buzzy note below 40 Hz that starts softly can have its cut up to a cycle late, or a second one there if it lasts only a cycle or two.
+
+### A strength is wrong
+- Within about 50 ms of another hit, one that's less than four times as loud can get the lower strength, and so lose the cut if the gap is too long for both.
+- A recording that's sounding at both ends may not show its offset, which then adds to the strength of a hit on frame 0. The other way round, a low note on its frame 0 can be taken to start from an offset, if a louder hit follows within 70 ms.
+
+### `render` refuses a slice that the analysis gave
+- With a minimum gap of 10 ms or less, a cut can back up past another's attack, and leave a sliver that ends before its own. `render` refuses that slice unless its `cut` is set to none, as it is in a loop's own pattern.
+
+### A time is shorter than this page says
 - The detector's times are counted in hops of a whole number of frames, so those stated here shrink at rates from 1,001 to 1,999 Hz, by up to half. They shrink less at higher rates that aren't whole kHz, and by 0.2% at 44,100 Hz. The minimum gap is exact at any rate.
