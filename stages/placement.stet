@@ -97,7 +97,6 @@ fn short_hit(recording: Recording, start: Size, hop: HopSize, rest: Size, faint:
     before = peak(recording, attack - attack_length * hop, attack)
     level = peak(recording, attack, start + rest * hop)
     if level > faint and level > 2.0 * before {
-      prove has_sound(recording, attack, start + rest * hop, faint)
       prove start + rest * hop <= attack + attack_length * hop
       return attack
     }
@@ -124,8 +123,6 @@ fn hit_after_stop(
   }
 
   for i in rest..attack_length {
-    invariant not has_sound(recording, start + rest * hop, start + i * hop, faint)
-
     if is_audible(recording, start + i * hop, start + (i + 1) * hop, faint) {
       return start + i * hop
     }

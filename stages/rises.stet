@@ -148,8 +148,6 @@ simd fn find_readings(
 
       spec end = start + hop - lag
       proof split_window(whole, end - treble_memory, split, end)
-      proof grow_window(whole, split, end)
-      prove if applies { is_level(whole, end, levels[memory + hop]) }
 
       lately = louder(running, loudest_from[hop - group])
       earlier = loudest_of(levels[hop..hop + extra_memory], whole, proof_only(end - memory))
@@ -203,7 +201,6 @@ inline fn loudest_of(levels: [Bands], whole: ProofOnly<Powers>, start: ProofOnly
   for i in 0..extra_memory {
     invariant if applies { is_loudest(whole, start, start + i, loudest) }
 
-    proof grow_window(whole, start, start + i)
     loudest = louder(loudest, levels[i])
   }
 

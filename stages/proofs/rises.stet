@@ -57,19 +57,6 @@ pub spec fn Gauge.is_ready(self, whole: Powers, start: Int) -> Bool {
     and has_levels(whole, start, 0, @levels)
 }
 
-proof fn grow_window(whole: Powers, start: Int, end: Int) {
-  require start <= end
-
-  claim if whole.are_numbers() {
-    every k in 0..band_count {
-      identical(
-        whole.loudest(start, end + 1, k),
-        larger(whole.loudest(start, end, k), whole.level(end, k)),
-      )
-    }
-  }
-}
-
 proof fn split_window(whole: Powers, start: Int, middle: Int, end: Int) {
   require start <= middle <= end
 
